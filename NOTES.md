@@ -1,0 +1,17 @@
+# Notes
+
+## Open questions
+SPEC.md is a short brief. Where it's silent, these were decided, and the owner may want otherwise.
+
+- **Is the trigger's own sample "before" or "after"?** Neither. A capture has `before + 1 + after` samples.
+- **Does each caller get a scope of its own?** No. As on a real bench there's one, and everyone shares it. While an acquisition runs, a change that would spoil it is refused.
+- **What is an overload?** Anything beyond ±5 V on the 50 Ω input, however brief. Heating isn't modeled.
+- **Which measurements depend on a clipped sample?** All that include it, apart from a minimum when the sample is clipped at the top, and a maximum when it's clipped at the bottom. Times and frequencies count as depending on it, since their thresholds come from all the samples.
+
+## Rules that must always hold
+1. My capture has exactly as many samples before and after its trigger as I asked for.
+2. Its samples were taken one after another, all after I armed and all with the same settings.
+3. If I ask too early or too late, I'm told so. I never get part of a capture, or some other one.
+4. The trigger fires on the first event that I described once it's ready, and on nothing else. A pulse that reached full height is never called a runt.
+5. I'm never given a number that depends on a clipped sample.
+6. An overloaded 50 Ω input disconnects, and stays that way until someone reconnects it.
