@@ -1,0 +1,51 @@
+// These tests run the real main on a simulated network and clock.
+import server/scenarios { checkpoint, send_sigterm, write_bytes, write_bytes_until }
+
+fn with_server(scenario: fn()) {
+  scenarios.run(main, settings: ["--listen", "127.0.0.1:8090"], scenario)
+}
+
+// Sends a line on the named connection, which stays open, and returns the line that answers it.
+fn ask_as(client: Str, line: Str) -> Text {
+  reply = write_bytes_until(client, "{line}\n", 1s, so_far => so_far.bytes().ends_with("\n"))
+  reply.bytes().utf8_lossy().trim_end()
+}
+
+fn ask(line: Str) -> Text { ask_as("script", line) }
+
+test "clients share the settings" with scenarios {
+  with_server(() => {
+    expect ask("SETTINGS").starts_with("OK interval=0.00001")
+    expect ask("\r\ninterval 2US\r") == "OK"
+    expect ask_as("other", "SETTINGS").starts_with("OK interval=0.000002")
+  })
+}
+
+test "a bad argument changes nothing, and leaves the connection open" with scenarios {
+  with_server(() => {
+    settings = ask("SETTINGS")
+    expect ask("INTERVAL 2ms") == "ERR argument the interval must be from 1ns to 1ms"
+    expect ask("INTERVAL") == "ERR argument usage: INTERVAL time"
+    expect ask("SETTINGS") == settings
+  })
+}
+
+test "a line that isn't a command closes the connection" with scenarios {
+  with_server(() => {
+    unknown = write_bytes("a", "hello\nSETTINGS\n", 1s)
+    expect unknown.bytes() == "ERR command there's no such command\n" and unknown.is_closed()
+
+    long = write_bytes("b", "SETTINGS{" ".repeat(5000)}\n", 1s)
+    expect long.bytes() == "ERR command a line may have 4096 bytes\n" and long.is_closed()
+  })
+}
+
+test "a shutdown doesn't wait for an idle client" with scenarios {
+  with_server(() => {
+    expect ask("INTERVAL 1ms") == "OK"
+    since = checkpoint()
+    send_sigterm()
+    expect since.exit_codes() == [0]
+    expect checkpoint().at - since.at < 1000
+  })
+}

@@ -1,0 +1,53 @@
+// Handles one connection: it reads each line, runs it, and sends one line in reply.
+import net
+import tasks
+import server/listener
+import ./command { Command }
+import ./scope { Bench, Settings }
+import ./units { seconds_text }
+
+const max_line_size = 4096
+
+pub const options: listener.Options = listener.Options {
+  shutdown_timeout: 4s,
+  files_per_connection: 0,
+  limits: tasks.Limits { cpu: :per_slice(10s), memory: (1 << 20) + 16 * max_line_size },
+}
+
+pub fn handle_connection(edit connection: listener.Connection) {
+  loop {
+    connection.mark_idle()  // A shutdown doesn't wait for a connection that is between requests.
+    line = connection.read_line(max_line_size)
+    if line.trim().is_empty() { continue }
+
+    parsed = command.parse(line) catch e {
+      connection.send("ERR argument {e.message}\n")
+      continue
+    }
+
+    // This closes the connection, since the client may be speaking some other protocol.
+    request = parsed else return connection.send("ERR command there's no such command\n")
+    connection.send("{run(request)}\n")
+  }
+}
+
+fn run(request: Command) -> Text {
+  match request {
+    :settings => "OK {settings_text(Bench.settings())}"
+    :change(change) => {
+      Bench.apply(change)
+      "OK"
+    }
+  }
+}
+
+fn settings_text(settings: Settings) -> Text { "interval={seconds_text(settings.interval)}" }
+
+// The listener calls this whenever a connection ends, unless handle_connection returned normally.
+pub fn send_goodbye(socket: net.Conn, reason: listener.EndReason) {
+  match reason {
+    :full => _ = Net.write(socket, "ERR full the server has no room\n")
+    :too_long => _ = Net.write(socket, "ERR command a line may have {max_line_size} bytes\n")
+    :draining | :idle | :stopped(_) | :closed | :aborted => {}
+  }
+}
