@@ -1,5 +1,6 @@
 // Turns a line into a command whose values are all in range.
 import ./arguments { refuse }
+import ./sample { Range, Reach }
 import ./scope { Change, Interval }
 
 pub type Command = settings | change(Change)
@@ -16,6 +17,7 @@ pub fn parse(line: [u8]) -> Command? {
       :settings
     }
     "interval" => :change(parse_interval(rest))
+    "range" => :change(parse_range(rest))
     else => none
   }
 }
@@ -24,4 +26,12 @@ fn parse_interval(words: [Str]) -> Change {
   [text] = words else refuse("usage: INTERVAL time")
   time = arguments.time("the interval", text)
   :interval(Interval.of(time) else refuse("the interval must be from 1ns to 1ms"))
+}
+
+fn parse_range(words: [Str]) -> Change {
+  [channel, text, ..] = words else refuse("usage: RANGE channel volts [center=]")
+  reach = Reach.of(arguments.volts("the range", text))
+    else refuse("the range must be whole millivolts from 10mV to 100V")
+  center = arguments.read_named(words[2..], named => named.volts("center") else 0)
+  :range(arguments.channel(channel), Range { reach, center })
 }

@@ -21,11 +21,24 @@ test "clients share the settings" with scenarios {
   })
 }
 
+test "each channel has its own range" with scenarios {
+  with_server(() => {
+    expect ask("RANGE 2 200mV center=-1.5") == "OK"
+    expect ask("SETTINGS").contains("range1=5 center1=0")
+    expect ask("SETTINGS").contains("range2=0.2 center2=-1.5")
+  })
+}
+
 test "a bad argument changes nothing, and leaves the connection open" with scenarios {
   with_server(() => {
     settings = ask("SETTINGS")
     expect ask("INTERVAL 2ms") == "ERR argument the interval must be from 1ns to 1ms"
     expect ask("INTERVAL") == "ERR argument usage: INTERVAL time"
+    expect ask("RANGE 3 1V") == "ERR argument the channel must be 1 or 2"
+    expect ask("RANGE 1 10.5mV").starts_with("ERR argument the range must be whole millivolts")
+    expect ask("RANGE 1 1V centre=1") == "ERR argument centre doesn't apply here"
+    expect ask("RANGE 1 1V center=1 center=2") == "ERR argument center is given twice"
+    expect ask("RANGE 1 1V é") == "ERR argument expected name=value, and not %C3%A9"
     expect ask("SETTINGS") == settings
   })
 }

@@ -3,8 +3,9 @@ import net
 import tasks
 import server/listener
 import ./command { Command }
+import ./sample { Channel }
 import ./scope { Bench, Settings }
-import ./units { seconds_text }
+import ./units { seconds_text, volts_text }
 
 const max_line_size = 4096
 
@@ -41,7 +42,16 @@ fn run(request: Command) -> Text {
   }
 }
 
-fn settings_text(settings: Settings) -> Text { "interval={seconds_text(settings.interval)}" }
+fn settings_text(settings: Settings) -> Text {
+  var text = "interval={seconds_text(settings.interval)}"
+  for channel in Channel.all {
+    range = settings.ranges[Int(channel)]
+    text.add(" range{channel.label}={volts_text(range.reach)}")
+    text.add(" center{channel.label}={volts_text(range.center)}")
+  }
+
+  text
+}
 
 // The listener calls this whenever a connection ends, unless handle_connection returned normally.
 pub fn send_goodbye(socket: net.Conn, reason: listener.EndReason) {

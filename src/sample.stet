@@ -1,0 +1,39 @@
+// The converter, which turns a voltage into a sample.
+import ./units { Microvolts }
+
+pub table Channel | label: Str {
+  one             | "1"
+  two             | "2"
+}
+
+// A clipped sample has no voltage, so nothing can use the edge of the range in its place.
+pub type Sample = volts(i32) | over | under
+
+// The converter has this many steps on each side of the range's center.
+const steps = 1000
+
+// How far a range reaches on each side of its center: whole millivolts, from 10 mV to 100 V.
+pub type Reach = Int where 10_000 <= it <= 100_000_000 and it % steps == 0
+
+pub data Range { reach: Reach = 5_000_000, center: Microvolts = 0 }
+
+pub fn Range.step(self) -> Int { @reach / steps }
+
+pub fn Range.covers(self, voltage: Int) -> Bool { @center - @reach <= voltage <= @center + @reach }
+
+pub fn Range.digitize(self, voltage: Int) -> Sample {
+  claim (result is :over) == (voltage > @center + @reach)
+  claim (result is :under) == (voltage < @center - @reach)
+
+  // Any other sample is the voltage, to within half a step.
+  claim if @center - @reach <= voltage <= @center + @reach {
+    result is :volts(reading) and 2000 * (reading - voltage).abs() <= @reach
+  }
+
+  bottom = @center - @reach
+  if voltage < bottom { return :under }
+  if voltage > @center + @reach { return :over }
+  step = @step()
+  rounded = voltage - bottom + step / 2
+  :volts(i32(bottom + rounded - rounded % step))
+}
