@@ -9,6 +9,9 @@ pub table Channel | label: Str {
 // A clipped sample has no voltage, so nothing can use the edge of the range in its place.
 pub type Sample = volts(i32) | over | under
 
+// What the two channels read at one moment.
+pub type Frame = [Sample; 2]
+
 // The converter has this many steps on each side of the range's center.
 const steps = 1000
 
