@@ -44,3 +44,7 @@ pub fn missing(name: Str) -> never fails BadArgument { refuse("{name} is missing
 pub fn Named.volts(edit self, name: Str) -> Microvolts? {
   volts(name, try @unread.swap_remove(name))
 }
+
+pub fn Named.time(edit self, name: Str) -> Nanoseconds? {
+  time(name, try @unread.swap_remove(name))
+}

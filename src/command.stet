@@ -2,6 +2,7 @@
 import ./arguments { refuse }
 import ./sample { Range, Reach }
 import ./scope { Change, Interval }
+import ./signal_command
 
 pub type Command = settings | change(Change)
 
@@ -18,6 +19,10 @@ pub fn parse(line: [u8]) -> Command? {
     }
     "interval" => :change(parse_interval(rest))
     "range" => :change(parse_range(rest))
+    "signal" => {
+      [channel, kind, ..] = rest else refuse("usage: SIGNAL channel shape ...")
+      :change(:shape(arguments.channel(channel), signal_command.parse_shape(kind, rest[2..])))
+    }
     else => none
   }
 }

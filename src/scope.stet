@@ -4,6 +4,7 @@ must only panic explicitly
 
 import ./input { Input }
 import ./sample { Channel, Range }
+import ./shape { Shape }
 
 pub shared port Bench = Scope { settings, apply }
 
@@ -11,7 +12,7 @@ pub shared port Bench = Scope { settings, apply }
 pub type Interval = Int where 1 <= it <= 1_000_000
 
 pub data Settings { interval: Interval, ranges: [Range; 2] }
-pub type Change = interval(Interval) | range(Channel, Range)
+pub type Change = interval(Interval) | range(Channel, Range) | shape(Channel, Shape)
 
 pub type Scope { interval: Interval = 10_000, inputs: [Input; 2] = [Input.new(), Input.new()] }
 
@@ -25,5 +26,6 @@ pub fn Scope.apply(edit self, change: Change) {
   match change {
     :interval(interval) => @interval = interval
     :range(channel, range) => @inputs[Int(channel)].range = range
+    :shape(channel, shape) => @inputs[Int(channel)].shape = shape
   }
 }

@@ -1,0 +1,80 @@
+// A waveform that repeats forever, before noise and glitches are added to it.
+import math { tau }
+import ./units { Microvolts, Nanoseconds }
+
+// Nanoseconds on the signals' own clock, which starts with the server.
+pub type Time = Int where it >= 0
+
+pub type Period = Nanoseconds where it >= 1
+
+pub data Point { time: Nanoseconds, level: Microvolts }
+
+// Straight lines between points. The last point's time is the period, and two points at the same
+// time make a jump.
+pub data Lines { points: List<Point> } where is_one_period(points)
+
+pub data Sine { low: Microvolts, high: Microvolts, period: Period } where low <= high
+
+pub type Shape = lines(Lines) | sine(Sine)
+
+pub fn is_one_period(points: [Point]) -> Bool {
+  points.size >= 2
+    and points[0].time == 0
+    and points[points.size - 1].time > 0
+    and every i in 1..points.size { points[i - 1].time <= points[i].time }
+}
+
+pub fn dc(level: Microvolts) -> Shape {
+  :lines(Lines { points: [Point { time: 0, level }, Point { time: 1, level }] })
+}
+
+// As on a signal generator, `width` is at half height, and `rise` and `fall` are from 10% to 90%.
+pub data Pulse {
+  low: Microvolts,
+  high: Microvolts,
+  period: Period,
+  width: Nanoseconds,
+  rise: Nanoseconds = 0,
+  fall: Nanoseconds = 0,
+}
+
+// Returns none if the edges don't fit in the pulse, or the pulse doesn't fit in its period.
+pub fn Pulse.shape(self) -> Shape? {
+  top_start = try Nanoseconds.of(@rise * 5 / 4)
+  fall_ramp = @fall * 5 / 4
+  top_end = try Nanoseconds.of(@width + (top_start - fall_ramp) / 2)
+  pulse_end = try Nanoseconds.of(top_end + fall_ramp)
+  points: List<Point> = [
+    Point { time: 0, level: @low },
+    Point { time: top_start, level: @high },
+    Point { time: top_end, level: @high },
+    Point { time: pulse_end, level: @low },
+    Point { time: @period, level: @low },
+  ]
+  if is_one_period(points) { :lines(Lines { points }) } else { none }
+}
+
+pub fn Shape.level(self, time: Time) -> Microvolts {
+  match self {
+    :lines(lines) => lines.level(time)
+    :sine(sine) => sine.level(time)
+  }
+}
+
+fn Lines.period(self) -> Period { @points[@points.size - 1].time }
+
+fn Lines.level(self, time: Time) -> Microvolts {
+  phase = time % @period()
+  next = @points.partition_point(point => point.time <= phase)
+  from = @points[next - 1]
+  to = @points[next]
+  climb = i128(to.level - from.level) * (phase - from.time) / (to.time - from.time)
+  from.level + Int(climb)
+}
+
+// It starts at its middle, on the way up.
+fn Sine.level(self, time: Time) -> Microvolts {
+  swing = @high - @low
+  height = (1.0 + (tau * F64(time % @period) / F64(@period)).sin()) / 2.0
+  @low + (height * F64(swing)).round().to_int_clamped(0, swing)
+}
