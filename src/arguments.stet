@@ -18,6 +18,10 @@ pub fn channel(text: Str) -> Channel {
   Channel.all.first_where(each => each.label == text) else refuse("the channel must be 1 or 2")
 }
 
+pub fn id(text: Str) -> Int {
+  text.to_int() else refuse("an id is the number that ARM returned")
+}
+
 // The `name=value` words of a command that haven't been read yet.
 pub type Named { unread: Map<Text, Text> }
 
@@ -47,4 +51,9 @@ pub fn Named.volts(edit self, name: Str) -> Microvolts? {
 
 pub fn Named.time(edit self, name: Str) -> Nanoseconds? {
   time(name, try @unread.swap_remove(name))
+}
+
+pub fn Named.integer(edit self, name: Str) -> Int? {
+  text = try @unread.swap_remove(name)
+  text.to_int() else refuse("{name} must be a whole number")
 }

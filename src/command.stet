@@ -1,10 +1,12 @@
 // Turns a line into a command whose values are all in range.
-import ./arguments { refuse }
+import ./arguments { Named, missing, refuse }
+import ./capture { Interval }
+import ./memory { Length, max_samples }
 import ./sample { Range, Reach }
-import ./scope { Change, Interval }
+import ./scope { Change }
 import ./signal_command
 
-pub type Command = settings | change(Change)
+pub type Command = settings | change(Change) | arm(Length) | status(id: Int) | abort(id: Int)
 
 // Returns none if the line doesn't begin with a command's name.
 pub fn parse(line: [u8]) -> Command? {
@@ -23,6 +25,9 @@ pub fn parse(line: [u8]) -> Command? {
       [channel, kind, ..] = rest else refuse("usage: SIGNAL channel shape ...")
       :change(:shape(arguments.channel(channel), signal_command.parse_shape(kind, rest[2..])))
     }
+    "arm" => parse_arm(rest)
+    "status" => :status(parse_id(rest, "usage: STATUS id"))
+    "abort" => :abort(parse_id(rest, "usage: ABORT id"))
     else => none
   }
 }
@@ -39,4 +44,25 @@ fn parse_range(words: [Str]) -> Change {
     else refuse("the range must be whole millivolts from 10mV to 100V")
   center = arguments.read_named(words[2..], named => named.volts("center") else 0)
   :range(arguments.channel(channel), Range { reach, center })
+}
+
+fn parse_arm(words: [Str]) -> Command {
+  ["now", ..] = words else refuse("usage: ARM NOW before= after=")
+  :arm(arguments.read_named(words[1..], read_length))
+}
+
+fn read_length(edit named: Named) -> Length {
+  before = named.integer("before") else missing("before")
+  after = named.integer("after") else missing("after")
+  if before < 0 or after < 0 { refuse("before and after can't be negative") }
+  if after >= max_samples - before {
+    refuse("the memory holds {max_samples} samples, including the trigger's")
+  }
+
+  Length { before, after }
+}
+
+fn parse_id(words: [Str], usage: Str) -> Int {
+  [text] = words else refuse(usage)
+  arguments.id(text)
 }

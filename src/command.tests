@@ -33,3 +33,11 @@ test "points have to run from 0 to the period" {
   points = each("", "0:0", "0:0 0:1", "1:0 2:1", "0:0 2:1 1:0")
   expect complaint("SIGNAL 1 POINTS {points}").starts_with("the points must be in order")
 }
+
+test "a capture has to fit in the memory" {
+  expect complaint("ARM NOW before=50000 after=49999") == "nothing"
+  expect complaint("ARM NOW before=50000 after=50000").starts_with("the memory holds 100000")
+  expect complaint("ARM NOW before={Int.max_value()} after=1").starts_with("the memory holds")
+  expect complaint("ARM NOW before=-1 after=5") == "before and after can't be negative"
+  expect complaint("ARM NOW before=1") == "after is missing"
+}

@@ -16,7 +16,7 @@ data Options is cli.Cli {
 // The exit code is 2 for a bad option, and 1 for any other failure.
 fn main() {
   Options { listen: address } = cli.read<Options>("scope")
-  with Bench = Scope.new() {
+  with Bench = Scope.new(Clock.monotonic()) {
     has_listened = listener.serve(
       address.host,
       address.port,
@@ -24,7 +24,12 @@ fn main() {
       port => Console.line("listening on {address.line_with_port(port)}"),
       connection => talk.handle_connection(edit connection),
       talk.send_goodbye,
+      background: keep_sampling,
     )
     if not has_listened { tasks.quit(1) }
   }
+}
+
+fn keep_sampling() {
+  while tasks.sleep(10ms) is :woke { Bench.catch_up(Clock.monotonic()) }
 }

@@ -1,5 +1,6 @@
 // These tests run the real main on a simulated network and clock.
-import server/scenarios { checkpoint, send_sigterm, write_bytes, write_bytes_until }
+import tasks
+import server/scenarios { checkpoint, send_sigterm, wait, write_bytes, write_bytes_until }
 
 fn with_server(scenario: fn()) {
   scenarios.run(main, settings: ["--listen", "127.0.0.1:8090"], scenario)
@@ -40,6 +41,69 @@ test "a bad argument changes nothing, and leaves the connection open" with scena
     expect ask("RANGE 1 1V center=1 center=2") == "ERR argument center is given twice"
     expect ask("RANGE 1 1V é") == "ERR argument expected name=value, and not %C3%A9"
     expect ask("SETTINGS") == settings
+  })
+}
+
+test "an acquisition takes as long as its samples do" with scenarios {
+  with_server(() => {
+    expect ask("INTERVAL 1ms") == "OK"
+    expect ask("ARM NOW before=1000 after=2000") == "OK 1"
+    wait(500ms)
+    expect ask("STATUS 1") == "OK filling"
+    wait(2s)
+    expect ask("STATUS 1") == "OK triggered"
+    wait(600ms)
+    expect ask("STATUS 1").starts_with("OK done before=1000 after=2000 interval=0.001 range1=5")
+  })
+}
+
+test "nobody can change the settings until the acquisition has ended" with scenarios {
+  with_server(() => {
+    expect ask("ARM NOW before=99999 after=0") == "OK 1"
+    for line in ["RANGE 2 1V", "INTERVAL 1ms", "ARM NOW before=0 after=0"] {
+      expect ask_as("other", line) == "ERR busy acquisition 1 is running"
+    }
+
+    expect ask_as("other", "SIGNAL 1 DC 1V") == "OK"
+    expect ask_as("other", "ABORT 1") == "OK aborted requested"
+    expect ask("STATUS 1") == "OK aborted requested"
+    expect ask_as("other", "RANGE 2 1V") == "OK"
+  })
+}
+
+test "a late abort harms neither its capture nor the next acquisition" with scenarios {
+  with_server(() => {
+    expect ask("ARM NOW before=0 after=0") == "OK 1"
+    wait(1ms)
+    expect ask("ARM NOW before=99999 after=0") == "OK 2"
+    expect ask("ABORT 1").starts_with("OK done")
+    expect ask("ABORT 3") == "ERR unknown no acquisition has that id"
+    expect ask("STATUS 2") == "OK filling"
+  })
+}
+
+test "the last 16 acquisitions are kept" with scenarios {
+  with_server(() => {
+    for id in 1..=17 {
+      expect ask("ARM NOW before=0 after=0") == "OK {id}"
+      wait(1ms)
+    }
+
+    expect ask("STATUS 1") == "ERR expired only the last 16 acquisitions are kept"
+    expect ask("STATUS 2").starts_with("OK done")
+    expect ask("STATUS 0").starts_with("ERR unknown")
+  })
+}
+
+test "of clients that arm at once, just one succeeds" with scenarios {
+  with_server(() => {
+    expect ask("INTERVAL 1ms") == "OK"
+    replies = simulate(
+      only: [],
+      () => tasks.map_index(3, i => ask_as("client-{i}", "ARM NOW before=99999 after=0")),
+    )
+    busy = "ERR busy acquisition 1 is running"
+    expect replies.sorted() == [busy, busy, "OK 1"]
   })
 }
 

@@ -2,30 +2,133 @@
 // server, so the guards are proved here and in all that this imports.
 must only panic explicitly
 
+import ./capture { Capture, Interval, Settings }
 import ./input { Input }
-import ./sample { Channel, Range }
-import ./shape { Shape }
+import ./memory { Length, Memory, Stage }
+import ./pace { Pace }
+import ./sample { Channel, Frame, Range }
+import ./shape { Shape, Time }
 
-pub shared port Bench = Scope { settings, apply }
+pub shared port Bench = Scope { catch_up, settings, apply, arm, abort, progress }
 
-// The time between samples, in nanoseconds.
-pub type Interval = Int where 1 <= it <= 1_000_000
+// How many ended acquisitions can still be asked about.
+pub const max_kept = 16
 
-pub data Settings { interval: Interval, ranges: [Range; 2] }
 pub type Change = interval(Interval) | range(Channel, Range) | shape(Channel, Shape)
 
-pub type Scope { interval: Interval = 10_000, inputs: [Input; 2] = [Input.new(), Input.new()] }
+// A signal is the device under test, which a script may stimulate while the scope watches.
+table Change.is_setting(self) -> Bool {
+  :interval(_) or :range(_, _) => true
+  :shape(_, _)                 => false
+}
 
-pub fn Scope.new() -> Scope { Scope {} }
+pub type Refusal = busy(id: Int) | unknown | expired
+
+pub type AbortReason = requested
+pub type Progress = running(Stage) | captured(Frozen<Capture>) | aborted(AbortReason)
+
+data Acquisition { id: Int, settings: Settings, memory: Memory }
+data Ended { id: Int, progress: Progress }
+
+pub type Scope {
+  pace: Pace,
+  time: Time = 0,
+  interval: Interval = 10_000,
+  inputs: [Input; 2] = [Input.new(), Input.new()],
+  last_id: Size = 0,
+  running: Acquisition? = none,
+  ended: List<Ended> = [],
+}
+  // An acquisition has the same settings for as long as it runs.
+  claim if @running is some(acquisition) {
+    acquisition.settings.interval == @interval
+      and acquisition.settings.ranges[0] == @inputs[0].range
+      and acquisition.settings.ranges[1] == @inputs[1].range
+  }
+  claim if @running is some(acquisition) { acquisition.memory.stage() is not :done }
+
+  // No id is used twice, and each capture is kept under its own.
+  claim if @running is some(acquisition) {
+    acquisition.id == @last_id and every each in @ended { each.id < acquisition.id }
+  }
+  claim every each in @ended { each.id <= @last_id }
+  claim every each in @ended {
+    if each.progress is :captured(capture) { capture.id == each.id }
+  }
+
+pub fn Scope.new(now: MonotonicTime) -> Scope { Scope { pace: Pace.new(now) } }
 
 pub fn Scope.settings(self) -> Settings {
   Settings { interval: @interval, ranges: [@inputs[0].range, @inputs[1].range] }
 }
 
-pub fn Scope.apply(edit self, change: Change) {
+pub fn Scope.apply(edit self, change: Change) fails Refusal {
+  claim fails == (change.is_setting() and old @running is not none)
+
+  if change.is_setting() and @running is some(acquisition) { fail Refusal.busy(acquisition.id) }
   match change {
     :interval(interval) => @interval = interval
     :range(channel, range) => @inputs[Int(channel)].range = range
     :shape(channel, shape) => @inputs[Int(channel)].shape = shape
   }
+}
+
+// Starts an acquisition with an empty memory, and returns its id.
+pub fn Scope.arm(edit self, length: Length) -> Int fails Refusal {
+  claim if succeeds {
+    result == old @last_id + 1
+      and @running is some(acquisition)
+      and acquisition.id == result
+      and acquisition.memory.length == length
+      and acquisition.memory.seen.is_empty()
+  }
+
+  if @running is some(acquisition) { fail Refusal.busy(acquisition.id) }
+  @last_id += 1
+  @running = Acquisition { id: @last_id, settings: @settings(), memory: Memory.new(length) }
+  @last_id
+}
+
+// Stops this acquisition, unless it has already ended.
+pub fn Scope.abort(edit self, id: Int) {
+  if @running?.id == id { @abort_for(:requested) }
+}
+
+pub fn Scope.progress(self, id: Int) -> Progress fails Refusal {
+  claim if succeeds and result is :captured(capture) { capture.id == id }
+
+  if @running is some(acquisition) and acquisition.id == id {
+    return :running(acquisition.memory.stage())
+  }
+
+  if @ended.first_where(each => each.id == id) is some(ended) { return ended.progress }
+  fail if 1 <= id <= @last_id { Refusal.expired } else { Refusal.unknown }
+}
+
+// Takes the samples that have come due.
+pub fn Scope.catch_up(edit self, now: MonotonicTime) {
+  due = @pace.take_due(now, @interval)
+  for _ in 0..due { @take_sample() }
+}
+
+fn Scope.take_sample(edit self) {
+  @time = @time.checked_add(@interval) else panic("the server has run for 292 years")
+  edit acquisition = @running else return
+  frame: Frame = [@inputs[0].sample(@time), @inputs[1].sample(@time)]
+  acquisition.memory.record(frame, true)
+  if acquisition.memory.stage() is :done {
+    capture = Capture.new(acquisition.id, acquisition.settings, acquisition.memory)
+    keep(edit @ended, Ended { id: acquisition.id, progress: :captured(Frozen.of(capture)) })
+    @running = none
+  }
+}
+
+fn Scope.abort_for(edit self, reason: AbortReason) {
+  acquisition = @running.take() else return
+  keep(edit @ended, Ended { id: acquisition.id, progress: :aborted(reason) })
+}
+
+fn keep(edit kept: List<Ended>, take ended: Ended) {
+  if kept.size >= max_kept { kept.remove(0) }
+  kept.push(ended)
 }

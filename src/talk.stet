@@ -3,9 +3,8 @@ import net
 import tasks
 import server/listener
 import ./command { Command }
-import ./sample { Channel }
-import ./scope { Bench, Settings }
-import ./units { seconds_text, volts_text }
+import ./reply
+import ./scope { Bench }
 
 const max_line_size = 4096
 
@@ -28,29 +27,28 @@ pub fn handle_connection(edit connection: listener.Connection) {
 
     // This closes the connection, since the client may be speaking some other protocol.
     request = parsed else return connection.send("ERR command there's no such command\n")
-    connection.send("{run(request)}\n")
+    answer = run(request) catch refusal { reply.refusal(refusal) }
+    connection.send("{answer}\n")
   }
 }
 
 fn run(request: Command) -> Text {
+  // The samples that were due before this command mustn't be affected by it.
+  Bench.catch_up(Clock.monotonic())
+
   match request {
-    :settings => "OK {settings_text(Bench.settings())}"
+    :settings => reply.settings(Bench.settings())
     :change(change) => {
       Bench.apply(change)
       "OK"
     }
+    :arm(length) => "OK {Bench.arm(length)}"
+    :status(id) => reply.progress(Bench.progress(id))
+    :abort(id) => {
+      Bench.abort(id)
+      reply.progress(Bench.progress(id))
+    }
   }
-}
-
-fn settings_text(settings: Settings) -> Text {
-  var text = "interval={seconds_text(settings.interval)}"
-  for channel in Channel.all {
-    range = settings.ranges[Int(channel)]
-    text.add(" range{channel.label}={volts_text(range.reach)}")
-    text.add(" center{channel.label}={volts_text(range.center)}")
-  }
-
-  text
 }
 
 // The listener calls this whenever a connection ends, unless handle_connection returned normally.
