@@ -1,6 +1,6 @@
 // What a finished acquisition leaves. It never changes afterward.
 import ./memory { Length, Memory }
-import ./sample { Frame, Range }
+import ./sample { Channel, Frame, Range, Sample }
 
 // The time between samples, in nanoseconds.
 pub type Interval = Int where 1 <= it <= 1_000_000
@@ -22,4 +22,36 @@ pub fn Capture.new(id: Int, settings: Settings, memory: Memory) -> Capture {
 
   frames = List.filled_by(memory.frames.size, i => memory.frames[i])
   Capture { id, settings, length: memory.length, frames }
+}
+
+// Part of one channel. Positions count samples from the trigger, and include both ends. An end
+// that's left out is the capture's own.
+pub data Window { channel: Channel, from: Int? = none, to: Int? = none }
+
+pub data OutsideCapture { length: Length }
+
+// The samples of a window. `first` is the position of the first one.
+pub data Trace { first: Int, interval: Interval, samples: List<Sample> }
+
+pub fn Capture.trace(self, window: Window) -> Trace fails OutsideCapture {
+  spec from = window.from else -@length.before
+  spec to = window.to else @length.after
+  claim succeeds == (-@length.before <= from <= to <= @length.after)
+  claim if succeeds {
+    result.first == from
+      and result.samples.size == to - from + 1
+      and every i, sample in result.samples {
+        sample == @frames[@length.before + from + i][Int(window.channel)]
+      }
+  }
+
+  first = window.from else -@length.before
+  last = window.to else @length.after
+  if not (-@length.before <= first <= last <= @length.after) {
+    fail OutsideCapture { length: @length }
+  }
+
+  frames = @frames[@length.before + first..@length.before + last + 1]
+  samples = frames.map(frame => frame[Int(window.channel)])
+  Trace { first, interval: @settings.interval, samples }
 }

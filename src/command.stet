@@ -1,12 +1,18 @@
 // Turns a line into a command whose values are all in range.
 import ./arguments { Named, missing, refuse }
-import ./capture { Interval }
+import ./capture { Interval, Window }
 import ./memory { Length, max_samples }
 import ./sample { Range, Reach }
 import ./scope { Change }
 import ./signal_command
 
-pub type Command = settings | change(Change) | arm(Length) | status(id: Int) | abort(id: Int)
+pub type Command =
+  | settings
+  | change(Change)
+  | arm(Length)
+  | status(id: Int)
+  | abort(id: Int)
+  | fetch(id: Int, window: Window)
 
 // Returns none if the line doesn't begin with a command's name.
 pub fn parse(line: [u8]) -> Command? {
@@ -28,6 +34,10 @@ pub fn parse(line: [u8]) -> Command? {
     "arm" => parse_arm(rest)
     "status" => :status(parse_id(rest, "usage: STATUS id"))
     "abort" => :abort(parse_id(rest, "usage: ABORT id"))
+    "fetch" => {
+      [id, channel, ..] = rest else refuse("usage: FETCH id channel [from=] [to=]")
+      :fetch(arguments.id(id), parse_window(channel, rest[2..]))
+    }
     else => none
   }
 }
@@ -65,4 +75,9 @@ fn read_length(edit named: Named) -> Length {
 fn parse_id(words: [Str], usage: Str) -> Int {
   [text] = words else refuse(usage)
   arguments.id(text)
+}
+
+fn parse_window(channel: Str, words: [Str]) -> Window {
+  (from, to) = arguments.read_named(words, named => (named.integer("from"), named.integer("to")))
+  Window { channel: arguments.channel(channel), from, to }
 }

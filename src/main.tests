@@ -14,6 +14,27 @@ fn ask_as(client: Str, line: Str) -> Text {
 
 fn ask(line: Str) -> Text { ask_as("script", line) }
 
+fn set_up(lines: [Str]) {
+  for line in lines { expect ask(line) == "OK" }
+}
+
+// Arms the scope, polls until it's done, and returns the acquisition's id.
+fn acquire(arm: Str) -> Text {
+  id = ask(arm).trim_prefix("OK ")
+  for _ in 0..100 {
+    wait(20ms)
+    if ask("STATUS {id}").starts_with("OK done") { return id }
+  }
+
+  panic("{arm} didn't finish: {id}")
+}
+
+// Returns just the samples of a FETCH's reply.
+fn fetch(request: Str) -> Text {
+  reply = ask("FETCH {request}")
+  reply.cut_text("samples=").1 else reply
+}
+
 test "clients share the settings" with scenarios {
   with_server(() => {
     expect ask("SETTINGS").starts_with("OK interval=0.00001")
@@ -92,6 +113,45 @@ test "the last 16 acquisitions are kept" with scenarios {
     expect ask("STATUS 1") == "ERR expired only the last 16 acquisitions are kept"
     expect ask("STATUS 2").starts_with("OK done")
     expect ask("STATUS 0").starts_with("ERR unknown")
+  })
+}
+
+test "a capture holds consecutive samples, and a window picks some by position" with scenarios {
+  with_server(() => {
+    set_up(["INTERVAL 1ms", "SIGNAL 2 POINTS 0:0 1:5"])  // This climbs 5 mV with each sample.
+    id = acquire("ARM NOW before=2 after=3")
+    expect ask("FETCH {id} 1") == "OK from=-2 count=6 interval=0.001 samples=0,0,0,0,0,0"
+
+    ramp = fetch("{id} 2").split(',').list()
+    millivolts = ramp.map(text => ((text.to_float() else panic("a number")) * 1000.0).round())
+    expect millivolts == List.filled_by(6, i => millivolts[0] + 5.0 * F64(i))
+    expect fetch("{id} 2 from=0 to=0") == ramp[2]
+    expect fetch("{id} 2 to=-1") == ramp[..2].join(",")
+    for window in ["from=-3", "to=4", "from=1 to=0"] {
+      expect fetch("{id} 2 {window}") == "ERR argument from and to must be in order, from -2 to 3"
+    }
+  })
+}
+
+test "a capture outlasts new settings, and clipped samples have no voltage" with scenarios {
+  with_server(() => {
+    set_up(["SIGNAL 1 DC 6V", "SIGNAL 2 DC -6V"])
+    clipped = acquire("ARM NOW before=1 after=0")
+    set_up(["RANGE 1 10V", "INTERVAL 1ms"])
+    whole = acquire("ARM NOW before=1 after=0")
+    expect ask("FETCH {clipped} 1") == "OK from=-1 count=2 interval=0.00001 samples=over,over"
+    expect fetch("{clipped} 2") == "under,under"
+    expect fetch("{whole} 1") == "6,6"
+  })
+}
+
+test "a script that reads too early isn't given the previous capture" with scenarios {
+  with_server(() => {
+    expect acquire("ARM NOW before=0 after=0") == "1"
+    expect ask("ARM NOW before=0 after=99999") == "OK 2"
+    expect fetch("2 1") == "ERR unfinished the acquisition is still running"
+    expect ask("ABORT 2") == "OK aborted requested"
+    expect fetch("2 1") == "ERR aborted the acquisition left no capture"
   })
 }
 

@@ -1,6 +1,6 @@
 // Words the replies.
-import ./capture { Settings }
-import ./sample { Channel }
+import ./capture { OutsideCapture, Settings, Trace }
+import ./sample { Channel, Sample }
 import ./scope { Progress, Refusal, max_kept }
 import ./units { seconds_text, volts_text }
 
@@ -17,11 +17,37 @@ pub fn progress(current: Progress) -> Text {
   }
 }
 
+pub fn samples(trace: Trace) -> Text {
+  var text = "OK from={trace.first} count={trace.samples.size}"
+  text.add(" interval={seconds_text(trace.interval)} samples=")
+  for index, sample in trace.samples {
+    if index > 0 { text.push(',') }
+    text.add(sample_text(sample))
+  }
+
+  text
+}
+
+fn sample_text(sample: Sample) -> Text {
+  match sample {
+    :volts(reading) => volts_text(reading)
+    :over => "over"
+    :under => "under"
+  }
+}
+
+pub fn outside_capture(failure: OutsideCapture) -> Text {
+  length = failure.length
+  "ERR argument from and to must be in order, from {-length.before} to {length.after}"
+}
+
 pub fn refusal(reason: Refusal) -> Text {
   match reason {
     :busy(id) => "ERR busy acquisition {id} is running"
     :unknown => "ERR unknown no acquisition has that id"
     :expired => "ERR expired only the last {max_kept} acquisitions are kept"
+    :unfinished => "ERR unfinished the acquisition is still running"
+    :aborted => "ERR aborted the acquisition left no capture"
   }
 }
 

@@ -9,7 +9,7 @@ import ./pace { Pace }
 import ./sample { Channel, Frame, Range }
 import ./shape { Shape, Time }
 
-pub shared port Bench = Scope { catch_up, settings, apply, arm, abort, progress }
+pub shared port Bench = Scope { catch_up, settings, apply, arm, abort, progress, capture }
 
 // How many ended acquisitions can still be asked about.
 pub const max_kept = 16
@@ -22,7 +22,7 @@ table Change.is_setting(self) -> Bool {
   :shape(_, _)                 => false
 }
 
-pub type Refusal = busy(id: Int) | unknown | expired
+pub type Refusal = busy(id: Int) | unknown | expired | unfinished | aborted
 
 pub type AbortReason = requested
 pub type Progress = running(Stage) | captured(Frozen<Capture>) | aborted(AbortReason)
@@ -103,6 +103,17 @@ pub fn Scope.progress(self, id: Int) -> Progress fails Refusal {
 
   if @ended.first_where(each => each.id == id) is some(ended) { return ended.progress }
   fail if 1 <= id <= @last_id { Refusal.expired } else { Refusal.unknown }
+}
+
+pub fn Scope.capture(self, id: Int) -> Frozen<Capture> fails Refusal {
+  claim if succeeds { result.id == id }
+  claim if @running?.id == id { fails }
+
+  match @progress(id) {
+    :captured(capture) => capture
+    :running(_) => fail Refusal.unfinished
+    :aborted(_) => fail Refusal.aborted
+  }
 }
 
 // Takes the samples that have come due.

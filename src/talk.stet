@@ -2,16 +2,20 @@
 import net
 import tasks
 import server/listener
+import ./capture { OutsideCapture }
 import ./command { Command }
 import ./reply
-import ./scope { Bench }
+import ./scope { Bench, Refusal }
 
 const max_line_size = 4096
+
+// Enough for a copy of the longest trace, and for its text.
+const trace_memory = 4 << 20
 
 pub const options: listener.Options = listener.Options {
   shutdown_timeout: 4s,
   files_per_connection: 0,
-  limits: tasks.Limits { cpu: :per_slice(10s), memory: (1 << 20) + 16 * max_line_size },
+  limits: tasks.Limits { cpu: :per_slice(10s), memory: 4 * trace_memory },
 }
 
 pub fn handle_connection(edit connection: listener.Connection) {
@@ -27,8 +31,17 @@ pub fn handle_connection(edit connection: listener.Connection) {
 
     // This closes the connection, since the client may be speaking some other protocol.
     request = parsed else return connection.send("ERR command there's no such command\n")
-    answer = run(request) catch refusal { reply.refusal(refusal) }
-    connection.send("{answer}\n")
+    if request is :fetch(_, _) { connection.reserve_memory(trace_memory) }
+    connection.send(answer(request) + "\n")
+  }
+}
+
+fn answer(request: Command) -> Text {
+  run(request) catch e {
+    match e {
+      Refusal(refusal) => reply.refusal(refusal)
+      OutsideCapture(failure) => reply.outside_capture(failure)
+    }
   }
 }
 
@@ -48,6 +61,7 @@ fn run(request: Command) -> Text {
       Bench.abort(id)
       reply.progress(Bench.progress(id))
     }
+    :fetch(id, window) => reply.samples(Bench.capture(id).trace(window))
   }
 }
 
