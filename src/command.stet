@@ -1,15 +1,15 @@
 // Turns a line into a command whose values are all in range.
-import ./arguments { Named, missing, refuse }
+import ./arguments { refuse }
+import ./arm_command
 import ./capture { Interval, Window }
-import ./memory { Length, max_samples }
 import ./sample { Range, Reach }
-import ./scope { Change }
+import ./scope { Change, Plan }
 import ./signal_command
 
 pub type Command =
   | settings
   | change(Change)
-  | arm(Length)
+  | arm(Plan)
   | status(id: Int)
   | abort(id: Int)
   | fetch(id: Int, window: Window)
@@ -31,7 +31,7 @@ pub fn parse(line: [u8]) -> Command? {
       [channel, kind, ..] = rest else refuse("usage: SIGNAL channel shape ...")
       :change(:shape(arguments.channel(channel), signal_command.parse_shape(kind, rest[2..])))
     }
-    "arm" => parse_arm(rest)
+    "arm" => :arm(arm_command.parse(rest))
     "status" => :status(parse_id(rest, "usage: STATUS id"))
     "abort" => :abort(parse_id(rest, "usage: ABORT id"))
     "fetch" => {
@@ -54,22 +54,6 @@ fn parse_range(words: [Str]) -> Change {
     else refuse("the range must be whole millivolts from 10mV to 100V")
   center = arguments.read_named(words[2..], named => named.volts("center") else 0)
   :range(arguments.channel(channel), Range { reach, center })
-}
-
-fn parse_arm(words: [Str]) -> Command {
-  ["now", ..] = words else refuse("usage: ARM NOW before= after=")
-  :arm(arguments.read_named(words[1..], read_length))
-}
-
-fn read_length(edit named: Named) -> Length {
-  before = named.integer("before") else missing("before")
-  after = named.integer("after") else missing("after")
-  if before < 0 or after < 0 { refuse("before and after can't be negative") }
-  if after >= max_samples - before {
-    refuse("the memory holds {max_samples} samples, including the trigger's")
-  }
-
-  Length { before, after }
 }
 
 fn parse_id(words: [Str], usage: Str) -> Int {

@@ -155,6 +155,38 @@ test "a script that reads too early isn't given the previous capture" with scena
   })
 }
 
+test "a script arms, waits until the scope is ready, and then stimulates" with scenarios {
+  with_server(() => {
+    expect ask("ARM EDGE 2 RISING level=1.5 before=3 after=2") == "OK 1"
+    set_up(["SIGNAL 1 DC 2V"])
+    wait(50ms)
+    expect ask("STATUS 1") == "OK waiting"
+    set_up(["SIGNAL 2 DC 3.3V"])
+    wait(50ms)
+    expect fetch("1 2") == "0,0,0,3.3,3.3,3.3"
+    expect fetch("1 1") == "2,2,2,2,2,2"
+  })
+}
+
+test "an edge that comes while the memory fills is passed over" with scenarios {
+  with_server(() => {
+    set_up(["INTERVAL 1ms", "SIGNAL 1 DC 3V"])
+    expect ask("ARM EDGE 1 FALLING level=1.5 before=1000 after=0") == "OK 1"
+    wait(100ms)
+    set_up(["SIGNAL 1 DC 0V"])
+    wait(2s)
+    expect ask("STATUS 1") == "OK waiting"
+  })
+}
+
+test "a trigger that couldn't work is refused" with scenarios {
+  with_server(() => {
+    expect ask("ARM EDGE 1 RISING level=6 before=0 after=0").starts_with("ERR conflict")
+    set_up(["RANGE 2 10V"])
+    expect ask("ARM EDGE 2 RISING level=6 before=0 after=0") == "OK 1"
+  })
+}
+
 test "of clients that arm at once, just one succeeds" with scenarios {
   with_server(() => {
     expect ask("INTERVAL 1ms") == "OK"

@@ -8,6 +8,7 @@ import ./memory { Length, Memory, Stage }
 import ./pace { Pace }
 import ./sample { Channel, Frame, Range }
 import ./shape { Shape, Time }
+import ./trigger { Detector, Trigger }
 
 pub shared port Bench = Scope { catch_up, settings, apply, arm, abort, progress, capture }
 
@@ -22,12 +23,30 @@ table Change.is_setting(self) -> Bool {
   :shape(_, _)                 => false
 }
 
-pub type Refusal = busy(id: Int) | unknown | expired | unfinished | aborted
+// With no trigger, the scope triggers as soon as it has enough samples.
+pub data Plan { trigger: Trigger?, length: Length }
+
+pub type Refusal = busy(id: Int) | level_outside_range | unknown | expired | unfinished | aborted
 
 pub type AbortReason = requested
 pub type Progress = running(Stage) | captured(Frozen<Capture>) | aborted(AbortReason)
 
-data Acquisition { id: Int, settings: Settings, memory: Memory }
+data Acquisition { id: Int, settings: Settings, detector: Detector?, memory: Memory }
+
+// The detector also watches while the memory fills, so a pulse may begin before the scope is ready.
+fn Acquisition.record(edit self, frame: Frame) {
+  proved require @memory.stage() is not :done
+  claim @memory.seen == old @memory.seen + [frame]
+
+  is_event = if edit @detector is some(detector) {
+    detector.watch(frame[Int(detector.trigger.channel)])
+  } else {
+    true
+  }
+
+  @memory.record(frame, is_event)
+}
+
 data Ended { id: Int, progress: Progress }
 
 pub type Scope {
@@ -74,19 +93,32 @@ pub fn Scope.apply(edit self, change: Change) fails Refusal {
 }
 
 // Starts an acquisition with an empty memory, and returns its id.
-pub fn Scope.arm(edit self, length: Length) -> Int fails Refusal {
+pub fn Scope.arm(edit self, plan: Plan) -> Int fails Refusal {
   claim if succeeds {
     result == old @last_id + 1
       and @running is some(acquisition)
       and acquisition.id == result
-      and acquisition.memory.length == length
+      and acquisition.memory.length == plan.length
       and acquisition.memory.seen.is_empty()
   }
 
   if @running is some(acquisition) { fail Refusal.busy(acquisition.id) }
+  if plan.trigger is some(trigger) and @trigger_refusal(trigger) is some(reason) { fail reason }
   @last_id += 1
-  @running = Acquisition { id: @last_id, settings: @settings(), memory: Memory.new(length) }
+  @running = Acquisition {
+    id: @last_id,
+    settings: @settings(),
+    detector: plan.trigger.map(trigger => Detector.new(trigger)),
+    memory: Memory.new(plan.length),
+  }
+
   @last_id
+}
+
+// Says why a trigger couldn't work with the present settings.
+fn Scope.trigger_refusal(self, trigger: Trigger) -> Refusal? {
+  if not trigger.fits(@inputs[Int(trigger.channel)].range) { return :level_outside_range }
+  none
 }
 
 // Stops this acquisition, unless it has already ended.
@@ -126,7 +158,7 @@ fn Scope.take_sample(edit self) {
   @time = @time.checked_add(@interval) else panic("the server has run for 292 years")
   edit acquisition = @running else return
   frame: Frame = [@inputs[0].sample(@time), @inputs[1].sample(@time)]
-  acquisition.memory.record(frame, true)
+  acquisition.record(frame)
   if acquisition.memory.stage() is :done {
     capture = Capture.new(acquisition.id, acquisition.settings, acquisition.memory)
     keep(edit @ended, Ended { id: acquisition.id, progress: :captured(Frozen.of(capture)) })

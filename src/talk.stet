@@ -55,7 +55,7 @@ fn run(request: Command) -> Text {
       Bench.apply(change)
       "OK"
     }
-    :arm(length) => "OK {Bench.arm(length)}"
+    :arm(plan) => "OK {Bench.arm(plan)}"
     :status(id) => reply.progress(Bench.progress(id))
     :abort(id) => {
       Bench.abort(id)

@@ -1,0 +1,52 @@
+// Parses ARM.
+import ./arguments { Named, missing, refuse }
+import ./memory { Length, max_samples }
+import ./sample { Channel }
+import ./scope { Plan }
+import ./trigger { Event, Hysteresis, Polarity, Trigger }
+
+pub fn parse(words: [Str]) -> Plan {
+  match words {
+    ["now", ..] => Plan { trigger: none, length: arguments.read_named(words[1..], read_length) }
+    [kind, channel, direction, ..] => arguments.read_named(words[3..], named => {
+      trigger = read_trigger(edit named, kind, arguments.channel(channel), direction)
+      Plan { trigger, length: read_length(edit named) }
+    })
+    else => refuse("usage: ARM NOW ..., or ARM trigger channel direction ...")
+  }
+}
+
+fn read_trigger(edit named: Named, kind: Str, channel: Channel, direction: Str) -> Trigger {
+  event = read_event(kind)
+  polarity = parse_polarity(direction)
+  level = named.volts("level") else missing("level")
+  hysteresis =
+    Hysteresis.of(named.volts("hysteresis") else 0) else refuse("hysteresis can't be negative")
+  Trigger { channel, polarity, level, hysteresis, event }
+}
+
+fn read_event(kind: Str) -> Event {
+  match kind {
+    "edge" => :edge
+    else => refuse("the trigger must be NOW or EDGE")
+  }
+}
+
+fn parse_polarity(direction: Str) -> Polarity {
+  match direction {
+    "rising" | "positive" => :positive
+    "falling" | "negative" => :negative
+    else => refuse("the direction must be RISING, FALLING, POSITIVE or NEGATIVE")
+  }
+}
+
+fn read_length(edit named: Named) -> Length {
+  before = named.integer("before") else missing("before")
+  after = named.integer("after") else missing("after")
+  if before < 0 or after < 0 { refuse("before and after can't be negative") }
+  if after >= max_samples - before {
+    refuse("the memory holds {max_samples} samples, including the trigger's")
+  }
+
+  Length { before, after }
+}
