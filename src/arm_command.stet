@@ -3,7 +3,7 @@ import ./arguments { Named, missing, refuse }
 import ./memory { Length, max_samples }
 import ./sample { Channel }
 import ./scope { Plan }
-import ./trigger { Event, Hysteresis, Polarity, Trigger }
+import ./trigger { Event, Hysteresis, Polarity, Trigger, WidthLimits }
 
 pub fn parse(words: [Str]) -> Plan {
   match words {
@@ -17,18 +17,28 @@ pub fn parse(words: [Str]) -> Plan {
 }
 
 fn read_trigger(edit named: Named, kind: Str, channel: Channel, direction: Str) -> Trigger {
-  event = read_event(kind)
+  event = read_event(edit named, kind)
   polarity = parse_polarity(direction)
   level = named.volts("level") else missing("level")
   hysteresis =
     Hysteresis.of(named.volts("hysteresis") else 0) else refuse("hysteresis can't be negative")
+  if event is :runt(full) and polarity.sign * (full - level) <= 0 {
+    refuse("full must be past level, in the pulse's direction")
+  }
+
   Trigger { channel, polarity, level, hysteresis, event }
 }
 
-fn read_event(kind: Str) -> Event {
+fn read_event(edit named: Named, kind: Str) -> Event {
   match kind {
     "edge" => :edge
-    else => refuse("the trigger must be NOW or EDGE")
+    "width" => {
+      (longer, shorter) = (named.time("longer"), named.time("shorter"))
+      if longer is none and shorter is none { missing("longer or shorter") }
+      :width(WidthLimits { longer_than: longer else 0, shorter_than: shorter })
+    }
+    "runt" => :runt(named.volts("full") else missing("full"))
+    else => refuse("the trigger must be NOW, EDGE, WIDTH or RUNT")
   }
 }
 

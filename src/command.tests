@@ -41,3 +41,11 @@ test "a capture has to fit in the memory" {
   expect complaint("ARM NOW before=-1 after=5") == "before and after can't be negative"
   expect complaint("ARM NOW before=1") == "after is missing"
 }
+
+test "a trigger that makes no sense is refused" {
+  expect complaint("ARM WIDTH 1 POSITIVE level=1") == "longer or shorter is missing"
+  expect complaint("ARM RUNT 1 POSITIVE level=1 full=1").starts_with("full must be past level")
+  expect complaint("ARM RUNT 1 NEGATIVE level=1 full=2").starts_with("full must be past level")
+  expect complaint("ARM EDGE 1 RISING level=1 hysteresis=-1") == "hysteresis can't be negative"
+  expect complaint("ARM EDGE 1 RISING level=1 full=2 before=0 after=0") == "full doesn't apply here"
+}

@@ -179,9 +179,27 @@ test "an edge that comes while the memory fills is passed over" with scenarios {
   })
 }
 
+test "the width and runt triggers each pick their own pulse out of a train" with scenarios {
+  with_server(() => {
+    full = "0:3 50us:3 50us:0 100us:0"
+    narrow = "100us:3 120us:3 120us:0 200us:0"
+    runt = "200us:1.5 240us:1.5 240us:0 300us:0"
+    set_up(["SIGNAL 1 POINTS {full} {narrow} {runt}"])
+
+    id = acquire("ARM WIDTH 1 POSITIVE level=1 shorter=30us before=5 after=1")
+    expect fetch("{id} 1") == "0,0,0,3,3,0,0"
+    runt_id = acquire("ARM RUNT 1 POSITIVE level=1 full=2.5 before=5 after=1")
+    expect fetch("{runt_id} 1") == "0,1.5,1.5,1.5,1.5,0,0"
+    gap_id = acquire("ARM WIDTH 1 NEGATIVE level=1 longer=70us before=9 after=0")
+    expect fetch("{gap_id} 1") == "3,0,0,0,0,0,0,0,0,1.5"
+  })
+}
+
 test "a trigger that couldn't work is refused" with scenarios {
   with_server(() => {
     expect ask("ARM EDGE 1 RISING level=6 before=0 after=0").starts_with("ERR conflict")
+    expect ask("ARM WIDTH 1 POSITIVE level=1 shorter=10us before=0 after=0")
+      == "ERR conflict no whole number of samples has that width"
     set_up(["RANGE 2 10V"])
     expect ask("ARM EDGE 2 RISING level=6 before=0 after=0") == "OK 1"
   })

@@ -45,6 +45,7 @@ pub fn refusal(reason: Refusal) -> Text {
   match reason {
     :busy(id) => "ERR busy acquisition {id} is running"
     :level_outside_range => "ERR conflict the trigger's levels must be inside the channel's range"
+    :width_unresolved => "ERR conflict no whole number of samples has that width"
     :unknown => "ERR unknown no acquisition has that id"
     :expired => "ERR expired only the last {max_kept} acquisitions are kept"
     :unfinished => "ERR unfinished the acquisition is still running"

@@ -26,7 +26,14 @@ table Change.is_setting(self) -> Bool {
 // With no trigger, the scope triggers as soon as it has enough samples.
 pub data Plan { trigger: Trigger?, length: Length }
 
-pub type Refusal = busy(id: Int) | level_outside_range | unknown | expired | unfinished | aborted
+pub type Refusal =
+  | busy(id: Int)
+  | level_outside_range
+  | width_unresolved
+  | unknown
+  | expired
+  | unfinished
+  | aborted
 
 pub type AbortReason = requested
 pub type Progress = running(Stage) | captured(Frozen<Capture>) | aborted(AbortReason)
@@ -108,7 +115,7 @@ pub fn Scope.arm(edit self, plan: Plan) -> Int fails Refusal {
   @running = Acquisition {
     id: @last_id,
     settings: @settings(),
-    detector: plan.trigger.map(trigger => Detector.new(trigger)),
+    detector: plan.trigger.map(trigger => Detector.new(trigger, @interval)),
     memory: Memory.new(plan.length),
   }
 
@@ -118,6 +125,10 @@ pub fn Scope.arm(edit self, plan: Plan) -> Int fails Refusal {
 // Says why a trigger couldn't work with the present settings.
 fn Scope.trigger_refusal(self, trigger: Trigger) -> Refusal? {
   if not trigger.fits(@inputs[Int(trigger.channel)].range) { return :level_outside_range }
+  if trigger.event is :width(limits) and not limits.can_be_met(@interval) {
+    return :width_unresolved
+  }
+
   none
 }
 
