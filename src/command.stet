@@ -31,6 +31,14 @@ pub fn parse(line: [u8]) -> Command? {
       [channel, kind, ..] = rest else refuse("usage: SIGNAL channel shape ...")
       :change(:shape(arguments.channel(channel), signal_command.parse_shape(kind, rest[2..])))
     }
+    "noise" => {
+      [channel, peak] = rest else refuse("usage: NOISE channel volts")
+      :change(:noise(arguments.channel(channel), signal_command.parse_noise(peak)))
+    }
+    "glitch" => {
+      [channel, ..] = rest else refuse("usage: GLITCH channel every= width= height=")
+      :change(:glitches(arguments.channel(channel), signal_command.parse_glitches(rest[1..])))
+    }
     "arm" => :arm(arm_command.parse(rest))
     "status" => :status(parse_id(rest, "usage: STATUS id"))
     "abort" => :abort(parse_id(rest, "usage: ABORT id"))

@@ -24,6 +24,8 @@ test "a signal that makes no sense is refused" {
   expect complaint("SIGNAL 1 SINE high=-1 period=1") == "low can't be above high"
   expect complaint("SIGNAL 1 SINE high=1 period=1 rise=1ns") == "rise doesn't apply here"
   expect complaint("SIGNAL 1 PULSE high=1 period=1 width=2").ends_with("don't fit in the period")
+  expect complaint("NOISE 1 -1mV") == "the noise can't be negative"
+  expect complaint("GLITCH 1 every=1us width=2us height=1") == "width can't be more than every"
   expect complaint("SIGNAL 1 POINTS 0:0 1") == "a point is written time:volts"
   expect complaint("SIGNAL 1 POINTS 0:0{" 1:1".repeat(99)}") == "nothing"
   expect complaint("SIGNAL 1 POINTS 0:0{" 1:1".repeat(100)}") == "a signal may have 100 points"

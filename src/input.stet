@@ -1,9 +1,10 @@
 // A channel's input, and the signal that's plugged into it.
 import ./sample { Range, Sample }
-import ./shape { Shape, Time }
+import ./shape { Time }
+import ./signal { Signal }
 
-pub type Input { pub shape: Shape = shape.dc(0), pub range: Range = Range {} }
+pub type Input { pub signal: Signal, pub range: Range = Range {} }
 
-pub fn Input.new() -> Input { Input {} }
+pub fn Input.new(seed: u8) -> Input { Input { signal: Signal { seed } } }
 
-pub fn Input.sample(self, time: Time) -> Sample { @range.digitize(@shape.level(time)) }
+pub fn Input.sample(self, time: Time) -> Sample { @range.digitize(@signal.voltage(time)) }

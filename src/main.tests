@@ -195,6 +195,21 @@ test "the width and runt triggers each pick their own pulse out of a train" with
   })
 }
 
+test "a rare glitch is caught as a runt in a noisy signal, until it's turned off" with scenarios {
+  with_server(() => {
+    set_up(["NOISE 1 100mV", "GLITCH 1 every=50ms width=30us height=1.5V"])
+    arm = "ARM RUNT 1 POSITIVE level=1 full=2.5 before=4 after=0"
+    readings = fetch("{acquire(arm)} 1").split(',').filter_map(text => text.to_float())
+    expect readings.size == 5 and readings[1..4] != [1.5, 1.5, 1.5]
+    for i, clean in [0.0, 1.5, 1.5, 1.5, 0.0] { expect (readings[i] - clean).abs() < 0.101 }
+
+    set_up(["GLITCH 1 OFF"])
+    expect ask(arm) == "OK 2"
+    wait(300ms)
+    expect ask("STATUS 2") == "OK waiting"
+  })
+}
+
 test "a trigger that couldn't work is refused" with scenarios {
   with_server(() => {
     expect ask("ARM EDGE 1 RISING level=6 before=0 after=0").starts_with("ERR conflict")

@@ -8,6 +8,7 @@ import ./memory { Length, Memory, Stage }
 import ./pace { Pace }
 import ./sample { Channel, Frame, Range }
 import ./shape { Shape, Time }
+import ./signal { Glitches, Noise }
 import ./trigger { Detector, Trigger }
 
 pub shared port Bench = Scope { catch_up, settings, apply, arm, abort, progress, capture }
@@ -15,12 +16,17 @@ pub shared port Bench = Scope { catch_up, settings, apply, arm, abort, progress,
 // How many ended acquisitions can still be asked about.
 pub const max_kept = 16
 
-pub type Change = interval(Interval) | range(Channel, Range) | shape(Channel, Shape)
+pub type Change =
+  | interval(Interval)
+  | range(Channel, Range)
+  | shape(Channel, Shape)
+  | noise(Channel, Noise)
+  | glitches(Channel, Glitches?)
 
 // A signal is the device under test, which a script may stimulate while the scope watches.
 table Change.is_setting(self) -> Bool {
-  :interval(_) or :range(_, _) => true
-  :shape(_, _)                 => false
+  :interval(_) or :range(_, _)                    => true
+  :shape(_, _) or :noise(_, _) or :glitches(_, _) => false
 }
 
 // With no trigger, the scope triggers as soon as it has enough samples.
@@ -60,7 +66,7 @@ pub type Scope {
   pace: Pace,
   time: Time = 0,
   interval: Interval = 10_000,
-  inputs: [Input; 2] = [Input.new(), Input.new()],
+  inputs: [Input; 2] = [Input.new(seed: 1), Input.new(seed: 2)],
   last_id: Size = 0,
   running: Acquisition? = none,
   ended: List<Ended> = [],
@@ -95,7 +101,9 @@ pub fn Scope.apply(edit self, change: Change) fails Refusal {
   match change {
     :interval(interval) => @interval = interval
     :range(channel, range) => @inputs[Int(channel)].range = range
-    :shape(channel, shape) => @inputs[Int(channel)].shape = shape
+    :shape(channel, shape) => @inputs[Int(channel)].signal.shape = shape
+    :noise(channel, noise) => @inputs[Int(channel)].signal.noise = noise
+    :glitches(channel, glitches) => @inputs[Int(channel)].signal.glitches = glitches
   }
 }
 

@@ -1,6 +1,7 @@
 // Parses the commands that describe a channel's signal.
 import ./arguments { Named, missing, refuse }
 import ./shape { Lines, Period, Point, Pulse, Shape, Sine }
+import ./signal { Glitches, Noise }
 import ./units { Microvolts }
 
 const max_points = 100
@@ -58,4 +59,20 @@ fn parse_point(word: Str) -> Point {
   (time, rest) = word.cut(':')
   level = rest else refuse("a point is written time:volts")
   Point { time: arguments.time("a point's time", time), level: arguments.volts("a level", level) }
+}
+
+pub fn parse_noise(peak: Str) -> Noise {
+  Noise.of(arguments.volts("the noise", peak)) else refuse("the noise can't be negative")
+}
+
+pub fn parse_glitches(words: [Str]) -> Glitches? {
+  if words is ["off"] { return none }
+  arguments.read_named(words, read_glitches)
+}
+
+fn read_glitches(edit named: Named) -> Glitches {
+  spacing = read_period(edit named, "every")
+  width = read_period(edit named, "width")
+  if width > spacing { refuse("width can't be more than every") }
+  Glitches { spacing, width, height: named.volts("height") else missing("height") }
 }
