@@ -2,12 +2,13 @@
 import ./arguments { refuse }
 import ./arm_command
 import ./capture { Interval, Window }
-import ./sample { Range, Reach }
+import ./sample { Channel, Range, Reach }
 import ./scope { Change, Plan }
 import ./signal_command
 
 pub type Command =
   | settings
+  | relay(Channel)
   | change(Change)
   | arm(Plan)
   | status(id: Int)
@@ -27,6 +28,7 @@ pub fn parse(line: [u8]) -> Command? {
     }
     "interval" => :change(parse_interval(rest))
     "range" => :change(parse_range(rest))
+    "input" => parse_input(rest)
     "signal" => {
       [channel, kind, ..] = rest else refuse("usage: SIGNAL channel shape ...")
       :change(:shape(arguments.channel(channel), signal_command.parse_shape(kind, rest[2..])))
@@ -62,6 +64,15 @@ fn parse_range(words: [Str]) -> Change {
     else refuse("the range must be whole millivolts from 10mV to 100V")
   center = arguments.read_named(words[2..], named => named.volts("center") else 0)
   :range(arguments.channel(channel), Range { reach, center })
+}
+
+fn parse_input(words: [Str]) -> Command {
+  match words {
+    [channel] => :relay(arguments.channel(channel))
+    [channel, "1m"] => :change(:connect(arguments.channel(channel), :high))
+    [channel, "50"] => :change(:connect(arguments.channel(channel), :low))
+    else => refuse("usage: INPUT channel [1M or 50]")
+  }
 }
 
 fn parse_id(words: [Str], usage: Str) -> Int {

@@ -1,10 +1,41 @@
-// A channel's input, and the signal that's plugged into it.
+// A channel's input, the signal that's plugged into it, and its protection.
 import ./sample { Range, Sample }
-import ./shape { Time }
+import ./shape { Gap }
 import ./signal { Signal }
 
-pub type Input { pub signal: Signal, pub range: Range = Range {} }
+// The most that the 50 Ω input can take, either way, in microvolts.
+const max_low_resistance_voltage = 5_000_000
+
+pub type Resistance = high | low
+pub type Relay = connected(Resistance) | disconnected
+
+pub type Input {
+  pub signal: Signal,
+  pub range: Range = Range {},
+  pub readonly relay: Relay = :connected(:high),
+}
 
 pub fn Input.new(seed: u8) -> Input { Input { signal: Signal { seed } } }
 
-pub fn Input.sample(self, time: Time) -> Sample { @range.digitize(@signal.voltage(time)) }
+pub fn Input.connect(edit self, resistance: Resistance) { @relay = :connected(resistance) }
+
+// Takes the sample at the end of the gap. The protection watches all of the gap, since a spike
+// does its harm whether or not it's sampled.
+pub fn Input.sample(edit self, gap: Gap) -> Sample {
+  claim @range == old @range and @signal == old @signal
+
+  // The 50 Ω input is never left connected to a sample of more than 5 V.
+  claim if @relay is :connected(:low) { -5_000_000 <= @signal.voltage(gap.to) <= 5_000_000 }
+
+  // Nothing else is ever disconnected, and sampling never reconnects.
+  claim @relay == old @relay or (old @relay is :connected(:low) and @relay is :disconnected)
+  claim (result is :off) == (@relay is :disconnected)
+
+  if @relay is :connected(:low) and is_overload(@signal, gap) { @relay = :disconnected }
+  if @relay is :disconnected { :off } else { @range.digitize(@signal.voltage(gap.to)) }
+}
+
+fn is_overload(signal: Signal, gap: Gap) -> Bool {
+  (lowest, highest) = signal.extremes(gap)
+  lowest < -max_low_resistance_voltage or highest > max_low_resistance_voltage
+}

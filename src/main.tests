@@ -81,7 +81,7 @@ test "an acquisition takes as long as its samples do" with scenarios {
 test "nobody can change the settings until the acquisition has ended" with scenarios {
   with_server(() => {
     expect ask("ARM NOW before=99999 after=0") == "OK 1"
-    for line in ["RANGE 2 1V", "INTERVAL 1ms", "ARM NOW before=0 after=0"] {
+    for line in ["RANGE 2 1V", "INTERVAL 1ms", "INPUT 1 50", "ARM NOW before=0 after=0"] {
       expect ask_as("other", line) == "ERR busy acquisition 1 is running"
     }
 
@@ -217,6 +217,47 @@ test "a trigger that couldn't work is refused" with scenarios {
       == "ERR conflict no whole number of samples has that width"
     set_up(["RANGE 2 10V"])
     expect ask("ARM EDGE 2 RISING level=6 before=0 after=0") == "OK 1"
+  })
+}
+
+test "an overloaded 50 ohm input stays disconnected until it's reconnected" with scenarios {
+  with_server(() => {
+    set_up(["INPUT 1 50", "SIGNAL 1 DC 12V", "SIGNAL 2 DC 12V"])
+    wait(1ms)
+    set_up(["SIGNAL 1 DC 1V"])
+    expect ask("INPUT 1") == "OK disconnected" and ask("INPUT 2") == "OK 1M"
+    expect fetch("{acquire("ARM NOW before=1 after=0")} 1") == "off,off"
+    expect ask("ARM EDGE 1 RISING level=1 before=0 after=0").ends_with("is disconnected")
+
+    set_up(["INPUT 1 50", "INPUT 2 50"])
+    expect fetch("{acquire("ARM NOW before=1 after=0")} 1") == "1,1"
+    expect ask("INPUT 1") == "OK 50" and ask("INPUT 2") == "OK disconnected"
+  })
+}
+
+test "a spike between samples disconnects the input, which doesn't pass for an edge"
+    with scenarios {
+  with_server(() => {
+    set_up(["INTERVAL 1ms", "INPUT 1 50", "SIGNAL 1 DC 3V"])
+    expect ask("ARM EDGE 1 FALLING level=1 before=0 after=0") == "OK 1"
+    wait(10ms)
+    set_up(["GLITCH 1 every=100ms width=1ns height=3V"])
+    wait(200ms)
+    expect ask("STATUS 1") == "OK aborted overload"
+  })
+}
+
+test "an overload after the trigger leaves a whole capture, which shows it" with scenarios {
+  with_server(() => {
+    set_up(["INTERVAL 1ms", "INPUT 1 50"])
+    expect ask("ARM EDGE 1 RISING level=1 before=1 after=500") == "OK 1"
+    for level in ["2V", "9V"] {
+      wait(20ms)
+      set_up(["SIGNAL 1 DC {level}"])
+    }
+
+    wait(600ms)
+    expect fetch("1 1 to=1") == "0,2,2" and fetch("1 1 from=499") == "off,off"
   })
 }
 

@@ -1,10 +1,17 @@
 // Words the replies.
 import ./capture { OutsideCapture, Settings, Trace }
+import ./input { Relay }
 import ./sample { Channel, Sample }
 import ./scope { Progress, Refusal, max_kept }
 import ./units { seconds_text, volts_text }
 
 pub fn settings(current: Settings) -> Text { "OK {settings_text(current)}" }
+
+pub table relay(current: Relay) -> Str {
+  :connected(:high) => "OK 1M"
+  :connected(:low)  => "OK 50"
+  :disconnected     => "OK disconnected"
+}
 
 pub fn progress(current: Progress) -> Text {
   match current {
@@ -33,6 +40,7 @@ fn sample_text(sample: Sample) -> Text {
     :volts(reading) => volts_text(reading)
     :over => "over"
     :under => "under"
+    :off => "off"
   }
 }
 
@@ -46,6 +54,7 @@ pub fn refusal(reason: Refusal) -> Text {
     :busy(id) => "ERR busy acquisition {id} is running"
     :level_outside_range => "ERR conflict the trigger's levels must be inside the channel's range"
     :width_unresolved => "ERR conflict no whole number of samples has that width"
+    :disconnected => "ERR conflict the trigger's input was overloaded, and is disconnected"
     :unknown => "ERR unknown no acquisition has that id"
     :expired => "ERR expired only the last {max_kept} acquisitions are kept"
     :unfinished => "ERR unfinished the acquisition is still running"

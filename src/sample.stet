@@ -6,8 +6,9 @@ pub table Channel | label: Str {
   two             | "2"
 }
 
-// A clipped sample has no voltage, so nothing can use the edge of the range in its place.
-pub type Sample = volts(i32) | over | under
+// A clipped sample has no voltage, so nothing can use the edge of the range in its place. `off`
+// is what a disconnected input reads.
+pub type Sample = volts(i32) | over | under | off
 
 // What the two channels read at one moment.
 pub type Frame = [Sample; 2]

@@ -3,15 +3,15 @@
 must only panic explicitly
 
 import ./capture { Capture, Interval, Settings }
-import ./input { Input }
+import ./input { Input, Relay, Resistance }
 import ./memory { Length, Memory, Stage }
 import ./pace { Pace }
 import ./sample { Channel, Frame, Range }
-import ./shape { Shape, Time }
+import ./shape { Gap, Shape, Time }
 import ./signal { Glitches, Noise }
 import ./trigger { Detector, Trigger }
 
-pub shared port Bench = Scope { catch_up, settings, apply, arm, abort, progress, capture }
+pub shared port Bench = Scope { catch_up, settings, relay, apply, arm, abort, progress, capture }
 
 // How many ended acquisitions can still be asked about.
 pub const max_kept = 16
@@ -19,13 +19,14 @@ pub const max_kept = 16
 pub type Change =
   | interval(Interval)
   | range(Channel, Range)
+  | connect(Channel, Resistance)
   | shape(Channel, Shape)
   | noise(Channel, Noise)
   | glitches(Channel, Glitches?)
 
 // A signal is the device under test, which a script may stimulate while the scope watches.
 table Change.is_setting(self) -> Bool {
-  :interval(_) or :range(_, _)                    => true
+  :interval(_) or :range(_, _) or :connect(_, _)  => true
   :shape(_, _) or :noise(_, _) or :glitches(_, _) => false
 }
 
@@ -36,12 +37,13 @@ pub type Refusal =
   | busy(id: Int)
   | level_outside_range
   | width_unresolved
+  | disconnected
   | unknown
   | expired
   | unfinished
   | aborted
 
-pub type AbortReason = requested
+pub type AbortReason = requested | overload
 pub type Progress = running(Stage) | captured(Frozen<Capture>) | aborted(AbortReason)
 
 data Acquisition { id: Int, settings: Settings, detector: Detector?, memory: Memory }
@@ -52,12 +54,20 @@ fn Acquisition.record(edit self, frame: Frame) {
   claim @memory.seen == old @memory.seen + [frame]
 
   is_event = if edit @detector is some(detector) {
-    detector.watch(frame[Int(detector.trigger.channel)])
+    sample = frame[Int(detector.trigger.channel)]
+    sample is not :off and detector.watch(sample)
   } else {
     true
   }
 
   @memory.record(frame, is_event)
+}
+
+// Whether it has yet to trigger, and now never can.
+fn Acquisition.has_lost_trigger(self, frame: Frame) -> Bool {
+  @detector is some(detector)
+    and frame[Int(detector.trigger.channel)] is :off
+    and @memory.stage() is :filling | :waiting
 }
 
 data Ended { id: Int, progress: Progress }
@@ -94,13 +104,20 @@ pub fn Scope.settings(self) -> Settings {
   Settings { interval: @interval, ranges: [@inputs[0].range, @inputs[1].range] }
 }
 
+pub fn Scope.relay(self, channel: Channel) -> Relay { @inputs[Int(channel)].relay }
+
 pub fn Scope.apply(edit self, change: Change) fails Refusal {
   claim fails == (change.is_setting() and old @running is not none)
+  claim every channel: Channel {
+    @relay(channel) == (old self).relay(channel)
+      or (change is :connect(chosen, _) and chosen == channel)
+  }
 
   if change.is_setting() and @running is some(acquisition) { fail Refusal.busy(acquisition.id) }
   match change {
     :interval(interval) => @interval = interval
     :range(channel, range) => @inputs[Int(channel)].range = range
+    :connect(channel, resistance) => @inputs[Int(channel)].connect(resistance)
     :shape(channel, shape) => @inputs[Int(channel)].signal.shape = shape
     :noise(channel, noise) => @inputs[Int(channel)].signal.noise = noise
     :glitches(channel, glitches) => @inputs[Int(channel)].signal.glitches = glitches
@@ -132,6 +149,7 @@ pub fn Scope.arm(edit self, plan: Plan) -> Int fails Refusal {
 
 // Says why a trigger couldn't work with the present settings.
 fn Scope.trigger_refusal(self, trigger: Trigger) -> Refusal? {
+  if @relay(trigger.channel) is :disconnected { return :disconnected }
   if not trigger.fits(@inputs[Int(trigger.channel)].range) { return :level_outside_range }
   if trigger.event is :width(limits) and not limits.can_be_met(@interval) {
     return :width_unresolved
@@ -174,9 +192,13 @@ pub fn Scope.catch_up(edit self, now: MonotonicTime) {
 }
 
 fn Scope.take_sample(edit self) {
-  @time = @time.checked_add(@interval) else panic("the server has run for 292 years")
+  next = @time.checked_add(@interval) else panic("the server has run for 292 years")
+  gap = Gap { from: @time, to: next }
+  frame: Frame = [@inputs[0].sample(gap), @inputs[1].sample(gap)]
+  @time = next
+
   edit acquisition = @running else return
-  frame: Frame = [@inputs[0].sample(@time), @inputs[1].sample(@time)]
+  if acquisition.has_lost_trigger(frame) { return @abort_for(:overload) }
   acquisition.record(frame)
   if acquisition.memory.stage() is :done {
     capture = Capture.new(acquisition.id, acquisition.settings, acquisition.memory)

@@ -5,6 +5,9 @@ import ./units { Microvolts, Nanoseconds }
 // Nanoseconds on the signals' own clock, which starts with the server.
 pub type Time = Int where it >= 0
 
+// The time from one sample to the next, including both.
+pub data Gap { from: Time, to: Time } where from <= to
+
 pub type Period = Nanoseconds where it >= 1
 
 pub data Point { time: Nanoseconds, level: Microvolts }
@@ -61,6 +64,37 @@ pub fn Shape.level(self, time: Time) -> Microvolts {
   }
 }
 
+// Returns the lowest and highest levels in the gap. Each is at an end, or where the shape turns.
+pub fn Shape.extremes(self, gap: Gap) -> (Microvolts, Microvolts) {
+  claim result.0 <= @level(gap.to) <= result.1
+
+  (start, end) = (@level(gap.from), @level(gap.to))
+  var lowest: Microvolts = min(start, end), highest: Microvolts = max(start, end)
+  match self {
+    :lines(lines) => {
+      period = lines.period()
+      phase = gap.from % period
+      for point in lines.points {
+        if time_until(point.time, phase, period) <= gap.to - gap.from {
+          lowest = min(lowest, point.level)
+          highest = max(highest, point.level)
+        }
+      }
+    }
+    :sine(sine) => {
+      if sine.passes_quarter(1, gap) { highest = sine.high }
+      if sine.passes_quarter(3, gap) { lowest = sine.low }
+    }
+  }
+
+  (lowest, highest)
+}
+
+// How long it is after `phase` that a repeating signal is next at `target`.
+fn time_until(target: Size, phase: Size, period: Size) -> Int {
+  if target > phase { target - phase } else { target - phase + period }
+}
+
 fn Lines.period(self) -> Period { @points[@points.size - 1].time }
 
 fn Lines.level(self, time: Time) -> Microvolts {
@@ -77,4 +111,10 @@ fn Sine.level(self, time: Time) -> Microvolts {
   swing = @high - @low
   height = (1.0 + (tau * F64(time % @period) / F64(@period)).sin()) / 2.0
   @low + (height * F64(swing)).round().to_int_clamped(0, swing)
+}
+
+// This counts in quarters of a nanosecond, so that a crest is at a whole number.
+fn Sine.passes_quarter(self, quarter: u8, gap: Gap) -> Bool {
+  wait = time_until(quarter * @period, 4 * (gap.from % @period), 4 * @period)
+  wait.ceil_div(4) <= gap.to - gap.from
 }

@@ -1,7 +1,7 @@
 // A made-up signal: a shape, with noise and glitches on top. Its voltage depends only on the time,
 // so a glitch is there whether or not a sample lands on it.
 import random
-import ./shape { Period, Shape, Time }
+import ./shape { Gap, Period, Shape, Time }
 import ./units { Microvolts }
 
 // The farthest that noise can move a sample.
@@ -21,6 +21,22 @@ pub fn Signal.voltage(self, time: Time) -> Int {
   @shape.level(time) + @noise_at(time) + @glitch_at(time)
 }
 
+// Returns bounds on the voltage in the gap. To be safe, a glitch in any part of the gap is taken
+// to land on the worst part. The noise is that of the sample at its end.
+pub fn Signal.extremes(self, gap: Gap) -> (Int, Int) {
+  claim result.0 <= @voltage(gap.to) <= result.1
+
+  (lowest, highest) = @shape.extremes(gap)
+  noise = @noise_at(gap.to)
+  glitch = if @glitches is some(glitches) and glitches.touch(@seed, gap) {
+    glitches.height
+  } else {
+    0
+  }
+
+  (lowest + noise + min(glitch, 0), highest + noise + max(glitch, 0))
+}
+
 // The difference of two even draws is bell-shaped enough, and unlike normal noise it has a limit.
 fn Signal.noise_at(self, time: Time) -> Int {
   if @noise == 0 { return 0 }
@@ -30,8 +46,20 @@ fn Signal.noise_at(self, time: Time) -> Int {
 
 fn Signal.glitch_at(self, time: Time) -> Microvolts {
   glitches = @glitches else return 0
-  start = glitches.start(@seed, time / glitches.spacing)
-  if start <= time % glitches.spacing < start + glitches.width { glitches.height } else { 0 }
+  if glitches.touch(@seed, Gap { from: time, to: time }) { glitches.height } else { 0 }
+}
+
+// Whether there's a glitch at any time in the gap.
+fn Glitches.touch(self, seed: u8, gap: Gap) -> Bool {
+  (first_slot, last_slot) = (gap.from / @spacing, gap.to / @spacing)
+  if last_slot - first_slot > 1 { return true }
+  first_ends_late = @start(seed, first_slot) + @width > gap.from % @spacing
+  last_starts_early = @start(seed, last_slot) <= gap.to % @spacing
+  if first_slot == last_slot {
+    first_ends_late and last_starts_early
+  } else {
+    first_ends_late or last_starts_early
+  }
 }
 
 // Returns how far into the `slot`th spacing its glitch begins.

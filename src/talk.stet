@@ -51,6 +51,7 @@ fn run(request: Command) -> Text {
 
   match request {
     :settings => reply.settings(Bench.settings())
+    :relay(channel) => reply.relay(Bench.relay(channel))
     :change(change) => {
       Bench.apply(change)
       "OK"

@@ -52,10 +52,13 @@ type Height = Int where -beyond_any_range <= it <= beyond_any_range
 const beyond_any_range = 1 << 31
 
 fn Trigger.height(self, sample: Sample) -> Height {
+  proved require sample is not :off
+
   @polarity.sign * match sample {
     :volts(reading) => Int(reading)
     :over => beyond_any_range
     :under => -beyond_any_range
+    :off => never
   }
 }
 
@@ -100,6 +103,7 @@ pub fn Detector.new(trigger: Trigger, interval: Interval) -> Detector {
 
 // Returns whether the event happens at this sample.
 pub fn Detector.watch(edit self, sample: Sample) -> Bool {
+  proved require sample is not :off
   spec now = (old @trigger).height(sample)
   spec has_pulse = any height in old @run { (old @trigger).is_reached(height) }
   spec ends_pulse = old @has_rested and has_pulse and (old @trigger).is_rest(now)
