@@ -31,7 +31,7 @@ pub data Window { channel: Channel, from: Int? = none, to: Int? = none }
 pub data OutsideCapture { length: Length }
 
 // The samples of a window. `first` is the position of the first one.
-pub data Trace { first: Int, interval: Interval, samples: List<Sample> }
+pub data Trace { first: Int, interval: Interval, samples: List<Sample> } where samples.size > 0
 
 pub fn Capture.trace(self, window: Window) -> Trace fails OutsideCapture {
   spec from = window.from else -@length.before

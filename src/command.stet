@@ -2,6 +2,7 @@
 import ./arguments { refuse }
 import ./arm_command
 import ./capture { Interval, Window }
+import ./measure { Kind }
 import ./sample { Channel, Range, Reach }
 import ./scope { Change, Plan }
 import ./signal_command
@@ -14,6 +15,7 @@ pub type Command =
   | status(id: Int)
   | abort(id: Int)
   | fetch(id: Int, window: Window)
+  | measure(id: Int, window: Window, kind: Kind)
 
 // Returns none if the line doesn't begin with a command's name.
 pub fn parse(line: [u8]) -> Command? {
@@ -47,6 +49,10 @@ pub fn parse(line: [u8]) -> Command? {
     "fetch" => {
       [id, channel, ..] = rest else refuse("usage: FETCH id channel [from=] [to=]")
       :fetch(arguments.id(id), parse_window(channel, rest[2..]))
+    }
+    "measure" => {
+      [id, channel, kind, ..] = rest else refuse("usage: MEASURE id channel kind [from=] [to=]")
+      :measure(arguments.id(id), parse_window(channel, rest[3..]), parse_kind(kind))
     }
     else => none
   }
@@ -83,4 +89,9 @@ fn parse_id(words: [Str], usage: Str) -> Int {
 fn parse_window(channel: Str, words: [Str]) -> Window {
   (from, to) = arguments.read_named(words, named => (named.integer("from"), named.integer("to")))
   Window { channel: arguments.channel(channel), from, to }
+}
+
+fn parse_kind(name: Str) -> Kind {
+  Kind.from_name(name)
+    else refuse("the kinds are {Kind.all.map(kind => kind.name.upper_ascii()).join(", ")}")
 }

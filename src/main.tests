@@ -261,6 +261,19 @@ test "an overload after the trigger leaves a whole capture, which shows it" with
   })
 }
 
+test "a measurement is invalid unless its window leaves out the clipped samples" with scenarios {
+  with_server(() => {
+    set_up(["SIGNAL 1 PULSE low=1 high=8 period=1ms"])
+    id = acquire("ARM EDGE 1 RISING level=2 before=10 after=10")
+    expect ask("MEASURE {id} 1 MAX") == "INVALID clipped"
+    expect ask("MEASURE {id} 1 MEAN to=0") == "INVALID clipped"
+    expect ask("MEASURE {id} 1 MEAN to=-1") == "OK 1"
+    expect ask("MEASURE {id} 1 MIN") == "OK 1"
+    expect ask("MEASURE {id} 2 MAX") == "OK 0"
+    expect ask("MEASURE {id} 1 COLOR").starts_with("ERR argument the kinds are MIN, MAX")
+  })
+}
+
 test "of clients that arm at once, just one succeeds" with scenarios {
   with_server(() => {
     expect ask("INTERVAL 1ms") == "OK"

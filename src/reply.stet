@@ -1,6 +1,7 @@
 // Words the replies.
 import ./capture { OutsideCapture, Settings, Trace }
 import ./input { Relay }
+import ./measure { Invalid, Value }
 import ./sample { Channel, Sample }
 import ./scope { Progress, Refusal, max_kept }
 import ./units { seconds_text, volts_text }
@@ -43,6 +44,14 @@ fn sample_text(sample: Sample) -> Text {
     :off => "off"
   }
 }
+
+pub fn measurement(value: Value) -> Text {
+  match value {
+    :microvolts(voltage) => "OK {volts_text(voltage)}"
+  }
+}
+
+pub fn invalid(reason: Invalid) -> Text { "INVALID {reason.name}" }
 
 pub fn outside_capture(failure: OutsideCapture) -> Text {
   length = failure.length

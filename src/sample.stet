@@ -10,6 +10,10 @@ pub table Channel | label: Str {
 // is what a disconnected input reads.
 pub type Sample = volts(i32) | over | under | off
 
+pub fn Sample.reading(self) -> Int? {
+  if self is :volts(reading) { reading } else { none }
+}
+
 // What the two channels read at one moment.
 pub type Frame = [Sample; 2]
 

@@ -4,12 +4,13 @@ import tasks
 import server/listener
 import ./capture { OutsideCapture }
 import ./command { Command }
+import ./measure { Invalid, measure }
 import ./reply
 import ./scope { Bench, Refusal }
 
 const max_line_size = 4096
 
-// Enough for a copy of the longest trace, and for its text.
+// Enough for a copy of the longest trace, and for its text or its measurement.
 const trace_memory = 4 << 20
 
 pub const options: listener.Options = listener.Options {
@@ -31,7 +32,7 @@ pub fn handle_connection(edit connection: listener.Connection) {
 
     // This closes the connection, since the client may be speaking some other protocol.
     request = parsed else return connection.send("ERR command there's no such command\n")
-    if request is :fetch(_, _) { connection.reserve_memory(trace_memory) }
+    if request is :fetch(_, _) | :measure(_, _, _) { connection.reserve_memory(trace_memory) }
     connection.send(answer(request) + "\n")
   }
 }
@@ -41,6 +42,7 @@ fn answer(request: Command) -> Text {
     match e {
       Refusal(refusal) => reply.refusal(refusal)
       OutsideCapture(failure) => reply.outside_capture(failure)
+      Invalid(reason) => reply.invalid(reason)
     }
   }
 }
@@ -63,6 +65,7 @@ fn run(request: Command) -> Text {
       reply.progress(Bench.progress(id))
     }
     :fetch(id, window) => reply.samples(Bench.capture(id).trace(window))
+    :measure(id, window, kind) => reply.measurement(measure(kind, Bench.capture(id).trace(window)))
   }
 }
 

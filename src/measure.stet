@@ -1,0 +1,65 @@
+// Measures a trace, or says why it can't be trusted to.
+import ./capture { Trace }
+import ./sample { Sample }
+
+pub type Kind = min | max | mean
+
+pub type Value = microvolts(Int)
+
+pub type Invalid = clipped | disconnected
+
+pub fn measure(kind: Kind, trace: Trace) -> Value fails Invalid {
+  // No number depends on a sample whose voltage isn't known. One that's over the range can't be
+  // the lowest, though, and one that's under it can't be the highest.
+  claim if succeeds {
+    every sample in trace.samples {
+      sample is :volts(_)
+        or (sample is :over and kind is :min)
+        or (sample is :under and kind is :max)
+    }
+  }
+
+  claim if kind is :min and succeeds {
+    result is :microvolts(lowest)
+      and (any sample in trace.samples { sample is :volts(reading) and reading == lowest })
+      and every sample in trace.samples {
+        if sample is :volts(reading) { lowest <= reading }
+      }
+  }
+
+  claim if kind is :max and succeeds {
+    result is :microvolts(highest)
+      and (any sample in trace.samples { sample is :volts(reading) and reading == highest })
+      and every sample in trace.samples {
+        if sample is :volts(reading) { reading <= highest }
+      }
+  }
+
+  // A trace whose samples are all good is never blamed for them.
+  claim if trace.samples.all(sample => sample is :volts(_)) {
+    not (fails Invalid.clipped) and not (fails Invalid.disconnected)
+  }
+
+  if trace.samples.has(:off) { fail Invalid.disconnected }
+  if trace.samples.any(sample => kind.is_spoiled_by(sample)) { fail Invalid.clipped }
+
+  readings = trace.samples.filter_map(sample => sample.reading())
+  if readings.is_empty() { fail Invalid.clipped }
+
+  match kind {
+    :min => :microvolts(readings.min() else never)
+    :max => :microvolts(readings.max() else never)
+    :mean => :microvolts(mean(readings))
+  }
+}
+
+table Kind.is_spoiled_by(self, sample: Sample) -> Bool {
+  _    | :volts(_) => false
+  :min | :over     => false
+  :max | :under    => false
+  _    | _         => true
+}
+
+fn mean(readings: [Int]) -> Int {
+  readings.sum().mul_div(1, readings.size, :half_even) else panic("a mean fits if the sum does")
+}
