@@ -31,7 +31,8 @@ pub data Window { channel: Channel, from: Int? = none, to: Int? = none }
 pub data OutsideCapture { length: Length }
 
 // The samples of a window. `first` is the position of the first one.
-pub data Trace { first: Int, interval: Interval, samples: List<Sample> } where samples.size > 0
+pub data Trace { first: Int, interval: Interval, range: Range, samples: List<Sample> }
+  where samples.size > 0
 
 pub fn Capture.trace(self, window: Window) -> Trace fails OutsideCapture {
   spec from = window.from else -@length.before
@@ -53,5 +54,6 @@ pub fn Capture.trace(self, window: Window) -> Trace fails OutsideCapture {
 
   frames = @frames[@length.before + first..@length.before + last + 1]
   samples = frames.map(frame => frame[Int(window.channel)])
-  Trace { first, interval: @settings.interval, samples }
+  range = @settings.ranges[Int(window.channel)]
+  Trace { first, interval: @settings.interval, range, samples }
 }

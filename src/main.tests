@@ -274,6 +274,25 @@ test "a measurement is invalid unless its window leaves out the clipped samples"
   })
 }
 
+test "a fast clock's edges and frequency are measured, unless it's clipped" with scenarios {
+  with_server(() => {
+    set_up(["INTERVAL 1ns", "SIGNAL 1 PULSE high=3 period=200ns rise=8ns fall=16ns"])
+    arm = "ARM EDGE 1 RISING level=1.5 before=300 after=300"
+    id = acquire(arm)
+    expect ask("MEASURE {id} 1 RISE") == "OK 0.000000008"
+    expect ask("MEASURE {id} 1 FALL") == "OK 0.000000016"
+    expect ask("MEASURE {id} 1 FREQUENCY") == "OK 5000000"
+    expect ask("MEASURE {id} 1 FREQUENCY from=0") == "INVALID no_edges"
+    expect ask("MEASURE {id} 2 RISE") == "INVALID too_small"
+
+    set_up(["RANGE 1 2V"])
+    clipped = acquire(arm)
+    for kind in ["RISE", "FALL", "FREQUENCY"] {
+      expect ask("MEASURE {clipped} 1 {kind}") == "INVALID clipped"
+    }
+  })
+}
+
 test "of clients that arm at once, just one succeeds" with scenarios {
   with_server(() => {
     expect ask("INTERVAL 1ms") == "OK"

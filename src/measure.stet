@@ -1,14 +1,15 @@
 // Measures a trace, or says why it can't be trusted to.
 import ./capture { Trace }
 import ./sample { Sample }
+import ./timing { Untimeable }
 
-pub type Kind = min | max | mean
+pub type Kind = min | max | mean | rise | fall | frequency
 
-pub type Value = microvolts(Int)
+pub type Value = microvolts(Int) | seconds(F64) | hertz(F64)
 
 pub type Invalid = clipped | disconnected
 
-pub fn measure(kind: Kind, trace: Trace) -> Value fails Invalid {
+pub fn measure(kind: Kind, trace: Trace) -> Value fails Invalid | Untimeable {
   // No number depends on a sample whose voltage isn't known. One that's over the range can't be
   // the lowest, though, and one that's under it can't be the highest.
   claim if succeeds {
@@ -46,10 +47,15 @@ pub fn measure(kind: Kind, trace: Trace) -> Value fails Invalid {
   readings = trace.samples.filter_map(sample => sample.reading())
   if readings.is_empty() { fail Invalid.clipped }
 
+  (step, trigger) = (trace.range.step(), -trace.first)
+  interval = F64(trace.interval) / 1e9
   match kind {
     :min => :microvolts(readings.min() else never)
     :max => :microvolts(readings.max() else never)
     :mean => :microvolts(mean(readings))
+    :rise => :seconds(timing.rise_time(readings, step, trigger) * interval)
+    :fall => :seconds(timing.rise_time(readings.map(each => -each), step, trigger) * interval)
+    :frequency => :hertz(1.0 / (timing.period(readings, step) * interval))
   }
 }
 

@@ -1,7 +1,9 @@
+import ./sample { Range }
+
 fn trace_of(samples: [Sample]) -> Trace {
   require not samples.is_empty()
 
-  Trace { first: 0, interval: 1000, samples }
+  Trace { first: 0, interval: 1000, range: Range {}, samples }
 }
 
 const clean: Trace = trace_of([:volts(-4), :volts(9), :volts(3)])

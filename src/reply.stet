@@ -4,7 +4,8 @@ import ./input { Relay }
 import ./measure { Invalid, Value }
 import ./sample { Channel, Sample }
 import ./scope { Progress, Refusal, max_kept }
-import ./units { seconds_text, volts_text }
+import ./timing { Untimeable }
+import ./units { seconds_text, six_digits, volts_text }
 
 pub fn settings(current: Settings) -> Text { "OK {settings_text(current)}" }
 
@@ -48,10 +49,13 @@ fn sample_text(sample: Sample) -> Text {
 pub fn measurement(value: Value) -> Text {
   match value {
     :microvolts(voltage) => "OK {volts_text(voltage)}"
+    :seconds(number) | :hertz(number) => "OK {six_digits(number)}"
   }
 }
 
 pub fn invalid(reason: Invalid) -> Text { "INVALID {reason.name}" }
+
+pub fn untimeable(reason: Untimeable) -> Text { "INVALID {reason.name}" }
 
 pub fn outside_capture(failure: OutsideCapture) -> Text {
   length = failure.length

@@ -7,6 +7,7 @@ import ./command { Command }
 import ./measure { Invalid, measure }
 import ./reply
 import ./scope { Bench, Refusal }
+import ./timing { Untimeable }
 
 const max_line_size = 4096
 
@@ -43,6 +44,7 @@ fn answer(request: Command) -> Text {
       Refusal(refusal) => reply.refusal(refusal)
       OutsideCapture(failure) => reply.outside_capture(failure)
       Invalid(reason) => reply.invalid(reason)
+      Untimeable(reason) => reply.untimeable(reason)
     }
   }
 }

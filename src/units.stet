@@ -14,6 +14,13 @@ pub fn seconds_text(nanoseconds: Int) -> Text {
   Seconds.units(nanoseconds).text().without_trailing_zeros()
 }
 
+// Prints a measured time or frequency, with no exponent. One of a million or more keeps all of its
+// whole digits.
+pub fn six_digits(number: F64) -> Text {
+  magnitude = number.log10().floor().to_int(-20, 20) else panic("no measurement is that extreme")
+  number.to_fixed(max(5 - magnitude, 0)).without_trailing_zeros()
+}
+
 // Reads lower-case text such as "3.3", "3.3v" or "-20mv".
 pub fn parse_volts(text: Str) -> Microvolts? {
   Microvolts.of(try parse_quantity(text, [("uv", 1.0), ("mv", 1e3), ("v", 1e6), ("", 1e6)]))

@@ -4,6 +4,9 @@ expect parse_volts("0.30000000000000004v") == 300_000
 expect parse_seconds("1e-06") == 1000
 expect parse_seconds("1.5us") == 1500
 expect parse_seconds("100s") == 100_000_000_000
+expect six_digits(8.0000001e-9) == "0.000000008"
+expect six_digits(1000.0 / 3.0) == "333.333"
+expect six_digits(25e6) == "25000000"
 
 test "what isn't a voltage is refused" {
   expect parse_volts(each("", "v", "1ms", "nan", "inf", "1e999", "100.000001", "0.5uv")) is none

@@ -1,0 +1,74 @@
+import ./shape { Pulse, Shape, Sine }
+import ./signal { Signal }
+
+// Samples a 1 V signal every nanosecond.
+fn sampled(shape: Shape, count: Size, noise: signal.Noise = 0, seed: u8 = 0) -> List<Int> {
+  List.filled_by(count, time => Signal { seed, shape, noise }.voltage(time))
+}
+
+fn pulses(period: shape.Period, rise: u16) -> Shape {
+  Pulse { low: 0, high: 1_000_000, period, width: period / 2, rise, fall: rise }.shape()
+    else panic("it fits")
+}
+
+fn sine(period: shape.Period) -> Shape { :sine(Sine { low: 0, high: 1_000_000, period }) }
+
+fn flat(level: Int, count: Size) -> List<Int> { List.filled(count, level) }
+
+test "a pulse has the rise time that it was made with" {
+  rise: u16 = each(4, 20, 100)
+  expect rise_time(sampled(pulses(1000, rise), 3000), 1000, 1000).is_near(F64(rise), 0.01)
+}
+
+test "a sine rises in 0.295 of its period, since it has no plateau" {
+  expect rise_time(sampled(sine(1000), 3000), 1000, 0).is_near(295.17, 0.01)
+}
+
+test "overshoot doesn't stretch a rise time" {
+  step = flat(0, 20) + [250, 500, 750, 1000, 1300, 1100] + flat(1000, 20)
+  expect rise_time(step, 1, 0).is_near(3.2, 1e-9)
+}
+
+test "the edge that's timed is the nearest" {
+  two_edges = flat(0, 20) + [25, 50, 75] + flat(100, 20) + flat(0, 20) + flat(100, 20)
+  expect rise_time(two_edges, 1, 30).is_near(3.2, 1e-9)
+  expect rise_time(two_edges, 1, 55) fails :unresolved
+}
+
+test "an edge that's missing, tiny or too fast isn't timed" {
+  expect rise_time(flat(100, 20) + flat(0, 20), 1, 0) fails :no_edges
+  expect rise_time(flat(0, 20) + [5, 10, 15] + flat(19, 20), 1, 0) fails :too_small
+  expect rise_time(flat(0, 20) + [50] + flat(100, 20), 1, 0) fails :unresolved
+  expect rise_time([7], 1, 0) fails :too_small
+}
+
+test "a little noise moves a rise time by a little, and a lot makes it invalid" {
+  seed = u8(each(0..20))
+  expect (rise_time(sampled(pulses(1000, 100), 3000, 20_000, seed), 1000, 1000) - 100.0).abs() < 5.0
+  expect rise_time(sampled(pulses(1000, 100), 3000, 150_000, seed), 1000, 1000) fails :noisy
+}
+
+test "a period is found through noise" {
+  cycle: shape.Period = each(20, 77, 1000)
+  noisy = sampled(each(sine(cycle), pulses(cycle, 0)), 10 * cycle, 30_000)
+  expect (period(noisy, 1000) / F64(cycle) - 1.0).abs() < 0.005
+}
+
+test "a period needs two edges, far enough apart" {
+  expect period(sampled(sine(1000), 1500), 1000) fails :no_edges
+  expect period(sampled(pulses(40, 0), 100), 1000) fails :unresolved
+}
+
+test "a glitch or a missing pulse doesn't give a wrong period" {
+  var glitched = sampled(pulses(100, 0), 1000), skipped = sampled(pulses(100, 0), 1000)
+  glitched[475] = 1_000_000
+  for i in 400..450 { skipped[i] = 0 }
+  expect period(glitched, 1000) fails :irregular
+  expect period(skipped, 1000) fails :irregular
+}
+
+test "noise alone is never timed" {
+  noise = sampled(shape.dc(0), each(100, 1000, 10_000), 500_000, u8(each(0..50)))
+  expect rise_time(noise, 1000, 0) fails Untimeable
+  expect period(noise, 1000) fails Untimeable
+}
