@@ -1,4 +1,6 @@
 // What a finished acquisition leaves. It never changes afterward.
+must only panic explicitly
+
 import ./memory { Length, Memory }
 import ./sample { Channel, Frame, Range, Sample }
 

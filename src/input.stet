@@ -1,4 +1,6 @@
 // A channel's input, the signal that's plugged into it, and its protection.
+must only panic explicitly
+
 import ./sample { Range, Sample }
 import ./shape { Gap }
 import ./signal { Signal }

@@ -1,5 +1,7 @@
 // The rolling memory of one acquisition. It fills to the number of frames wanted before the
 // trigger, rolls until the trigger comes, and then fills to the end.
+must only panic explicitly
+
 import ./sample { Frame }
 
 pub const max_samples = 100_000

@@ -1,5 +1,7 @@
 // Decides how many samples are due. The signals run in real time, or in slow motion if that would
 // take over a million samples a second.
+must only panic explicitly
+
 import ./capture { Interval }
 
 const shortest_step_ns = 1000

@@ -1,4 +1,6 @@
 // The converter, which turns a voltage into a sample.
+must only panic explicitly
+
 import ./units { Microvolts }
 
 pub table Channel | label: Str {

@@ -1,5 +1,5 @@
 // The instrument that all connections share. It's edited in place, where a panic would end the
-// server, so the guards are proved here and in all that this imports.
+// server, so the guards are proved here. Each module that this imports needs the same line.
 must only panic explicitly
 
 import ./capture { Capture, Interval, Settings }

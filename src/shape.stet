@@ -1,4 +1,6 @@
 // A waveform that repeats forever, before noise and glitches are added to it.
+must only panic explicitly
+
 import math { tau }
 import ./units { Microvolts, Nanoseconds }
 

@@ -1,5 +1,7 @@
 // A made-up signal: a shape, with noise and glitches on top. Its voltage depends only on the time,
 // so a glitch is there whether or not a sample lands on it.
+must only panic explicitly
+
 import random
 import ./shape { Gap, Period, Shape, Time }
 import ./units { Microvolts }

@@ -1,4 +1,6 @@
 // Watches one channel's samples for the event that a caller described.
+must only panic explicitly
+
 import ./capture { Interval }
 import ./sample { Channel, Range, Sample }
 import ./units { Microvolts, Nanoseconds }
