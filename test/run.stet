@@ -1,7 +1,9 @@
-// Tries the built server on real sockets. Tests of behavior and races are in src/main.tests.
+// Tries the built server on real sockets, at its largest sizes. Tests of behavior and races are in
+// src/main.tests.
 import exec
 import net
 import settings
+import tasks
 import unix
 
 // Sends a line, and returns the line that answers it.
@@ -20,6 +22,59 @@ fn expect_reply(client: net.Conn, line: Str, expected: Str) {
   if reply != expected { panic("{line} got {reply}, and not {expected}") }
 }
 
+// Arms the scope, polls until it's done, and returns the acquisition's id.
+fn acquire(client: net.Conn, arm: Str) -> Text {
+  id = ask(client, arm).trim_prefix("OK ")
+  for _ in 0..3000 {
+    if ask(client, "STATUS {id}").starts_with("OK done") { return id }
+    _ = tasks.sleep(10ms)
+  }
+
+  panic("{arm} didn't finish: {id}")
+}
+
+fn expect_near(client: net.Conn, line: Str, expected: F64) {
+  reply = ask(client, line)
+  measured = reply.trim_prefix("OK ").to_float() else panic("{line} got {reply}")
+  if (measured / expected - 1.0).abs() > 0.02 { panic("{line} got {reply}, and not {expected}") }
+}
+
+// The most work that a sample can take: 100 points, noise and glitches on both protected inputs.
+fn load_both_channels(client: net.Conn) {
+  expect_reply(client, "INTERVAL 1us", "OK")
+  middle = List.filled_by(96, i => "{200 + i}us:-1.000001").join(" ")
+  for channel in [1, 2] {
+    for line in [
+      "RANGE {channel} 4.999 center=1uV",
+      "INPUT {channel} 50",
+      "SIGNAL {channel} POINTS 0:-4 100us:-1 {middle} 500us:-4 1ms:-4",
+      "NOISE {channel} 5mV",
+      "GLITCH {channel} every=1us width=1ns height=1mV",
+    ] {
+      expect_reply(client, line, "OK")
+    }
+  }
+}
+
+fn measure_everything(client: net.Conn, id: Str) {
+  expect_near(client, "MEASURE {id} 1 MIN", -4.0)
+  expect_near(client, "MEASURE {id} 1 MAX", -1.0)
+  expect_near(client, "MEASURE {id} 1 MEAN", -2.9575)
+  expect_near(client, "MEASURE {id} 2 RISE", 80e-6)
+  expect_near(client, "MEASURE {id} 2 FALL", 164e-6)
+  expect_near(client, "MEASURE {id} 2 FREQUENCY", 1000.0)
+}
+
+// They all get the same whole capture, while the next acquisition runs.
+fn fetch_from_many_clients(client: net.Conn, port: net.Port, id: Str) {
+  expected = ask(client, "FETCH {id} 1")
+  if expected.count(",") != 99_999 { panic("the capture has the wrong size") }
+  _ = ask(client, "ARM EDGE 1 RISING level=3 before=99999 after=0")
+  replies =
+    tasks.map_index(50, _ => ask(net.connect("127.0.0.1", port), "FETCH {id} 1") == expected)
+  if replies.has(false) { panic("a client got different samples") }
+}
+
 fn main() {
   program = Env.get("PROGRAM") else panic("PROGRAM isn't set")
   port = settings.port("PORT") else panic("PORT isn't set")
@@ -29,7 +84,10 @@ fn main() {
   if Exec.stream(server, :output)?.next() is none { panic("the server didn't start") }
 
   client = net.connect("127.0.0.1", port)
-  expect_reply(client, "INTERVAL 1us", "OK")
+  load_both_channels(client)
+  id = acquire(client, "ARM EDGE 1 RISING level=-2.5 hysteresis=0.1 before=50000 after=49999")
+  measure_everything(client, id)
+  fetch_from_many_clients(client, port, id)
 
   // On Windows, :term is a kill.
   stopped = exec.stop(server, :term, 10s)
