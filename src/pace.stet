@@ -1,10 +1,11 @@
 // Decides how many samples are due. The signals run in real time, or in slow motion if that would
-// take over a million samples a second.
+// take over 250,000 samples a second.
 must only panic explicitly
 
 import ./capture { Interval }
 
-const shortest_step_ns = 1000
+// The costliest signals then take about an eighth of a core, which leaves the rest for callers.
+const shortest_step_ns = 4000
 
 // After a longer stall the signals resume where they were, so no sample is ever skipped.
 const longest_catch_up = 50ms
