@@ -24,3 +24,17 @@ test "nothing is measured from samples that are all clipped, or any that's off" 
   expect measure(kind, trace_of([each(Sample.over, Sample.under)])) fails :clipped
   expect measure(kind, trace_of([:volts(2), :off])) fails :disconnected
 }
+
+test "any readings give a time that fits in the trace, or a reason" (
+  runs: List<(i32, u8)>,
+  kind: Kind,
+) {
+  var samples: List<Sample> = [:volts(0)]
+  for (reading, count) in runs.first_items(40) { samples.grow_by(count % 40, :volts(reading)) }
+  duration = F64(samples.size) * 1e-6
+  match measure(kind, trace_of(samples)) catch Untimeable(_) { return } {
+    :seconds(time) => expect 0.0 < time < duration
+    :hertz(frequency) => expect 2e-6 <= 1.0 / frequency < duration
+    :microvolts(_) => expect kind is :min | :max | :mean
+  }
+}
