@@ -15,3 +15,15 @@ SPEC.md is a short brief. Where it's silent, these were decided, and the owner m
 4. The trigger fires on the first event that I described once it's ready, and on nothing else. A pulse that reached full height is never called a runt.
 5. I'm never given a number that depends on a clipped sample.
 6. An overloaded 50 Ω input disconnects, and stays that way until someone reconnects it.
+
+## Other rules
+- A voltage is whole microvolts within ±100 V, and a time is whole nanoseconds up to 100 s. A finer one is refused and not rounded, apart from a float's error.
+- A range is whole millivolts from 10 mV to 100 V.
+- A trigger that couldn't work gets `ERR conflict`: a threshold or its hysteresis is outside the range, no whole number of samples has the width, or its input is disconnected.
+- If the trigger's input disconnects before the trigger, the acquisition is aborted. Any other disconnection leaves `off` samples in the capture.
+- The signal source is ideal, so the 50 Ω input doesn't lower its voltage.
+- To be safe, the protection takes a glitch between two samples to land on the worst voltage between them.
+- A changed signal takes effect at the next sample. Its phase comes from a clock that both channels share, so it doesn't restart. `SIGNAL` leaves the noise and glitches as they were.
+- If the server stalls for over 50 ms, the signals pause with it, and no sample is skipped.
+- An acquisition outlives the connection that armed it, has no time limit, and can be aborted or read by anyone. Ids start again from 1 when the server restarts.
+- A blank line gets no reply. A line that doesn't begin with a command, or has over 4,096 bytes, gets `ERR command` and closes the connection. A minute of silence closes it too.

@@ -1,6 +1,101 @@
 # Triggered bench oscilloscope
 
-A TCP server that samples made-up signals, triggers on them and measures what it captured.
+A two-channel oscilloscope on TCP, for trying out hardware test scripts. You describe a signal, arm a trigger for an edge, a pulse width or a runt, poll until it fires, and then fetch samples and measurements. Each acquisition has an id, so a script that reads at the wrong moment gets an error, and not stale data.
 
     stet build
     tmp/main --listen 127.0.0.1:5025
+
+There's one scope, which all callers share. It saves nothing and has no sign-in, so listen only where you trust everyone.
+
+## An example
+This Python script hunts for a runt in a noisy 1 MHz clock.
+
+```python
+import socket, time
+
+scope = socket.create_connection(("127.0.0.1", 5025)).makefile("rw")
+
+def ask(line):
+    print(line, file=scope, flush=True)
+    reply = scope.readline().strip()
+    assert not reply.startswith("ERR"), reply
+    return reply.removeprefix("OK ")
+
+ask("INTERVAL 5ns")
+ask("SIGNAL 1 PULSE high=3.3V period=1us rise=40ns")
+ask("NOISE 1 20mV")
+ask("GLITCH 1 every=100us width=20ns height=1.2V")
+id = ask("ARM RUNT 1 POSITIVE level=0.8V full=2.5V hysteresis=0.1V before=1000 after=1000")
+while ask(f"STATUS {id}") in ("filling", "waiting", "triggered"):
+    time.sleep(0.01)
+
+print(ask(f"FETCH {id} 1 from=-5 to=0"))  # the runt, near 1.2 V
+print(ask(f"MEASURE {id} 1 RISE"))        # about 0.00000004
+print(ask(f"MEASURE {id} 1 FREQUENCY"))   # about 1000000
+```
+
+## Commands
+Send a command on each line, in either case. Each gets one line back: `OK …`, `INVALID reason` or `ERR code message`. Write voltages as `3.3`, `3.3V`, `20mV` or `5uV`, and times as `1e-6`, `2s`, `5ms`, `1.5us` or `40ns`. Replies are in volts, seconds and hertz. `ch` is 1 or 2.
+
+| Signal | |
+|-|-|
+| `SIGNAL ch DC volts` | A steady level. Each channel starts at 0 V |
+| `SIGNAL ch SINE [low=0] high= period=` | |
+| `SIGNAL ch PULSE [low=0] high= period= [width=] [rise=0] [fall=]` | `width` is at half height, and is half the period if left out. `rise` and `fall` are from 10% to 90%, and `fall` defaults to `rise` |
+| `SIGNAL ch POINTS 0:0V 1ms:2V 3ms:0V` | Straight lines through up to 100 points. The last time is the period |
+| `NOISE ch volts` | Adds noise with this peak |
+| `GLITCH ch every= width= height=`, `GLITCH ch OFF` | Adds `height` for `width`, once at a random place in each `every` |
+
+| Settings | |
+|-|-|
+| `INTERVAL time` | The time between samples, from 1 ns to 1 ms. It starts at 10 us. Under 4 us, the signals run in slow motion |
+| `RANGE ch volts [center=0]` | Reads from `center - volts` to `center + volts`, in 2,000 steps. It starts at 5 V |
+| `INPUT ch 1M`, `INPUT ch 50` | Connects the 1 MΩ or 50 Ω input. Beyond ±5 V, even between samples, the 50 Ω input disconnects until you send this again |
+| `INPUT ch` | Returns `1M`, `50` or `disconnected` |
+| `SETTINGS` | Returns the interval and the ranges |
+
+While an acquisition runs, a new setting or another `ARM` gets `ERR busy`. The signals can still be changed.
+
+| Acquiring | |
+|-|-|
+| `ARM NOW before= after=` | Returns an id. The capture has `before` samples, the trigger's own, and `after` more, up to 100,000 in all |
+| `ARM EDGE ch RISING level= before= after=` | Or `FALLING` |
+| `ARM WIDTH ch POSITIVE level= [longer=] [shorter=] before= after=` | Or `NEGATIVE`. Give one limit or both. A width that equals one doesn't count |
+| `ARM RUNT ch POSITIVE level= full= before= after=` | Or `NEGATIVE`. A pulse that reaches `level` and never `full` |
+| `STATUS id` | `filling`, `waiting`, `triggered`, `done …`, `aborted requested` or `aborted overload` |
+| `ABORT id` | Stops it if it's still running, and returns its status |
+| `FETCH id ch [from=] [to=]` | Returns `from= count= interval= samples=…`. A clipped sample is `over` or `under`, and one from a disconnected input is `off` |
+| `MEASURE id ch kind [from=] [to=]` | `MIN`, `MAX`, `MEAN`, `RISE`, `FALL` or `FREQUENCY` |
+
+`from` and `to` count samples from the trigger, which is 0, and include both ends. The last 16 acquisitions to end are kept.
+
+**Wait for `waiting` before you stimulate.** While the scope is `filling` it lacks the samples from before a trigger, so it passes over events.
+
+A signal is *at rest* when it's short of `level` by more than `hysteresis=`, which is 0 unless you give it. Make it twice the noise's peak. An edge is the first sample at or past `level` after a rest. A pulse runs from there to the last such sample before the next rest, and that rest is where a width or runt trigger fires.
+
+`RISE` and `FALL` time the edge nearest the trigger, from 10% to 90% of the levels in the window. `FREQUENCY` averages all whole cycles.
+
+| `INVALID` | The measurement |
+|-|-|
+| `clipped`, `disconnected` | depends on a sample that's `over`, `under` or `off` |
+| `too_small` | is of a signal that spans under 20 steps |
+| `no_edges` | lacks a whole edge, or two for a frequency |
+| `unresolved` | is of noise, or needs a shorter interval: two samples on an edge, or 50 across the cycles |
+| `noisy` | is of an edge that turns back by over 5% |
+| `irregular` | is of cycles that differ from their mean by over 5% and a sample |
+
+As on a real scope, a signal that's far too fast for the interval can alias to a slower one, which isn't detected.
+
+## What's proved
+- **Length.** An acquisition starts with an empty memory of the length asked for. The memory holds consecutive samples, and its trigger is the first event with enough before it. A capture is a copy of a full memory, and a window holds exactly the positions asked for.
+- **One acquisition.** The interval and ranges can't change while one runs. An id is never reused, and gives no capture but its own, and none while it runs.
+- **Triggers.** Each fires just when it's described above to, given how each sample compares with the thresholds. That comparison is only tested.
+- **Clipping.** A sample is marked clipped just when its voltage is out of range, and is otherwise right to half a step. No measurement succeeds with a clipped or disconnected sample in its window, except a minimum with one that's `over`, or a maximum with one that's `under`. Minimums and maximums are exact.
+- **Overload.** The 50 Ω input is never left connected to a sample beyond ±5 V. Sampling never reconnects it, and nor does any change but `INPUT`.
+- **The shared scope's own code can't panic,** short of a 64-bit counter or 292 years running out.
+
+## What's only tested
+- That the scope hands each sample to the trigger and the memory, and the result to the caller. It's compared with a plain model, and run with several clients at once.
+- That overloads between samples are caught, and that a safe signal isn't disconnected.
+- The signals' shapes, the pace of sampling, and the values of means, rise times, fall times and frequencies.
+- Parsing commands and wording replies.
