@@ -32,6 +32,7 @@ pub fn Input.sample(edit self, gap: Gap) -> Sample {
   // Nothing else is ever disconnected, and sampling never reconnects.
   claim @relay == old @relay or (old @relay is :connected(:low) and @relay is :disconnected)
   claim (result is :off) == (@relay is :disconnected)
+  claim result is :off or result == @range.digitize(@signal.voltage(gap.to))
 
   if @relay is :connected(:low) and is_overload(@signal, gap) { @relay = :disconnected }
   if @relay is :disconnected { :off } else { @range.digitize(@signal.voltage(gap.to)) }

@@ -94,6 +94,7 @@ pub type Scope {
     acquisition.id == @last_id and every each in @ended { each.id < acquisition.id }
   }
   claim every each in @ended { each.id <= @last_id }
+  claim every method { @last_id >= old @last_id }
   claim every each in @ended {
     if each.progress is :captured(capture) { capture.id == each.id }
   }
@@ -108,6 +109,7 @@ pub fn Scope.relay(self, channel: Channel) -> Relay { @inputs[Int(channel)].rela
 
 pub fn Scope.apply(edit self, change: Change) fails Refusal {
   claim fails == (change.is_setting() and old @running is not none)
+  claim if fails { identical(self, old self) }
   claim every channel: Channel {
     @relay(channel) == (old self).relay(channel)
       or (change is :connect(chosen, _) and chosen == channel)
@@ -187,6 +189,11 @@ pub fn Scope.capture(self, id: Int) -> Frozen<Capture> fails Refusal {
 
 // Takes the samples that have come due.
 pub fn Scope.catch_up(edit self, now: MonotonicTime) {
+  claim @settings() == (old self).settings()
+  claim every channel: Channel {
+    if (old self).relay(channel) is :disconnected { @relay(channel) is :disconnected }
+  }
+
   due = @pace.take_due(now, @interval)
   for _ in 0..due { @take_sample() }
 }
