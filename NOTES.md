@@ -1,12 +1,7 @@
 # Notes
 
 ## Open questions
-SPEC.md is a short brief. Where it's silent, these were decided, and the owner may want otherwise.
-
-- **Is the trigger's own sample "before" or "after"?** Neither. A capture has `before + 1 + after` samples.
-- **Does each caller get a scope of its own?** No. As on a real bench there's one, and everyone shares it. While an acquisition runs, a change that would spoil it is refused.
-- **What is an overload?** Anything beyond ±5 V on the 50 Ω input, however brief. Heating isn't modeled.
-- **Which measurements depend on a clipped sample?** All that include it, apart from a minimum when the sample is clipped at the top, and a maximum when it's clipped at the bottom. Times and frequencies count as depending on it, since their thresholds come from all the samples.
+None.
 
 ## Rules that must always hold
 1. My capture has exactly as many samples before and after its trigger as I asked for.
@@ -17,6 +12,8 @@ SPEC.md is a short brief. Where it's silent, these were decided, and the owner m
 6. An overloaded 50 Ω input disconnects, and stays that way until someone reconnects it.
 
 ## Other rules
+- An overload counts however brief it is. Heating isn't modeled.
+- Times and frequencies depend on every sample in the window, since their thresholds come from all of them. So any clipped sample there invalidates them.
 - A voltage is whole microvolts within ±100 V, and a time is whole nanoseconds up to 100 s. A finer one is refused and not rounded, apart from a float's error.
 - A range is whole millivolts from 10 mV to 100 V.
 - A trigger that couldn't work gets `ERR conflict`: a threshold or its hysteresis is outside the range, no whole number of samples has the width, or its input is disconnected.
