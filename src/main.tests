@@ -35,6 +35,11 @@ fn fetch(request: Str) -> Text {
   reply.cut_text("samples=").1 else reply
 }
 
+// Whether a reply is a number within 2% of the expected one.
+fn is_about(reply: Str, expected: F64) -> Bool {
+  reply.strip_prefix("OK ")?.to_float() is some(number) and (number / expected - 1.0).abs() <= 0.02
+}
+
 test "clients share the settings" with scenarios {
   with_server(() => {
     expect ask("SETTINGS").starts_with("OK interval=0.00001")
@@ -289,6 +294,26 @@ test "a fast clock's edges and frequency are measured, unless it's clipped" with
     clipped = acquire(arm)
     for kind in ["RISE", "FALL", "FREQUENCY"] {
       expect ask("MEASURE {clipped} 1 {kind}") == "INVALID clipped"
+    }
+  })
+}
+
+test "a square wave with eight or more samples a cycle has a frequency" with scenarios {
+  (period, frequency) = each(("100us", 10_000.0), ("80us", 12_500.0), ("150us", 6666.67))
+  with_server(() => {
+    set_up(["SIGNAL 1 PULSE high=3.3V period={period}"])
+    id = acquire("ARM NOW before=0 after=2000")
+    expect is_about(ask("MEASURE {id} 1 FREQUENCY"), frequency)
+    expect ask("MEASURE {id} 1 RISE") == "INVALID unresolved"
+  })
+}
+
+test "noise has no times and no frequency" with scenarios {
+  with_server(() => {
+    set_up(["NOISE 1 500mV"])
+    id = acquire("ARM NOW before=0 after=2000")
+    for kind in ["RISE", "FALL", "FREQUENCY"] {
+      expect ask("MEASURE {id} 1 {kind}") == "INVALID unresolved"
     }
   })
 }
