@@ -13,6 +13,11 @@ fn pulses(period: shape.Period, rise: u16) -> Shape {
 
 fn sine(period: shape.Period) -> Shape { :sine(Sine { low: 0, high: 1_000_000, period }) }
 
+// Samples a signal every 10 ns, so that its corners can fall between the samples.
+fn sampled_from(start: Size, count: Size, source: Signal) -> List<Int> {
+  List.filled_by(count, i => source.voltage(start + 10 * i))
+}
+
 fn flat(level: Int, count: Size) -> List<Int> { List.filled(count, level) }
 
 test "a pulse has the rise time that it was made with" {
@@ -71,4 +76,33 @@ test "noise alone is never timed" {
   noise = sampled(shape.dc(0), each(100, 1000, 10_000), 500_000, u8(each(0..50)))
   expect rise_time(noise, 1000, 0) fails Untimeable
   expect period(noise, 1000) fails Untimeable
+}
+
+type Percent = Int where 0 <= it <= 100
+
+// In tenths of a sample.
+type ShortCycle = Int where 80 <= it <= 400
+
+test "a clock or a sine with eight or more samples a cycle has its period" (
+  cycle: ShortCycle,
+  duty: Percent,
+  slowness: Percent,
+  start: u16,
+  is_noisy: Bool,
+) {
+  // The clock stays at each level for at least a sample.
+  rise = (cycle / 2 - 12) * slowness / 125
+  shortest = 11 + rise * 5 / 4
+  width = shortest + (cycle - 2 * shortest) * duty / 100
+  clock = Pulse { low: 0, high: 1_000_000, period: cycle, width, rise, fall: rise }.shape()
+    else panic("it fits")
+  for shape in [clock, sine(cycle)] {
+    source = Signal { seed: 0, shape, noise: if is_noisy { 10_000 } else { 0 } }
+    expect (10.0 * period(sampled_from(start, 200, source), 1000) / F64(cycle) - 1.0).abs() < 0.02
+  }
+}
+
+test "a square wave with under six samples a cycle is unresolved" {
+  source = Signal { seed: 0, shape: pulses(each(20..59), 0) }
+  expect period(sampled_from(0, 200, source), 1000) fails :unresolved
 }
