@@ -10,6 +10,7 @@ None.
 4. The trigger fires on the first event that I described once it's ready, and on nothing else. A pulse that reached full height is never called a runt.
 5. I'm never given a number that depends on a clipped sample.
 6. An overloaded 50 Ω input disconnects, and stays that way until someone reconnects it.
+7. A clean, well-sampled clock, sine or triangle is measured, and noise alone isn't timed.
 
 ## Other rules
 - An overload counts however brief it is. Heating isn't modeled.

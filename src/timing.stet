@@ -15,15 +15,20 @@ const min_samples_on_edge = 2
 // A jump can only be placed to within a sample, so this keeps a period's error under 2%.
 const min_samples_in_cycles = 50.0
 
+// With fewer than this, a sine's samples can miss its peaks.
+const min_samples_per_cycle = 6.0
+
 // `start` is the last reading at or below 10%, and `end` is the first one at or above 90%.
 data Edge { start: Size, end: Size } where start < end
 
-// A signal's two levels, which are 0% and 100%.
-data Levels { base: Int, top: Int }
+// A signal's two levels, which are 0% and 100%, and its `swing` from one extreme to the other.
+data Levels { base: Int, top: Int, swing: Int }
 
 // Returns the time from 10% to 90% of the rising edge that's nearest to the position `near`.
 pub fn rise_time(readings: [Int], step: Int, near: Int) -> F64 fails Untimeable {
   levels = find_levels(readings, step)
+  if is_rough(readings, levels.swing) { fail Untimeable.unresolved }
+
   edges = find_edges(readings, levels)
   edge = edges.min_by(each => max(each.start - near, near - each.end)) else fail Untimeable.no_edges
   if edge.end - edge.start - 1 < min_samples_on_edge { fail Untimeable.unresolved }
@@ -38,12 +43,13 @@ pub fn rise_time(readings: [Int], step: Int, near: Int) -> F64 fails Untimeable 
 pub fn period(readings: [Int], step: Int) -> F64 fails Untimeable {
   levels = find_levels(readings, step)
   times = find_edges(readings, levels).map(edge => crossing(readings, edge, levels.at(50)))
+  if is_rough(readings, levels.swing, cycles: times.size) { fail Untimeable.unresolved }
   if times.size < 2 { fail Untimeable.no_edges }
 
   span = times[times.size - 1] - times[0]
-  if span < min_samples_in_cycles { fail Untimeable.unresolved }
-
   mean = span / F64(times.size - 1)
+  if span < min_samples_in_cycles or mean < min_samples_per_cycle { fail Untimeable.unresolved }
+
   for i in 1..times.size {
     if (times[i] - times[i - 1] - mean).abs() > mean / 20.0 + 1.0 { fail Untimeable.irregular }
   }
@@ -58,24 +64,26 @@ fn find_levels(readings: [Int], step: Int) -> Levels fails Untimeable {
   (lowest, highest) = (sorted[0], sorted[sorted.size - 1])
   swing = highest - lowest
   if swing < min_swing_in_steps * step { fail Untimeable.too_small }
-  if is_rough(readings, swing) { fail Untimeable.unresolved }
 
   middle = sorted.partition_point(reading => 2 * reading <= lowest + highest)
   Levels {
     base: plateau(sorted[..middle], swing) else lowest,
     top: plateau(sorted[middle..], swing) else highest,
+    swing,
   }
 }
 
 // Pure noise has edges too, which mustn't be timed. It bends by about 0.4 of its swing at each
-// sample, where a sine of eight samples a cycle bends by 0.2.
-fn is_rough(readings: [Int], swing: Int) -> Bool {
+// sample, where a sine of eight samples a cycle bends by 0.2. A square wave can bend as much as
+// noise, but only by four swings in each cycle. Pass `cycles` only if they must also prove to be
+// regular, which those of noise aren't.
+fn is_rough(readings: [Int], swing: Int, cycles: Int = 0) -> Bool {
   var bends = 0
   for i in 2..readings.size {
     bends += (readings[i] - 2 * readings[i - 1] + readings[i - 2]).abs()
   }
 
-  4 * bends > swing * readings.size
+  4 * bends > swing * readings.size and bends > 5 * swing * cycles
 }
 
 // Returns the level at which half of a signal dwells, if it does. Using that and not the extreme

@@ -73,7 +73,7 @@ test "a glitch or a missing pulse doesn't give a wrong period" {
 }
 
 test "noise alone is never timed" {
-  noise = sampled(shape.dc(0), each(100, 1000, 10_000), 500_000, u8(each(0..50)))
+  noise = sampled(shape.dc(0), each(60, 100, 1000, 10_000), 500_000, u8(each(0..50)))
   expect rise_time(noise, 1000, 0) fails Untimeable
   expect period(noise, 1000) fails Untimeable
 }
