@@ -298,6 +298,51 @@ test "a fast clock's edges and frequency are measured, unless it's clipped" with
   })
 }
 
+test "half an edge isn't timed, with or without noise" with scenarios {
+  (kind, trigger) = each(
+    ("RISE", "RISING level=1.6V before=0 after=50"),
+    ("RISE", "RISING level=1.6V before=50 after=0"),
+    ("FALL", "FALLING level=1.7V before=0 after=50"),
+  )
+  with_server(() => {
+    set_up(["INTERVAL 5ns", "SIGNAL 1 PULSE high=3.3V period=1us rise=40ns"])
+    expect ask("MEASURE {acquire("ARM EDGE 1 {trigger}")} 1 {kind}") == "INVALID no_edges"
+
+    set_up(["NOISE 1 20mV"])
+    for _ in 0..100 {
+      id = acquire("ARM EDGE 1 {trigger} hysteresis=0.1V")
+      expect ask("MEASURE {id} 1 {kind}") == "INVALID no_edges"
+    }
+  })
+}
+
+test "an edge that the window cuts is passed over for the next" with scenarios {
+  with_server(() => {
+    set_up(["INTERVAL 5ns", "SIGNAL 1 PULSE high=3.3V period=1us rise=40ns"])
+    id = acquire("ARM EDGE 1 RISING level=1.6V before=20 after=20")
+    expect is_about(ask("MEASURE {id} 1 RISE"), 40e-9)
+    expect ask("MEASURE {id} 1 RISE from=0") == "INVALID no_edges"
+    expect ask("MEASURE {id} 1 RISE from=-2 to=2") == "INVALID no_edges"
+
+    longer = acquire("ARM EDGE 1 RISING level=1.6V before=0 after=300")
+    expect is_about(ask("MEASURE {longer} 1 RISE"), 40e-9)
+  })
+}
+
+test "a sine and a triangle are measured, but not from the middle of an edge" with scenarios {
+  (wave, level, rise) = each(
+    ("SINE high=3.3V period=1us", "1.6V", 295e-9),
+    ("POINTS 0:0 500ns:1 1us:0", "0.5V", 400e-9),
+  )
+  with_server(() => {
+    set_up(["INTERVAL 5ns", "SIGNAL 1 {wave}"])
+    id = acquire("ARM EDGE 1 RISING level={level} before=1000 after=1000")
+    expect is_about(ask("MEASURE {id} 1 RISE"), rise)
+    expect is_about(ask("MEASURE {id} 1 FREQUENCY"), 1e6)
+    expect ask("MEASURE {id} 1 RISE from=-20 to=20") == "INVALID no_edges"
+  })
+}
+
 test "a square wave with eight or more samples a cycle has a frequency" with scenarios {
   (period, frequency) = each(("100us", 10_000.0), ("80us", 12_500.0), ("150us", 6666.67))
   with_server(() => {
