@@ -106,3 +106,46 @@ test "a square wave with under six samples a cycle is unresolved" {
   source = Signal { seed: 0, shape: pulses(each(20..59), 0) }
   expect period(sampled_from(0, 200, source), 1000) fails :unresolved
 }
+
+// Each is 1 V high and repeats every 2,000 ns. Its edges take `rise`, and start at 10% and 90%.
+table Form     | rise_start: Int | rise: Int | fall_start: Int {
+  clock        | 10              | 80        | 1010
+  slow_clock   | 50              | 400       | 1050
+  narrow_pulse | 10              | 80        | 210
+  triangle     | 100             | 800       | 1100
+  sine         | 1705            | 590       | 705
+}
+
+fn Form.shape(self) -> Shape {
+  if self is :sine { return sine(2000) }
+  width = @fall_start - @rise_start
+  Pulse { low: 0, high: 1_000_000, period: 2000, width, rise: @rise, fall: @rise }.shape()
+    else panic("it fits")
+}
+
+type Phase = Int where 0 <= it < 2000
+type WindowSize = Int where 1 <= it <= 500
+
+test "any window gives a whole edge's time or none, and gives it if it shows enough" (
+  start: Phase,
+  count: WindowSize,
+  near: i16,
+  seed: u8,
+) {
+  for form in Form.all {
+    for noise in [0, 2000] {
+      readings = sampled_from(start, count, Signal { seed, shape: form.shape(), noise })
+      for (sign, edge_start) in [(1, form.rise_start), (-1, form.fall_start)] {
+        // This is the first edge with its own time before it.
+        lead = (edge_start - form.rise - start).floor_mod(2000)
+        shows_enough = lead + 3 * form.rise <= 10 * (count - 1)
+        time = rise_time(readings.map(each => sign * each), 1000, near) catch _ {
+          expect not shows_enough
+          continue
+        }
+
+        expect (10.0 * time / F64(form.rise) - 1.0).abs() < 0.02
+      }
+    }
+  }
+}
