@@ -11,6 +11,7 @@ None.
 5. I'm never given a number that depends on a clipped sample.
 6. An overloaded 50 Ω input disconnects, and stays that way until someone reconnects it.
 7. A clean, well-sampled clock, sine or triangle is measured, and noise alone isn't timed.
+8. I'm never given the time of part of an edge.
 
 ## Other rules
 - An overload counts however brief it is. Heating isn't modeled.

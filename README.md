@@ -73,13 +73,15 @@ While an acquisition runs, a new setting or another `ARM` gets `ERR busy`. The s
 
 A signal is *at rest* when it's short of `level` by more than `hysteresis=`, which is 0 unless you give it. Make it twice the noise's peak. An edge is the first sample at or past `level` after a rest. A pulse runs from there to the last such sample before the next rest, and that rest is where a width or runt trigger fires.
 
-`RISE` and `FALL` time the edge nearest the trigger, from 10% to 90% of the levels in the window. `FREQUENCY` averages all whole cycles. Eight samples a cycle are enough for a square wave or a sine, and under six are too few.
+`RISE` and `FALL` time the whole edge nearest the trigger, from 10% to 90% of the levels in the window. An edge is *whole* if the window goes on for three quarters of that time, both before it and after it. An edge that pauses for that long on its way looks like two, so let the window show all of it.
+
+`FREQUENCY` averages all whole cycles, from one rising edge to the next. Those edges only have to show from 10% to 90%. Eight samples a cycle are enough for a square wave or a sine, and under six are too few.
 
 | `INVALID` | The measurement |
 |-|-|
 | `clipped`, `disconnected` | depends on a sample that's `over`, `under` or `off` |
 | `too_small` | is of a signal that spans under 20 steps |
-| `no_edges` | lacks a whole edge, or two for a frequency |
+| `no_edges` | lacks a whole edge, or a whole cycle for a frequency |
 | `unresolved` | is of noise, or needs a shorter interval: two samples on an edge, or six in each cycle and 50 across them all |
 | `noisy` | is of an edge that turns back by over 5% |
 | `irregular` | is of cycles that differ from their mean by over 5% and a sample |

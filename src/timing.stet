@@ -18,25 +18,29 @@ const min_samples_in_cycles = 50.0
 // With fewer than this, a sine's samples can miss its peaks.
 const min_samples_per_cycle = 6.0
 
+// An edge is whole if the window goes on for this much of its time on both sides. The levels come
+// from the window, so part of an edge has a 10% and a 90% too, but they're close to its ends.
+const margin_per_edge = 0.75
+
 // `start` is the last reading at or below 10%, and `end` is the first one at or above 90%.
 data Edge { start: Size, end: Size } where start < end
 
 // A signal's two levels, which are 0% and 100%, and its `swing` from one extreme to the other.
 data Levels { base: Int, top: Int, swing: Int }
 
-// Returns the time from 10% to 90% of the rising edge that's nearest to the position `near`.
+// Returns the time from 10% to 90% of the whole rising edge that's nearest to the position `near`.
 pub fn rise_time(readings: [Int], step: Int, near: Int) -> F64 fails Untimeable {
   levels = find_levels(readings, step)
   if is_rough(readings, levels.swing) { fail Untimeable.unresolved }
 
-  edges = find_edges(readings, levels)
+  edges = find_edges(readings, levels).filter(each => is_whole(readings, each, levels))
   edge = edges.min_by(each => max(each.start - near, near - each.end)) else fail Untimeable.no_edges
   if edge.end - edge.start - 1 < min_samples_on_edge { fail Untimeable.unresolved }
   if 20 * largest_drop(readings[edge.start..edge.end]) > levels.top - levels.base {
     fail Untimeable.noisy
   }
 
-  crossing(readings, edge, levels.at(90)) - crossing(readings, edge, levels.at(10))
+  duration(readings, edge, levels)
 }
 
 // Returns the mean time between rising edges, at 50%.
@@ -90,8 +94,10 @@ fn is_rough(readings: [Int], swing: Int, cycles: Int = 0) -> Bool {
 // keeps overshoot and noise from moving the thresholds.
 fn plateau(sorted: [Int], swing: Int) -> Int? {
   median = try sorted.get(sorted.size / 2)
-  close = sorted.count(reading => 20 * (reading - median).abs() <= swing)
-  if 2 * close > sorted.size { median } else { none }
+  close = sorted.filter(reading => 20 * (reading - median).abs() <= swing)
+
+  // The first median counts the edges' samples too, which can pull it part of the way up one.
+  if 2 * close.size > sorted.size { close[close.size / 2] } else { none }
 }
 
 fn find_edges(readings: [Int], levels: Levels) -> List<Edge> {
@@ -107,6 +113,16 @@ fn find_edges(readings: [Int], levels: Levels) -> List<Edge> {
   }
 
   edges
+}
+
+fn duration(readings: [Int], edge: Edge, levels: Levels) -> F64 {
+  crossing(readings, edge, levels.at(90)) - crossing(readings, edge, levels.at(10))
+}
+
+fn is_whole(readings: [Int], edge: Edge, levels: Levels) -> Bool {
+  margin = margin_per_edge * duration(readings, edge, levels)
+  crossing(readings, edge, levels.at(10)) - margin >= 0.0
+    and crossing(readings, edge, levels.at(90)) + margin <= F64(readings.size - 1)
 }
 
 // Returns when the edge first reaches the threshold, on a straight line between two samples.

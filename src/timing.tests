@@ -34,6 +34,11 @@ test "overshoot doesn't stretch a rise time" {
   expect rise_time(step, 1, 0).is_near(3.2, 1e-9)
 }
 
+test "slow edges don't pull the levels toward the middle" {
+  slow = sampled_from(0, 189, Signal { seed: 0, shape: pulses(2000, 400) })
+  expect rise_time(slow.map(each => -each), 1000, 0).is_near(40.0, 1e-9)
+}
+
 test "the edge that's timed is the nearest" {
   two_edges = flat(0, 20) + [25, 50, 75] + flat(100, 20) + flat(0, 20) + flat(100, 20)
   expect rise_time(two_edges, 1, 30).is_near(3.2, 1e-9)
