@@ -35,9 +35,9 @@ fn fetch(request: Str) -> Text {
   reply.cut_text("samples=").1 else reply
 }
 
-// Whether a reply is a number within 2% of the expected one.
-fn is_about(reply: Str, expected: F64) -> Bool {
-  reply.strip_prefix("OK ")?.to_float() is some(number) and (number / expected - 1.0).abs() <= 0.02
+// Whether a reply is a number that's close to the expected one.
+fn is_about(reply: Str, expected: F64, error: F64 = 0.02) -> Bool {
+  reply.strip_prefix("OK ")?.to_float() is some(number) and (number / expected - 1.0).abs() <= error
 }
 
 test "clients share the settings" with scenarios {
@@ -295,6 +295,56 @@ test "a fast clock's edges and frequency are measured, unless it's clipped" with
     for kind in ["RISE", "FALL", "FREQUENCY"] {
       expect ask("MEASURE {clipped} 1 {kind}") == "INVALID clipped"
     }
+  })
+}
+
+test "a tall spike is left out of times, but not out of the maximum" with scenarios {
+  with_server(() => {
+    spiked = "0:0 50ns:1 400ns:1 400ns:3 420ns:3 420ns:1 500ns:1 550ns:0"
+    set_up(["INTERVAL 5ns", "SIGNAL 1 POINTS {spiked} 1us:0 1050ns:1 1500ns:1 1550ns:0 2us:0"])
+    id = acquire("ARM EDGE 1 RISING level=2V before=300 after=300")
+    for window in ["", "from=50 to=300", "from=0", "to=0"] {
+      expect is_about(ask("MEASURE {id} 1 RISE {window}"), 40e-9)
+      expect is_about(ask("MEASURE {id} 1 FALL {window}"), 40e-9)
+    }
+
+    expect ask("MEASURE {id} 1 MAX") == "OK 3"
+  })
+}
+
+test "a clock keeps its times and its frequency under glitches" with scenarios {
+  set_time_limit(120s)
+  (height, noise) = (each("1.2V", "2V", "3.5V", "-2V"), each("0V", "10mV"))
+
+  // The noise alone can move each end of an edge by half a nanosecond, and the levels a little.
+  error = if noise == "0V" { 0.02 } else { 0.04 }
+  with_server(() => {
+    set_up(["INTERVAL 5ns", "SIGNAL 1 PULSE high=1V period=1us rise=40ns", "NOISE 1 {noise}"])
+    set_up(["GLITCH 1 every=5us width=20ns height={height}"])
+    var frequencies = 0
+    for _ in 0..100 {
+      id = acquire("ARM EDGE 1 RISING level=0.5V before=1000 after=1000")
+      for kind in ["RISE", "FALL"] { expect is_about(ask("MEASURE {id} 1 {kind}"), 40e-9, error) }
+
+      frequency = ask("MEASURE {id} 1 FREQUENCY")
+      expect is_about(frequency, 1e6) or frequency == "INVALID irregular"
+      if frequency.starts_with("OK") { frequencies += 1 }
+    }
+
+    expect frequencies >= 95
+  })
+}
+
+test "narrow pulses and overshoot aren't spikes" with scenarios {
+  (wave, trigger, frequency) = each(
+    ("PULSE high=3.3V period=10us width=100ns rise=40ns", "1.6V before=5000 after=5000", 1e5),
+    ("POINTS 0:0 50ns:1 65ns:1.3 80ns:1 500ns:1 550ns:0 1us:0", "0.5V before=1000 after=1000", 1e6),
+  )
+  with_server(() => {
+    set_up(["INTERVAL 5ns", "SIGNAL 1 {wave}"])
+    id = acquire("ARM EDGE 1 RISING level={trigger}")
+    expect is_about(ask("MEASURE {id} 1 RISE"), 40e-9)
+    expect is_about(ask("MEASURE {id} 1 FREQUENCY"), frequency)
   })
 }
 
