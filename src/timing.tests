@@ -154,3 +154,57 @@ test "any window gives a whole edge's time or none, and gives it if it shows eno
     }
   }
 }
+
+type SpikeWidth = Int where 1 <= it <= 4
+
+// From a third of the swing to 100 times it.
+type SpikeHeight = Int where 333_334 <= it <= 100_000_000
+
+data Spike { width: SpikeWidth, height: SpikeHeight, is_down: Bool }
+
+fn Spike.add_to(self, edit readings: [Int], position: Int) {
+  for i in position..position + @width {
+    readings[i] += if @is_down { -@height } else { @height }
+  }
+}
+
+// Returns the rise time, the fall time and the period, each as a multiple of the true one.
+fn Form.ratios(self, readings: [Int], near: Int) -> List<F64?> {
+  rise: F64? = rise_time(readings, 1000, near) catch _ { none }
+  fall: F64? = rise_time(readings.map(each => -each), 1000, near) catch _ { none }
+  cycle: F64? = period(readings, 1000) catch _ { none }
+  edge = F64(@rise) / 10.0
+  [rise.map(time => time / edge), fall.map(time => time / edge), cycle.map(time => time / 200.0)]
+}
+
+type SomeCycles = Int where 450 <= it <= 1200
+
+test "a brief spike anywhere leaves the signal's own numbers, or none" (
+  start: Phase,
+  count: SomeCycles,
+  spike: Spike,
+  place: u16,
+  seed: u8,
+) {
+  // The window shows the whole spike, and the edge that's wanted is the nearest to it.
+  position = 1 + place % (count - spike.width - 1)
+  for form in Form.all {
+    var readings = sampled_from(start, count, Signal { seed, shape: form.shape(), noise: 2000 })
+    spike.add_to(edit readings, position)
+    for ratio in form.ratios(readings, position) {
+      expect ratio is not none or count < 1000
+      if ratio is some(measured) { expect (measured - 1.0).abs() < 0.02 }
+    }
+  }
+}
+
+test "a tall spike that the window cuts off isn't a level" (start: Phase, width: SpikeWidth) {
+  for form in Form.all {
+    var readings = sampled_from(start, 1000, Signal { seed: 0, shape: form.shape() })
+    Spike { width, height: 3_000_000, is_down: true }.add_to(edit readings, 0)
+    Spike { width, height: 3_000_000, is_down: false }.add_to(edit readings, 1000 - width)
+    for ratio in form.ratios(readings, 0) {
+      expect ratio is some(measured) and (measured - 1.0).abs() < 0.02
+    }
+  }
+}
