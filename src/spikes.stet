@@ -1,0 +1,145 @@
+// Tells brief spikes from the signal that they ride on. All times here are counted in samples.
+
+// Returns the readings with each spike replaced by the median of the readings around it. A spike
+// near an edge pulls the medians along, so that edge may move by the spike's width. A line that
+// spans under `min_swing` is flat, so the pulses on it are the signal, however narrow.
+pub fn remove(readings: [Int], min_swing: Int) -> List<Int> {
+  noise = noise_peak(readings)
+  limits = find_limits(readings, max(min_swing, 2 * noise), noise) else return copy readings
+  medians = running_medians(limits.pad(readings), limits.longest)
+  departures = List.filled_by(readings.size, i => readings[i] - medians[i])
+
+  // A spike's flanks go with it, or they could pass for the signal's peak.
+  var steady = List<Int>()
+  for run in departures.chunks_by(departure => departure.sign()) {
+    is_spike = run.any(departure => not (-limits.below <= departure <= limits.above))
+    source = if is_spike { medians[..] } else { readings }
+    steady.extend(source[steady.size..steady.size + run.size])
+  }
+
+  steady
+}
+
+// Estimates the noise's peak from how far a typical reading sticks out past both its neighbors,
+// which is about an eighth of it. Spikes, edges and a signal's peaks are too few to move that.
+pub fn noise_peak(readings: [Int]) -> Int {
+  if readings.size < 3 { return 0 }
+  8 * median(List.filled_by(readings.size - 2, i => {
+    (before, reading, after) = (readings[i], readings[i + 1], readings[i + 2])
+    (reading - reading.clamp(min(before, after), max(before, after))).abs()
+  }))
+}
+
+// How far noise and small flaws may take a reading from where a signal of this swing should be.
+pub fn tolerance(swing: Int, noise: Int) -> Int { swing / 20 + 2 * noise }
+
+// A spike lasts for at most `longest`, and goes more than `above` or `below` from the median.
+// The signal holds `top` and `base` for longer than that.
+data Limits { longest: Int, above: Int, below: Int, top: Int, base: Int }
+
+// Returns none if no pulse is wide enough for a spike to be brief beside it.
+fn find_limits(readings: [Int], min_swing: Int, noise: Int) -> Limits? {
+  held = Held.new(readings)
+
+  // This looks for the widest pulse, at two thirds of its height.
+  for width in reverse 3..=readings.size {
+    longest = (width + 1) / 4
+    (top, base) = (held.top(longest + 1), held.base(longest + 1))
+    swing = held.top(width) - held.base(width)
+    if swing < min_swing or 3 * swing < 2 * (top - base) { continue }
+
+    // The median also cuts the tip off a sine or a triangle, but by no more than the signal
+    // climbs in a slice of the same thickness just under that.
+    return Limits {
+      longest,
+      above: tolerance(top - base, noise) + top - held.top(2 * longest + 2),
+      below: tolerance(top - base, noise) + held.base(2 * longest + 2) - base,
+      top,
+      base,
+    }
+  }
+
+  none
+}
+
+// Extends the readings, so that each has a median. They go on as they end, which keeps an edge
+// that's near an end, unless that's beyond the signal's levels and so in a spike.
+fn Limits.pad(self, readings: [Int]) -> List<Int> {
+  span = 2 * @longest + 1
+  var padded = List.filled(@longest, @padding(readings[0], readings.first_items(span)))
+  padded.extend(readings)
+  padded.grow_by(@longest, @padding(readings[readings.size - 1], readings.last_items(span)))
+  padded
+}
+
+fn Limits.padding(self, end: Int, nearby: [Int]) -> Int {
+  if @base - @below <= end <= @top + @above { end } else { median(nearby) }
+}
+
+// The highest and the lowest level that the readings hold for each length of time.
+data Held { tops: List<Int>, negated_bases: List<Int> }
+
+fn Held.new(readings: [Int]) -> Held {
+  Held { tops: highest_held(readings), negated_bases: highest_held(readings.map(each => -each)) }
+}
+
+fn Held.top(self, time: Int) -> Int { @tops[time - 1] }
+
+fn Held.base(self, time: Int) -> Int { -@negated_bases[time - 1] }
+
+// Item i of the result is the highest level that i + 1 readings in a row all reach.
+fn highest_held(readings: [Int]) -> List<Int> {
+  lowest = readings.min() else return []
+  var held = List.filled(readings.size, lowest)
+
+  // The levels that are still being held, from low to high, and since when.
+  var holding = List<(Int, Int)>()
+  for position in 0..=readings.size {
+    reading = if position < readings.size { readings[position] } else { lowest }
+    var start = position
+    while holding.last() is some((level, since)) and level >= reading {
+      held[position - since - 1] = max(held[position - since - 1], level)
+      start = since
+      _ = holding.pop()
+    }
+
+    holding.push((reading, start))
+  }
+
+  for i in reverse 1..held.size { held[i - 1] = max(held[i - 1], held[i]) }
+  held
+}
+
+// Returns the median of each `2 * reach + 1` readings in a row. The converter has few levels, so
+// this counts the readings at each, and moves the median up or down as they come and go.
+fn running_medians(readings: [Int], reach: Int) -> List<Int> {
+  var levels = readings.sorted()
+  levels.dedup()
+  ranks = readings.map(reading => levels.partition_point(level => level < reading))
+
+  var counts = List.filled(levels.size, 0), middle = 0, under_middle = 0, medians = List<Int>()
+  for position, rank in ranks {
+    counts[rank] += 1
+    if rank < middle { under_middle += 1 }
+    if position < 2 * reach { continue }
+
+    while under_middle > reach {
+      middle -= 1
+      under_middle -= counts[middle]
+    }
+
+    while under_middle + counts[middle] <= reach {
+      under_middle += counts[middle]
+      middle += 1
+    }
+
+    medians.push(levels[middle])
+    oldest = ranks[position - 2 * reach]
+    counts[oldest] -= 1
+    if oldest < middle { under_middle -= 1 }
+  }
+
+  medians
+}
+
+fn median(readings: [Int]) -> Int { readings.sorted()[(readings.size - 1) / 2] }

@@ -1,0 +1,58 @@
+import ./signal { Signal }
+
+fn flat(level: Int, count: Size) -> List<Int> { List.filled(count, level) }
+
+fn clock(width: Size) -> List<Int> { List.filled_by(6 * width, i => i / width % 2 * 100) }
+
+test "a spike lasts for up to a quarter of a pulse's width" {
+  (width, longest) = each((5, 1), (20, 5), (100, 25))
+  height = each(-1000, -10, 10, 100, 1000)
+  var spiked = clock(width)
+  for i in 0..longest { spiked[2 * width + width / 2 - longest / 2 + i] = height }
+  expect remove(spiked, 20) == clock(width)
+}
+
+test "anything longer is part of the signal" {
+  spiked = clock(20) + flat(0, 7) + flat(1000, 6) + flat(0, 7)
+  expect remove(spiked, 20) == spiked
+}
+
+test "pulses on a flat line are kept, however narrow they are and however noisy it is" {
+  (width, noise) = (each(1, 2, 3, 20), each(0, 5, 100))
+  line = Signal { seed: 0, noise }
+  pulses = List.filled_by(1000, i => line.voltage(i) + if i % 100 < width { 1000 } else { 0 })
+  expect remove(pulses, 20) == pulses
+}
+
+test "the tips of a triangle and of a sawtooth are kept" {
+  cycle: Int = each(8, 13, 50, 200)
+  triangle = List.filled_by(1000, i => 100 * (2 * (i % cycle) - cycle).abs())
+  sawtooth = List.filled_by(1000, i => 100 * (i % cycle))
+  expect remove(triangle, 20) == triangle
+  expect remove(sawtooth, 20) == sawtooth
+}
+
+test "what the window cuts off is a spike only if it's beyond the levels" {
+  expect remove(flat(100, 2) + clock(20), 20) == flat(100, 2) + clock(20)
+  expect remove(flat(300, 2) + clock(20), 20) == flat(0, 2) + clock(20)
+}
+
+test "the noise's peak is estimated to within a fifth" {
+  source = Signal { seed: u8(each(0..5)), noise: 1000 }
+  expect (noise_peak(List.filled_by(5000, i => source.voltage(i))) - 1000).abs() < 200
+}
+
+test "held levels are those that a plain search finds" (values: List<i8>) {
+  readings = values.first_items(30).map(value => Int(value))
+  for i, level in highest_held(readings) {
+    floors = List.filled_by(readings.size - i, start => readings[start..start + i + 1].sorted()[0])
+    expect floors.max() == level
+  }
+}
+
+test "running medians are those that sorting finds" (values: List<i8>, size: u8) {
+  (readings, reach) = (values.map(value => Int(value)), Int(size % 5))
+  count = max(readings.size - 2 * reach, 0)
+  expect running_medians(readings, reach)
+    == List.filled_by(count, i => readings[i..i + 2 * reach + 1].sorted()[reach])
+}
