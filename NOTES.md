@@ -12,6 +12,7 @@ None.
 6. An overloaded 50 Ω input disconnects, and stays that way until someone reconnects it.
 7. A clean, well-sampled clock, sine or triangle is measured, and noise alone isn't timed.
 8. I'm never given the time of part of an edge.
+9. A time or frequency that comes with `OK` is never that of a mixture of my signal and a brief spike, within the limit that README.md gives.
 
 ## Other rules
 - An overload counts however brief it is. Heating isn't modeled.

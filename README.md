@@ -73,9 +73,16 @@ While an acquisition runs, a new setting or another `ARM` gets `ERR busy`. The s
 
 A signal is *at rest* when it's short of `level` by more than `hysteresis=`, which is 0 unless you give it. Make it twice the noise's peak. An edge is the first sample at or past `level` after a rest. A pulse runs from there to the last such sample before the next rest, and that rest is where a width or runt trigger fires.
 
-`RISE` and `FALL` time the whole edge nearest the trigger, from 10% to 90% of the levels in the window. An edge is *whole* if the window goes on for three quarters of that time, both before it and after it. An edge that pauses for that long on its way looks like two, so let the window show all of it.
+`RISE` and `FALL` time the whole edge nearest the trigger, from 10% to 90% of the levels in the window. An edge is *whole* if the window goes on for three quarters of that time, both before it and after it. The levels are where the signal dwells, or else its extremes, so let the window show an edge settle if it pauses, rings or creeps. In under 50 samples, noise can happen to look like a whole edge.
 
 `FREQUENCY` averages all whole cycles, from one rising edge to the next. Those edges only have to show from 10% to 90%. Eight samples a cycle are enough for a square wave or a sine, and under six are too few.
+
+**Spikes are left out of times and frequencies,** though `MIN`, `MAX` and `MEAN` count every sample. A *spike* leaves the signal, up or down and by any height, for at most a quarter of the width of the signal's pulses. An edge that one lands on is passed over for the next nearest. Pulses on a flat line are the signal, however narrow, and an edge that runs into overshoot at an even pace is still timed.
+
+That rule has a limit:
+- **Width.** It goes by the longest that the window shows the signal both high and low, unbroken, at two thirds of its swing. With a few cycles in the window, a spike may last about a tenth of a square wave's period, a sixteenth of a sine's or a twentieth of a triangle's. Anything longer counts as signal, as do spikes that crowd together, and any at all beside pulses of under three samples. To time a real pulse that's as brief as a spike, use `from` and `to` to show it on a flat line.
+- **Height.** A spike of under a third of the swing can pass for noise.
+- **Disguise.** A spike that joins an edge without breaking its climb looks like part of it, or like overshoot. One that the window cuts off looks like an edge, unless it goes beyond the signal's levels.
 
 | `INVALID` | The measurement |
 |-|-|
@@ -83,8 +90,8 @@ A signal is *at rest* when it's short of `level` by more than `hysteresis=`, whi
 | `too_small` | is of a signal that spans under 20 steps |
 | `no_edges` | lacks a whole edge, or a whole cycle for a frequency |
 | `unresolved` | is of noise, or needs a shorter interval: two samples on an edge, or six in each cycle and 50 across them all |
-| `noisy` | is of an edge that turns back by over 5% |
-| `irregular` | is of cycles that differ from their mean by over 5% and a sample |
+| `noisy` | is of an edge that turns back by over 5%, or spikes spoil the edges that it needs |
+| `irregular` | is of cycles that differ from their mean by over 5% and a sample, or of which one gets to 75% and not to 90% |
 
 As on a real scope, a signal that's far too fast for the interval can alias to a slower one, which isn't detected.
 

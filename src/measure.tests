@@ -28,9 +28,20 @@ test "nothing is measured from samples that are all clipped, or any that's off" 
 test "any readings give a time that fits in the trace, or a reason" (
   runs: List<(i32, u8)>,
   kind: Kind,
+  ramp: u8,
+  is_repeated: Bool,
 ) {
-  var samples: List<Sample> = [:volts(0)]
-  for (reading, count) in runs.first_items(40) { samples.grow_by(count % 40, :volts(reading)) }
+  var samples: List<Sample> = [:volts(0)], previous = 0
+  for (reading, count) in runs.first_items(40) {
+    for i in 1..ramp % 8 {
+      samples.push(:volts(i32(previous + (reading - previous) * i / (ramp % 8))))
+    }
+
+    samples.grow_by(count % 40, :volts(reading))
+    previous = reading
+  }
+
+  if is_repeated { samples = samples + samples + samples }
   duration = F64(samples.size) * 1e-6
   match measure(kind, trace_of(samples)) catch Untimeable(_) { return } {
     :seconds(time) => expect 0.0 < time < duration

@@ -1,9 +1,10 @@
 // Finds the edges in a list of readings, and times them. All times here are counted in samples.
+import ./spikes
 
 // - too_small: the signal spans too few of the converter's steps.
 // - unresolved: it changes too much from one sample to the next, or there are too few to time it.
-// - no_edges: it lacks a whole edge, or for a period, two.
-// - noisy: the edge turns back on its way.
+// - no_edges: it lacks a whole edge, or for a period, a whole cycle.
+// - noisy: the edge turns back on its way, or spikes spoil the edges.
 // - irregular: the cycles differ in length.
 pub type Untimeable = too_small | unresolved | no_edges | noisy | irregular
 
@@ -25,31 +26,57 @@ const margin_per_edge = 0.75
 // `start` is the last reading at or below 10%, and `end` is the first one at or above 90%.
 data Edge { start: Size, end: Size } where start < end
 
-// A signal's two levels, which are 0% and 100%, and its `swing` from one extreme to the other.
-data Levels { base: Int, top: Int, swing: Int }
+// A signal's two levels, which are 0% and 100%. They're flat if it dwells at both.
+data Levels { base: Int, top: Int, are_flat: Bool }
+
+// `steady` is the readings without their spikes. It gives the levels and counts the cycles, but
+// taking out a spike can move an edge, so every time that's reported comes from `readings`.
+data Wave { readings: [Int], steady: List<Int>, levels: Levels, noise: Int }
 
 // Returns the time from 10% to 90% of the whole rising edge that's nearest to the position `near`.
 pub fn rise_time(readings: [Int], step: Int, near: Int) -> F64 fails Untimeable {
-  levels = find_levels(readings, step)
-  if is_rough(readings, levels.swing) { fail Untimeable.unresolved }
+  wave = Wave.new(readings, step)
+  if wave.is_rough() { fail Untimeable.unresolved }
 
-  edges = find_edges(readings, levels).filter(each => is_whole(readings, each, levels))
-  edge = edges.min_by(each => max(each.start - near, near - each.end)) else fail Untimeable.no_edges
-  if edge.end - edge.start - 1 < min_samples_on_edge { fail Untimeable.unresolved }
-  if 20 * largest_drop(readings[edge.start..edge.end]) > levels.top - levels.base {
+  whole = wave.own_edges().filter(each => wave.is_whole(each))
+  if whole.is_empty() { fail Untimeable.no_edges }
+
+  // Unless the levels are flat, a spike beside an edge may be hiding the peak that it climbs to.
+  edges = wave.unspoiled(whole).filter(each => wave.levels.are_flat or wave.is_clear(each))
+  edge = edges.min_by(each => max(each.start - near, near - each.end)) else fail Untimeable.noisy
+  if edge.is_jump() { fail Untimeable.unresolved }
+  if 20 * largest_drop(readings[edge.start..edge.end]) > wave.levels.swing() {
     fail Untimeable.noisy
   }
 
-  duration(readings, edge, levels)
+  wave.duration(edge)
 }
 
 // Returns the mean time between rising edges, at 50%.
 pub fn period(readings: [Int], step: Int) -> F64 fails Untimeable {
-  levels = find_levels(readings, step)
-  times = find_edges(readings, levels).map(edge => crossing(readings, edge, levels.at(50)))
-  if is_rough(readings, levels.swing, cycles: times.size) { fail Untimeable.unresolved }
-  if times.size < 2 { fail Untimeable.no_edges }
+  wave = Wave.new(readings, step)
+  estimate = wave.steady_period()
+  [first, .., last] = wave.unspoiled(wave.own_edges()) else fail Untimeable.noisy
+  span = wave.time_at(last, 50) - wave.time_at(first, 50)
+  if span < min_samples_in_cycles { fail Untimeable.noisy }
 
+  span / (span / estimate).round()
+}
+
+fn Wave.new(readings: [Int], step: Int) -> Wave fails Untimeable {
+  min_swing = min_swing_in_steps * step
+  steady = spikes.remove(readings, min_swing)
+  levels = find_levels(steady, min_swing)
+  Wave { readings, steady, levels, noise: spikes.noise_peak(readings) }
+}
+
+// Checks that the cycles are regular, and returns a period that's good enough to count them by.
+fn Wave.steady_period(self) -> F64 fails Untimeable {
+  edges = find_edges(@steady, @levels)
+  if @is_rough(cycles: edges.size) { fail Untimeable.unresolved }
+  [first, .., last] = edges else fail Untimeable.no_edges
+
+  times = edges.map(edge => crossing(@steady, edge, @levels.at(50)))
   span = times[times.size - 1] - times[0]
   mean = span / F64(times.size - 1)
   if span < min_samples_in_cycles or mean < min_samples_per_cycle { fail Untimeable.unresolved }
@@ -58,35 +85,103 @@ pub fn period(readings: [Int], step: Int) -> F64 fails Untimeable {
     if (times[i] - times[i - 1] - mean).abs() > mean / 20.0 + 1.0 { fail Untimeable.irregular }
   }
 
+  // A cycle whose peak is hidden by a spike has no edge, and the others can still look regular.
+  nearly_whole = find_edges(@steady[first.start..last.end + 1], @levels, inset: 25)
+  if nearly_whole.size != edges.size { fail Untimeable.irregular }
+
   mean
 }
 
-fn Levels.at(self, percent: Int) -> F64 { F64(@base) + F64((@top - @base) * percent) / 100.0 }
+// Taking spikes out of noise can smooth it, so this looks at both lists.
+fn Wave.is_rough(self, cycles: Int = 0) -> Bool {
+  bends_like_noise(@readings, cycles) or bends_like_noise(@steady, cycles)
+}
 
-fn find_levels(readings: [Int], step: Int) -> Levels fails Untimeable {
+// Returns the rising edges of the signal, and not those of its spikes.
+fn Wave.own_edges(self) -> List<Edge> {
+  find_edges(@readings, @levels)
+    .filter(edge => F64(@steady[edge.start]) < @levels.at(50) < F64(@steady[edge.end]))
+}
+
+// Leaves out the edges that a spike lands on. Overshoot looks like a spike too, but an edge runs
+// into it at an even pace. A jump has no pace to go by, so there it's only taken for overshoot if
+// no edge is without it.
+fn Wave.unspoiled(self, edges: [Edge]) -> List<Edge> {
+  is_any_clear = edges.any(edge => @is_clear(edge))
+  edges.filter(
+    edge => @is_clear(edge) or (@has_even_pace(edge) and not (edge.is_jump() and is_any_clear))
+  )
+}
+
+// Returns the first and last positions of an edge with its margins.
+fn Wave.extent(self, edge: Edge) -> (Int, Int) {
+  margin = margin_per_edge * @duration(edge)
+  first = (@time_at(edge, 10) - margin).floor().to_int() else panic("a time is finite")
+  last = (@time_at(edge, 90) + margin).ceil().to_int() else panic("a time is finite")
+  (first, last)
+}
+
+fn Wave.is_whole(self, edge: Edge) -> Bool {
+  (first, last) = @extent(edge)
+  first >= 0 and last < @readings.size
+}
+
+// Whether there's no spike on the edge, or in what the window shows of its margins.
+fn Wave.is_clear(self, edge: Edge) -> Bool {
+  (first, last) = @extent(edge)
+  (from, to) = (max(first, 0), min(last + 1, @readings.size))
+  @readings[from..to] == @steady[from..to]
+}
+
+fn Wave.has_even_pace(self, edge: Edge) -> Bool {
+  pace = (@levels.at(90) - @levels.at(10)) / @duration(edge)
+  slack = pace / 3.0 + F64(spikes.tolerance(@levels.swing(), @noise))
+  for i in edge.start..edge.end {
+    climb = F64(@readings[i + 1] - @readings[i])
+    if climb > pace + slack { return false }
+
+    // The first and last climbs may be short, since they can take in a corner.
+    if climb < pace - slack and edge.start < i < edge.end - 1 { return false }
+  }
+
+  true
+}
+
+fn Wave.duration(self, edge: Edge) -> F64 { @time_at(edge, 90) - @time_at(edge, 10) }
+
+fn Wave.time_at(self, edge: Edge, percent: Int) -> F64 {
+  crossing(@readings, edge, @levels.at(percent))
+}
+
+fn Edge.is_jump(self) -> Bool { @end - @start - 1 < min_samples_on_edge }
+
+fn Levels.swing(self) -> Int { @top - @base }
+
+fn Levels.at(self, percent: Int) -> F64 { F64(@base) + F64(@swing() * percent) / 100.0 }
+
+fn find_levels(readings: [Int], min_swing: Int) -> Levels fails Untimeable {
   sorted = readings.sorted()
   (lowest, highest) = (sorted[0], sorted[sorted.size - 1])
   swing = highest - lowest
-  if swing < min_swing_in_steps * step { fail Untimeable.too_small }
+  if swing < min_swing { fail Untimeable.too_small }
 
   middle = sorted.partition_point(reading => 2 * reading <= lowest + highest)
-  Levels {
-    base: plateau(sorted[..middle], swing) else lowest,
-    top: plateau(sorted[middle..], swing) else highest,
-    swing,
-  }
+  (base, top) = (plateau(sorted[..middle], swing), plateau(sorted[middle..], swing))
+  are_flat = base is not none and top is not none
+  Levels { base: base else lowest, top: top else highest, are_flat }
 }
 
 // Pure noise has edges too, which mustn't be timed. It bends by about 0.4 of its swing at each
 // sample, where a sine of eight samples a cycle bends by 0.2. A square wave can bend as much as
-// noise, but only by four swings in each cycle. Pass `cycles` only if they must also prove to be
+// noise, but only by four swings in each cycle. Count `cycles` only if they must also prove to be
 // regular, which those of noise aren't.
-fn is_rough(readings: [Int], swing: Int, cycles: Int = 0) -> Bool {
+fn bends_like_noise(readings: [Int], cycles: Int) -> Bool {
   var bends = 0
   for i in 2..readings.size {
     bends += (readings[i] - 2 * readings[i - 1] + readings[i - 2]).abs()
   }
 
+  swing = (readings.max() else return false) - (readings.min() else never)
   4 * bends > swing * readings.size and bends > 5 * swing * cycles
 }
 
@@ -100,8 +195,9 @@ fn plateau(sorted: [Int], swing: Int) -> Int? {
   if 2 * close.size > sorted.size { close[close.size / 2] } else { none }
 }
 
-fn find_edges(readings: [Int], levels: Levels) -> List<Edge> {
-  (low, high) = (levels.at(10), levels.at(90))
+// Returns each climb from `inset` percent above the base to as far under the top.
+fn find_edges(readings: [Int], levels: Levels, inset: Int = 10) -> List<Edge> {
+  (low, high) = (levels.at(inset), levels.at(100 - inset))
   var edges = List<Edge>(), last_low: Size? = none
   for position, reading in readings {
     if F64(reading) <= low {
@@ -113,16 +209,6 @@ fn find_edges(readings: [Int], levels: Levels) -> List<Edge> {
   }
 
   edges
-}
-
-fn duration(readings: [Int], edge: Edge, levels: Levels) -> F64 {
-  crossing(readings, edge, levels.at(90)) - crossing(readings, edge, levels.at(10))
-}
-
-fn is_whole(readings: [Int], edge: Edge, levels: Levels) -> Bool {
-  margin = margin_per_edge * duration(readings, edge, levels)
-  crossing(readings, edge, levels.at(10)) - margin >= 0.0
-    and crossing(readings, edge, levels.at(90)) + margin <= F64(readings.size - 1)
 }
 
 // Returns when the edge first reaches the threshold, on a straight line between two samples.

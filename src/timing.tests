@@ -73,8 +73,28 @@ test "a glitch or a missing pulse doesn't give a wrong period" {
   var glitched = sampled(pulses(100, 0), 1000), skipped = sampled(pulses(100, 0), 1000)
   glitched[475] = 1_000_000
   for i in 400..450 { skipped[i] = 0 }
-  expect period(glitched, 1000) fails :irregular
+  expect period(glitched, 1000) == 100.0
   expect period(skipped, 1000) fails :irregular
+}
+
+test "a cycle whose peak is missing doesn't halve the frequency" {
+  (whole, low) = (flat(0, 50) + flat(100, 50), flat(0, 50) + flat(85, 50))
+  expect period(whole + low + whole, 1) fails :irregular
+}
+
+test "an edge that a spike lands on is passed over, and isn't timed if it's the only one" {
+  edge = flat(0, 40) + [20, 40, 60, 80] + flat(100, 40)
+  spiked = flat(0, 40) + [20, 40, 260, 280] + flat(100, 40)
+  expect rise_time(spiked + edge, 1, 40).is_near(4.0, 1e-9)
+  expect rise_time(spiked, 1, 40) fails :noisy
+}
+
+test "an edge that runs into its overshoot is timed, and so are jumps that all overshoot" {
+  ringing = flat(0, 40) + [30, 60, 85, 115, 130, 110, 85, 95] + flat(100, 40)
+  expect rise_time(ringing, 1, 0).is_near(2.8333, 0.001)
+
+  cycle = flat(0, 50) + [130, 115] + flat(100, 48)
+  expect period(cycle + cycle, 1) == 100.0
 }
 
 test "noise alone is never timed" {
