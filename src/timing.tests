@@ -228,3 +228,16 @@ test "a tall spike that the window cuts off isn't a level" (start: Phase, width:
     }
   }
 }
+
+test "a window that shows too little to tell a spike by still gives no mixture" {
+  pulse = Signal { seed: 0, shape: Form.clock.shape() }
+  var readings = sampled_from(1700, 170, pulse)
+  Spike { width: 4, height: each(400_000, 2_000_000), is_down: false }.add_to(edit readings, 121)
+  for from in 0..121 by 5 {
+    for to in 125..170 {
+      for ratio in Form.clock.ratios(readings[from..to], 0) {
+        if ratio is some(measured) { expect (measured - 1.0).abs() < 0.02 }
+      }
+    }
+  }
+}
