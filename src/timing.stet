@@ -45,9 +45,8 @@ pub fn rise_time(readings: [Int], step: Int, near: Int) -> F64 fails Untimeable 
   edges = wave.unspoiled(whole).filter(each => wave.levels.are_flat or wave.is_clear(each))
   edge = edges.min_by(each => max(each.start - near, near - each.end)) else fail Untimeable.noisy
   if edge.is_jump() { fail Untimeable.unresolved }
-  if 20 * largest_drop(readings[edge.start..edge.end]) > wave.levels.swing() {
-    fail Untimeable.noisy
-  }
+  turns_back = 20 * largest_drop(readings[edge.start..edge.end]) > wave.levels.swing()
+  if turns_back or wave.leaps_to_brief_level(edge) { fail Untimeable.noisy }
 
   wave.duration(edge)
 }
@@ -134,8 +133,8 @@ fn Wave.is_clear(self, edge: Edge) -> Bool {
 }
 
 fn Wave.has_even_pace(self, edge: Edge) -> Bool {
-  pace = (@levels.at(90) - @levels.at(10)) / @duration(edge)
-  slack = pace / 3.0 + F64(spikes.tolerance(@levels.swing(), @noise))
+  pace = @pace(edge)
+  slack = pace / 3.0 + @tolerance()
   for i in edge.start..edge.end {
     climb = F64(@readings[i + 1] - @readings[i])
     if climb > pace + slack { return false }
@@ -146,6 +145,26 @@ fn Wave.has_even_pace(self, edge: Edge) -> Bool {
 
   true
 }
+
+// A spike that's too wide to be taken out becomes a level itself. An edge then takes in the leap
+// to that level, which doesn't last through its margin. The steepest part of a smooth edge, even
+// an exponential one, is under three times its pace.
+fn Wave.leaps_to_brief_level(self, edge: Edge) -> Bool {
+  require @is_whole(edge)
+
+  (first, last) = @extent(edge)
+  if F64(@readings[first]) <= @levels.at(10) and F64(@readings[last]) >= @levels.at(90) {
+    return false
+  }
+
+  limit = 3.0 * @pace(edge) + @tolerance()
+  any i in edge.start..edge.end { F64(@readings[i + 1] - @readings[i]) > limit }
+}
+
+fn Wave.tolerance(self) -> F64 { F64(spikes.tolerance(@levels.swing(), @noise)) }
+
+// Returns how far the edge climbs in a sample, on average.
+fn Wave.pace(self, edge: Edge) -> F64 { (@levels.at(90) - @levels.at(10)) / @duration(edge) }
 
 fn Wave.duration(self, edge: Edge) -> F64 { @time_at(edge, 90) - @time_at(edge, 10) }
 
