@@ -80,7 +80,7 @@ A signal is *at rest* when it's short of `level` by more than `hysteresis=`, whi
 **Spikes are left out of times and frequencies,** though `MIN`, `MAX` and `MEAN` count every sample. A *spike* leaves the signal, up or down and by any height, for at most a quarter of the width of the signal's pulses. An edge that one lands on is passed over for the next nearest. Pulses on a flat line are the signal, however narrow, and an edge that runs into overshoot at an even pace is still timed.
 
 That rule has a limit:
-- **Width.** A pulse's width is the longest that the window shows the signal both high and low without a break, at levels two thirds of its swing apart. With a few cycles in the window, a spike may last about a tenth of a square wave's period, a sixteenth of a sine's or a twentieth of a triangle's. Anything longer counts as signal, as do spikes that crowd together, and any at all beside pulses of under three samples. To time a real pulse that's as brief as a spike, use `from` and `to` to show it on a flat line.
+- **Width.** A pulse's width is the longest that the window shows the signal both high and low without a break, at levels two thirds of its swing apart. With a few cycles in the window, a spike may last about a tenth of a square wave's period, a sixteenth of a sine's or a twentieth of a triangle's. Anything longer counts as signal, as do spikes that crowd together, and any at all beside pulses of under four samples. To time a real pulse that's as brief as a spike, use `from` and `to` to show it on a flat line.
 - **Height.** A spike of under a third of the swing can pass for noise.
 - **Disguise.** A spike that joins an edge without breaking its climb looks like part of it, or like overshoot. One that the window cuts off looks like an edge, unless it goes beyond the signal's levels.
 

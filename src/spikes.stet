@@ -48,6 +48,9 @@ fn find_limits(readings: [Int], min_swing: Int, noise: Int) -> Limits? {
     swing = held.top(width) - held.base(width)
     if swing < min_swing or 3 * swing < 2 * (top - base) { continue }
 
+    // The middle of a pulse of just three samples is its tip, and not a spike.
+    if held.top(4) - held.base(4) < min_swing { return none }
+
     // The median also cuts the tip off a sine or a triangle, but by no more than the signal
     // climbs in a slice of the same thickness just under that.
     return Limits {

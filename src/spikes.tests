@@ -24,6 +24,12 @@ test "pulses on a flat line are kept, however narrow they are and however noisy 
   expect remove(pulses, 20) == pulses
 }
 
+test "the tip of a pulse of three samples is kept" {
+  flank = each(30, 49, 70)
+  pulses = flat(0, 7) + [flank, 100, flank] + flat(0, 7)
+  expect remove(pulses, 20) == pulses
+}
+
 test "the tips of a triangle and of a sawtooth are kept" {
   cycle: Int = each(8, 13, 50, 200)
   triangle = List.filled_by(1000, i => 100 * (2 * (i % cycle) - cycle).abs())

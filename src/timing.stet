@@ -104,11 +104,11 @@ fn Wave.own_edges(self) -> List<Edge> {
 
 // Leaves out the edges that a spike lands on. Overshoot looks like a spike too, but an edge runs
 // into it at an even pace. A jump has no pace to go by, so there it's only taken for overshoot if
-// no edge is without it.
+// most edges have it.
 fn Wave.unspoiled(self, edges: [Edge]) -> List<Edge> {
-  is_any_clear = edges.any(edge => @is_clear(edge))
+  is_rare = 2 * edges.count(edge => @is_clear(edge)) >= edges.size
   edges.filter(
-    edge => @is_clear(edge) or (@has_even_pace(edge) and not (edge.is_jump() and is_any_clear))
+    edge => @is_clear(edge) or (@has_even_pace(edge) and not (edge.is_jump() and is_rare))
   )
 }
 

@@ -89,12 +89,13 @@ test "an edge that a spike lands on is passed over, and isn't timed if it's the 
   expect rise_time(spiked, 1, 40) fails :noisy
 }
 
-test "an edge that runs into its overshoot is timed, and so are jumps that all overshoot" {
+test "an edge that runs into its overshoot is timed, and so are jumps if most overshoot" {
   ringing = flat(0, 40) + [30, 60, 85, 115, 130, 110, 85, 95] + flat(100, 40)
   expect rise_time(ringing, 1, 0).is_near(2.8333, 0.001)
 
   cycle = flat(0, 50) + [130, 115] + flat(100, 48)
   expect period(cycle + cycle, 1) == 100.0
+  expect period(cycle + flat(0, 50) + flat(100, 50) + cycle, 1) == 100.0
 }
 
 test "noise alone is never timed" {
@@ -125,6 +126,13 @@ test "a clock or a sine with eight or more samples a cycle has its period" (
     source = Signal { seed: 0, shape, noise: if is_noisy { 10_000 } else { 0 } }
     expect (10.0 * period(sampled_from(start, 200, source), 1000) / F64(cycle) - 1.0).abs() < 0.02
   }
+}
+
+test "noise doesn't turn the tips of the narrowest pulses into spikes" {
+  shape = Pulse { low: 0, high: 1_000_000, period: 100, width: 18, rise: 6, fall: 6 }.shape()
+    else panic("it fits")
+  readings = sampled_from(2, 200, Signal { seed: 0, shape, noise: 10_000 })
+  expect period(readings, 1000).is_near(10.0, 0.01)
 }
 
 test "a square wave with under six samples a cycle is unresolved" {
