@@ -25,22 +25,45 @@ test "nothing is measured from samples that are all clipped, or any that's off" 
   expect measure(kind, trace_of([:volts(2), :off])) fails :disconnected
 }
 
-test "any readings give a time that fits in the trace, or a reason" (
-  runs: List<(i32, u8)>,
-  kind: Kind,
-  ramp: u8,
-  is_repeated: Bool,
-) {
+// Holds each reading for a while, with a straight ramp from one to the next.
+fn ramped(runs: [(i32, u8)], ramp: Size) -> List<Sample> {
   var samples: List<Sample> = [:volts(0)], previous = 0
-  for (reading, count) in runs.first_items(40) {
-    for i in 1..ramp % 8 {
-      samples.push(:volts(i32(previous + (reading - previous) * i / (ramp % 8))))
+  for (reading, count) in runs {
+    for i in 1..ramp {
+      samples.push(:volts(i32(previous + (reading - previous) * i / ramp)))
     }
 
     samples.grow_by(count % 40, :volts(reading))
     previous = reading
   }
 
+  samples
+}
+
+test "two edges in one cycle don't give a frequency of 0" {
+  runs: List<(i32, u8)> = [
+    (-1352836598, 5),
+    (31858922, 81),
+    (-209458510, 0),
+    (2122134394, 10),
+    (0, 106),
+    (-193053945, 112),
+    (-1738944486, 16),
+    (1736026506, 207),
+    (0, 110),
+    (-1352836598, 82),
+    (1736026506, 1),
+  ]
+  expect measure(:frequency, trace_of(ramped(runs, 5))) fails :irregular
+}
+
+test "any readings give a time that fits in the trace, or a reason" (
+  runs: List<(i32, u8)>,
+  kind: Kind,
+  ramp: u8,
+  is_repeated: Bool,
+) {
+  var samples = ramped(runs.first_items(40), ramp % 8)
   if is_repeated { samples = samples + samples + samples }
   duration = F64(samples.size) * 1e-6
   match measure(kind, trace_of(samples)) catch Untimeable(_) { return } {

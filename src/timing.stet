@@ -59,8 +59,13 @@ pub fn period(readings: [Int], step: Int) -> F64 fails Untimeable {
   span = wave.time_at(last, 50) - wave.time_at(first, 50)
   if span < min_samples_in_cycles { fail Untimeable.noisy }
 
-  span / (span / estimate).round()
+  cycles = max((span / estimate).round(), 1.0)
+  if not is_regular(span - (cycles - 1.0) * estimate, estimate) { fail Untimeable.irregular }
+
+  span / cycles
 }
+
+fn is_regular(cycle: F64, mean: F64) -> Bool { (cycle - mean).abs() <= mean / 20.0 + 1.0 }
 
 fn Wave.new(readings: [Int], step: Int) -> Wave fails Untimeable {
   min_swing = min_swing_in_steps * step
@@ -81,7 +86,7 @@ fn Wave.steady_period(self) -> F64 fails Untimeable {
   if span < min_samples_in_cycles or mean < min_samples_per_cycle { fail Untimeable.unresolved }
 
   for i in 1..times.size {
-    if (times[i] - times[i - 1] - mean).abs() > mean / 20.0 + 1.0 { fail Untimeable.irregular }
+    if not is_regular(times[i] - times[i - 1], mean) { fail Untimeable.irregular }
   }
 
   // A cycle whose peak is hidden by a spike has no edge, and the others can still look regular.
