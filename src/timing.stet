@@ -44,7 +44,7 @@ pub fn rise_time(readings: [Int], step: Int, near: Int) -> F64 fails Untimeable 
   // Unless the levels are flat, a spike beside an edge may be hiding the peak that it climbs to.
   edges = wave.unspoiled(whole).filter(each => wave.levels.are_flat or wave.is_clear(each))
   edge = edges.min_by(each => max(each.start - near, near - each.end)) else fail Untimeable.noisy
-  if edge.is_jump() { fail Untimeable.unresolved }
+  if wave.is_jump(edge) { fail Untimeable.unresolved }
   turns_back = 20 * largest_drop(readings[edge.start..edge.end]) > wave.levels.swing()
   if turns_back or wave.leaps_to_brief_level(edge) { fail Untimeable.noisy }
 
@@ -111,9 +111,9 @@ fn Wave.own_edges(self) -> List<Edge> {
 // into it at an even pace. A jump has no pace to go by, so there it's only taken for overshoot if
 // most edges have it.
 fn Wave.unspoiled(self, edges: [Edge]) -> List<Edge> {
-  is_rare = 2 * edges.count(edge => @is_clear(edge)) >= edges.size
+  are_spikes_rare = 2 * edges.count(edge => @is_clear(edge)) >= edges.size
   edges.filter(
-    edge => @is_clear(edge) or (@has_even_pace(edge) and not (edge.is_jump() and is_rare))
+    edge => @is_clear(edge) or (@has_even_pace(edge) and not (@is_jump(edge) and are_spikes_rare))
   )
 }
 
@@ -135,6 +135,13 @@ fn Wave.is_clear(self, edge: Edge) -> Bool {
   (first, last) = @extent(edge)
   (from, to) = (max(first, 0), min(last + 1, @readings.size))
   @readings[from..to] == @steady[from..to]
+}
+
+// A spike's own leap can have a sample just inside each threshold, so near a spike the edge has to
+// last for that many samples too.
+fn Wave.is_jump(self, edge: Edge) -> Bool {
+  edge.end - edge.start - 1 < min_samples_on_edge
+    or (@duration(edge) < F64(min_samples_on_edge) and not @is_clear(edge))
 }
 
 fn Wave.has_even_pace(self, edge: Edge) -> Bool {
@@ -176,8 +183,6 @@ fn Wave.duration(self, edge: Edge) -> F64 { @time_at(edge, 90) - @time_at(edge, 
 fn Wave.time_at(self, edge: Edge, percent: Int) -> F64 {
   crossing(@readings, edge, @levels.at(percent))
 }
-
-fn Edge.is_jump(self) -> Bool { @end - @start - 1 < min_samples_on_edge }
 
 fn Levels.swing(self) -> Int { @top - @base }
 

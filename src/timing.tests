@@ -89,6 +89,12 @@ test "an edge that a spike lands on is passed over, and isn't timed if it's the 
   expect rise_time(spiked, 1, 40) fails :noisy
 }
 
+test "a spike that takes an edge straight to its end isn't timed in its place" {
+  var readings = sampled_from(10, 450, Signal { seed: 120, shape: Form.clock.shape(), noise: 2000 })
+  Spike { width: 2, height: 645_413, is_down: true }.add_to(edit readings, 101)
+  expect rise_time(readings.map(each => -each), 1000, 101).is_near(8.0, 0.1)
+}
+
 test "an edge that runs into its overshoot is timed, and so are jumps if most overshoot" {
   ringing = flat(0, 40) + [30, 60, 85, 115, 130, 110, 85, 95] + flat(100, 40)
   expect rise_time(ringing, 1, 0).is_near(2.8333, 0.001)
