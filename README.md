@@ -88,7 +88,7 @@ That rule has a limit:
 |-|-|
 | `clipped`, `disconnected` | depends on a sample that's `over`, `under` or `off` |
 | `too_small` | is of a signal that spans under 20 steps |
-| `no_edges` | lacks a whole edge, or a whole cycle for a frequency |
+| `no_edges` | lacks a whole edge, or a whole cycle for a frequency. A spike can hide one |
 | `unresolved` | is of noise, or needs a shorter interval: two samples on an edge, or six in each cycle and 50 across them all |
 | `noisy` | is of an edge that turns back by over 5% or leaps to a level that doesn't last, or spikes spoil the edges that it needs |
 | `irregular` | is of cycles that differ from their mean by over 5% and a sample, or of which one gets to 75% and not to 90% |
@@ -106,5 +106,5 @@ As on a real scope, a signal that's far too fast for the interval can alias to a
 ## What's only tested
 - That the scope hands each sample to the trigger and the memory, and the result to the caller. It's compared with a plain model, and run with several clients at once.
 - That overloads between samples are caught, and that a safe signal isn't disconnected.
-- The signals' shapes, the pace of sampling, and the values of means, rise times, fall times and frequencies.
+- The signals' shapes, the pace of sampling, and the values of means, rise times, fall times and frequencies. That includes leaving out spikes, cut edges and noise, which is tried on drawn windows and spikes of five waveforms.
 - Parsing commands and wording replies.

@@ -11,7 +11,7 @@ import ./timing { Untimeable }
 
 const max_line_size = 4096
 
-// Enough for a copy of the longest trace, and for its text or its measurement.
+// Enough for a copy of the longest trace, and for its text. Timing it takes twice as much.
 const trace_memory = 4 << 20
 
 pub const options: listener.Options = listener.Options {
@@ -33,7 +33,8 @@ pub fn handle_connection(edit connection: listener.Connection) {
 
     // This closes the connection, since the client may be speaking some other protocol.
     request = parsed else return connection.send("ERR command there's no such command\n")
-    if request is :fetch(_, _) | :measure(_, _, _) { connection.reserve_memory(trace_memory) }
+    if request is :fetch(_, _) { connection.reserve_memory(trace_memory) }
+    if request is :measure(_, _, _) { connection.reserve_memory(2 * trace_memory) }
     connection.send(answer(request) + "\n")
   }
 }

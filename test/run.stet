@@ -60,6 +60,10 @@ fn measure_everything(client: net.Conn, id: Str) {
   expect_near(client, "MEASURE {id} 1 MIN", -4.0)
   expect_near(client, "MEASURE {id} 1 MAX", -1.0)
   expect_near(client, "MEASURE {id} 1 MEAN", -2.9575)
+  measure_times(client, id)
+}
+
+fn measure_times(client: net.Conn, id: Str) {
   expect_near(client, "MEASURE {id} 2 RISE", 80e-6)
   expect_near(client, "MEASURE {id} 2 FALL", 164e-6)
   expect_near(client, "MEASURE {id} 2 FREQUENCY", 1000.0)
@@ -85,8 +89,11 @@ fn main() {
 
   client = net.connect("127.0.0.1", port)
   load_both_channels(client)
-  id = acquire(client, "ARM EDGE 1 RISING level=-2.5 hysteresis=0.1 before=50000 after=49999")
+  arm = "ARM EDGE 1 RISING level=-2.5 hysteresis=0.1 before=50000 after=49999"
+  id = acquire(client, arm)
   measure_everything(client, id)
+  expect_reply(client, "GLITCH 2 every=5ms width=4us height=5V", "OK")
+  measure_times(client, acquire(client, arm))
   fetch_from_many_clients(client, port, id)
 
   // On Windows, :term is a kill.
