@@ -1,7 +1,7 @@
 # Notes
 
 ## Open questions
-None.
+- **Should a very short window be refused outright?** Rules 7 and 8 can't be absolute there: in under 50 samples, noise that's a large part of the swing sometimes has just the shape of a whole edge (under 1 in 200 such windows, when tried). Refusing them would also refuse a clean, fast edge with its own time on both sides, which has to be measured. So they're timed.
 
 ## Rules that must always hold
 1. My capture has exactly as many samples before and after its trigger as I asked for.
