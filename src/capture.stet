@@ -48,6 +48,10 @@ pub fn Capture.trace(self, window: Window) -> Trace fails OutsideCapture {
       }
   }
 
+  // Times are scaled by the interval, and the range says what's too small to time.
+  claim if succeeds { result.interval == @settings.interval }
+  claim if succeeds { result.range == @settings.ranges[Int(window.channel)] }
+
   first = window.from else -@length.before
   last = window.to else @length.after
   if not (-@length.before <= first <= last <= @length.after) {

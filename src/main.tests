@@ -298,6 +298,19 @@ test "a fast clock's edges and frequency are measured, unless it's clipped" with
   })
 }
 
+test "a measurement uses its capture's interval and its channel's range" with scenarios {
+  with_server(() => {
+    wave = "PULSE high=50mV period=1us rise=40ns"
+    set_up(["INTERVAL 5ns", "RANGE 2 100mV", "SIGNAL 1 {wave}", "SIGNAL 2 {wave}"])
+    id = acquire("ARM NOW before=300 after=300")
+    set_up(["INTERVAL 1ms", "RANGE 1 100mV", "RANGE 2 5V"])
+    expect ask("MEASURE {id} 1 RISE") == "INVALID too_small"
+    expect ask("MEASURE {id} 2 RISE") == "OK 0.00000004"
+    expect ask("MEASURE {id} 2 FALL") == "OK 0.00000004"
+    expect ask("MEASURE {id} 2 FREQUENCY") == "OK 1000000"
+  })
+}
+
 test "a tall spike is left out of times, but not out of the maximum" with scenarios {
   with_server(() => {
     spiked = "0:0 50ns:1 400ns:1 400ns:3 420ns:3 420ns:1 500ns:1 550ns:0"
