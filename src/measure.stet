@@ -36,6 +36,30 @@ pub fn measure(kind: Kind, trace: Trace) -> Value fails Invalid | Untimeable {
       }
   }
 
+  // The mean counts every sample, and is right to half a microvolt.
+  claim if kind is :mean and succeeds {
+    result is :microvolts(average) and {
+      total = trace.samples.sum(sample => if sample is :volts(reading) { Int(reading) } else { 0 })
+      2 * (average * trace.samples.size - total).abs() <= trace.samples.size
+    }
+  }
+
+  // A voltage is only refused if it isn't known.
+  spec has_reading = any sample in trace.samples { sample is :volts(_) }
+  claim if kind is :min
+      and has_reading
+      and every sample in trace.samples { sample is :volts(_) | :over } {
+    succeeds
+  }
+
+  claim if kind is :max
+      and has_reading
+      and every sample in trace.samples { sample is :volts(_) | :under } {
+    succeeds
+  }
+
+  claim if kind is :mean and every sample in trace.samples { sample is :volts(_) } { succeeds }
+
   // A trace whose samples are all good is never blamed for them.
   claim if trace.samples.all(sample => sample is :volts(_)) {
     not (fails Invalid.clipped) and not (fails Invalid.disconnected)
@@ -67,5 +91,7 @@ table Kind.is_spoiled_by(self, sample: Sample) -> Bool {
 }
 
 fn mean(readings: [Int]) -> Int {
+  claim 2 * (result * readings.size - readings.sum()).abs() <= readings.size
+
   readings.sum().mul_div(1, readings.size, :half_even) else panic("a mean fits if the sum does")
 }
