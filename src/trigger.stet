@@ -26,6 +26,8 @@ fn WidthLimits.admit(self, count: Int, interval: Interval) -> Bool {
 }
 
 pub fn WidthLimits.can_be_met(self, interval: Interval) -> Bool {
+  claim result == any count: Int { @admit(count, interval) }
+
   @admit(@longer_than / interval + 1, interval)
 }
 
@@ -42,8 +44,49 @@ pub data Trigger {
   event: Event,
 }
 
+// Whether a sample is at or past a threshold. The claims compare samples by this, and not by the
+// code's heights.
+pub spec fn Polarity.is_past(self, sample: Sample, threshold: Int) -> Bool {
+  match sample {
+    :volts(reading) => if self is :positive { reading >= threshold } else { reading <= threshold }
+    :over => self is :positive
+    :under => self is :negative
+    :off => false
+  }
+}
+
+// A signal is at rest when it's short of this.
+pub spec fn Trigger.rest_level(self) -> Int {
+  if @polarity is :positive { @level - @hysteresis } else { @level + @hysteresis }
+}
+
+pub spec fn Trigger.thresholds(self) -> [Int] {
+  [Int(@level), @rest_level()] + if @event is :runt(full) { [Int(full)] } else { [] }
+}
+
+// With a trigger that fits, a sample is on the same side of each threshold as its voltage, even if
+// it's clipped. Only rounding can move it across, from within half a step.
+pub proof fn compares_as_the_voltage_does(trigger: Trigger, range: Range, voltage: Int) {
+  require trigger.fits(range)
+
+  claim every threshold in trigger.thresholds() {
+    is_past = if trigger.polarity is :positive {
+      voltage >= threshold
+    } else {
+      voltage <= threshold
+    }
+
+    sample = range.digitize(voltage)
+    trigger.polarity.is_past(sample, threshold) == is_past
+      or (sample is :volts(_) and 2000 * (voltage - threshold).abs() <= range.reach)
+  }
+}
+
 // A clipped sample can only be compared with a threshold that's inside the range.
 pub fn Trigger.fits(self, range: Range) -> Bool {
+  claim result
+    == every threshold in @thresholds() { (threshold - range.center).abs() <= range.reach }
+
   if @event is :runt(full) and not range.covers(full) { return false }
   range.covers(@level) and range.covers(@level - @polarity.sign * @hysteresis)
 }
@@ -55,6 +98,11 @@ const beyond_any_range = 1 << 31
 
 fn Trigger.height(self, sample: Sample) -> Height {
   proved require sample is not :off
+  claim @is_reached(result) == @polarity.is_past(sample, @level)
+  claim @is_rest(result) == not @polarity.is_past(sample, @rest_level())
+  claim if @event is :runt(full) {
+    (result >= @polarity.sign * full) == @polarity.is_past(sample, full)
+  }
 
   @polarity.sign * match sample {
     :volts(reading) => Int(reading)
