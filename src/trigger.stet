@@ -15,18 +15,20 @@ pub type Hysteresis = Microvolts where it >= 0
 
 pub data WidthLimits { longer_than: Nanoseconds = 0, shorter_than: Nanoseconds? = none }
 
+spec fn WidthLimits.include(self, width: Int) -> Bool {
+  width > @longer_than and not (@shorter_than is some(limit) and width >= limit)
+}
+
 // Whether a pulse of this many samples is within the limits.
 fn WidthLimits.admit(self, count: Int, interval: Interval) -> Bool {
-  claim result
-    == (count * interval > @longer_than
-      and not (@shorter_than is some(limit) and count * interval >= limit))
+  claim result == @include(count * interval)
 
   width = i128(count) * interval
   width > @longer_than and (@shorter_than.map(limit => width < limit) else true)
 }
 
 pub fn WidthLimits.can_be_met(self, interval: Interval) -> Bool {
-  claim result == any count: Int { @admit(count, interval) }
+  claim result == any count: Int { @include(count * interval) }
 
   @admit(@longer_than / interval + 1, interval)
 }
@@ -62,6 +64,47 @@ pub spec fn Trigger.rest_level(self) -> Int {
 
 pub spec fn Trigger.thresholds(self) -> [Int] {
   [Int(@level), @rest_level()] + if @event is :runt(full) { [Int(full)] } else { [] }
+}
+
+spec fn Trigger.rests(self, sample: Sample) -> Bool { not @polarity.is_past(sample, @rest_level()) }
+
+spec fn Trigger.reaches(self, sample: Sample) -> Bool { @polarity.is_past(sample, @level) }
+
+// Whether the sample at `at` is the first to reach the level after a rest.
+spec fn Trigger.has_edge(self, samples: [Sample], at: Int) -> Bool {
+  0 <= at < samples.size and @reaches(samples[at]) and any rest in 0..at {
+    @rests(samples[rest]) and every i in rest..at { not @reaches(samples[i]) }
+  }
+}
+
+// Whether a pulse runs from `first` to `last`, and the rest that ends it is the last sample.
+spec fn Trigger.ends_pulse(self, samples: [Sample], first: Int, last: Int) -> Bool {
+  0 <= first <= last < samples.size - 1
+    and @has_edge(samples, first)
+    and @reaches(samples[last])
+    and @rests(samples[samples.size - 1])
+    and (every i in first..samples.size - 1 { not @rests(samples[i]) })
+    and every i in last + 1..samples.size - 1 { not @reaches(samples[i]) }
+}
+
+// Whether the event happens at the last of these samples, as README.md describes it.
+pub spec fn Trigger.fires(self, samples: [Sample], interval: Interval) -> Bool {
+  opaque
+
+  match @event {
+    :edge => @has_edge(samples, samples.size - 1)
+    :width(limits) => any first in 0..samples.size {
+      any last in 0..samples.size {
+        @ends_pulse(samples, first, last) and limits.include((last - first + 1) * interval)
+      }
+    }
+    :runt(full) => any first in 0..samples.size {
+      any last in 0..samples.size {
+        @ends_pulse(samples, first, last)
+          and every i in first..=last { not @polarity.is_past(samples[i], full) }
+      }
+    }
+  }
 }
 
 // With a trigger that fits, a sample is on the same side of each threshold as its voltage, even if
@@ -119,70 +162,57 @@ fn Trigger.is_reached(self, height: Height) -> Bool { height >= @polarity.sign *
 // The part of a run that reached the level: where it first and last did, and how high it got.
 data Pulse { first: Size, last: Size, peak: Height }
 
-// `run` has the heights since the signal was last at rest.
+// `seen` has every sample that it was given. The run is those since the signal was last at rest.
 pub type Detector {
   pub readonly trigger: Trigger,
   pub readonly interval: Interval,
   has_rested: Bool = false,
   run_size: Size = 0,
   pulse: Pulse? = none,
-  run: ProofOnly<List<Height>> = proof_only([]),
+  pub readonly seen: ProofOnly<List<Sample>> = proof_only([]),
 }
-  claim @run_size == @run.size
+  claim @run_size <= @seen.size and @has_rested == (@run_size < @seen.size)
+  claim if @has_rested { @trigger.rests(@seen[@seen.size - @run_size - 1]) }
+  claim every i in @seen.size - @run_size..@seen.size { not @trigger.rests(@seen[i]) }
   claim if @pulse is none {
-    every height in @run { not @trigger.is_reached(height) }
+    every i in @seen.size - @run_size..@seen.size { not @trigger.reaches(@seen[i]) }
   }
-  claim if @pulse is some(pulse) { spans(@trigger, @run, pulse.first, pulse.last) }
-  claim if @pulse is some(pulse) {
-    @run.has(pulse.peak) and every height in @run { height <= pulse.peak }
-  }
+  claim if @pulse is some(pulse) { pulse.sums_up(@trigger, @seen, @seen.size - @run_size) }
 
-// Whether these are the first and last positions in `run` that reach the level.
-spec fn spans(trigger: Trigger, run: [Height], first: Int, last: Int) -> Bool {
-  0 <= first <= last < run.size
-    and trigger.is_reached(run[first])
-    and trigger.is_reached(run[last])
-    and every i in 0..run.size {
-      if trigger.is_reached(run[i]) { first <= i <= last }
+// Whether this is the pulse of the run that begins at `start`.
+spec fn Pulse.sums_up(self, trigger: Trigger, seen: [Sample], start: Int) -> Bool {
+  (first, last) = (start + @first, start + @last)
+  0 <= start <= first <= last < seen.size
+    and trigger.reaches(seen[first])
+    and trigger.reaches(seen[last])
+    and (every i in start..seen.size {
+      if trigger.reaches(seen[i]) { first <= i <= last }
+    })
+    and if trigger.event is :runt(full) {
+      (@peak >= trigger.polarity.sign * full)
+        == any i in first..=last { trigger.polarity.is_past(seen[i], full) }
     }
 }
 
 pub fn Detector.new(trigger: Trigger, interval: Interval) -> Detector {
+  claim result.trigger == trigger and result.interval == interval and result.seen.is_empty()
+
   Detector { trigger, interval }
 }
 
 // Returns whether the event happens at this sample.
 pub fn Detector.watch(edit self, sample: Sample) -> Bool {
   proved require sample is not :off
-  spec now = (old @trigger).height(sample)
-  spec has_pulse = any height in old @run { (old @trigger).is_reached(height) }
-  spec ends_pulse = old @has_rested and has_pulse and (old @trigger).is_rest(now)
-  claim @trigger == old @trigger and @interval == old @interval
-  claim @has_rested == (old @has_rested or @trigger.is_rest(now))
-  claim if @trigger.is_rest(now) { @run.is_empty() } else { @run == old @run + [now] }
+  claim @trigger == old @trigger and @interval == old @interval and @seen == old @seen + [sample]
+  claim result == @trigger.fires(@seen, @interval)
 
-  claim if @trigger.event is :edge {
-    result == (old @has_rested and not has_pulse and @trigger.is_reached(now))
-  }
-
-  claim if @trigger.event is :runt(full) {
-    result == (ends_pulse and every height in old @run { height < @trigger.polarity.sign * full })
-  }
-
-  claim if @trigger.event is :width(limits) {
-    (ends_pulse or not result) and every first: Size {
-      every last: Size {
-        if ends_pulse and spans(@trigger, old @run, first, last) {
-          result == limits.admit(last - first + 1, @interval)
-        }
-      }
-    }
-  }
-
+  @seen = proof_only(@seen + [sample])
   height = @trigger.height(sample)
   if @trigger.is_rest(height) {
-    is_event = @has_rested and @pulse is some(pulse) and @fires_after(pulse)
-    self = Detector { trigger: @trigger, interval: @interval, has_rested: true }
+    is_event = @has_rested and @pulse is some(pulse) and @trigger.fires_after(pulse, @interval)
+    @has_rested = true
+    @run_size = 0
+    @pulse = none
     return is_event
   }
 
@@ -195,14 +225,13 @@ pub fn Detector.watch(edit self, sample: Sample) -> Bool {
   }
 
   @run_size += 1
-  @run = proof_only(@run + [height])
   is_edge and @trigger.event is :edge
 }
 
-fn Detector.fires_after(self, pulse: Pulse) -> Bool {
-  match @trigger.event {
+fn Trigger.fires_after(self, pulse: Pulse, interval: Interval) -> Bool {
+  match @event {
     :edge => false
-    :width(limits) => limits.admit(pulse.last - pulse.first + 1, @interval)
-    :runt(full) => pulse.peak < @trigger.polarity.sign * full
+    :width(limits) => limits.admit(pulse.last - pulse.first + 1, interval)
+    :runt(full) => pulse.peak < @polarity.sign * full
   }
 }
