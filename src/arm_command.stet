@@ -1,8 +1,8 @@
 // Parses ARM.
+import ./acquisition { Plan }
 import ./arguments { Named, missing, refuse }
 import ./memory { Length, max_samples }
 import ./sample { Channel }
-import ./scope { Plan }
 import ./trigger { Event, Hysteresis, Polarity, Trigger, WidthLimits }
 
 pub fn parse(words: [Str]) -> Plan {

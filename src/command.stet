@@ -1,10 +1,11 @@
 // Turns a line into a command whose values are all in range.
+import ./acquisition { Plan }
 import ./arguments { refuse }
 import ./arm_command
 import ./capture { Interval, Window }
 import ./measure { Kind }
 import ./sample { Channel, Range, Reach }
-import ./scope { Change, Plan }
+import ./scope { Change }
 import ./signal_command
 
 pub type Command =

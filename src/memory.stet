@@ -30,6 +30,9 @@ pub type Memory {
   claim if @frames.size > @length.before { @events[@seen.size - @frames.size + @length.before] }
   claim every i in @length.before..@seen.size - @frames.size + @length.before { not @events[i] }
 
+// Where the trigger is in `seen`, or the earliest that it could yet be.
+pub spec fn Memory.trigger_position(self) -> Int { @seen.size - @frames.size + @length.before }
+
 pub fn Memory.new(length: Length) -> Memory {
   claim result.length == length and result.seen.is_empty()
 

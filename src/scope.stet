@@ -2,14 +2,15 @@
 // server, so the guards are proved here. Each module that this imports needs the same line.
 must only panic explicitly
 
+import ./acquisition { Acquisition, Plan }
 import ./capture { Capture, Interval, Settings }
 import ./input { Input, Relay, Resistance }
-import ./memory { Length, Memory, Stage }
+import ./memory { Stage }
 import ./pace { Pace }
 import ./sample { Channel, Frame, Range }
 import ./shape { Gap, Shape, Time }
 import ./signal { Glitches, Noise }
-import ./trigger { Detector, Trigger }
+import ./trigger { Trigger }
 
 pub shared port Bench = Scope { catch_up, settings, relay, apply, arm, abort, progress, capture }
 
@@ -30,9 +31,6 @@ table Change.is_setting(self) -> Bool {
   :shape(_, _) or :noise(_, _) or :glitches(_, _) => false
 }
 
-// With no trigger, the scope triggers as soon as it has enough samples.
-pub data Plan { trigger: Trigger?, length: Length }
-
 pub type Refusal =
   | busy(id: Int)
   | level_outside_range
@@ -45,30 +43,6 @@ pub type Refusal =
 
 pub type AbortReason = requested | overload
 pub type Progress = running(Stage) | captured(Frozen<Capture>) | aborted(AbortReason)
-
-data Acquisition { id: Int, settings: Settings, detector: Detector?, memory: Memory }
-
-// The detector also watches while the memory fills, so a pulse may begin before the scope is ready.
-fn Acquisition.record(edit self, frame: Frame) {
-  proved require @memory.stage() is not :done
-  claim @memory.seen == old @memory.seen + [frame]
-
-  is_event = if edit @detector is some(detector) {
-    sample = frame[Int(detector.trigger.channel)]
-    sample is not :off and detector.watch(sample)
-  } else {
-    true
-  }
-
-  @memory.record(frame, is_event)
-}
-
-// Whether it has yet to trigger, and now never can.
-fn Acquisition.has_lost_trigger(self, frame: Frame) -> Bool {
-  @detector is some(detector)
-    and frame[Int(detector.trigger.channel)] is :off
-    and @memory.stage() is :filling | :waiting
-}
 
 data Ended { id: Int, progress: Progress }
 
@@ -87,7 +61,7 @@ pub type Scope {
       and acquisition.settings.ranges[0] == @inputs[0].range
       and acquisition.settings.ranges[1] == @inputs[1].range
   }
-  claim if @running is some(acquisition) { acquisition.memory.stage() is not :done }
+  claim if @running is some(acquisition) { acquisition.stage() is not :done }
 
   // No id is used twice, and each capture is kept under its own.
   claim if @running is some(acquisition) {
@@ -132,20 +106,14 @@ pub fn Scope.arm(edit self, plan: Plan) -> Int fails Refusal {
     result == old @last_id + 1
       and @running is some(acquisition)
       and acquisition.id == result
-      and acquisition.memory.length == plan.length
+      and acquisition.plan() == plan
       and acquisition.memory.seen.is_empty()
   }
 
   if @running is some(acquisition) { fail Refusal.busy(acquisition.id) }
   if plan.trigger is some(trigger) and @trigger_refusal(trigger) is some(reason) { fail reason }
   @last_id += 1
-  @running = Acquisition {
-    id: @last_id,
-    settings: @settings(),
-    detector: plan.trigger.map(trigger => Detector.new(trigger, @interval)),
-    memory: Memory.new(plan.length),
-  }
-
+  @running = Acquisition.new(@last_id, plan, @settings())
   @last_id
 }
 
@@ -168,9 +136,7 @@ pub fn Scope.abort(edit self, id: Int) {
 pub fn Scope.progress(self, id: Int) -> Progress fails Refusal {
   claim if succeeds and result is :captured(capture) { capture.id == id }
 
-  if @running is some(acquisition) and acquisition.id == id {
-    return :running(acquisition.memory.stage())
-  }
+  if @running is some(acquisition) and acquisition.id == id { return :running(acquisition.stage()) }
 
   if @ended.first_where(each => each.id == id) is some(ended) { return ended.progress }
   fail if 1 <= id <= @last_id { Refusal.expired } else { Refusal.unknown }
@@ -207,8 +173,8 @@ fn Scope.take_sample(edit self) {
   edit acquisition = @running else return
   if acquisition.has_lost_trigger(frame) { return @abort_for(:overload) }
   acquisition.record(frame)
-  if acquisition.memory.stage() is :done {
-    capture = Capture.new(acquisition.id, acquisition.settings, acquisition.memory)
+  if acquisition.stage() is :done {
+    capture = acquisition.capture()
     keep(edit @ended, Ended { id: acquisition.id, progress: :captured(Frozen.of(capture)) })
     @running = none
   }

@@ -1,4 +1,5 @@
 import ./capture { Window }
+import ./memory { Length }
 import ./sample { Sample }
 
 // At 1 ms a sample, a `tick` takes just one, of the level that it sets on channel 2.

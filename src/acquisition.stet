@@ -1,0 +1,126 @@
+// One acquisition, which hands each frame to its trigger and its memory.
+must only panic explicitly
+
+import ./capture { Capture, Interval, Settings }
+import ./memory { Length, Memory, Stage }
+import ./sample { Frame, Sample }
+import ./trigger { Detector, Trigger }
+
+// With no trigger, the scope triggers as soon as it has enough samples.
+pub data Plan { trigger: Trigger?, length: Length }
+
+// In these rules, `frames` are those that have been taken since the plan was armed.
+spec fn watched(trigger: Trigger, frames: [Frame]) -> [Sample] {
+  frames.map(frame => if trigger.channel is :one { frame[0] } else { frame[1] })
+}
+
+// Whether the last frame has the event, on the trigger's own channel.
+spec fn Plan.ends_in_event(self, frames: [Frame], interval: Interval) -> Bool {
+  opaque
+
+  trigger = @trigger else return true
+  trigger.fires(watched(trigger, frames), interval) and not watched(trigger, frames).has(:off)
+}
+
+// Whether no frame before `end` has the event, apart from those that came too early.
+spec fn Plan.waits_until(self, end: Int, frames: [Frame], interval: Interval) -> Bool {
+  @length.before <= end <= frames.size
+    and every i in @length.before..end { not @ends_in_event(frames[..i + 1], interval) }
+}
+
+spec fn Plan.triggers_at(self, at: Int, frames: [Frame], interval: Interval) -> Bool {
+  at < frames.size
+    and @waits_until(at, frames, interval)
+    and @ends_in_event(frames[..at + 1], interval)
+}
+
+// What each stage means.
+pub spec fn Plan.is_at(self, stage: Stage, frames: [Frame], interval: Interval) -> Bool {
+  match stage {
+    :filling => frames.size < @length.before
+    :waiting => @waits_until(frames.size, frames, interval)
+    :triggered => any at in frames.size - @length.after..frames.size {
+      @triggers_at(at, frames, interval)
+    }
+    :done => @triggers_at(frames.size - 1 - @length.after, frames, interval)
+  }
+}
+
+// Whether these frames finish the plan, and the capture is those around its trigger.
+pub spec fn Plan.yields(self, capture: Capture, frames: [Frame], settings: Settings) -> Bool {
+  opaque
+
+  @is_at(:done, frames, settings.interval)
+    and capture.settings == settings
+    and capture.length == @length
+    and capture.frames == frames[frames.size - (@length.before + 1 + @length.after)..]
+}
+
+pub type Acquisition {
+  pub readonly id: Int,
+  pub readonly settings: Settings,
+  pub readonly memory: Memory,
+  detector: Detector?,
+}
+  claim if @detector is some(detector) { detector.interval == @settings.interval }
+
+  // Until the trigger, the detector sees every sample of its channel, and the memory is told its
+  // answer.
+  claim if @detector is some(detector) and @memory.stage() is :filling | :waiting {
+    detector.seen == watched(detector.trigger, @memory.seen) and not detector.seen.has(:off)
+  }
+  claim every i in 0..min(@memory.seen.size, @memory.trigger_position() + 1) {
+    @memory.events[i] == @plan().ends_in_event(@memory.seen[..i + 1], @settings.interval)
+  }
+
+pub spec fn Acquisition.plan(self) -> Plan {
+  Plan { trigger: @detector?.trigger, length: @memory.length }
+}
+
+pub fn Acquisition.new(id: Int, plan: Plan, settings: Settings) -> Acquisition {
+  claim result.id == id and result.plan() == plan and result.settings == settings
+  claim result.memory.seen.is_empty() and result.stage() is not :done
+
+  detector = plan.trigger.map(trigger => Detector.new(trigger, settings.interval))
+  Acquisition { id, settings, memory: Memory.new(plan.length), detector }
+}
+
+pub fn Acquisition.stage(self) -> Stage {
+  claim @plan().is_at(result, @memory.seen, @settings.interval)
+
+  prove if @memory.stage() is :triggered {
+    @plan().triggers_at(@memory.trigger_position(), @memory.seen, @settings.interval)
+  }
+
+  @memory.stage()
+}
+
+// Whether it has yet to trigger, and now never can.
+pub fn Acquisition.has_lost_trigger(self, frame: Frame) -> Bool {
+  @detector is some(detector)
+    and frame[Int(detector.trigger.channel)] is :off
+    and @stage() is :filling | :waiting
+}
+
+// The detector also watches while the memory fills, so a pulse may begin before the scope is ready.
+pub fn Acquisition.record(edit self, frame: Frame) {
+  proved require @stage() is not :done and not @has_lost_trigger(frame)
+  claim @memory.seen == old @memory.seen + [frame]
+  claim @id == old @id and @plan() == (old self).plan() and @settings == old @settings
+
+  is_event = if edit @detector is some(detector) {
+    sample = frame[Int(detector.trigger.channel)]
+    sample is not :off and detector.watch(sample)
+  } else {
+    true
+  }
+
+  @memory.record(frame, is_event)
+}
+
+pub fn Acquisition.capture(self) -> Capture {
+  proved require @stage() is :done
+  claim result.id == @id and @plan().yields(result, @memory.seen, @settings)
+
+  Capture.new(@id, @settings, @memory)
+}
