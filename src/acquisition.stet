@@ -9,17 +9,18 @@ import ./trigger { Detector, Trigger }
 // With no trigger, the scope triggers as soon as it has enough samples.
 pub data Plan { trigger: Trigger?, length: Length }
 
-// In these rules, `frames` are those that have been taken since the plan was armed.
-spec fn watched(trigger: Trigger, frames: [Frame]) -> [Sample] {
-  frames.map(frame => if trigger.channel is :one { frame[0] } else { frame[1] })
+spec fn watched(trigger: Trigger, frame: Frame) -> Sample {
+  if trigger.channel is :one { frame[0] } else { frame[1] }
 }
 
-// Whether the last frame has the event, on the trigger's own channel.
+// Whether the last frame has the event, on the trigger's own channel. Here and below, `frames` are
+// those that have been taken since the plan was armed.
 spec fn Plan.ends_in_event(self, frames: [Frame], interval: Interval) -> Bool {
   opaque
 
   trigger = @trigger else return true
-  trigger.fires(watched(trigger, frames), interval) and not watched(trigger, frames).has(:off)
+  samples = frames.map(frame => watched(trigger, frame))
+  trigger.fires(samples, interval) and not samples.has(:off)
 }
 
 // Whether no frame before `end` has the event, apart from those that came too early.
@@ -46,6 +47,15 @@ pub spec fn Plan.is_at(self, stage: Stage, frames: [Frame], interval: Interval) 
   }
 }
 
+// Whether the next frame shows the trigger's input disconnected, before it has triggered.
+pub spec fn Plan.is_lost_at(self, next: Frame, frames: [Frame], interval: Interval) -> Bool {
+  opaque
+
+  @trigger is some(trigger)
+    and watched(trigger, next) is :off
+    and (@is_at(:filling, frames, interval) or @is_at(:waiting, frames, interval))
+}
+
 // Whether these frames finish the plan, and the capture is those around its trigger.
 pub spec fn Plan.yields(self, capture: Capture, frames: [Frame], settings: Settings) -> Bool {
   opaque
@@ -67,7 +77,8 @@ pub type Acquisition {
   // Until the trigger, the detector sees every sample of its channel, and the memory is told its
   // answer.
   claim if @detector is some(detector) and @memory.stage() is :filling | :waiting {
-    detector.seen == watched(detector.trigger, @memory.seen) and not detector.seen.has(:off)
+    detector.seen == @memory.seen.map(frame => watched(detector.trigger, frame))
+      and not detector.seen.has(:off)
   }
   claim every i in 0..min(@memory.seen.size, @memory.trigger_position() + 1) {
     @memory.events[i] == @plan().ends_in_event(@memory.seen[..i + 1], @settings.interval)
@@ -97,6 +108,8 @@ pub fn Acquisition.stage(self) -> Stage {
 
 // Whether it has yet to trigger, and now never can.
 pub fn Acquisition.has_lost_trigger(self, frame: Frame) -> Bool {
+  claim result == @plan().is_lost_at(frame, @memory.seen, @settings.interval)
+
   @detector is some(detector)
     and frame[Int(detector.trigger.channel)] is :off
     and @stage() is :filling | :waiting

@@ -46,6 +46,25 @@ pub type Progress = running(Stage) | captured(Frozen<Capture>) | aborted(AbortRe
 
 data Ended { id: Int, progress: Progress }
 
+// What a caller armed. `start` is how many frames the scope had taken by then.
+spec data Order { plan: Plan, settings: Settings, start: Int }
+
+// Whether an order has come to this, given all the frames that the scope has taken.
+spec fn Order.has_come_to(self, progress: Progress, taken: [Frame]) -> Bool {
+  0 <= @start <= taken.size and match progress {
+    :running(stage) =>
+      stage is not :done and @plan.is_at(stage, taken[@start..], @settings.interval)
+    :captured(capture) => any end in @start..=taken.size {
+      @plan.yields(capture, taken[@start..end], @settings)
+    }
+    :aborted(:overload) => any at in @start..taken.size {
+      @plan.is_lost_at(taken[at], taken[@start..at], @settings.interval)
+    }
+    :aborted(:requested) => true
+  }
+}
+
+// `taken` has every frame that was sampled, and `orders` has an item for each id.
 pub type Scope {
   pace: Pace,
   time: Time = 0,
@@ -54,7 +73,33 @@ pub type Scope {
   last_id: Size = 0,
   running: Acquisition? = none,
   ended: List<Ended> = [],
+  taken: ProofOnly<List<Frame>> = proof_only([]),
+  orders: ProofOnly<List<Order>> = proof_only([]),
 }
+  claim @orders.size == @last_id
+  claim every method {
+    (old @taken).is_prefix_of(@taken) and (old @orders).is_prefix_of(@orders)
+  }
+
+  // The signals' clock only moves by taking samples, so none is skipped.
+  claim every method {
+    @time == old @time + (@taken.size - old @taken.size) * old @interval
+  }
+
+  // Every frame that's been taken since an acquisition was armed has reached it.
+  claim if @running is some(acquisition) {
+    @orders.last() is some(order)
+      and acquisition.plan() == order.plan
+      and acquisition.settings == order.settings
+      and 0 <= order.start <= @taken.size
+      and acquisition.memory.seen == @taken[order.start..]
+  }
+  claim every each in @ended {
+    1 <= each.id <= @orders.size
+      and each.progress is not :running(_)
+      and @orders[each.id - 1].has_come_to(each.progress, @taken)
+  }
+
   // An acquisition has the same settings for as long as it runs.
   claim if @running is some(acquisition) {
     acquisition.settings.interval == @interval
@@ -110,10 +155,16 @@ pub fn Scope.arm(edit self, plan: Plan) -> Int fails Refusal {
       and acquisition.memory.seen.is_empty()
   }
 
+  claim if succeeds {
+    @orders == old @orders + [Order { plan, settings: @settings(), start: @taken.size }]
+  }
+
   if @running is some(acquisition) { fail Refusal.busy(acquisition.id) }
   if plan.trigger is some(trigger) and @trigger_refusal(trigger) is some(reason) { fail reason }
+  settings = @settings()
   @last_id += 1
-  @running = Acquisition.new(@last_id, plan, @settings())
+  @running = Acquisition.new(@last_id, plan, settings)
+  @orders = proof_only(@orders + [Order { plan, settings, start: @taken.size }])
   @last_id
 }
 
@@ -130,11 +181,16 @@ fn Scope.trigger_refusal(self, trigger: Trigger) -> Refusal? {
 
 // Stops this acquisition, unless it has already ended.
 pub fn Scope.abort(edit self, id: Int) {
-  if @running?.id == id { @abort_for(:requested) }
+  if @running?.id != id { return }
+  keep(edit @ended, Ended { id, progress: :aborted(:requested) })
+  @running = none
 }
 
 pub fn Scope.progress(self, id: Int) -> Progress fails Refusal {
   claim if succeeds and result is :captured(capture) { capture.id == id }
+  claim if succeeds {
+    1 <= id <= @orders.size and @orders[id - 1].has_come_to(result, @taken)
+  }
 
   if @running is some(acquisition) and acquisition.id == id { return :running(acquisition.stage()) }
 
@@ -144,6 +200,10 @@ pub fn Scope.progress(self, id: Int) -> Progress fails Refusal {
 
 pub fn Scope.capture(self, id: Int) -> Frozen<Capture> fails Refusal {
   claim if succeeds { result.id == id }
+  claim if succeeds {
+    1 <= id <= @orders.size and @orders[id - 1].has_come_to(:captured(result), @taken)
+  }
+
   claim if @running?.id == id { fails }
 
   match @progress(id) {
@@ -169,20 +229,19 @@ fn Scope.take_sample(edit self) {
   gap = Gap { from: @time, to: next }
   frame: Frame = [@inputs[0].sample(gap), @inputs[1].sample(gap)]
   @time = next
+  @taken = proof_only(@taken + [frame])
 
   edit acquisition = @running else return
-  if acquisition.has_lost_trigger(frame) { return @abort_for(:overload) }
-  acquisition.record(frame)
-  if acquisition.stage() is :done {
-    capture = acquisition.capture()
-    keep(edit @ended, Ended { id: acquisition.id, progress: :captured(Frozen.of(capture)) })
-    @running = none
+  progress: Progress = if acquisition.has_lost_trigger(frame) {
+    :aborted(:overload)
+  } else {
+    acquisition.record(frame)
+    if acquisition.stage() is not :done { return }
+    :captured(Frozen.of(acquisition.capture()))
   }
-}
 
-fn Scope.abort_for(edit self, reason: AbortReason) {
-  acquisition = @running.take() else return
-  keep(edit @ended, Ended { id: acquisition.id, progress: :aborted(reason) })
+  keep(edit @ended, Ended { id: acquisition.id, progress })
+  @running = none
 }
 
 fn keep(edit kept: List<Ended>, take ended: Ended) {
