@@ -38,6 +38,12 @@ pub fn Input.sample(edit self, gap: Gap) -> Sample {
   if @relay is :disconnected { :off } else { @range.digitize(@signal.voltage(gap.to)) }
 }
 
+// Whether a sample is the signal's at that time, or else is off because the input is disconnected.
+pub spec fn Input.shows(self, sample: Sample, time: Int) -> Bool {
+  if sample is :off { return @relay is :disconnected }
+  0 <= time <= Int.max_value() and sample == @range.digitize(@signal.voltage(time))
+}
+
 fn is_overload(signal: Signal, gap: Gap) -> Bool {
   (lowest, highest) = signal.extremes(gap)
   lowest < -max_low_resistance_voltage or highest > max_low_resistance_voltage

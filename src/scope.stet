@@ -108,6 +108,15 @@ pub type Scope {
   }
   claim if @running is some(acquisition) { acquisition.stage() is not :done }
 
+  // Its trigger's thresholds are in the range, so clipped samples can be compared with them.
+  claim if @running is some(acquisition) and acquisition.plan().trigger is some(trigger) {
+    trigger.fits(@inputs[Int(trigger.channel)].range)
+  }
+
+  // The last 16 to end are kept, in order.
+  claim @ended.size == min(@ended_count(), 16)
+  claim every i, each in @ended { each.id == @ended_count() - @ended.size + 1 + i }
+
   // No id is used twice, and each capture is kept under its own.
   claim if @running is some(acquisition) {
     acquisition.id == @last_id and every each in @ended { each.id < acquisition.id }
@@ -117,6 +126,10 @@ pub type Scope {
   claim every each in @ended {
     if each.progress is :captured(capture) { capture.id == each.id }
   }
+
+spec fn Scope.ended_count(self) -> Int {
+  if @running is none { @last_id } else { @last_id - 1 }
+}
 
 pub fn Scope.new(now: MonotonicTime) -> Scope { Scope { pace: Pace.new(now) } }
 
@@ -147,6 +160,9 @@ pub fn Scope.apply(edit self, change: Change) fails Refusal {
 
 // Starts an acquisition with an empty memory, and returns its id.
 pub fn Scope.arm(edit self, plan: Plan) -> Int fails Refusal {
+  claim succeeds
+    == (old @running is none and if plan.trigger is some(trigger) { (old self).can_fire(trigger) })
+  claim if fails { identical(self, old self) }
   claim if succeeds {
     result == old @last_id + 1
       and @running is some(acquisition)
@@ -168,6 +184,13 @@ pub fn Scope.arm(edit self, plan: Plan) -> Int fails Refusal {
   @last_id
 }
 
+spec fn Scope.can_fire(self, trigger: Trigger) -> Bool {
+  input = @inputs[Int(trigger.channel)]
+  input.relay is :connected(_)
+    and trigger.fits(input.range)
+    and if trigger.event is :width(limits) { limits.can_be_met(@interval) }
+}
+
 // Says why a trigger couldn't work with the present settings.
 fn Scope.trigger_refusal(self, trigger: Trigger) -> Refusal? {
   if @relay(trigger.channel) is :disconnected { return :disconnected }
@@ -181,12 +204,21 @@ fn Scope.trigger_refusal(self, trigger: Trigger) -> Refusal? {
 
 // Stops this acquisition, unless it has already ended.
 pub fn Scope.abort(edit self, id: Int) {
+  claim if (old @running)?.id == id {
+    @progress(id) is :aborted(:requested)
+  } else {
+    identical(self, old self)
+  }
+
   if @running?.id != id { return }
   keep(edit @ended, Ended { id, progress: :aborted(:requested) })
   @running = none
 }
 
 pub fn Scope.progress(self, id: Int) -> Progress fails Refusal {
+  claim (fails Refusal.unknown) == not (1 <= id <= @last_id)
+  claim (fails Refusal.expired) == (1 <= id <= @ended_count() - 16)
+  claim succeeds == (max(@ended_count() - 16, 0) < id <= @last_id)
   claim if succeeds and result is :captured(capture) { capture.id == id }
   claim if succeeds {
     1 <= id <= @orders.size and @orders[id - 1].has_come_to(result, @taken)
@@ -194,6 +226,8 @@ pub fn Scope.progress(self, id: Int) -> Progress fails Refusal {
 
   if @running is some(acquisition) and acquisition.id == id { return :running(acquisition.stage()) }
 
+  spec oldest = @ended_count() - @ended.size + 1
+  prove if oldest <= id <= @ended_count() { @ended[id - oldest].id == id }
   if @ended.first_where(each => each.id == id) is some(ended) { return ended.progress }
   fail if 1 <= id <= @last_id { Refusal.expired } else { Refusal.unknown }
 }
@@ -204,7 +238,8 @@ pub fn Scope.capture(self, id: Int) -> Frozen<Capture> fails Refusal {
     1 <= id <= @orders.size and @orders[id - 1].has_come_to(:captured(result), @taken)
   }
 
-  claim if @running?.id == id { fails }
+  claim if @running?.id == id { fails Refusal.unfinished }
+  claim succeeds == (@progress(id) returns :captured(_))
 
   match @progress(id) {
     :captured(capture) => capture
@@ -220,8 +255,22 @@ pub fn Scope.catch_up(edit self, now: MonotonicTime) {
     if (old self).relay(channel) is :disconnected { @relay(channel) is :disconnected }
   }
 
+  // Each new frame has what the two signals were at its own moment.
+  claim every i in old @taken.size..@taken.size {
+    @shows(@taken[i], old @time + (i - old @taken.size + 1) * @interval)
+  }
+
+  // Sampling doesn't give up on an acquisition unless it has lost its trigger.
+  claim if old @running is some(acquisition) {
+    @progress(acquisition.id) is not :aborted(:requested)
+  }
+
   due = @pace.take_due(now, @interval)
   for _ in 0..due { @take_sample() }
+}
+
+spec fn Scope.shows(self, frame: Frame, time: Int) -> Bool {
+  @inputs[0].shows(frame[0], time) and @inputs[1].shows(frame[1], time)
 }
 
 fn Scope.take_sample(edit self) {
