@@ -1,6 +1,8 @@
 // A waveform that repeats forever, before noise and glitches are added to it.
 must only panic explicitly
 
+part proofs/shape
+
 import math { tau }
 import ./units { Microvolts, Nanoseconds }
 
@@ -66,9 +68,50 @@ pub fn Shape.level(self, time: Time) -> Microvolts {
   }
 }
 
+// Whether the shape turns at this level after the gap's start, and no later than its end.
+pub spec fn Shape.turns_at(self, level: Int, gap: Gap) -> Bool {
+  match self {
+    :lines(lines) => any point in lines.points {
+      point.level == level and recurs(point.time, lines.period(), gap.from, gap.to)
+    }
+    :sine(sine) => {
+      (period, from, to) = (4 * sine.period, 4 * gap.from, 4 * gap.to)
+      (level == sine.high and recurs(sine.period, period, from, to))
+        or (level == sine.low and recurs(3 * sine.period, period, from, to))
+    }
+  }
+}
+
+// Whether something that's at `phase` in each period happens after `from`, and no later than `to`.
+spec fn recurs(phase: Int, period: Int, from: Int, to: Int) -> Bool {
+  any cycle in 0..=to { from < cycle * period + phase <= to }
+}
+
+// Whether the shape has this level at an end of the gap, or where it turns between them.
+pub spec fn Shape.touches(self, level: Int, gap: Gap) -> Bool {
+  level == @level(gap.from) or level == @level(gap.to) or @turns_at(level, gap)
+}
+
 // Returns the lowest and highest levels in the gap. Each is at an end, or where the shape turns.
 pub fn Shape.extremes(self, gap: Gap) -> (Microvolts, Microvolts) {
   claim result.0 <= @level(gap.to) <= result.1
+  claim @touches(result.0, gap) and @touches(result.1, gap)
+  claim every level: Int {
+    if @touches(level, gap) { result.0 <= level <= result.1 }
+  }
+
+  // No moment between the ends is higher or lower. The prover can't follow `sin`, so for a sine
+  // that's tested.
+  claim if self is :lines(_) {
+    every time in gap.from..=gap.to { result.0 <= @level(time) <= result.1 }
+  } by {
+    if self is :lines(lines) {
+      prove every time in gap.from..=gap.to { result.0 <= @level(time) <= result.1 } by {
+        (before, after) = neighbors(lines, gap, time)
+        prove @touches(before, gap) and @touches(after, gap)
+      }
+    }
+  }
 
   (start, end) = (@level(gap.from), @level(gap.to))
   var lowest: Microvolts = min(start, end), highest: Microvolts = max(start, end)
@@ -76,7 +119,14 @@ pub fn Shape.extremes(self, gap: Gap) -> (Microvolts, Microvolts) {
     :lines(lines) => {
       period = lines.period()
       phase = gap.from % period
-      for point in lines.points {
+      for done, point in lines.points {
+        invariant @touches(lowest, gap) and @touches(highest, gap)
+        invariant lowest <= min(start, end) and max(start, end) <= highest
+        invariant every each in lines.points[..done] {
+          if recurs(each.time, period, gap.from, gap.to) { lowest <= each.level <= highest }
+        }
+
+        proof next_recurrence(point.time, period, gap.from, gap.to)
         if time_until(point.time, phase, period) <= gap.to - gap.from {
           lowest = min(lowest, point.level)
           highest = max(highest, point.level)
@@ -117,6 +167,11 @@ fn Sine.level(self, time: Time) -> Microvolts {
 
 // This counts in quarters of a nanosecond, so that a crest is at a whole number.
 fn Sine.passes_quarter(self, quarter: u8, gap: Gap) -> Bool {
+  proved require quarter <= 4
+  claim result == recurs(quarter * @period, 4 * @period, 4 * gap.from, 4 * gap.to)
+
+  proof next_recurrence(quarter * @period, 4 * @period, 4 * gap.from, 4 * gap.to)
+  prove (4 * gap.from) % (4 * @period) == 4 * (gap.from % @period)
   wait = time_until(quarter * @period, 4 * (gap.from % @period), 4 * @period)
   wait.ceil_div(4) <= gap.to - gap.from
 }

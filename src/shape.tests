@@ -28,3 +28,29 @@ test "the longest and tallest ramp is exact" {
   end = Point { time: 100_000_000_000, level: 100_000_000 }
   expect Shape.lines(Lines { points: [start, end] }).level(75_000_000_000) == 50_000_000
 }
+
+type Length = Int where 0 <= it <= 300
+
+test "a sine's extremes are those of its every nanosecond, or else its crest or trough" (
+  low: Microvolts,
+  high: Microvolts,
+  long_period: Period,
+  quarter: u8,
+  lead: Length,
+  length: Length,
+) {
+  for period in [long_period, 1 + long_period % 1000] {
+    sine = Sine { low: min(low, high), high: max(low, high), period }
+
+    // The gap starts near a quarter of the period, so that it's often around a turn.
+    from = max(quarter * period / 4 - lead, 0)
+    (lowest, highest) = Shape.sine(sine).extremes(Gap { from, to: from + length })
+    moments = List.filled_by(length + 1, i => Int(sine.level(from + i)))
+    [least, .., most] = (moments + moments).sorted() else panic("there's a moment")
+
+    // This is how far the sine can be from a turn that's within half a nanosecond.
+    slack = 1 + 3 * (sine.high - sine.low) / period / period
+    expect lowest == least or (lowest == sine.low and least - lowest <= slack)
+    expect highest == most or (highest == sine.high and highest - most <= slack)
+  }
+}
