@@ -22,7 +22,7 @@
 - A trigger that couldn't work gets `ERR conflict`: a threshold or its hysteresis is outside the range, no whole number of samples has the width, or its input is disconnected.
 - If the trigger's input disconnects before the trigger, the acquisition is aborted. Any other disconnection leaves `off` samples in the capture.
 - The signal source is ideal, so the 50 Ω input doesn't lower its voltage.
-- To be safe, the protection takes a glitch between two samples to land on the worst voltage between them.
+- To be safe, the protection takes a glitch that starts or ends between two samples to land on the worst voltage between them. The noise there is that of the later sample.
 - A changed signal takes effect at the next sample. Its phase comes from a clock that both channels share, so it doesn't restart. `SIGNAL` leaves the noise and glitches as they were.
 - If the server stalls for over 50 ms, the signals pause with it, and no sample is skipped.
 - An acquisition outlives the connection that armed it, has no time limit, and can be aborted or read by anyone. Ids start again from 1 when the server restarts.

@@ -50,6 +50,19 @@ test "it trips just when some nanosecond between two samples is over the limit" 
   }
 }
 
+test "a glitch that holds a signal under the limit from one sample to the next keeps it safe" {
+  (sign, width) = (each(1, -1), each(6..=10))
+  glitches = Glitches { spacing: 10, width, height: -sign * 2_000_000 }
+  signal = Signal { seed: 0, shape: shape.dc(sign * 6_000_000), glitches }
+  for from in 0..200 {
+    var is_over = false
+    for to in from..from + 35 {
+      is_over = is_over or signal.voltage(to).abs() > 5_000_000
+      expect trips(signal, from, to) == is_over
+    }
+  }
+}
+
 type Small = Int where 1 <= it <= 20
 
 test "no voltage is outside a gap's extremes" (

@@ -23,20 +23,22 @@ pub fn Signal.voltage(self, time: Time) -> Int {
   @shape.level(time) + @noise_at(time) + @glitch_at(time)
 }
 
-// Returns bounds on the voltage in the gap. To be safe, a glitch in any part of the gap is taken
+// Returns bounds on the voltage in the gap. To be safe, a glitch in just part of the gap is taken
 // to land on the worst part. The noise is that of the sample at its end.
 pub fn Signal.extremes(self, gap: Gap) -> (Int, Int) {
   claim result.0 <= @voltage(gap.to) <= result.1
 
   (lowest, highest) = @shape.extremes(gap)
   noise = @noise_at(gap.to)
-  glitch = if @glitches is some(glitches) and glitches.touch(@seed, gap) {
-    glitches.height
-  } else {
-    0
-  }
+  (least, most) = @glitch_extremes(gap)
+  (lowest + noise + least, highest + noise + most)
+}
 
-  (lowest + noise + min(glitch, 0), highest + noise + max(glitch, 0))
+fn Signal.glitch_extremes(self, gap: Gap) -> (Microvolts, Microvolts) {
+  glitches = @glitches else return (0, 0)
+  if not glitches.touch(@seed, gap) { return (0, 0) }
+  height = glitches.height
+  if glitches.fill(@seed, gap) { (height, height) } else { (min(height, 0), max(height, 0)) }
 }
 
 // The difference of two even draws is bell-shaped enough, and unlike normal noise it has a limit.
@@ -62,6 +64,16 @@ fn Glitches.touch(self, seed: u8, gap: Gap) -> Bool {
   } else {
     first_ends_late or last_starts_early
   }
+}
+
+// Whether there's a glitch at every time in the gap.
+fn Glitches.fill(self, seed: u8, gap: Gap) -> Bool {
+  if @width == @spacing { return true }
+  (first_slot, last_slot) = (gap.from / @spacing, gap.to / @spacing)
+  if last_slot - first_slot > 1 { return false }
+  (first, last) = (@start(seed, first_slot), @start(seed, last_slot))
+  has_no_break = first_slot == last_slot or (first + @width == @spacing and last == 0)
+  first <= gap.from % @spacing and gap.to % @spacing < last + @width and has_no_break
 }
 
 // Returns how far into the `slot`th spacing its glitch begins.
