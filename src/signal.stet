@@ -2,6 +2,8 @@
 // so a glitch is there whether or not a sample lands on it.
 must only panic explicitly
 
+part proofs/signal
+
 import random
 import ./shape { Gap, Period, Shape, Time }
 import ./units { Microvolts }
@@ -23,10 +25,34 @@ pub fn Signal.voltage(self, time: Time) -> Int {
   @shape.level(time) + @noise_at(time) + @glitch_at(time)
 }
 
+// Whether the protection has to allow for a voltage beyond these: one that the shape touches in
+// the gap, with the glitch as it is at any moment there, and the noise of the sample at its end.
+pub spec fn Signal.may_leave(self, low: Int, high: Int, gap: Gap) -> Bool {
+  opaque
+
+  any level: Int {
+    @shape.touches(level, gap) and any time in gap.from..=gap.to {
+      not (low <= level + @glitch_at(time) + @noise_at(gap.to) <= high)
+    }
+  }
+}
+
 // Returns bounds on the voltage in the gap. To be safe, a glitch in just part of the gap is taken
 // to land on the worst part. The noise is that of the sample at its end.
 pub fn Signal.extremes(self, gap: Gap) -> (Int, Int) {
   claim result.0 <= @voltage(gap.to) <= result.1
+  claim every low: Int {
+    every high: Int {
+      @may_leave(low, high, gap) == (result.0 < low or result.1 > high)
+    }
+  }
+
+  // Apart from noise, no moment is outside them.
+  claim if @shape is :lines(_) {
+    every time in gap.from..=gap.to {
+      result.0 <= @shape.level(time) + @glitch_at(time) + @noise_at(gap.to) <= result.1
+    }
+  }
 
   (lowest, highest) = @shape.extremes(gap)
   noise = @noise_at(gap.to)
@@ -35,6 +61,10 @@ pub fn Signal.extremes(self, gap: Gap) -> (Int, Int) {
 }
 
 fn Signal.glitch_extremes(self, gap: Gap) -> (Microvolts, Microvolts) {
+  claim every time in gap.from..=gap.to { result.0 <= @glitch_at(time) <= result.1 }
+  claim any time in gap.from..=gap.to { @glitch_at(time) == result.0 }
+  claim any time in gap.from..=gap.to { @glitch_at(time) == result.1 }
+
   glitches = @glitches else return (0, 0)
   if not glitches.touch(@seed, gap) { return (0, 0) }
   height = glitches.height
@@ -49,13 +79,26 @@ fn Signal.noise_at(self, time: Time) -> Int {
 }
 
 fn Signal.glitch_at(self, time: Time) -> Microvolts {
+  claim result
+    == if @glitches is some(glitches) and glitches.is_on(@seed, time) { glitches.height } else { 0 }
+
   glitches = @glitches else return 0
   if glitches.touch(@seed, Gap { from: time, to: time }) { glitches.height } else { 0 }
 }
 
+spec fn Glitches.is_on(self, seed: u8, time: Time) -> Bool {
+  opaque
+
+  0 <= time % @spacing - @start(seed, time / @spacing) < @width
+}
+
 // Whether there's a glitch at any time in the gap.
 fn Glitches.touch(self, seed: u8, gap: Gap) -> Bool {
+  claim result == any time in gap.from..=gap.to { @is_on(seed, time) }
+
   (first_slot, last_slot) = (gap.from / @spacing, gap.to / @spacing)
+  proof is_on_in_slot(self, seed, first_slot, gap)
+  proof is_on_in_slot(self, seed, min(first_slot + 1, last_slot), gap)
   if last_slot - first_slot > 1 { return true }
   first_ends_late = @start(seed, first_slot) + @width > gap.from % @spacing
   last_starts_early = @start(seed, last_slot) <= gap.to % @spacing
@@ -68,8 +111,12 @@ fn Glitches.touch(self, seed: u8, gap: Gap) -> Bool {
 
 // Whether there's a glitch at every time in the gap.
 fn Glitches.fill(self, seed: u8, gap: Gap) -> Bool {
+  claim result == every time in gap.from..=gap.to { @is_on(seed, time) }
+
   if @width == @spacing { return true }
   (first_slot, last_slot) = (gap.from / @spacing, gap.to / @spacing)
+  proof is_on_in_slot(self, seed, first_slot, gap)
+  proof is_on_in_slot(self, seed, min(first_slot + 1, last_slot), gap)
   if last_slot - first_slot > 1 { return false }
   (first, last) = (@start(seed, first_slot), @start(seed, last_slot))
   has_no_break = first_slot == last_slot or (first + @width == @spacing and last == 0)
@@ -78,6 +125,8 @@ fn Glitches.fill(self, seed: u8, gap: Gap) -> Bool {
 
 // Returns how far into the `slot`th spacing its glitch begins.
 fn Glitches.start(self, seed: u8, slot: Int) -> Int {
+  claim 0 <= result <= @spacing - @width
+
   var rng = random.stream(2 * i128(seed) + 1, slot)
   rng.below(@spacing - @width + 1)
 }
