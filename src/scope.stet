@@ -255,6 +255,17 @@ pub fn Scope.catch_up(edit self, now: MonotonicTime) {
     if (old self).relay(channel) is :disconnected { @relay(channel) is :disconnected }
   }
 
+  // The protection watches all of the time that passes, and leaves a safe signal alone.
+  claim every c in 0..2 {
+    if @inputs[c].relay is :connected(:low) and @time > old @time {
+      @inputs[c].has_been_safe(old @time, @time)
+    }
+  }
+
+  claim every c in 0..2 {
+    if @inputs[c].signal.is_within(5_000_000) { @inputs[c].relay == old @inputs[c].relay }
+  }
+
   // Each new frame has what the two signals were at its own moment.
   claim every i in old @taken.size..@taken.size {
     @shows(@taken[i], old @time + (i - old @taken.size + 1) * @interval)
@@ -274,6 +285,13 @@ spec fn Scope.shows(self, frame: Frame, time: Int) -> Bool {
 }
 
 fn Scope.take_sample(edit self) {
+  claim every c in 0..2 {
+    if old @inputs[c].relay is :connected(:low) {
+      (@inputs[c].relay is :disconnected)
+        == @inputs[c].signal.may_leave(-5_000_000, 5_000_000, Gap { from: old @time, to: @time })
+    }
+  }
+
   next = @time.checked_add(@interval) else panic("the server has run for 292 years")
   gap = Gap { from: @time, to: next }
   frame: Frame = [@inputs[0].sample(gap), @inputs[1].sample(gap)]

@@ -92,6 +92,14 @@ pub spec fn Shape.touches(self, level: Int, gap: Gap) -> Bool {
   level == @level(gap.from) or level == @level(gap.to) or @turns_at(level, gap)
 }
 
+// Whether every level in its description is within these.
+pub spec fn Shape.is_within(self, low: Int, high: Int) -> Bool {
+  match self {
+    :lines(lines) => every point in lines.points { low <= point.level <= high }
+    :sine(sine) => low <= sine.low and sine.high <= high
+  }
+}
+
 // Returns the lowest and highest levels in the gap. Each is at an end, or where the shape turns.
 pub fn Shape.extremes(self, gap: Gap) -> (Microvolts, Microvolts) {
   claim result.0 <= @level(gap.to) <= result.1

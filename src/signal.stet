@@ -25,6 +25,14 @@ pub fn Signal.voltage(self, time: Time) -> Int {
   @shape.level(time) + @noise_at(time) + @glitch_at(time)
 }
 
+pub spec fn Signal.without_noise(self, time: Time) -> Int { @shape.level(time) + @glitch_at(time) }
+
+// Whether its description keeps it within `limit` of 0, wherever its noise and glitches land.
+pub spec fn Signal.is_within(self, limit: Int) -> Bool {
+  height = @glitches?.height else 0
+  @shape.is_within(-limit + @noise - min(height, 0), limit - @noise - max(height, 0))
+}
+
 // Whether the protection has to allow for a voltage beyond these: one that the shape touches in
 // the gap, with the glitch as it is at any moment there, and the noise of the sample at its end.
 pub spec fn Signal.may_leave(self, low: Int, high: Int, gap: Gap) -> Bool {
@@ -50,7 +58,7 @@ pub fn Signal.extremes(self, gap: Gap) -> (Int, Int) {
   // Apart from noise, no moment is outside them.
   claim if @shape is :lines(_) {
     every time in gap.from..=gap.to {
-      result.0 <= @shape.level(time) + @glitch_at(time) + @noise_at(gap.to) <= result.1
+      result.0 <= @without_noise(time) + @noise_at(gap.to) <= result.1
     }
   }
 
@@ -73,6 +81,8 @@ fn Signal.glitch_extremes(self, gap: Gap) -> (Microvolts, Microvolts) {
 
 // The difference of two even draws is bell-shaped enough, and unlike normal noise it has a limit.
 fn Signal.noise_at(self, time: Time) -> Int {
+  claim result.abs() <= @noise
+
   if @noise == 0 { return 0 }
   var rng = random.stream(2 * i128(@seed), time)
   rng.below(@noise + 1) - rng.below(@noise + 1)
