@@ -1,105 +1,278 @@
+import random
 import ./capture { Window }
 import ./memory { Length }
 import ./sample { Sample }
+import ./trigger { Event, Polarity, WidthLimits }
 
-// At 1 ms a sample, a `tick` takes just one, of the level that it sets on channel 2.
-type Level = Int where 0 <= it <= 3
+// Voltages here are whole volts, and times are milliseconds, which is one for each sample.
+const volt = 1_000_000
+const millisecond = 1_000_000
+
 type Few = Int where 0 <= it <= 3
+type Hold = Int where 1 <= it <= 3
+
+// The two signals hold these levels for some samples.
+data Tick { levels: [Few; 2], hold: Hold }
+
+type Watch = edge | width(longer: Few, leeway: Few) | runt(further: Bool)
+
+data Wanted { channel: Channel, is_up: Bool, is_far: Bool, has_hysteresis: Bool, watch: Watch }
 
 type Step =
-  | tick(Level)
-  | arm(before: Few, after: Few, on_edge: Bool)
+  | arm(before: Few, after: Few, wanted: Wanted?)
   | abort(id: Few)
-  | set_range(is_narrow: Bool)
+  | set_range(Channel, is_narrow: Bool)
+  | connect(Channel, Resistance)
+  | surge(Channel, is_up: Bool)
+
+// These count from the end that a pulse starts at, which is 0 V if it goes up, and else 3 V.
+fn Wanted.level(self) -> Int {
+  if @is_far { 2 } else { 1 }
+}
+
+fn Wanted.rest(self) -> Int {
+  if @has_hysteresis { @level() - 1 } else { @level() }
+}
+
+fn Wanted.full(self, further: Bool) -> Int {
+  @level() + if further { 2 } else { 1 }
+}
+
+fn Wanted.flip(self, volts: Int) -> Int {
+  if @is_up { volts } else { 3 - volts }
+}
+
+fn Wanted.trigger(self) -> Trigger {
+  event: Event = match @watch {
+    :edge => :edge
+    :width(longer, leeway) => :width(WidthLimits {
+      longer_than: longer * millisecond,
+      shorter_than: if leeway > 0 { (longer + leeway) * millisecond } else { none },
+    })
+    :runt(further) => :runt(@flip(@full(further)) * volt)
+  }
+
+  Trigger {
+    channel: @channel,
+    polarity: if @is_up { Polarity.positive } else { Polarity.negative },
+    level: @flip(@level()) * volt,
+    hysteresis: (@level() - @rest()) * volt,
+    event,
+  }
+}
+
+// This looks back from the last of the true voltages, so clipping mustn't change the answer.
+fn Wanted.fires(self, voltages: [Int]) -> Bool {
+  heights = voltages.map(volts => @flip(volts))
+  (earlier, now) = (heights[..heights.size - 1], heights[heights.size - 1])
+  rest = earlier.find_last_where(height => height < @rest()) else return false
+  since = earlier[rest + 1..]
+  first =
+    since.find_where(height => height >= @level()) else return @watch is :edge and now >= @level()
+  width = (since.find_last_where(height => height >= @level()) else first) - first + 1
+  now < @rest() and match @watch {
+    :edge => false
+    :width(longer, leeway) => width > longer and (leeway == 0 or width < longer + leeway)
+    :runt(further) => since.all(height => height < @full(further))
+  }
+}
+
+// The narrow range reads from 1 V to 2 V.
+data ModelInput { is_narrow: Bool = false, is_low: Bool = false, is_off: Bool = false }
+
+fn ModelInput.range(self) -> Range {
+  if @is_narrow { Range { reach: volt / 2, center: 3 * volt / 2 } } else { Range {} }
+}
+
+fn ModelInput.read(self, volts: Int) -> Sample {
+  (lowest, highest) = if @is_narrow { (1, 2) } else { (-5, 5) }
+  if @is_off { return :off }
+  if volts < lowest { :under } else if volts > highest { :over } else { :volts(i32(volts * volt)) }
+}
+
+fn ModelInput.refusal(self, wanted: Wanted) -> Refusal? {
+  if @is_off { return :disconnected }
+  farthest = if wanted.watch is :runt(further) { wanted.full(further) } else { wanted.level() }
+  if @is_narrow and (wanted.rest() < 1 or farthest > 2) { return :level_outside_range }
+  if wanted.watch is :width(_, 1) { :width_unresolved } else { none }
+}
 
 // An acquisition as README.md describes it. It keeps every sample since it was armed.
 data Modeled {
   before: Int,
   after: Int,
-  on_edge: Bool,
-  samples: List<Sample> = [],
-  is_aborted: Bool = false,
+  wanted: Wanted?,
+  ranges: [Range; 2],
+  voltages: List<[Int; 2]> = [],
+  frames: List<Frame> = [],
+  trigger_at: Int? = none,
+  aborted: AbortReason? = none,
 }
 
-fn is_high(sample: Sample) -> Bool { sample is not :volts(0) }
+fn Modeled.is_done(self) -> Bool { @trigger_at is some(at) and @frames.size == at + 1 + @after }
 
-fn Modeled.capture(self) -> List<Sample>? {
-  for at in @before..@samples.size - @after {
-    is_edge = at > 0 and is_high(@samples[at]) and not is_high(@samples[at - 1])
-    if is_edge or not @on_edge { return copy @samples[at - @before..at + @after + 1] }
+fn Modeled.is_running(self) -> Bool { @aborted is none and not @is_done() }
+
+fn Modeled.add(edit self, voltages: [Int; 2], frame: Frame) {
+  @voltages.push(voltages)
+  @frames.push(frame)
+  if @trigger_at is not none { return }
+
+  var is_event = true
+  if @wanted is some(wanted) {
+    channel = Int(wanted.channel)
+    if frame[channel] is :off { @aborted = :overload }
+    is_event = wanted.fires(@voltages.map(each => each[channel]))
   }
 
-  none
+  if is_event and @aborted is none and @frames.size > @before { @trigger_at = @frames.size - 1 }
 }
 
-fn Modeled.is_running(self) -> Bool { not @is_aborted and @capture() is none }
+fn Modeled.stage(self) -> Stage {
+  if @trigger_at is not none { return :triggered }
+  if @frames.size < @before { :filling } else { :waiting }
+}
 
-type Rig { scope: Scope, now: MonotonicTime, model: List<Modeled> = [], is_narrow: Bool = false }
+type Rig {
+  scope: Scope,
+  now: MonotonicTime,
+  inputs: [ModelInput; 2] = [ModelInput {}, ModelInput {}],
+  model: List<Modeled> = [],
+}
+
+fn Rig.sample(edit self, voltages: [Int; 2], count: Int) {
+  for channel in Channel.all {
+    @scope.apply(:shape(channel, shape.dc(voltages[Int(channel)] * volt)))
+  }
+
+  @now += 1ms * count
+  @scope.catch_up(@now)
+  for c, edit input in @inputs {
+    if input.is_low and voltages[c].abs() > 5 { input.is_off = true }
+  }
+
+  frame: Frame = [@inputs[0].read(voltages[0]), @inputs[1].read(voltages[1])]
+  for edit each in @model {
+    for _ in 0..count {
+      if each.is_running() { each.add(voltages, frame) }
+    }
+  }
+}
+
+fn Rig.is_busy(self) -> Bool { @model.any(each => each.is_running()) }
+
+// Returns whether the change was made.
+fn Rig.set(edit self, change: Change) -> Bool {
+  if @is_busy() { expect @scope.apply(change) fails :busy(_) } else { @scope.apply(change) }
+  not @is_busy()
+}
+
+fn Rig.arm(edit self, before: Few, after: Few, wanted: Wanted?) {
+  plan = Plan { trigger: wanted.map(each => each.trigger()), length: Length { before, after } }
+  var refusal: Refusal? = none
+  if wanted is some(each) { refusal = @inputs[Int(each.channel)].refusal(each) }
+  if @is_busy() { refusal = :busy(@model.size) }
+
+  id = @scope.arm(plan) catch e {
+    expect refusal == e
+    return
+  }
+
+  @model.push(Modeled { before, after, wanted, ranges: [@inputs[0].range(), @inputs[1].range()] })
+  expect refusal is none and id == @model.size
+}
 
 fn Rig.take_step(edit self, step: Step) {
-  is_busy = @model.any(each => each.is_running())
   match step {
-    :tick(level) => {
-      @scope.apply(:shape(:two, shape.dc(level * 1_000_000)))
-      @now += 1ms
-      @scope.catch_up(@now)
-      sample: Sample = if @is_narrow and level > 2 { :over } else { :volts(i32(level * 1_000_000)) }
-      for edit each in @model {
-        if each.is_running() { each.samples.push(sample) }
-      }
-    }
-    :arm(before, after, on_edge) => {
-      edge = Trigger { channel: :two, polarity: :positive, level: 500_000, event: :edge }
-      plan = Plan { trigger: if on_edge { edge } else { none }, length: Length { before, after } }
-      if is_busy {
-        expect @scope.arm(plan) fails :busy(_)
-        return
-      }
-
-      @model.push(Modeled { before, after, on_edge })
-      expect @scope.arm(plan) == @model.size
-    }
-    :abort(id) => {
+    :arm(before, after, wanted) => @arm(before, after, wanted)
+    :abort(age) => {
+      id = @model.size - age
       @scope.abort(id)
-      if edit @model.get(id - 1) is some(each) and each.is_running() { each.is_aborted = true }
+      if edit @model.get(id - 1) is some(each) and each.is_running() { each.aborted = :requested }
     }
-    :set_range(is_narrow) => {
-      change = Change.range(:two, Range { reach: if is_narrow { 2_000_000 } else { 5_000_000 } })
-      if is_busy {
-        expect @scope.apply(change) fails :busy(_)
-        return
-      }
+    :set_range(channel, is_narrow) => {
+      changed = ModelInput { ..@inputs[Int(channel)], is_narrow }
+      if @set(:range(channel, changed.range())) { @inputs[Int(channel)] = changed }
+    }
+    :connect(channel, resistance) => {
+      changed = ModelInput { ..@inputs[Int(channel)], is_low: resistance is :low, is_off: false }
+      if @set(:connect(channel, resistance)) { @inputs[Int(channel)] = changed }
+    }
+    :surge(channel, is_up) => {
+      var voltages = [0, 0]
+      voltages[Int(channel)] = if is_up { 6 } else { -6 }
+      @sample(voltages, 1)
+    }
+  }
+}
 
-      @scope.apply(change)
-      @is_narrow = is_narrow
-    }
+fn Rig.compare_capture(self, id: Int, modeled: Modeled) {
+  frames = modeled.frames.last_items(modeled.before + 1 + modeled.after)
+  for channel in Channel.all {
+    trace = @scope.capture(id).trace(Window { channel })
+    expect trace.samples == frames.map(frame => frame[Int(channel)])
+    expect trace.first == -modeled.before
+    expect trace.interval == millisecond and trace.range == modeled.ranges[Int(channel)]
   }
 }
 
 fn Rig.compare(self) {
+  for channel in Channel.all {
+    expect (@scope.relay(channel) is :disconnected) == @inputs[Int(channel)].is_off
+  }
+
   for index, modeled in @model {
     id = index + 1
     if @model.count(each => not each.is_running()) - index > 16 {
       expect @scope.capture(id) fails :expired
-    } else if modeled.capture() is some(samples) {
-      trace = @scope.capture(id).trace(Window { channel: :two })
-      expect trace.samples == samples and trace.first == -modeled.before
-    } else if modeled.is_aborted {
+    } else if modeled.is_done() {
+      @compare_capture(id, modeled)
+    } else if modeled.aborted is some(reason) {
       expect @scope.capture(id) fails :aborted
+      expect @scope.progress(id) is :aborted(given) and given == reason
     } else {
       expect @scope.capture(id) fails :unfinished
+      expect @scope.progress(id) is :running(stage) and stage == modeled.stage()
     }
   }
 }
 
-// A few ticks follow each step, so that acquisitions often finish.
-test "every capture is the one that a plain model finds" (steps: List<(Step, List<Level>)>) {
+fn Rig.new() -> Rig {
   now = Clock.monotonic()
-  var rig = Rig { scope: Scope.new(now), now }
-  rig.scope.apply(:interval(1_000_000))
-  for (step, levels) in steps.first_items(60) {
+  var scope = Scope.new(now)
+  scope.apply(:interval(millisecond))
+  Rig { scope, now }
+}
+
+// A few ticks follow each step, so that acquisitions often finish.
+test "every capture is the one that a plain model finds" (steps: List<(Step, List<Tick>)>) {
+  var rig = Rig.new()
+  for (step, ticks) in steps.first_items(60) {
     rig.take_step(step)
-    for level in levels.first_items(8) { rig.take_step(:tick(level)) }
+    for tick in ticks.first_items(8) { rig.sample([tick.levels[0], tick.levels[1]], tick.hold) }
+    rig.compare()
+  }
+}
+
+// Here the 50 Ω input is in use, and the signals go on until a trigger has had many chances.
+test "every trigger fires where the model's does, unless an overload comes first" (
+  wanted: Wanted,
+  before: Few,
+  after: Few,
+  is_narrow: Bool,
+  surge: (Channel, Bool, u8),
+  seed: u32,
+) {
+  var rig = Rig.new(), rng = random.new(seed)
+  for channel in Channel.all {
+    rig.take_step(:set_range(channel, is_narrow))
+    rig.take_step(:connect(channel, :low))
+  }
+
+  for round in 0..40 {
+    rig.take_step(:arm(before, after, wanted))
+    if round == surge.2 % 40 { rig.take_step(:surge(surge.0, surge.1)) }
+    rig.sample([rng.below(5) - 1, rng.below(5) - 1], 1 + rng.below(3))
     rig.compare()
   }
 }
