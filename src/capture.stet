@@ -1,7 +1,7 @@
 // What a finished acquisition leaves. It never changes afterward.
 must only panic explicitly
 
-import ./memory { Length, Memory }
+import ./memory { Length, Memory, max_samples }
 import ./sample { Channel, Frame, Range, Sample }
 
 // The time between samples, in nanoseconds.
@@ -34,7 +34,7 @@ pub data OutsideCapture { length: Length }
 
 // The samples of a window. `first` is the position of the first one.
 pub data Trace { first: Int, interval: Interval, range: Range, samples: List<Sample> }
-  where samples.size > 0
+  where 0 < samples.size <= max_samples, -max_samples < first < max_samples
 
 pub fn Capture.trace(self, window: Window) -> Trace fails OutsideCapture {
   spec from = window.from else -@length.before

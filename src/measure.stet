@@ -1,6 +1,6 @@
 // Measures a trace, or says why it can't be trusted to.
 import ./capture { Trace }
-import ./sample { Sample }
+import ./sample { Reading, Sample }
 import ./timing { Untimeable }
 
 pub type Kind = min | max | mean | rise | fall | frequency
@@ -90,7 +90,7 @@ table Kind.is_spoiled_by(self, sample: Sample) -> Bool {
   _    | _         => true
 }
 
-fn mean(readings: [Int]) -> Int {
+fn mean(readings: [Reading]) -> Int {
   claim 2 * (result * readings.size - readings.sum()).abs() <= readings.size
 
   readings.sum().mul_div(1, readings.size, :half_even) else panic("a mean fits if the sum does")

@@ -12,7 +12,10 @@ pub table Channel | label: Str {
 // is what a disconnected input reads.
 pub type Sample = volts(i32) | over | under | off
 
-pub fn Sample.reading(self) -> Int? {
+// A sample's voltage, which may have been turned upside down.
+pub type Reading = Int where -(1 << 31) <= it <= 1 << 31
+
+pub fn Sample.reading(self) -> Reading? {
   if self is :volts(reading) { reading } else { none }
 }
 
@@ -27,7 +30,10 @@ pub type Reach = Int where 10_000 <= it <= 100_000_000 and it % steps == 0
 
 pub data Range { reach: Reach = 5_000_000, center: Microvolts = 0 }
 
-pub fn Range.step(self) -> Int { @reach / steps }
+// The voltage from one of the converter's readings to the next.
+pub type Step = Int where 1 <= it <= 100_000
+
+pub fn Range.step(self) -> Step { @reach / steps }
 
 pub fn Range.covers(self, voltage: Int) -> Bool { @center - @reach <= voltage <= @center + @reach }
 

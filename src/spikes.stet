@@ -1,17 +1,29 @@
 // Tells brief spikes from the signal that they ride on. All times here are counted in samples.
+part proofs/spikes
+
+import ./memory { max_samples }
+import ./sample { Reading }
 
 // Returns the readings with each spike replaced by the median of the readings around it. A spike
 // near an edge pulls the medians along, so that edge may move by the spike's width. A line that
 // spans under `min_swing` is flat, so the pulses on it are the signal, however narrow.
-pub fn remove(readings: [Int], min_swing: Int) -> List<Int> {
+pub fn remove(readings: [Reading], min_swing: Int) -> List<Reading> {
+  proved require min_swing >= 1 and readings.size <= max_samples
+  claim never panics
+  claim terminates
+  claim result.size == readings.size
+
   noise = noise_peak(readings)
   limits = find_limits(readings, max(min_swing, 2 * noise), noise) else return copy readings
   medians = running_medians(limits.pad(readings), limits.longest)
   departures = List.filled_by(readings.size, i => readings[i] - medians[i])
 
   // A spike's flanks go with it, or they could pass for the signal's peak.
-  var steady = List<Int>()
-  for run in departures.chunks_by(departure => departure.sign()) {
+  var steady = List<Reading>()
+  runs = departures.chunks_by(departure => departure.sign())
+  for done, run in runs {
+    invariant steady.size == runs[..done].sum(each => each.size)
+
     is_spike = run.any(departure => not (-limits.below <= departure <= limits.above))
     source = if is_spike { medians[..] } else { readings }
     steady.extend(source[steady.size..steady.size + run.size])
@@ -22,7 +34,9 @@ pub fn remove(readings: [Int], min_swing: Int) -> List<Int> {
 
 // Estimates the noise's peak from how far a typical reading sticks out past both its neighbors,
 // which is about an eighth of it. Spikes, edges and a signal's peaks are too few to move that.
-pub fn noise_peak(readings: [Int]) -> Int {
+pub fn noise_peak(readings: [Reading]) -> Int {
+  claim 0 <= result <= 1 << 35
+
   if readings.size < 3 { return 0 }
   8 * median(List.filled_by(readings.size - 2, i => {
     (before, reading, after) = (readings[i], readings[i + 1], readings[i + 2])
@@ -35,14 +49,21 @@ pub fn tolerance(swing: Int, noise: Int) -> Int { swing / 20 + 2 * noise }
 
 // A spike lasts for at most `longest`, and goes more than `above` or `below` from the median.
 // The signal holds `top` and `base` for longer than that.
-data Limits { longest: Int, above: Int, below: Int, top: Int, base: Int }
+data Limits { longest: Int, above: Int, below: Int, top: Reading, base: Reading }
 
 // Returns none if no pulse is wide enough for a spike to be brief beside it.
-fn find_limits(readings: [Int], min_swing: Int, noise: Int) -> Limits? {
+fn find_limits(readings: [Reading], min_swing: Int, noise: Int) -> Limits? {
+  proved require min_swing >= 1 and 0 <= noise <= 1 << 35
+  claim if result is some(limits) {
+    1 <= limits.longest < readings.size
+      and limits.above.abs() <= 1 << 40
+      and limits.below.abs() <= 1 << 40
+  }
+
   held = Held.new(readings)
 
   // This looks for the widest pulse, at two thirds of its height.
-  for width in reverse 3..=readings.size {
+  for width in reverse 3..readings.size {
     longest = (width + 1) / 4
     (top, base) = (held.top(longest + 1), held.base(longest + 1))
     swing = held.top(width) - held.base(width)
@@ -67,7 +88,9 @@ fn find_limits(readings: [Int], min_swing: Int, noise: Int) -> Limits? {
 
 // Extends the readings, so that each has a median. They go on as they end, which keeps an edge
 // that's near an end, unless that's beyond the signal's levels and so in a spike.
-fn Limits.pad(self, readings: [Int]) -> List<Int> {
+fn Limits.pad(self, readings: [Reading]) -> List<Reading> {
+  claim result.size == readings.size + 2 * @longest
+
   span = 2 * @longest + 1
   var padded = List.filled(@longest, @padding(readings[0], readings.first_items(span)))
   padded.extend(readings)
@@ -75,32 +98,38 @@ fn Limits.pad(self, readings: [Int]) -> List<Int> {
   padded
 }
 
-fn Limits.padding(self, end: Int, nearby: [Int]) -> Int {
+fn Limits.padding(self, end: Reading, nearby: [Reading]) -> Reading {
   if @base - @below <= end <= @top + @above { end } else { median(nearby) }
 }
 
 // The highest and the lowest level that the readings hold for each length of time.
-data Held { tops: List<Int>, negated_bases: List<Int> }
+data Held { tops: List<Reading>, negated_bases: List<Reading> }
 
-fn Held.new(readings: [Int]) -> Held {
+fn Held.new(readings: [Reading]) -> Held {
   Held { tops: highest_held(readings), negated_bases: highest_held(readings.map(each => -each)) }
 }
 
-fn Held.top(self, time: Int) -> Int { @tops[time - 1] }
+fn Held.top(self, time: Int) -> Reading { @tops[time - 1] }
 
-fn Held.base(self, time: Int) -> Int { -@negated_bases[time - 1] }
+fn Held.base(self, time: Int) -> Reading { -@negated_bases[time - 1] }
 
 // Item i of the result is the highest level that i + 1 readings in a row all reach.
-fn highest_held(readings: [Int]) -> List<Int> {
+fn highest_held(readings: [Reading]) -> List<Reading> {
+  claim result.size == readings.size
+
   lowest = readings.min() else return []
   var held = List.filled(readings.size, lowest)
 
   // The levels that are still being held, from low to high, and since when.
-  var holding = List<(Int, Int)>()
+  var holding = List<(Reading, Int)>()
   for position in 0..=readings.size {
+    invariant every (_, since) in holding { 0 <= since < position }
+
     reading = if position < readings.size { readings[position] } else { lowest }
     var start = position
     while holding.last() is some((level, since)) and level >= reading {
+      invariant 0 <= start <= position and every (_, each) in holding { 0 <= each < position }
+
       held[position - since - 1] = max(held[position - since - 1], level)
       start = since
       _ = holding.pop()
@@ -115,23 +144,42 @@ fn highest_held(readings: [Int]) -> List<Int> {
 
 // Returns the median of each `2 * reach + 1` readings in a row. The converter has few levels, so
 // this counts the readings at each, and moves the median up or down as they come and go.
-fn running_medians(readings: [Int], reach: Int) -> List<Int> {
+fn running_medians(readings: [Reading], reach: Size) -> List<Reading> {
+  claim result.size == max(readings.size - 2 * reach, 0)
+
   var levels = readings.sorted()
   levels.dedup()
   ranks = readings.map(reading => levels.partition_point(level => level < reading))
+  prove every rank in ranks { 0 <= rank < levels.size }
 
-  var counts = List.filled(levels.size, 0), middle = 0, under_middle = 0, medians = List<Int>()
+  var counts = List.filled(levels.size, 0), middle = 0, under_middle = 0, medians = List<Reading>()
   for position, rank in ranks {
+    invariant counts.size == levels.size and 0 <= middle and (middle == 0 or middle < levels.size)
+    invariant medians.size == max(position - 2 * reach, 0)
+    invariant every r in 0..counts.size { counts[r] == ranks[medians.size..position].count_of(r) }
+    invariant 0 <= under_middle <= position
+    invariant under_middle == count_under(ranks[medians.size..position], middle)
+
+    spec window = ranks[medians.size..position + 1]
     counts[rank] += 1
     if rank < middle { under_middle += 1 }
     if position < 2 * reach { continue }
 
     while under_middle > reach {
+      invariant 0 <= middle < levels.size and under_middle == count_under(window, middle)
+      decreases middle
+
+      proof count_under_next(window, middle - 1)
       middle -= 1
       under_middle -= counts[middle]
     }
 
     while under_middle + counts[middle] <= reach {
+      invariant 0 <= middle < levels.size and under_middle == count_under(window, middle)
+      decreases levels.size - middle
+
+      proof count_under_next(window, middle)
+      prove count_under(window, levels.size) == window.size
       under_middle += counts[middle]
       middle += 1
     }
@@ -145,4 +193,4 @@ fn running_medians(readings: [Int], reach: Int) -> List<Int> {
   medians
 }
 
-fn median(readings: [Int]) -> Int { readings.sorted()[(readings.size - 1) / 2] }
+fn median<T: Ordered + Copy>(values: [T]) -> T { values.sorted()[(values.size - 1) / 2] }

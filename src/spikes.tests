@@ -1,8 +1,8 @@
 import ./signal { Signal }
 
-fn flat(level: Int, count: Size) -> List<Int> { List.filled(count, level) }
+fn flat(level: Reading, count: Size) -> List<Reading> { List.filled(count, level) }
 
-fn clock(width: Size) -> List<Int> { List.filled_by(6 * width, i => i / width % 2 * 100) }
+fn clock(width: Size) -> List<Reading> { List.filled_by(6 * width, i => i / width % 2 * 100) }
 
 test "a spike lasts for up to a quarter of a pulse's width" {
   (width, longest) = each((5, 1), (20, 5), (100, 25))
@@ -20,7 +20,8 @@ test "anything longer is part of the signal" {
 test "pulses on a flat line are kept, however narrow they are and however noisy it is" {
   (width, noise) = (each(1, 2, 3, 20), each(0, 5, 100))
   line = Signal { seed: 0, noise }
-  pulses = List.filled_by(1000, i => line.voltage(i) + if i % 100 < width { 1000 } else { 0 })
+  pulses: List<Reading> =
+    List.filled_by(1000, i => line.voltage(i) + if i % 100 < width { 1000 } else { 0 })
   expect remove(pulses, 20) == pulses
 }
 
@@ -32,8 +33,8 @@ test "the tip of a pulse of three samples is kept" {
 
 test "the tips of a triangle and of a sawtooth are kept" {
   cycle: Int = each(8, 13, 50, 200)
-  triangle = List.filled_by(1000, i => 100 * (2 * (i % cycle) - cycle).abs())
-  sawtooth = List.filled_by(1000, i => 100 * (i % cycle))
+  triangle: List<Reading> = List.filled_by(1000, i => 100 * (2 * (i % cycle) - cycle).abs())
+  sawtooth: List<Reading> = List.filled_by(1000, i => 100 * (i % cycle))
   expect remove(triangle, 20) == triangle
   expect remove(sawtooth, 20) == sawtooth
 }
@@ -49,7 +50,7 @@ test "the noise's peak is estimated to within a fifth" {
 }
 
 test "held levels are those that a plain search finds" (values: List<i8>) {
-  readings = values.first_items(30).map(value => Int(value))
+  readings = values.first_items(30).map(value => Reading(value))
   for i, level in highest_held(readings) {
     floors = List.filled_by(readings.size - i, start => readings[start..start + i + 1].sorted()[0])
     expect floors.max() == level
@@ -57,7 +58,7 @@ test "held levels are those that a plain search finds" (values: List<i8>) {
 }
 
 test "running medians are those that sorting finds" (values: List<i8>, size: u8) {
-  (readings, reach) = (values.map(value => Int(value)), Int(size % 5))
+  (readings, reach) = (values.map(value => Reading(value)), Int(size % 5))
   count = max(readings.size - 2 * reach, 0)
   expect running_medians(readings, reach)
     == List.filled_by(count, i => readings[i..i + 2 * reach + 1].sorted()[reach])

@@ -1,4 +1,6 @@
 // Finds the edges in a list of readings, and times them. All times here are counted in samples.
+import ./memory { max_samples }
+import ./sample { Reading, Step }
 import ./spikes
 
 // - too_small: the signal spans too few of the converter's steps.
@@ -31,10 +33,12 @@ data Levels { base: Int, top: Int, are_flat: Bool }
 
 // `steady` is the readings without their spikes. It gives the levels and counts the cycles, but
 // taking out a spike can move an edge, so every time that's reported comes from `readings`.
-data Wave { readings: [Int], steady: List<Int>, levels: Levels, noise: Int }
+data Wave { readings: [Reading], steady: List<Reading>, levels: Levels, noise: Int }
 
 // Returns the time from 10% to 90% of the whole rising edge that's nearest to the position `near`.
-pub fn rise_time(readings: [Int], step: Int, near: Int) -> F64 fails Untimeable {
+pub fn rise_time(readings: [Reading], step: Step, near: Int) -> F64 fails Untimeable {
+  proved require 0 < readings.size <= max_samples
+
   wave = Wave.new(readings, step)
   if wave.is_rough() { fail Untimeable.unresolved }
 
@@ -52,7 +56,9 @@ pub fn rise_time(readings: [Int], step: Int, near: Int) -> F64 fails Untimeable 
 }
 
 // Returns the mean time between rising edges, at 50%.
-pub fn period(readings: [Int], step: Int) -> F64 fails Untimeable {
+pub fn period(readings: [Reading], step: Step) -> F64 fails Untimeable {
+  proved require 0 < readings.size <= max_samples
+
   wave = Wave.new(readings, step)
   estimate = wave.steady_period()
   [first, .., last] = wave.unspoiled(wave.own_edges()) else fail Untimeable.noisy
@@ -67,7 +73,9 @@ pub fn period(readings: [Int], step: Int) -> F64 fails Untimeable {
 
 fn is_regular(cycle: F64, mean: F64) -> Bool { (cycle - mean).abs() <= mean / 20.0 + 1.0 }
 
-fn Wave.new(readings: [Int], step: Int) -> Wave fails Untimeable {
+fn Wave.new(readings: [Reading], step: Step) -> Wave fails Untimeable {
+  proved require 0 < readings.size <= max_samples
+
   min_swing = min_swing_in_steps * step
   steady = spikes.remove(readings, min_swing)
   levels = find_levels(steady, min_swing)
@@ -188,7 +196,7 @@ fn Levels.swing(self) -> Int { @top - @base }
 
 fn Levels.at(self, percent: Int) -> F64 { F64(@base) + F64(@swing() * percent) / 100.0 }
 
-fn find_levels(readings: [Int], min_swing: Int) -> Levels fails Untimeable {
+fn find_levels(readings: [Reading], min_swing: Int) -> Levels fails Untimeable {
   sorted = readings.sorted()
   (lowest, highest) = (sorted[0], sorted[sorted.size - 1])
   swing = highest - lowest
@@ -204,7 +212,7 @@ fn find_levels(readings: [Int], min_swing: Int) -> Levels fails Untimeable {
 // sample, where a sine of eight samples a cycle bends by 0.2. A square wave can bend as much as
 // noise, but only by four swings in each cycle. Count `cycles` only if they must also prove to be
 // regular, which those of noise aren't.
-fn bends_like_noise(readings: [Int], cycles: Int) -> Bool {
+fn bends_like_noise(readings: [Reading], cycles: Int) -> Bool {
   var bends = 0
   for i in 2..readings.size {
     bends += (readings[i] - 2 * readings[i - 1] + readings[i - 2]).abs()
@@ -216,7 +224,7 @@ fn bends_like_noise(readings: [Int], cycles: Int) -> Bool {
 
 // Returns the level at which half of a signal dwells, if it does. Using that and not the extreme
 // keeps overshoot and noise from moving the thresholds.
-fn plateau(sorted: [Int], swing: Int) -> Int? {
+fn plateau(sorted: [Reading], swing: Int) -> Int? {
   median = try sorted.get(sorted.size / 2)
   close = sorted.filter(reading => 20 * (reading - median).abs() <= swing)
 
@@ -225,7 +233,7 @@ fn plateau(sorted: [Int], swing: Int) -> Int? {
 }
 
 // Returns each climb from `inset` percent above the base to as far under the top.
-fn find_edges(readings: [Int], levels: Levels, inset: Int = 10) -> List<Edge> {
+fn find_edges(readings: [Reading], levels: Levels, inset: Int = 10) -> List<Edge> {
   (low, high) = (levels.at(inset), levels.at(100 - inset))
   var edges = List<Edge>(), last_low: Size? = none
   for position, reading in readings {
@@ -241,14 +249,14 @@ fn find_edges(readings: [Int], levels: Levels, inset: Int = 10) -> List<Edge> {
 }
 
 // Returns when the edge first reaches the threshold, on a straight line between two samples.
-fn crossing(readings: [Int], edge: Edge, threshold: F64) -> F64 {
+fn crossing(readings: [Reading], edge: Edge, threshold: F64) -> F64 {
   var before = edge.start
   while before + 1 < edge.end and F64(readings[before + 1]) < threshold { before += 1 }
   (from, to) = (F64(readings[before]), F64(readings[before + 1]))
   F64(before) + (threshold - from) / (to - from)
 }
 
-fn largest_drop(readings: [Int]) -> Int {
+fn largest_drop(readings: [Reading]) -> Int {
   var peak = readings[0], drop = 0
   for reading in readings {
     peak = max(peak, reading)

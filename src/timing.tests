@@ -2,7 +2,7 @@ import ./shape { Pulse, Shape, Sine }
 import ./signal { Signal }
 
 // Samples a 1 V signal every nanosecond.
-fn sampled(shape: Shape, count: Size, noise: signal.Noise = 0, seed: u8 = 0) -> List<Int> {
+fn sampled(shape: Shape, count: Size, noise: signal.Noise = 0, seed: u8 = 0) -> List<Reading> {
   List.filled_by(count, time => Signal { seed, shape, noise }.voltage(time))
 }
 
@@ -14,11 +14,11 @@ fn pulses(period: shape.Period, rise: u16) -> Shape {
 fn sine(period: shape.Period) -> Shape { :sine(Sine { low: 0, high: 1_000_000, period }) }
 
 // Samples a signal every 10 ns, so that its corners can fall between the samples.
-fn sampled_from(start: Size, count: Size, source: Signal) -> List<Int> {
+fn sampled_from(start: Size, count: Size, source: Signal) -> List<Reading> {
   List.filled_by(count, i => source.voltage(start + 10 * i))
 }
 
-fn flat(level: Int, count: Size) -> List<Int> { List.filled(count, level) }
+fn flat(level: Reading, count: Size) -> List<Reading> { List.filled(count, level) }
 
 test "a pulse has the rise time that it was made with" {
   rise: u16 = each(4, 20, 100)
@@ -196,14 +196,14 @@ type SpikeHeight = Int where 333_334 <= it <= 100_000_000
 
 data Spike { width: SpikeWidth, height: SpikeHeight, is_down: Bool }
 
-fn Spike.add_to(self, edit readings: [Int], position: Int) {
+fn Spike.add_to(self, edit readings: [Reading], position: Int) {
   for i in position..position + @width {
     readings[i] += if @is_down { -@height } else { @height }
   }
 }
 
 // Returns the rise time, the fall time and the period, each as a multiple of the true one.
-fn Form.ratios(self, readings: [Int], near: Int) -> List<F64?> {
+fn Form.ratios(self, readings: [Reading], near: Int) -> List<F64?> {
   rise: F64? = rise_time(readings, 1000, near) catch _ { none }
   fall: F64? = rise_time(readings.map(each => -each), 1000, near) catch _ { none }
   cycle: F64? = period(readings, 1000) catch _ { none }
