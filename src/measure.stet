@@ -10,6 +10,9 @@ pub type Value = microvolts(Int) | seconds(F64) | hertz(F64)
 pub type Invalid = clipped | disconnected
 
 pub fn measure(kind: Kind, trace: Trace) -> Value fails Invalid | Untimeable {
+  claim never panics
+  claim terminates
+
   // No number depends on a sample whose voltage isn't known. One that's over the range can't be
   // the lowest, though, and one that's under it can't be the highest.
   claim if succeeds {

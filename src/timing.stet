@@ -1,4 +1,6 @@
 // Finds the edges in a list of readings, and times them. All times here are counted in samples.
+part proofs/timing
+
 import ./memory { max_samples }
 import ./sample { Reading, Step }
 import ./spikes
@@ -25,29 +27,55 @@ const min_samples_per_cycle = 6.0
 // from the window, so part of an edge has a 10% and a 90% too, but they're close to its ends.
 const margin_per_edge = 0.75
 
+type Percent = Int where 0 <= it <= 100
+
 // `start` is the last reading at or below 10%, and `end` is the first one at or above 90%.
 data Edge { start: Size, end: Size } where start < end
 
 // A signal's two levels, which are 0% and 100%. They're flat if it dwells at both.
-data Levels { base: Int, top: Int, are_flat: Bool }
+data Levels { base: Reading, top: Reading, are_flat: Bool } where base < top
 
 // `steady` is the readings without their spikes. It gives the levels and counts the cycles, but
 // taking out a spike can move an edge, so every time that's reported comes from `readings`.
-data Wave { readings: [Reading], steady: List<Reading>, levels: Levels, noise: Int }
+type Wave { readings: [Reading], steady: List<Reading>, levels: Levels, noise: Int }
+  claim 0 < @readings.size <= max_samples and @steady.size == @readings.size
+  claim 0 <= @noise <= 1 << 35
+
+// Whether the readings climb from `low` to `high` over just this edge.
+spec fn Edge.climbs(self, readings: [Reading], low: F64, high: F64) -> Bool {
+  @end < readings.size
+    and F64(readings[@start]) <= low
+    and F64(readings[@end]) >= high
+    and every i in @start + 1..@end { low < F64(readings[i]) < high }
+}
+
+spec fn Wave.has_edge(self, edge: Edge) -> Bool {
+  opaque
+
+  claim if result { edge.end < @readings.size }
+
+  edge.climbs(@readings, @levels.at(10), @levels.at(90))
+}
+
+// When a straight line from the reading at `before` to the next is at the threshold.
+spec fn meets(readings: [Reading], before: Int, threshold: F64) -> F64 {
+  opaque
+
+  if not (0 <= before < readings.size - 1 < max_samples) { return 0.0 }
+  (from, to) = (F64(readings[before]), F64(readings[before + 1]))
+  F64(before) + (threshold - from) / (to - from)
+}
 
 // Returns the time from 10% to 90% of the whole rising edge that's nearest to the position `near`.
 pub fn rise_time(readings: [Reading], step: Step, near: Int) -> F64 fails Untimeable {
-  proved require 0 < readings.size <= max_samples
+  proved require 0 < readings.size <= max_samples and -max_samples <= near <= max_samples
+  claim never panics
+  claim terminates
 
   wave = Wave.new(readings, step)
   if wave.is_rough() { fail Untimeable.unresolved }
 
-  whole = wave.own_edges().filter(each => wave.is_whole(each))
-  if whole.is_empty() { fail Untimeable.no_edges }
-
-  // Unless the levels are flat, a spike beside an edge may be hiding the peak that it climbs to.
-  edges = wave.unspoiled(whole).filter(each => wave.levels.are_flat or wave.is_clear(each))
-  edge = edges.min_by(each => max(each.start - near, near - each.end)) else fail Untimeable.noisy
+  edge = wave.nearest_whole_edge(near)
   if wave.is_jump(edge) { fail Untimeable.unresolved }
   turns_back = 20 * largest_drop(readings[edge.start..edge.end]) > wave.levels.swing()
   if turns_back or wave.leaps_to_brief_level(edge) { fail Untimeable.noisy }
@@ -58,6 +86,8 @@ pub fn rise_time(readings: [Reading], step: Step, near: Int) -> F64 fails Untime
 // Returns the mean time between rising edges, at 50%.
 pub fn period(readings: [Reading], step: Step) -> F64 fails Untimeable {
   proved require 0 < readings.size <= max_samples
+  claim never panics
+  claim terminates
 
   wave = Wave.new(readings, step)
   estimate = wave.steady_period()
@@ -82,11 +112,31 @@ fn Wave.new(readings: [Reading], step: Step) -> Wave fails Untimeable {
   Wave { readings, steady, levels, noise: spikes.noise_peak(readings) }
 }
 
+fn Wave.nearest_whole_edge(self, near: Int) -> Edge fails Untimeable {
+  proved require -max_samples <= near <= max_samples
+  claim never panics
+  claim if succeeds { @has_edge(result) and @is_whole(result) }
+
+  whole = @own_edges().filter(each => @is_whole(each))
+  if whole.is_empty() { fail Untimeable.no_edges }
+  prove every each in whole { @has_edge(each) and @is_whole(each) }
+
+  // Unless the levels are flat, a spike beside an edge may be hiding the peak that it climbs to.
+  edges = @unspoiled(whole).filter(each => @levels.are_flat or @is_clear(each))
+  prove every each in edges { whole.has(each) }
+  edges.min_by(each => max(each.start - near, near - each.end)) else fail Untimeable.noisy
+}
+
 // Checks that the cycles are regular, and returns a period that's good enough to count them by.
 fn Wave.steady_period(self) -> F64 fails Untimeable {
   edges = find_edges(@steady, @levels)
   if @is_rough(cycles: edges.size) { fail Untimeable.unresolved }
   [first, .., last] = edges else fail Untimeable.no_edges
+
+  proof levels_are_in_order(@levels)
+  prove every edge in edges {
+    F64(@steady[edge.start + 1]) > @levels.at(10) and @steady[edge.start] < @steady[edge.start + 1]
+  }
 
   times = edges.map(edge => crossing(@steady, edge, @levels.at(50)))
   span = times[times.size - 1] - times[0]
@@ -106,11 +156,15 @@ fn Wave.steady_period(self) -> F64 fails Untimeable {
 
 // Taking spikes out of noise can smooth it, so this looks at both lists.
 fn Wave.is_rough(self, cycles: Int = 0) -> Bool {
+  proved require 0 <= cycles <= max_samples
+
   bends_like_noise(@readings, cycles) or bends_like_noise(@steady, cycles)
 }
 
 // Returns the rising edges of the signal, and not those of its spikes.
 fn Wave.own_edges(self) -> List<Edge> {
+  claim every edge in result { @has_edge(edge) }
+
   find_edges(@readings, @levels)
     .filter(edge => F64(@steady[edge.start]) < @levels.at(50) < F64(@steady[edge.end]))
 }
@@ -119,6 +173,9 @@ fn Wave.own_edges(self) -> List<Edge> {
 // into it at an even pace. A jump has no pace to go by, so there it's only taken for overshoot if
 // most edges have it.
 fn Wave.unspoiled(self, edges: [Edge]) -> List<Edge> {
+  proved require every edge in edges { @has_edge(edge) }
+  claim every edge in result { edges.has(edge) }
+
   are_spikes_rare = 2 * edges.count(edge => @is_clear(edge)) >= edges.size
   edges.filter(
     edge => @is_clear(edge) or (@has_even_pace(edge) and not (@is_jump(edge) and are_spikes_rare))
@@ -127,19 +184,33 @@ fn Wave.unspoiled(self, edges: [Edge]) -> List<Edge> {
 
 // Returns the first and last positions of an edge with its margins.
 fn Wave.extent(self, edge: Edge) -> (Int, Int) {
+  proved require @has_edge(edge)
+  claim never panics
+  claim result.0 <= result.1 + 1 and result.0 < @readings.size and 0 <= result.1 <= 2 * max_samples
+  claim F64(result.0) <= @time_at(edge, 10) - 0.75 * @duration(edge)
+  claim F64(result.1) >= @time_at(edge, 90) + 0.75 * @duration(edge)
+
   margin = margin_per_edge * @duration(edge)
+  prove -0.001 <= margin <= 76_000.0
   first = (@time_at(edge, 10) - margin).floor().to_int() else panic("a time is finite")
   last = (@time_at(edge, 90) + margin).ceil().to_int() else panic("a time is finite")
+  prove F64(first) <= F64(last) + 0.5
+  prove F64(first) <= F64(@readings.size) - 0.25
+  prove -0.5 <= F64(last) <= 190_000.0
   (first, last)
 }
 
 fn Wave.is_whole(self, edge: Edge) -> Bool {
+  proved require @has_edge(edge)
+
   (first, last) = @extent(edge)
   first >= 0 and last < @readings.size
 }
 
 // Whether there's no spike on the edge, or in what the window shows of its margins.
 fn Wave.is_clear(self, edge: Edge) -> Bool {
+  proved require @has_edge(edge)
+
   (first, last) = @extent(edge)
   (from, to) = (max(first, 0), min(last + 1, @readings.size))
   @readings[from..to] == @steady[from..to]
@@ -148,11 +219,15 @@ fn Wave.is_clear(self, edge: Edge) -> Bool {
 // A spike's own leap can have a sample just inside each threshold, so near a spike the edge has to
 // last for that many samples too.
 fn Wave.is_jump(self, edge: Edge) -> Bool {
+  proved require @has_edge(edge)
+
   edge.end - edge.start - 1 < min_samples_on_edge
     or (@duration(edge) < F64(min_samples_on_edge) and not @is_clear(edge))
 }
 
 fn Wave.has_even_pace(self, edge: Edge) -> Bool {
+  proved require @has_edge(edge)
+
   pace = @pace(edge)
   slack = pace / 3.0 + @tolerance()
   for i in edge.start..edge.end {
@@ -170,7 +245,8 @@ fn Wave.has_even_pace(self, edge: Edge) -> Bool {
 // to that level, which doesn't last through its margin. The steepest part of a smooth edge, even
 // an exponential one, is under three times its pace.
 fn Wave.leaps_to_brief_level(self, edge: Edge) -> Bool {
-  require @is_whole(edge)
+  proved require @has_edge(edge) and @is_whole(edge)
+  claim never panics
 
   (first, last) = @extent(edge)
   if F64(@readings[first]) <= @levels.at(10) and F64(@readings[last]) >= @levels.at(90) {
@@ -184,19 +260,59 @@ fn Wave.leaps_to_brief_level(self, edge: Edge) -> Bool {
 fn Wave.tolerance(self) -> F64 { F64(spikes.tolerance(@levels.swing(), @noise)) }
 
 // Returns how far the edge climbs in a sample, on average.
-fn Wave.pace(self, edge: Edge) -> F64 { (@levels.at(90) - @levels.at(10)) / @duration(edge) }
+fn Wave.pace(self, edge: Edge) -> F64 {
+  proved require @has_edge(edge)
 
-fn Wave.duration(self, edge: Edge) -> F64 { @time_at(edge, 90) - @time_at(edge, 10) }
+  (@levels.at(90) - @levels.at(10)) / @duration(edge)
+}
 
-fn Wave.time_at(self, edge: Edge, percent: Int) -> F64 {
+fn Wave.duration(self, edge: Edge) -> F64 {
+  proved require @has_edge(edge)
+  claim -1e-5 <= result <= F64(@readings.size)
+  claim result >= F64(edge.end - edge.start - 2) - 1e-5
+
+  proof levels_are_in_order(@levels)
+  prove edge.climbs(@readings, @levels.at(10), @levels.at(90))
+  proof if edge.end == edge.start + 1 {
+    meets_in_order(@readings, edge.start, @levels.at(10), @levels.at(90))
+  }
+
+  prove 0.0 <= F64(edge.start) <= F64(edge.end) <= F64(@readings.size) - 0.5 <= 100_000.0
+  prove if edge.end > edge.start + 1 { F64(edge.start) + 1.0 <= F64(edge.end - 1) + 1e-6 }
+  prove @time_at(edge, 10) <= @time_at(edge, 90) + 5e-6
+  @time_at(edge, 90) - @time_at(edge, 10)
+}
+
+fn Wave.time_at(self, edge: Edge, percent: Percent) -> F64 {
+  proved require @has_edge(edge) and percent is 10 | 50 | 90
+  claim F64(edge.start) - 1e-6 <= result <= F64(edge.end) + 2e-6 and -1.0 <= result <= 100_001.0
+  claim if percent == 10 {
+    result == meets(@readings, edge.start, @levels.at(10))
+      and result <= F64(edge.start) + 1.0 + 1e-6
+  }
+
+  claim if percent == 90 {
+    result == meets(@readings, edge.end - 1, @levels.at(90)) and result >= F64(edge.end - 1) - 1e-6
+  }
+
+  proof levels_are_in_order(@levels)
+  prove 0.0 <= F64(edge.start) and F64(edge.end) <= 100_000.0
   crossing(@readings, edge, @levels.at(percent))
 }
 
 fn Levels.swing(self) -> Int { @top - @base }
 
-fn Levels.at(self, percent: Int) -> F64 { F64(@base) + F64(@swing() * percent) / 100.0 }
+fn Levels.at(self, percent: Percent) -> F64 {
+  claim (result - (F64(@base) + F64(@top - @base) * F64(percent) / 100.0)).abs() <= 1e-4
+
+  F64(@base) + F64(@swing() * percent) / 100.0
+}
 
 fn find_levels(readings: [Reading], min_swing: Int) -> Levels fails Untimeable {
+  proved require readings.size > 0 and min_swing >= 1
+  claim never panics
+  claim if succeeds { readings.has(result.base) and readings.has(result.top) }
+
   sorted = readings.sorted()
   (lowest, highest) = (sorted[0], sorted[sorted.size - 1])
   swing = highest - lowest
@@ -213,8 +329,13 @@ fn find_levels(readings: [Reading], min_swing: Int) -> Levels fails Untimeable {
 // noise, but only by four swings in each cycle. Count `cycles` only if they must also prove to be
 // regular, which those of noise aren't.
 fn bends_like_noise(readings: [Reading], cycles: Int) -> Bool {
+  proved require readings.size <= max_samples and 0 <= cycles <= max_samples
+  claim never panics
+
   var bends = 0
   for i in 2..readings.size {
+    invariant 0 <= bends <= i << 33
+
     bends += (readings[i] - 2 * readings[i - 1] + readings[i - 2]).abs()
   }
 
@@ -224,7 +345,9 @@ fn bends_like_noise(readings: [Reading], cycles: Int) -> Bool {
 
 // Returns the level at which half of a signal dwells, if it does. Using that and not the extreme
 // keeps overshoot and noise from moving the thresholds.
-fn plateau(sorted: [Reading], swing: Int) -> Int? {
+fn plateau(sorted: [Reading], swing: Int) -> Reading? {
+  claim if result is some(level) { sorted.has(level) }
+
   median = try sorted.get(sorted.size / 2)
   close = sorted.filter(reading => 20 * (reading - median).abs() <= swing)
 
@@ -233,10 +356,32 @@ fn plateau(sorted: [Reading], swing: Int) -> Int? {
 }
 
 // Returns each climb from `inset` percent above the base to as far under the top.
-fn find_edges(readings: [Reading], levels: Levels, inset: Int = 10) -> List<Edge> {
+fn find_edges(readings: [Reading], levels: Levels, inset: Percent = 10) -> List<Edge> {
+  claim result.size <= readings.size
+  claim every edge in result {
+    edge.climbs(readings, levels.at(inset), levels.at(100 - inset))
+  }
+
+  claim every i in 0..result.size {
+    every j in i + 1..result.size { result[i].end < result[j].start }
+  }
+
   (low, high) = (levels.at(inset), levels.at(100 - inset))
   var edges = List<Edge>(), last_low: Size? = none
   for position, reading in readings {
+    invariant edges.size <= position
+    invariant every edge in edges { edge.end < position and edge.climbs(readings, low, high) }
+    invariant every i in 0..edges.size {
+      every j in i + 1..edges.size { edges[i].end < edges[j].start }
+    }
+
+    invariant if last_low is some(start) {
+      start < position
+        and F64(readings[start]) <= low
+        and (every i in start + 1..position { low < F64(readings[i]) < high })
+        and every edge in edges { edge.end < start }
+    }
+
     if F64(reading) <= low {
       last_low = position
     } else if F64(reading) >= high and last_low is some(start) {
@@ -250,13 +395,36 @@ fn find_edges(readings: [Reading], levels: Levels, inset: Int = 10) -> List<Edge
 
 // Returns when the edge first reaches the threshold, on a straight line between two samples.
 fn crossing(readings: [Reading], edge: Edge, threshold: F64) -> F64 {
+  proved require edge.end < readings.size <= max_samples
+  proved require readings[edge.start] < readings[edge.start + 1]
+  proved require F64(readings[edge.start]) <= threshold <= F64(readings[edge.end])
+  claim F64(edge.start) - 1e-6 <= result <= F64(edge.end) + 2e-6
+  claim if F64(readings[edge.start + 1]) >= threshold {
+    result == meets(readings, edge.start, threshold) and result <= F64(edge.start) + 1.0 + 1e-6
+  }
+
+  claim if every i in edge.start + 1..edge.end { F64(readings[i]) < threshold } {
+    result == meets(readings, edge.end - 1, threshold) and result >= F64(edge.end - 1) - 1e-6
+  }
+
   var before = edge.start
-  while before + 1 < edge.end and F64(readings[before + 1]) < threshold { before += 1 }
+  while before + 1 < edge.end and F64(readings[before + 1]) < threshold {
+    invariant edge.start <= before < edge.end
+    invariant before == edge.start
+      or (F64(readings[before]) < threshold and F64(readings[edge.start + 1]) < threshold)
+
+    before += 1
+  }
+
+  proof meets_between(readings, before, threshold)
   (from, to) = (F64(readings[before]), F64(readings[before + 1]))
   F64(before) + (threshold - from) / (to - from)
 }
 
 fn largest_drop(readings: [Reading]) -> Int {
+  proved require readings.size > 0
+  claim 0 <= result <= 1 << 32
+
   var peak = readings[0], drop = 0
   for reading in readings {
     peak = max(peak, reading)

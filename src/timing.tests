@@ -110,8 +110,6 @@ test "noise alone is never timed" {
   expect period(noise, 1000) fails Untimeable
 }
 
-type Percent = Int where 0 <= it <= 100
-
 // In tenths of a sample.
 type ShortCycle = Int where 80 <= it <= 400
 
