@@ -66,11 +66,32 @@ spec fn meets(readings: [Reading], before: Int, threshold: F64) -> F64 {
   F64(before) + (threshold - from) / (to - from)
 }
 
+// Whether `time` is how long the readings take from 10% to 90% over this edge, and they go on for
+// three quarters of that on both sides.
+spec fn Levels.time_whole_edge(self, readings: [Reading], edge: Edge, time: F64) -> Bool {
+  opaque
+
+  (from, to) = (meets(readings, edge.start, @at(10)), meets(readings, edge.end - 1, @at(90)))
+  edge.climbs(readings, @at(10), @at(90))
+    and edge.end - edge.start > 2
+    and identical(time, to - from)
+    and from - 0.75 * time >= 0.0
+    and readings.size <= max_samples
+    and to + 0.75 * time <= F64(readings.size - 1)
+}
+
 // Returns the time from 10% to 90% of the whole rising edge that's nearest to the position `near`.
 pub fn rise_time(readings: [Reading], step: Step, near: Int) -> F64 fails Untimeable {
   proved require 0 < readings.size <= max_samples and -max_samples <= near <= max_samples
   claim never panics
   claim terminates
+  claim if succeeds {
+    Wave.new(readings, step) returns wave
+      and any edge: Edge { wave.levels.time_whole_edge(readings, edge, result) }
+  }
+
+  // A time is about a sample or more, and the window is two and a half times as long.
+  claim if succeeds { 0.999 <= result <= 0.4 * F64(readings.size) }
 
   wave = Wave.new(readings, step)
   if wave.is_rough() { fail Untimeable.unresolved }
@@ -80,6 +101,7 @@ pub fn rise_time(readings: [Reading], step: Step, near: Int) -> F64 fails Untime
   turns_back = 20 * largest_drop(readings[edge.start..edge.end]) > wave.levels.swing()
   if turns_back or wave.leaps_to_brief_level(edge) { fail Untimeable.noisy }
 
+  proof whole_edge_is_timed(wave, edge)
   wave.duration(edge)
 }
 
@@ -88,6 +110,7 @@ pub fn period(readings: [Reading], step: Step) -> F64 fails Untimeable {
   proved require 0 < readings.size <= max_samples
   claim never panics
   claim terminates
+  claim if succeeds { 5.0 <= result <= F64(readings.size) }
 
   wave = Wave.new(readings, step)
   estimate = wave.steady_period()
@@ -98,6 +121,9 @@ pub fn period(readings: [Reading], step: Step) -> F64 fails Untimeable {
   cycles = max((span / estimate).round(), 1.0)
   if not is_regular(span - (cycles - 1.0) * estimate, estimate) { fail Untimeable.irregular }
 
+  prove wave.has_edge(first) and wave.has_edge(last)
+  proof span_fits(wave.time_at(first, 50), wave.time_at(last, 50), first, last, readings.size)
+  proof cycles_fit(span, estimate, readings.size)
   span / cycles
 }
 
@@ -129,6 +155,8 @@ fn Wave.nearest_whole_edge(self, near: Int) -> Edge fails Untimeable {
 
 // Checks that the cycles are regular, and returns a period that's good enough to count them by.
 fn Wave.steady_period(self) -> F64 fails Untimeable {
+  claim if succeeds { 6.0 <= result <= 200_000.0 }
+
   edges = find_edges(@steady, @levels)
   if @is_rough(cycles: edges.size) { fail Untimeable.unresolved }
   [first, .., last] = edges else fail Untimeable.no_edges
@@ -139,6 +167,7 @@ fn Wave.steady_period(self) -> F64 fails Untimeable {
   }
 
   times = edges.map(edge => crossing(@steady, edge, @levels.at(50)))
+  prove every time in times { -1.0 <= time <= 100_001.0 }
   span = times[times.size - 1] - times[0]
   mean = span / F64(times.size - 1)
   if span < min_samples_in_cycles or mean < min_samples_per_cycle { fail Untimeable.unresolved }
@@ -191,12 +220,9 @@ fn Wave.extent(self, edge: Edge) -> (Int, Int) {
   claim F64(result.1) >= @time_at(edge, 90) + 0.75 * @duration(edge)
 
   margin = margin_per_edge * @duration(edge)
-  prove -0.001 <= margin <= 76_000.0
+  proof extent_fits(@time_at(edge, 10), @time_at(edge, 90), edge, @readings.size)
   first = (@time_at(edge, 10) - margin).floor().to_int() else panic("a time is finite")
   last = (@time_at(edge, 90) + margin).ceil().to_int() else panic("a time is finite")
-  prove F64(first) <= F64(last) + 0.5
-  prove F64(first) <= F64(@readings.size) - 0.25
-  prove -0.5 <= F64(last) <= 190_000.0
   (first, last)
 }
 
@@ -277,9 +303,7 @@ fn Wave.duration(self, edge: Edge) -> F64 {
     meets_in_order(@readings, edge.start, @levels.at(10), @levels.at(90))
   }
 
-  prove 0.0 <= F64(edge.start) <= F64(edge.end) <= F64(@readings.size) - 0.5 <= 100_000.0
-  prove if edge.end > edge.start + 1 { F64(edge.start) + 1.0 <= F64(edge.end - 1) + 1e-6 }
-  prove @time_at(edge, 10) <= @time_at(edge, 90) + 5e-6
+  proof duration_fits(@time_at(edge, 10), @time_at(edge, 90), edge, @readings.size)
   @time_at(edge, 90) - @time_at(edge, 10)
 }
 
@@ -287,12 +311,13 @@ fn Wave.time_at(self, edge: Edge, percent: Percent) -> F64 {
   proved require @has_edge(edge) and percent is 10 | 50 | 90
   claim F64(edge.start) - 1e-6 <= result <= F64(edge.end) + 2e-6 and -1.0 <= result <= 100_001.0
   claim if percent == 10 {
-    result == meets(@readings, edge.start, @levels.at(10))
+    identical(result, meets(@readings, edge.start, @levels.at(10)))
       and result <= F64(edge.start) + 1.0 + 1e-6
   }
 
   claim if percent == 90 {
-    result == meets(@readings, edge.end - 1, @levels.at(90)) and result >= F64(edge.end - 1) - 1e-6
+    identical(result, meets(@readings, edge.end - 1, @levels.at(90)))
+      and result >= F64(edge.end - 1) - 1e-6
   }
 
   proof levels_are_in_order(@levels)
@@ -400,11 +425,13 @@ fn crossing(readings: [Reading], edge: Edge, threshold: F64) -> F64 {
   proved require F64(readings[edge.start]) <= threshold <= F64(readings[edge.end])
   claim F64(edge.start) - 1e-6 <= result <= F64(edge.end) + 2e-6
   claim if F64(readings[edge.start + 1]) >= threshold {
-    result == meets(readings, edge.start, threshold) and result <= F64(edge.start) + 1.0 + 1e-6
+    identical(result, meets(readings, edge.start, threshold))
+      and result <= F64(edge.start) + 1.0 + 1e-6
   }
 
   claim if every i in edge.start + 1..edge.end { F64(readings[i]) < threshold } {
-    result == meets(readings, edge.end - 1, threshold) and result >= F64(edge.end - 1) - 1e-6
+    identical(result, meets(readings, edge.end - 1, threshold))
+      and result >= F64(edge.end - 1) - 1e-6
   }
 
   var before = edge.start
