@@ -1,5 +1,5 @@
 // Measures a trace, or says why it can't be trusted to.
-import ./capture { Trace }
+import ./capture { Interval, Trace }
 import ./sample { Reading, Sample }
 import ./timing { Untimeable }
 
@@ -47,6 +47,24 @@ pub fn measure(kind: Kind, trace: Trace) -> Value fails Invalid | Untimeable {
     }
   }
 
+  // Times and frequencies come from all of the readings, and are scaled by the trace's interval. A
+  // fall is a rise turned upside down.
+  spec known = trace.samples.filter_map(sample => sample.reading())
+  claim if kind is :rise and succeeds {
+    timing.rise_time(known, trace.range.step(), -trace.first) returns count
+      and result.is_time(count, trace.interval)
+  }
+
+  claim if kind is :fall and succeeds {
+    timing.rise_time(known.map(each => -each), trace.range.step(), -trace.first) returns count
+      and result.is_time(count, trace.interval)
+  }
+
+  claim if kind is :frequency and succeeds {
+    timing.period(known, trace.range.step()) returns count
+      and result.is_frequency(count, trace.interval)
+  }
+
   // A voltage is only refused if it isn't known.
   spec has_reading = any sample in trace.samples { sample is :volts(_) }
   claim if kind is :min
@@ -75,15 +93,45 @@ pub fn measure(kind: Kind, trace: Trace) -> Value fails Invalid | Untimeable {
   if readings.is_empty() { fail Invalid.clipped }
 
   (step, trigger) = (trace.range.step(), -trace.first)
-  interval = F64(trace.interval) / 1e9
+  prove 0.4 * F64(readings.size) <= 50_000.0 and F64(readings.size) <= 100_000.0
   match kind {
     :min => :microvolts(readings.min() else never)
     :max => :microvolts(readings.max() else never)
     :mean => :microvolts(mean(readings))
-    :rise => :seconds(timing.rise_time(readings, step, trigger) * interval)
-    :fall => :seconds(timing.rise_time(readings.map(each => -each), step, trigger) * interval)
-    :frequency => :hertz(1.0 / (timing.period(readings, step) * interval))
+    :rise => as_time(timing.rise_time(readings, step, trigger), trace.interval)
+    :fall => as_time(timing.rise_time(readings.map(each => -each), step, trigger), trace.interval)
+    :frequency => as_frequency(timing.period(readings, step), trace.interval)
   }
+}
+
+// Whether this is `count` intervals, to within a float's error.
+spec fn Value.is_time(self, count: F64, interval: Interval) -> Bool {
+  opaque
+
+  self is :seconds(time)
+    and 9e-10 <= time <= 100.0
+    and (time * 1e9 / F64(interval) - count).abs() <= 1e-6
+}
+
+// Whether this is one cycle in `count` intervals, to within a float's error.
+spec fn Value.is_frequency(self, count: F64, interval: Interval) -> Bool {
+  opaque
+
+  self is :hertz(frequency)
+    and 0.009 <= frequency <= 1e9
+    and (frequency * (count * F64(interval)) / 1e9 - 1.0).abs() <= 1e-9
+}
+
+fn as_time(count: F64, interval: Interval) -> Value {
+  claim if 0.999 <= count <= 50_000.0 { result.is_time(count, interval) }
+
+  :seconds(count * (F64(interval) / 1e9))
+}
+
+fn as_frequency(count: F64, interval: Interval) -> Value {
+  claim if 5.0 <= count <= 100_000.0 { result.is_frequency(count, interval) }
+
+  :hertz(1.0 / (count * (F64(interval) / 1e9)))
 }
 
 table Kind.is_spoiled_by(self, sample: Sample) -> Bool {

@@ -20,3 +20,14 @@ test "what's printed reads back the same" (voltage: Microvolts, time: Nanosecond
   expect parse_volts(volts_text(voltage)) == voltage
   expect parse_seconds(seconds_text(time)) == time
 }
+
+type Digits = Int where 1_000_000 <= it <= 9_999_999
+
+test "any time or frequency that can be measured is printed to six digits" (digits: Digits) {
+  for power in -16..=3 {
+    number = F64(digits) * 10.0.pow(F64(power))
+    text = six_digits(number)
+    expect not text.contains("e")
+    expect text.to_float() is some(printed) and (printed / number - 1.0).abs() <= 5.001e-6
+  }
+}
