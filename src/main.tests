@@ -173,6 +173,17 @@ test "a script arms, waits until the scope is ready, and then stimulates" with s
   })
 }
 
+test "samples that were due before an ARM aren't in its capture" with scenarios {
+  with_server(() => {
+    // Each pair arrives at one instant, and the waits put it anywhere between the sampler's turns.
+    for id in 1..=10 {
+      wait(1ms * id)
+      reply = write_bytes("script", "ARM NOW before=1 after=0\nSTATUS {id}\n", 1s)
+      expect reply.bytes() == "OK {id}\nOK filling\n"
+    }
+  })
+}
+
 test "an edge that comes while the memory fills is passed over" with scenarios {
   with_server(() => {
     set_up(["INTERVAL 1ms", "SIGNAL 1 DC 3V"])

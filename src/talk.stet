@@ -52,6 +52,10 @@ fn answer(request: Command) -> Text {
 
 fn run(request: Command) -> Text {
   // The samples that were due before this command mustn't be affected by it.
+  claim before Bench.apply(_) { Bench.catch_up called }
+  claim before Bench.arm(_) { Bench.catch_up called }
+  claim before Bench.abort(_) { Bench.catch_up called }
+
   Bench.catch_up(Clock.monotonic())
 
   match request {
