@@ -226,6 +226,35 @@ test "a rare glitch is caught as a runt in a noisy signal, until it's turned off
   })
 }
 
+test "each channel has its own noise and glitches, which outlast a new shape" with scenarios {
+  (own, other) = each((1, 2), (2, 1))
+  with_server(() => {
+    set_up(["GLITCH {own} every=1ms width=1ms height=1V", "SIGNAL {own} DC 2V"])
+    id = acquire("ARM NOW before=0 after=2")
+    expect fetch("{id} {own}") == "3,3,3" and fetch("{id} {other}") == "0,0,0"
+
+    set_up(["GLITCH {own} OFF", "NOISE {own} 1V", "SIGNAL {own} DC 0V"])
+    noisy = acquire("ARM NOW before=0 after=2")
+    expect fetch("{noisy} {own}") != "0,0,0" and fetch("{noisy} {other}") == "0,0,0"
+
+    set_up(["NOISE {other} 1V"])
+    both = acquire("ARM NOW before=0 after=2")
+    expect fetch("{both} 1") != fetch("{both} 2")
+  })
+}
+
+test "a dip that's within the hysteresis isn't a rest" with scenarios {
+  with_server(() => {
+    set_up(["SIGNAL 2 PULSE low=1.5 high=3 period=1ms"])
+    expect ask("ARM EDGE 2 RISING level=2 hysteresis=0.5 before=1 after=0") == "OK 1"
+    wait(20ms)
+    expect ask("STATUS 1") == "OK waiting"
+    set_up(["SIGNAL 2 PULSE low=1.495 high=3 period=1ms"])
+    wait(20ms)
+    expect fetch("1 2") == "1.495,3"
+  })
+}
+
 test "a trigger that couldn't work is refused" with scenarios {
   with_server(() => {
     expect ask("ARM EDGE 1 RISING level=6 before=0 after=0").starts_with("ERR conflict")
@@ -245,9 +274,15 @@ test "an overloaded 50 ohm input stays disconnected until it's reconnected" with
     expect fetch("{acquire("ARM NOW before=1 after=0")} 1") == "off,off"
     expect ask("ARM EDGE 1 RISING level=1 before=0 after=0").ends_with("is disconnected")
 
+    expect ask("MEASURE 1 1 MEAN") == "INVALID disconnected"
+
     set_up(["INPUT 1 50", "INPUT 2 50"])
     expect fetch("{acquire("ARM NOW before=1 after=0")} 1") == "1,1"
     expect ask("INPUT 1") == "OK 50" and ask("INPUT 2") == "OK disconnected"
+
+    set_up(["INPUT 2 1M"])
+    wait(1ms)
+    expect ask("INPUT 2") == "OK 1M"
   })
 }
 
@@ -319,6 +354,21 @@ test "a measurement uses its capture's interval and its channel's range" with sc
     expect ask("MEASURE {id} 2 RISE") == "OK 0.00000004"
     expect ask("MEASURE {id} 2 FALL") == "OK 0.00000004"
     expect ask("MEASURE {id} 2 FREQUENCY") == "OK 1000000"
+  })
+}
+
+test "of two different edges, the one that's timed is the nearest to the trigger" with scenarios {
+  with_server(() => {
+    fast = "0:0 50ns:1 500ns:1 550ns:0"
+    slow = "1us:0 1100ns:1 1700ns:1 1800ns:0 2us:0"
+    set_up(["INTERVAL 5ns", "SIGNAL 1 POINTS {fast} {slow}"])
+
+    // This fires as the wider pulse falls, which is just before the fast one rises.
+    id = acquire("ARM WIDTH 1 POSITIVE level=0.5 longer=600ns before=200 after=200")
+    expect ask("MEASURE {id} 1 RISE") == "OK 0.00000004"
+    expect ask("MEASURE {id} 1 FALL") == "OK 0.00000008"
+    expect ask("MEASURE {id} 1 RISE to=0") == "OK 0.00000008"
+    expect ask("MEASURE {id} 1 FALL from=20") == "OK 0.00000004"
   })
 }
 
