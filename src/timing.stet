@@ -134,8 +134,13 @@ fn Wave.new(readings: [Reading], step: Step) -> Wave fails Untimeable {
 
   min_swing = min_swing_in_steps * step
   steady = spikes.remove(readings, min_swing)
-  levels = find_levels(steady, min_swing)
-  Wave { readings, steady, levels, noise: spikes.noise_peak(readings) }
+  var stand_ins = List<Reading>()
+  for i, reading in steady {
+    if reading != readings[i] { stand_ins.push(reading) }
+  }
+
+  noise = spikes.noise_peak(readings)
+  Wave { readings, steady, levels: find_levels(steady, stand_ins, min_swing, noise), noise }
 }
 
 fn Wave.nearest_whole_edge(self, near: Int) -> Edge fails Untimeable {
@@ -333,8 +338,10 @@ fn Levels.at(self, percent: Percent) -> F64 {
   F64(@base) + F64(@swing() * percent) / 100.0
 }
 
-fn find_levels(readings: [Reading], min_swing: Int) -> Levels fails Untimeable {
-  proved require readings.size > 0 and min_swing >= 1
+// `stand_ins` are those of the readings that took the place of spikes.
+fn find_levels(readings: [Reading], stand_ins: [Reading], min_swing: Int, noise: Int) -> Levels
+    fails Untimeable {
+  proved require readings.size > 0 and min_swing >= 1 and 0 <= noise <= 1 << 35
   claim never panics
   claim if succeeds { readings.has(result.base) and readings.has(result.top) }
 
@@ -344,7 +351,8 @@ fn find_levels(readings: [Reading], min_swing: Int) -> Levels fails Untimeable {
   if swing < min_swing { fail Untimeable.too_small }
 
   middle = sorted.partition_point(reading => 2 * reading <= lowest + highest)
-  (base, top) = (plateau(sorted[..middle], swing), plateau(sorted[middle..], swing))
+  base = plateau(sorted[..middle], lowest, stand_ins, swing, noise)
+  top = plateau(sorted[middle..], highest, stand_ins, swing, noise)
   are_flat = base is not none and top is not none
   Levels { base: base else lowest, top: top else highest, are_flat }
 }
@@ -370,14 +378,31 @@ fn bends_like_noise(readings: [Reading], cycles: Int) -> Bool {
 
 // Returns the level at which half of a signal dwells, if it does. Using that and not the extreme
 // keeps overshoot and noise from moving the thresholds.
-fn plateau(sorted: [Reading], swing: Int) -> Reading? {
+fn plateau(
+  sorted: [Reading],
+  extreme: Reading,
+  stand_ins: [Reading],
+  swing: Int,
+  noise: Int,
+) -> Reading? {
   claim if result is some(level) { sorted.has(level) }
 
   median = try sorted.get(sorted.size / 2)
   close = sorted.filter(reading => 20 * (reading - median).abs() <= swing)
 
   // The first median counts the edges' samples too, which can pull it part of the way up one.
-  if 2 * close.size > sorted.size { close[close.size / 2] } else { none }
+  level = try close.get(close.size / 2)
+
+  // Stand-ins can flatten a sine's crest into a plateau that's short of it. So if it's short by
+  // more than noise explains, the signal has to dwell there without them.
+  is_short = (extreme - level).abs() > swing / 40 + 2 * noise
+  doubtful = if is_short {
+    stand_ins.count(each => sorted[0] <= each <= sorted[sorted.size - 1])
+  } else {
+    0
+  }
+
+  if 2 * (close.size - doubtful) > sorted.size { level } else { none }
 }
 
 // Returns each climb from `inset` percent above the base to as far under the top.

@@ -253,3 +253,23 @@ test "a window that shows too little to tell a spike by still gives no mixture" 
     }
   }
 }
+
+test "a spike beside a sine's crest doesn't leave a plateau in its place" {
+  (start, count, position, height, sign) =
+    each((273, 244, 184, 520_000, -1), (279, 245, 39, 950_000, 1))
+  var readings = sampled_from(start, count, Signal { seed: 0, shape: Form.sine.shape() })
+  for i in position..position + 12 { readings[i] += height }
+
+  // By the sine's own levels, each window just cuts its edge's margin.
+  expect rise_time(readings.map(each => sign * each), 1000, position) fails :no_edges
+}
+
+test "many spikes don't cost a slow, noisy clock its plateaus" {
+  source = Signal { seed: u8(each(0..20)), shape: Form.slow_clock.shape(), noise: 10_000 }
+  var readings = sampled_from(0, 1000, source)
+  for position in 60..1000 by 100 {
+    Spike { width: 4, height: 1_500_000, is_down: false }.add_to(edit readings, position)
+  }
+
+  expect (rise_time(readings, 1000, 500) / 40.0 - 1.0).abs() < 0.02
+}
