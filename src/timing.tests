@@ -273,3 +273,91 @@ test "many spikes don't cost a slow, noisy clock its plateaus" {
 
   expect (rise_time(readings, 1000, 500) / 40.0 - 1.0).abs() < 0.02
 }
+
+// README.md's width of a pulse: the longest that a 1 V signal is both high and low without a break,
+// at levels two thirds of its swing apart. This tries only some levels, so it may say too little.
+fn shown_width(readings: [Reading], spike_from: Int, spike_to: Int) -> Int {
+  var widest = 0
+  for low in 0..=333_333 by 83_333 {
+    var highs = 0, lows = 0, most_highs = 0, most_lows = 0
+    for i, reading in readings {
+      is_break = spike_from <= i < spike_to
+      highs = if reading >= low + 666_667 and not is_break { highs + 1 } else { 0 }
+      lows = if reading <= low and not is_break { lows + 1 } else { 0 }
+      most_highs = max(most_highs, highs)
+      most_lows = max(most_lows, lows)
+    }
+
+    widest = max(widest, min(most_highs, most_lows))
+  }
+
+  widest
+}
+
+// README.md's disguise: the spike carries an edge on to about its level, like a little overshoot.
+fn Spike.joins_edge(self, readings: [Reading], position: Int) -> Bool {
+  (sign, level) = if @is_down { (-1, 0) } else { (1, 1_000_000) }
+  last = readings[position + @width - 1]
+  sign * (last - readings[position - 1]) > 0 and (last + sign * @height - level).abs() <= 100_000
+}
+
+type FewCycles = Int where 100 <= it <= 450
+
+test "in a short window, a spike within README.md's limit leaves the signal's own numbers, or none" (
+  start: Phase,
+  count: FewCycles,
+  spike: Spike,
+  place: u16,
+) {
+  position = 1 + place % (count - spike.width - 1)
+  for form in Form.all {
+    var readings = sampled_from(start, count, Signal { seed: 0, shape: form.shape() })
+    if 4 * spike.width > shown_width(readings, position, position + spike.width) { continue }
+    if spike.joins_edge(readings, position) { continue }
+    spike.add_to(edit readings, position)
+    for ratio in form.ratios(readings, position) {
+      if ratio is some(measured) { expect (measured - 1.0).abs() < 0.02 }
+    }
+  }
+}
+
+test "a spike that hides a triangle's peak doesn't shorten its edge" {
+  var readings = sampled_from(911, 290, Signal { seed: 0, shape: Form.triangle.shape() })
+  Spike { width: 3, height: 1_330_000, is_down: true }.add_to(edit readings, 105)
+  expect rise_time(readings, 1000, 105) fails :noisy
+}
+
+test "noise isn't timed, even if taking out its spikes leaves it smooth" {
+  (seed, start) = each((116, 360_000), (134, 140_000), (187, 390_000))
+  noise = sampled_from(start, 40, Signal { seed: u8(seed), noise: 500_000 })
+  expect rise_time(noise, 1000, 0) fails :unresolved
+}
+
+test "20 steps are enough to time" {
+  expect rise_time(flat(0, 20) + [5, 10, 15] + flat(20, 20), 1, 0).is_near(3.2, 1e-9)
+}
+
+test "an edge may turn back by 5%, and no more" {
+  expect rise_time(flat(0, 40) + [20, 40, 50, 45, 60, 80] + flat(100, 40), 1, 0).is_near(6.0, 1e-9)
+  expect rise_time(flat(0, 40) + [20, 40, 50, 44, 60, 80] + flat(100, 40), 1, 0) fails :noisy
+}
+
+fn square_cycle(length: Size) -> List<Reading> { flat(100, 10) + flat(0, length - 10) }
+
+test "a cycle may differ from the mean by 5% and a sample, and no more" {
+  expect period(flat(0, 20) + square_cycle(94) + square_cycle(106) + flat(100, 10), 1) == 100.0
+  expect period(
+    flat(0, 20) + square_cycle(93) + square_cycle(107) + flat(100, 10),
+    1,
+  ) fails :irregular
+}
+
+test "the cycles need 50 samples in all, between edges that no spike has spoiled" {
+  expect period(flat(0, 20) + square_cycle(50) + flat(100, 10), 1) == 50.0
+  expect period(flat(0, 20) + square_cycle(49) + flat(100, 10), 1) fails :unresolved
+
+  var spiked = flat(0, 20) + square_cycle(20) + square_cycle(20) + square_cycle(20) + flat(100, 10)
+  expect period(spiked, 1) == 20.0
+  spiked[20] = 300
+  expect period(spiked, 1) fails :noisy
+}
