@@ -179,7 +179,6 @@ fn Sine.passes_quarter(self, quarter: u8, gap: Gap) -> Bool {
   claim result == recurs(quarter * @period, 4 * @period, 4 * gap.from, 4 * gap.to)
 
   proof next_recurrence(quarter * @period, 4 * @period, 4 * gap.from, 4 * gap.to)
-  prove (4 * gap.from) % (4 * @period) == 4 * (gap.from % @period)
   wait = time_until(quarter * @period, 4 * (gap.from % @period), 4 * @period)
   wait.ceil_div(4) <= gap.to - gap.from
 }

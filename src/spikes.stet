@@ -123,8 +123,6 @@ fn highest_held(readings: [Reading]) -> List<Reading> {
   // The levels that are still being held, from low to high, and since when.
   var holding = List<(Reading, Int)>()
   for position in 0..=readings.size {
-    invariant every (_, since) in holding { 0 <= since < position }
-
     reading = if position < readings.size { readings[position] } else { lowest }
     var start = position
     while holding.last() is some((level, since)) and level >= reading {

@@ -303,7 +303,6 @@ fn Wave.duration(self, edge: Edge) -> F64 {
   claim result >= F64(edge.end - edge.start - 2) - 1e-5
 
   proof levels_are_in_order(@levels)
-  prove edge.climbs(@readings, @levels.at(10), @levels.at(90))
   proof if edge.end == edge.start + 1 {
     meets_in_order(@readings, edge.start, @levels.at(10), @levels.at(90))
   }
@@ -419,11 +418,7 @@ fn find_edges(readings: [Reading], levels: Levels, inset: Percent = 10) -> List<
   (low, high) = (levels.at(inset), levels.at(100 - inset))
   var edges = List<Edge>(), last_low: Size? = none
   for position, reading in readings {
-    invariant edges.size <= position
     invariant every edge in edges { edge.end < position and edge.climbs(readings, low, high) }
-    invariant every i in 0..edges.size {
-      every j in i + 1..edges.size { edges[i].end < edges[j].start }
-    }
 
     invariant if last_low is some(start) {
       start < position

@@ -3,8 +3,6 @@ part of shape
 proof fn recurs_in(cycle: Int, phase: Int, period: Int, from: Int, to: Int) {
   require 0 <= cycle, 0 <= phase, 1 <= period
   claim if from < cycle * period + phase <= to { recurs(phase, period, from, to) }
-
-  prove cycle <= cycle * period
 }
 
 proof fn next_recurrence(phase: Int, period: Int, from: Int, to: Int) {
@@ -14,10 +12,6 @@ proof fn next_recurrence(phase: Int, period: Int, from: Int, to: Int) {
   claim recurs(phase, period, from, to) == (from - from % period + skipped * period + phase <= to)
 
   next = from / period + skipped
-  prove every cycle in 0..=to {
-    if from < cycle * period + phase { next * period <= cycle * period }
-  }
-
   recurs_in(next, phase, period, from, to)
 }
 
@@ -48,8 +42,6 @@ proof fn level_is_on_line(lines: Lines, next: Int, cycle: Int, time: Time) {
   prove every i in 0..lines.points.size {
     every j in i..lines.points.size { lines.points[i].time <= lines.points[j].time }
   }
-
-  prove if 0 <= phase < lines.period() { time % lines.period() == phase }
 }
 
 // Returns the nearest levels that the lines touch in the gap, before and after the time.

@@ -16,8 +16,4 @@ proof fn is_on_in_slot(glitches: Glitches, seed: u8, slot: Time, gap: Gap) {
       and glitches.is_on(seed, to) == (on <= to < on + glitches.width)
       and if from <= on <= to { glitches.is_on(seed, on) }
   }
-
-  prove every time in from..=to {
-    time / glitches.spacing == slot and time % glitches.spacing == time - begin
-  }
 }

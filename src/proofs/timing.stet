@@ -4,10 +4,6 @@ proof fn meets_between(readings: [Reading], before: Int, threshold: F64) {
   require 0 <= before < readings.size - 1 < max_samples, readings[before] < readings[before + 1]
   require F64(readings[before]) <= threshold <= F64(readings[before + 1])
   claim F64(before) - 1e-6 <= meets(readings, before, threshold) <= F64(before) + 1.0 + 1e-6
-
-  (from, to) = (F64(readings[before]), F64(readings[before + 1]))
-  prove to - from >= 0.5
-  prove -1e-9 <= (threshold - from) / (to - from) <= 1.0 + 1e-9
 }
 
 proof fn meets_in_order(readings: [Reading], before: Int, low: F64, high: F64) {
@@ -48,17 +44,11 @@ proof fn span_fits(from: F64, to: F64, first: Edge, last: Edge, size: Int) {
   require first.end < size, last.end < size <= max_samples
   require F64(first.start) - 1e-6 <= from <= 100_001.0, -1.0 <= to <= F64(last.end) + 2e-6
   claim to - from <= F64(size) - 0.5
-
-  prove 0.0 <= F64(first.start) and F64(last.end) <= F64(size) - 0.9
 }
 
 proof fn cycles_fit(span: F64, estimate: F64, size: Int) {
   require 1 <= size <= max_samples, 50.0 <= span <= F64(size) - 0.5, 6.0 <= estimate <= 200_000.0
   claim 5.0 <= span / max((span / estimate).round(), 1.0) <= F64(size)
-
-  prove span <= 100_000.0
-  prove 0.0 <= span / estimate <= span / 5.99
-  prove 1.0 <= max((span / estimate).round(), 1.0) <= span / 5.5
 }
 
 proof fn duration_fits(from: F64, to: F64, edge: Edge, size: Int) {
