@@ -338,8 +338,9 @@ test "20 steps are enough to time" {
 }
 
 test "an edge may turn back by 5%, and no more" {
-  expect rise_time(flat(0, 40) + [20, 40, 50, 45, 60, 80] + flat(100, 40), 1, 0).is_near(6.0, 1e-9)
-  expect rise_time(flat(0, 40) + [20, 40, 50, 44, 60, 80] + flat(100, 40), 1, 0) fails :noisy
+  (first_half, second_half) = (flat(0, 40) + [20] + flat(50, 15), [80] + flat(100, 40))
+  expect rise_time(first_half + flat(45, 15) + second_half, 1, 0).is_near(32.0, 1e-9)
+  expect rise_time(first_half + flat(44, 15) + second_half, 1, 0) fails :noisy
 }
 
 fn square_cycle(length: Size) -> List<Reading> { flat(100, 10) + flat(0, length - 10) }
