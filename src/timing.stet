@@ -313,7 +313,8 @@ fn Wave.duration(self, edge: Edge) -> F64 {
 
 fn Wave.time_at(self, edge: Edge, percent: Percent) -> F64 {
   proved require @has_edge(edge) and percent is 10 | 50 | 90
-  claim F64(edge.start) - 1e-6 <= result <= F64(edge.end) + 2e-6 and -1.0 <= result <= 100_001.0
+  claim F64(edge.start) - 1e-6 <= result <= F64(edge.end) + 2e-6
+  claim -1.0 <= result <= 100_001.0
   claim if percent == 10 {
     identical(result, meets(@readings, edge.start, @levels.at(10)))
       and result <= F64(edge.start) + 1.0 + 1e-6
@@ -325,7 +326,7 @@ fn Wave.time_at(self, edge: Edge, percent: Percent) -> F64 {
   }
 
   proof levels_are_in_order(@levels)
-  prove 0.0 <= F64(edge.start) and F64(edge.end) <= 100_000.0
+  proof edge_fits(edge)
   crossing(@readings, edge, @levels.at(percent))
 }
 

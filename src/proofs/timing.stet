@@ -88,3 +88,8 @@ proof fn extent_fits(from: F64, to: F64, edge: Edge, size: Int) {
     prove -0.5 <= F64(last) <= 190_000.0
   }
 }
+
+proof fn edge_fits(edge: Edge) {
+  require edge.end <= max_samples
+  claim -1.0 <= F64(edge.start) - 1e-6 and F64(edge.end) + 2e-6 <= 100_001.0
+}
