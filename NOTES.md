@@ -2,6 +2,8 @@
 
 ## Open questions
 - **Should a very short window be refused outright?** Rules 7 and 8 can't be absolute there: in under 50 samples, noise that's a large part of the swing sometimes has just the shape of a whole edge (under 1 in 200 such windows, when tried). Refusing them would also refuse a clean, fast edge with its own time on both sides, which has to be measured. So they're timed.
+- **Should "full height" in rule 4 mean the voltage, or the sample?** A trigger sees the samples that `FETCH` gives. So a pulse that passes `full` by under half a step, or only between two samples, is called a runt: at `RANGE 1 7V`, a 3.3 V pulse reads 3.297 V and is a runt for `full=3.3V`. Allowing for that would miss real runts just under `full`, so it's left as it is.
+- **Is a few percent a mixture, under rule 9?** In a window of little more than a cycle of a sine, taking out a wide spike can flatten the crest and shorten a time by that much. The stricter test of a level that I tried cost slow, noisy clocks their times, so such a window is still timed.
 
 ## Rules that must always hold
 1. My capture has exactly as many samples before and after its trigger as I asked for.

@@ -96,15 +96,19 @@ That rule has a limit:
 As on a real scope, a signal that's far too fast for the interval can alias to a slower one, which isn't detected.
 
 ## What's proved
-- **Length.** An acquisition starts with an empty memory of the length asked for. The memory holds consecutive samples, and its trigger is the first event with enough before it. A capture is a copy of a full memory, and a window holds exactly the positions asked for.
-- **One acquisition.** The interval and ranges can't change while one runs. An id is never reused, and gives no capture but its own, and none while it runs.
-- **Triggers.** Each fires just when it's described above to, given how each sample compares with the thresholds. That comparison is only tested.
-- **Clipping.** A sample is marked clipped just when its voltage is out of range, and is otherwise right to half a step. No measurement succeeds with a clipped or disconnected sample in its window, except a minimum with one that's `over`, or a maximum with one that's `under`. Minimums and maximums are exact.
-- **Overload.** The 50 Ω input is never left connected to a sample beyond ±5 V. Sampling never reconnects it, and nor does any change but `INPUT`.
-- **The shared scope's own code can't panic,** short of a 64-bit counter or 292 years running out.
+- **Captures.** An id gives only what was armed under it: exactly the samples asked for around the first event that had enough before it. They were taken one after another since the `ARM`, and each is its channel's signal at its own moment, or `off`. No sample is skipped or misses the running acquisition, and the interval and ranges can't change meanwhile. A window holds exactly the positions asked for, with its capture's interval and its channel's range.
+- **Too early or too late.** An id is never reused, and gives no capture while it runs. `filling`, `waiting`, `triggered` and `aborted overload` are each true of the samples so far. An id expires just when 16 later ones have ended. `ARM` is refused just when the scope is busy or the trigger couldn't work.
+- **Triggers.** Each fires just when it's described above to, on the samples of the channel that you chose. A clipped sample is always on the same side of `level`, its hysteresis and `full` as its voltage. So is any other, unless the voltage is within half a step of that threshold. Nothing is proved of what a trigger misses between samples.
+- **Clipping.** A sample is marked clipped just when its voltage is out of range, and is otherwise right to half a step. No measurement succeeds with a clipped or disconnected sample in its window, except a minimum with one that's `over`, or a maximum with one that's `under`.
+- **Voltages.** Minimums and maximums are exact, and a mean is right to half a microvolt. They're refused only if a sample's voltage is needed and isn't known.
+- **Times.** A rise or fall time is that of one edge in the window, from 10% to 90% of the levels that were found. The edge has two samples on it, and three quarters of its time on both sides. A time is positive, and a frequency's period is from five samples to the window's length. Both are scaled by the capture's interval. Finding the levels, choosing the edge and counting the cycles are only tested.
+- **Overload.** The 50 Ω input disconnects just when a level that the shape has at two samples, or turns at between them, is beyond ±5 V with the glitch of any moment there and the later sample's noise. So unless the shape is a sine, it's never left connected through a nanosecond beyond ±5 V, noise aside. A signal whose levels, noise and glitches can't add up to over 5 V is never disconnected. Sampling never reconnects the input, and nor does any change but `INPUT`.
+- **No panics.** The shared scope's own code can't panic, short of a 64-bit counter or 292 years running out. No measurement can panic or hang.
 
 ## What's only tested
-- That the scope hands each sample to the trigger and the memory, and the result to the caller. It's compared with a plain model, and run with several clients at once.
-- That overloads between samples are caught, and that a safe signal isn't disconnected.
-- The signals' shapes, the pace of sampling, and the values of means, rise times, fall times and frequencies. That includes leaving out spikes, cut edges and noise, which is tried on drawn windows and spikes of five waveforms.
-- Parsing commands and wording replies.
+- That the levels, the edge and the period are the signal's own, and that a clean signal isn't refused a time or a frequency. That includes leaving out spikes and noise, which is tried on drawn windows of five waveforms, with spikes of up to four samples. One miss is known: if a window shows little more than a cycle of a sine, a spike near the widest allowed can still shorten a time by a few percent.
+- That a sine has no peak between two samples but its crest or its trough.
+- The signals' shapes, noise and glitches, and the pace of sampling. The proofs take a signal's voltage as they find it.
+- Parsing commands, handing each to the scope or to a measurement, and wording replies. These are run with several clients at once.
+
+The scope is also compared with a plain model, on every kind of trigger, both channels, clipping and overloads.
