@@ -344,6 +344,16 @@ test "a fast clock's edges and frequency are measured, unless it's clipped" with
   })
 }
 
+test "a pulse's edges take the time that was asked for, though their ramps aren't whole nanoseconds"
+    with scenarios {
+  with_server(() => {
+    set_up(["INTERVAL 1ns", "SIGNAL 1 PULSE high=3.5V period=1us rise=10ns fall=7ns"])
+    id = acquire("ARM EDGE 1 RISING level=1.5 before=300 after=1000")
+    expect is_about(ask("MEASURE {id} 1 RISE"), 10e-9)
+    expect is_about(ask("MEASURE {id} 1 FALL"), 7e-9)
+  })
+}
+
 test "a measurement uses its capture's interval and its channel's range" with scenarios {
   with_server(() => {
     wave = "PULSE high=50mV period=1us rise=40ns"
