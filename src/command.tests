@@ -17,6 +17,42 @@ test "a pulse is square unless it has a width, and falls as fast as it rises" {
   expect parse("SIGNAL 1 PULSE high=1 period=1us rise=8ns") == :change(:shape(:one, expected))
 }
 
+type Brief = Int where 0 <= it <= 60
+
+// How far along an edge is, from 0 to 1, at this time after its middle.
+fn edge_progress(since_middle: F64, from_10_to_90: Int) -> F64 {
+  if from_10_to_90 == 0 {
+    return if since_middle >= 0.0 { 1.0 } else { 0.0 }
+  }
+
+  (0.5 + 0.8 * since_middle / F64(from_10_to_90)).clamp(0.0, 1.0)
+}
+
+test "any pulse that fits has its width, rise and fall exactly, and any other is refused" (
+  rise: Brief,
+  fall: Brief,
+  width: Brief?,
+  spare: Brief,
+) {
+  period = 1 + rise + fall + spare
+  var line = "SIGNAL 1 PULSE high=1 period={period}ns rise={rise}ns fall={fall}ns"
+  if width is some(given) { line.add(" width={given}ns") }
+
+  // A whole edge takes a quarter more than its time, and half of it is on each side of its middle.
+  high_time = width.map(given => F64(given)) else F64(period) / 2.0
+  if 0.625 * F64(rise + fall) > min(high_time, F64(period) - high_time) {
+    expect complaint(line).ends_with("don't fit in the period")
+    return
+  }
+
+  :change(:shape(_, made)) = (parse(line) else panic("it's a command")) else panic("it's a signal")
+  for time in 0..2 * period {
+    since_rise = F64(time % period) - 0.625 * F64(rise)
+    height = edge_progress(since_rise, rise) - edge_progress(since_rise - high_time, fall)
+    expect (F64(made.level(time)) - 1e6 * height).abs() <= 1.001
+  }
+}
+
 test "a signal that makes no sense is refused" {
   expect complaint("SIGNAL 1 SAW") == "the shape must be DC, SINE, PULSE or POINTS"
   expect complaint("SIGNAL 1 SINE high=1") == "period is missing"
