@@ -24,11 +24,11 @@ test "noise counts toward an overload" {
 // Each of these is over 5 V for only part of its period.
 fn spiky_signals() -> List<Signal> {
   spike: List<Point> = [
-    Point { time: 0, level: 0 },
-    Point { time: 7, level: 0 },
-    Point { time: 8, level: -6_000_000 },
-    Point { time: 9, level: 0 },
-    Point { time: 13, level: 0 },
+    Point.at(0, 0),
+    Point.at(7, 0),
+    Point.at(8, -6_000_000),
+    Point.at(9, 0),
+    Point.at(13, 0),
   ]
   [
     Signal { seed: 0, shape: :lines(Lines { points: spike }) },
@@ -72,13 +72,13 @@ test "no voltage is outside a gap's extremes" (
   from: u8,
   length: Small,
 ) {
-  var points: List<Point> = [Point { time: 0, level: 0 }], time = 1
+  var points: List<Point> = [Point.at(0, 0)], time = 1
   for (step, level) in corners.first_items(8) {
     time += step - 1
-    points.push(Point { time, level })
+    points.push(Point.at(time, level))
   }
 
-  points.push(Point { time, level: 0 })
+  points.push(Point.at(time, 0))
   glitches = Glitches { spacing, width: 1, height }
   signal = Signal { seed: 0, shape: Shape.lines(Lines { points }), glitches }
   gap = Gap { from, to: Int(from) + length }

@@ -14,7 +14,16 @@ pub data Gap { from: Time, to: Time } where from <= to
 
 pub type Period = Nanoseconds where it >= 1
 
-pub data Point { time: Nanoseconds, level: Microvolts }
+// A pulse's corners fall between nanoseconds, so a point's time is in eighths of one.
+const eighths_per_ns = 8
+
+type Eighths = Int where 0 <= it <= 100_000_000_000 * eighths_per_ns
+
+pub data Point { eighths: Eighths, level: Microvolts }
+
+pub fn Point.at(time: Nanoseconds, level: Microvolts) -> Point {
+  Point { eighths: eighths_per_ns * time, level }
+}
 
 // Straight lines between points. The last point's time is the period, and two points at the same
 // time make a jump.
@@ -26,37 +35,39 @@ pub type Shape = lines(Lines) | sine(Sine)
 
 pub fn is_one_period(points: [Point]) -> Bool {
   points.size >= 2
-    and points[0].time == 0
-    and points[points.size - 1].time > 0
-    and every i in 1..points.size { points[i - 1].time <= points[i].time }
+    and points[0].eighths == 0
+    and points[points.size - 1].eighths > 0
+    and every i in 1..points.size { points[i - 1].eighths <= points[i].eighths }
 }
 
 pub fn dc(level: Microvolts) -> Shape {
-  :lines(Lines { points: [Point { time: 0, level }, Point { time: 1, level }] })
+  :lines(Lines { points: [Point.at(0, level), Point.at(1, level)] })
 }
 
 // As on a signal generator, `width` is at half height, and `rise` and `fall` are from 10% to 90%.
+// With no width, it's high for half of its period.
 pub data Pulse {
   low: Microvolts,
   high: Microvolts,
   period: Period,
-  width: Nanoseconds,
+  width: Nanoseconds? = none,
   rise: Nanoseconds = 0,
   fall: Nanoseconds = 0,
 }
 
 // Returns none if the edges don't fit in the pulse, or the pulse doesn't fit in its period.
 pub fn Pulse.shape(self) -> Shape? {
-  top_start = try Nanoseconds.of(@rise * 5 / 4)
-  fall_ramp = @fall * 5 / 4
-  top_end = try Nanoseconds.of(@width + (top_start - fall_ramp) / 2)
-  pulse_end = try Nanoseconds.of(top_end + fall_ramp)
+  // These are in eighths. An edge's ramp goes on for five eighths of its time each way from its
+  // middle.
+  (half_rise, half_fall) = (5 * @rise, 5 * @fall)
+  width = if @width is some(given) { eighths_per_ns * given } else { eighths_per_ns * @period / 2 }
+  fall_middle = half_rise + width
   points: List<Point> = [
-    Point { time: 0, level: @low },
-    Point { time: top_start, level: @high },
-    Point { time: top_end, level: @high },
-    Point { time: pulse_end, level: @low },
-    Point { time: @period, level: @low },
+    Point.at(0, @low),
+    Point { eighths: try Eighths.of(2 * half_rise), level: @high },
+    Point { eighths: try Eighths.of(fall_middle - half_fall), level: @high },
+    Point { eighths: try Eighths.of(fall_middle + half_fall), level: @low },
+    Point.at(@period, @low),
   ]
   if is_one_period(points) { :lines(Lines { points }) } else { none }
 }
@@ -72,7 +83,7 @@ pub fn Shape.level(self, time: Time) -> Microvolts {
 pub spec fn Shape.turns_at(self, level: Int, gap: Gap) -> Bool {
   match self {
     :lines(lines) => any point in lines.points {
-      point.level == level and recurs(point.time, lines.period(), gap.from, gap.to)
+      point.level == level and recurs(point.eighths, lines.period(), 8 * gap.from, 8 * gap.to)
     }
     :sine(sine) => {
       (period, from, to) = (4 * sine.period, 4 * gap.from, 4 * gap.to)
@@ -126,16 +137,18 @@ pub fn Shape.extremes(self, gap: Gap) -> (Microvolts, Microvolts) {
   match self {
     :lines(lines) => {
       period = lines.period()
-      phase = gap.from % period
+      phase = lines.phase(gap.from)
       for done, point in lines.points {
         invariant @touches(lowest, gap) and @touches(highest, gap)
         invariant lowest <= min(start, end) and max(start, end) <= highest
         invariant every each in lines.points[..done] {
-          if recurs(each.time, period, gap.from, gap.to) { lowest <= each.level <= highest }
+          if recurs(each.eighths, period, 8 * gap.from, 8 * gap.to) {
+            lowest <= each.level <= highest
+          }
         }
 
-        proof next_recurrence(point.time, period, gap.from, gap.to)
-        if time_until(point.time, phase, period) <= gap.to - gap.from {
+        proof next_recurrence(point.eighths, period, 8 * gap.from, 8 * gap.to)
+        if time_until(point.eighths, phase, period).ceil_div(eighths_per_ns) <= gap.to - gap.from {
           lowest = min(lowest, point.level)
           highest = max(highest, point.level)
         }
@@ -155,14 +168,16 @@ fn time_until(target: Size, phase: Size, period: Size) -> Int {
   if target > phase { target - phase } else { target - phase + period }
 }
 
-fn Lines.period(self) -> Period { @points[@points.size - 1].time }
+fn Lines.period(self) -> Eighths { @points[@points.size - 1].eighths }
+
+fn Lines.phase(self, time: Time) -> Eighths { Int(eighths_per_ns * i128(time) % @period()) }
 
 fn Lines.level(self, time: Time) -> Microvolts {
-  phase = time % @period()
-  next = @points.partition_point(point => point.time <= phase)
+  phase = @phase(time)
+  next = @points.partition_point(point => point.eighths <= phase)
   from = @points[next - 1]
   to = @points[next]
-  climb = i128(to.level - from.level) * (phase - from.time) / (to.time - from.time)
+  climb = i128(to.level - from.level) * (phase - from.eighths) / (to.eighths - from.eighths)
   from.level + Int(climb)
 }
 

@@ -24,8 +24,8 @@ expect Pulse { low: 0, high: 9, period: 100, width: 101 }.shape() is none
 expect Pulse { low: 0, high: 9, period: 100, width: 10, rise: 40 }.shape() is none
 
 test "the longest and tallest ramp is exact" {
-  start = Point { time: 0, level: -100_000_000 }
-  end = Point { time: 100_000_000_000, level: 100_000_000 }
+  start = Point.at(0, -100_000_000)
+  end = Point.at(100_000_000_000, 100_000_000)
   expect Shape.lines(Lines { points: [start, end] }).level(75_000_000_000) == 50_000_000
 }
 

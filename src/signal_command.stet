@@ -27,7 +27,7 @@ fn read_sine(edit named: Named) -> Shape {
 fn read_pulse(edit named: Named) -> Shape {
   (low, high) = read_levels(edit named)
   period = read_period(edit named, "period")
-  width = named.time("width") else period / 2
+  width = named.time("width")
   rise = named.time("rise") else 0
   fall = named.time("fall") else rise
   Pulse { low, high, period, width, rise, fall }.shape()
@@ -58,7 +58,7 @@ fn parse_points(words: [Str]) -> Shape {
 fn parse_point(word: Str) -> Point {
   (time, rest) = word.cut(':')
   level = rest else refuse("a point is written time:volts")
-  Point { time: arguments.time("a point's time", time), level: arguments.volts("a level", level) }
+  Point.at(arguments.time("a point's time", time), arguments.volts("a level", level))
 }
 
 pub fn parse_noise(peak: Str) -> Noise {

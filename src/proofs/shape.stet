@@ -18,13 +18,13 @@ proof fn next_recurrence(phase: Int, period: Int, from: Int, to: Int) {
 spec fn ramp(from: Point, to: Point, phase: Int) -> Int {
   opaque
 
-  if to.time <= from.time { return from.level }
-  from.level + (to.level - from.level) * (phase - from.time) / (to.time - from.time)
+  if to.eighths <= from.eighths { return from.level }
+  from.level + (to.level - from.level) * (phase - from.eighths) / (to.eighths - from.eighths)
 }
 
 proof fn ramp_never_turns(from: Point, to: Point, a: Int, b: Int, c: Int) {
-  require from.time <= a <= b <= c <= to.time, from.time < to.time
-  claim ramp(from, to, from.time) == from.level and ramp(from, to, to.time) == to.level
+  require from.eighths <= a <= b <= c <= to.eighths, from.eighths < to.eighths
+  claim ramp(from, to, from.eighths) == from.level and ramp(from, to, to.eighths) == to.level
   claim min(ramp(from, to, a), ramp(from, to, c))
     <= ramp(from, to, b)
     <= max(ramp(from, to, a), ramp(from, to, c))
@@ -34,13 +34,13 @@ proof fn ramp_never_turns(from: Point, to: Point, a: Int, b: Int, c: Int) {
 proof fn level_is_on_line(lines: Lines, next: Int, cycle: Int, time: Time) {
   require 1 <= next < lines.points.size, cycle >= 0
 
-  spec phase = time - cycle * lines.period()
-  claim if lines.points[next - 1].time <= phase < lines.points[next].time {
+  spec phase = 8 * time - cycle * lines.period()
+  claim if lines.points[next - 1].eighths <= phase < lines.points[next].eighths {
     lines.level(time) == ramp(lines.points[next - 1], lines.points[next], phase)
   }
 
   prove every i in 0..lines.points.size {
-    every j in i..lines.points.size { lines.points[i].time <= lines.points[j].time }
+    every j in i..lines.points.size { lines.points[i].eighths <= lines.points[j].eighths }
   }
 }
 
@@ -51,16 +51,16 @@ spec fn neighbors(lines: Lines, gap: Gap, time: Time) -> (Int, Int) {
   claim min(result.0, result.1) <= lines.level(time) <= max(result.0, result.1)
 
   period = lines.period()
-  (cycle, phase) = (time / period, time % period)
-  next = lines.points.partition_point(point => point.time <= phase)
+  (cycle, phase) = (8 * time / period, 8 * time % period)
+  next = lines.points.partition_point(point => point.eighths <= phase)
   (from, to) = (lines.points[next - 1], lines.points[next])
-  first = max(from.time, gap.from - cycle * period)
-  last = min(to.time, gap.to - cycle * period)
+  first = max(from.eighths, 8 * gap.from - cycle * period)
+  last = min(to.eighths, 8 * gap.to - cycle * period)
   proof ramp_never_turns(from, to, first, phase, last)
   proof level_is_on_line(lines, next, cycle, gap.from)
   proof level_is_on_line(lines, next, cycle, time)
   proof level_is_on_line(lines, next, cycle, gap.to)
-  proof recurs_in(cycle, from.time, period, gap.from, gap.to)
-  proof recurs_in(cycle, to.time, period, gap.from, gap.to)
+  proof recurs_in(cycle, from.eighths, period, 8 * gap.from, 8 * gap.to)
+  proof recurs_in(cycle, to.eighths, period, 8 * gap.from, 8 * gap.to)
   (ramp(from, to, first), ramp(from, to, last))
 }
