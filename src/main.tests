@@ -477,6 +477,18 @@ test "a sine and a triangle are measured, but not from the middle of an edge" wi
   })
 }
 
+test "a sine or a triangle that's sampled at the same places in each cycle is timed to its peaks"
+    with scenarios {
+  (wave, time) = each(("SINE high=3.3V period=100us", 29.5e-6), ("POINTS 0:0 40us:4 80us:0", 32e-6))
+  with_server(() => {
+    set_up(["SIGNAL 1 {wave}"])
+    id = acquire("ARM NOW before=0 after=200")
+    for to in 191..=200 {
+      for kind in ["RISE", "FALL"] { expect is_about(ask("MEASURE {id} 1 {kind} to={to}"), time) }
+    }
+  })
+}
+
 test "a square wave with eight or more samples a cycle has a frequency" with scenarios {
   (period, frequency) = each(("100us", 10_000.0), ("80us", 12_500.0), ("150us", 6666.67))
   with_server(() => {
