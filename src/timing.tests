@@ -1,4 +1,5 @@
-import ./shape { Pulse, Shape, Sine }
+import math { tau }
+import ./shape { Lines, Point, Pulse, Shape, Sine }
 import ./signal { Signal }
 
 // Samples a 1 V signal every nanosecond.
@@ -129,6 +130,35 @@ test "a clock or a sine with eight or more samples a cycle has its period" (
   for shape in [clock, sine(cycle)] {
     source = Signal { seed: 0, shape, noise: if is_noisy { 10_000 } else { 0 } }
     expect (10.0 * period(sampled_from(start, 200, source), 1000) / F64(cycle) - 1.0).abs() < 0.02
+  }
+}
+
+fn triangle(period: shape.Period) -> Shape {
+  :lines(Lines { points: [Point.at(0, 0), Point.at(period / 2, 1_000_000), Point.at(period, 0)] })
+}
+
+// The part of its period that a 1 V sine or triangle takes to climb from its middle to a level.
+fn climb_to(level: F64, is_sine: Bool) -> F64 {
+  if is_sine { (level / 500_000.0 - 1.0).asin() / tau } else { (level - 500_000.0) / 2e6 }
+}
+
+test "a signal that dwells nowhere is timed between its extremes, however its samples fall" (
+  start: u16,
+  extra: Percent,
+) {
+  // Lines between samples can only lengthen these edges, so a shorter time is of part of one.
+  for cycle in 60..=160 by 2 {
+    for is_sine in [true, false] {
+      shape = if is_sine { sine(cycle) } else { triangle(cycle) }
+      readings = sampled_from(start, 50 + extra, Signal { seed: 0, shape })
+      [lowest, .., highest] = readings.sorted() else panic("there are 50")
+      (base, swing) = (F64(lowest), F64(highest - lowest))
+      part = climb_to(base + 0.9 * swing, is_sine) - climb_to(base + 0.1 * swing, is_sine)
+      for sign in [1, -1] {
+        time = rise_time(readings.map(each => sign * each), 1000, 0) catch _ { continue }
+        expect 10.0 * time > 0.98 * part * F64(cycle)
+      }
+    }
   }
 }
 
