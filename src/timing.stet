@@ -351,8 +351,8 @@ fn find_levels(readings: [Reading], stand_ins: [Reading], min_swing: Int, noise:
   if swing < min_swing { fail Untimeable.too_small }
 
   middle = sorted.partition_point(reading => 2 * reading <= lowest + highest)
-  base = plateau(sorted[..middle], lowest, stand_ins, swing, noise)
-  top = plateau(sorted[middle..], highest, stand_ins, swing, noise)
+  base = plateau(readings, sorted[..middle], lowest, stand_ins, swing, noise)
+  top = plateau(readings, sorted[middle..], highest, stand_ins, swing, noise)
   are_flat = base is not none and top is not none
   Levels { base: base else lowest, top: top else highest, are_flat }
 }
@@ -377,8 +377,9 @@ fn bends_like_noise(readings: [Reading], cycles: Int) -> Bool {
 }
 
 // Returns the level at which half of a signal dwells, if it does. Using that and not the extreme
-// keeps overshoot and noise from moving the thresholds.
+// keeps overshoot and noise from moving the thresholds. `sorted` is that half of the readings.
 fn plateau(
+  readings: [Reading],
   sorted: [Reading],
   extreme: Reading,
   stand_ins: [Reading],
@@ -388,21 +389,32 @@ fn plateau(
   claim if result is some(level) { sorted.has(level) }
 
   median = try sorted.get(sorted.size / 2)
-  close = sorted.filter(reading => 20 * (reading - median).abs() <= swing)
+  close = sorted.filter(reading => is_close(reading, median, swing))
 
   // The first median counts the edges' samples too, which can pull it part of the way up one.
   level = try close.get(close.size / 2)
 
-  // Stand-ins can flatten a sine's crest into a plateau that's short of it. So if it's short by
-  // more than noise explains, the signal has to dwell there without them.
-  is_short = (extreme - level).abs() > swing / 40 + 2 * noise
-  doubtful = if is_short {
-    stand_ins.count(each => sorted[0] <= each <= sorted[sorted.size - 1])
-  } else {
-    0
+  if 2 * close.size <= sorted.size { return none }
+  (shortfall, slack) = (extreme - level, swing / 40 + 2 * noise)
+  if shortfall.abs() <= slack { return level }
+
+  // It's short of the extreme by more than noise explains. Stand-ins can flatten a sine's crest
+  // like that, so the signal has to dwell there without them.
+  doubtful = stand_ins.count(each => sorted[0] <= each <= sorted[sorted.size - 1])
+  if 2 * (close.size - doubtful) <= sorted.size { return none }
+
+  // With few samples a cycle, most may be at a level that the signal only passes on its way to each
+  // peak. So it has to stay there, unless it seldom goes farther.
+  farther = sorted.count(each => shortfall.sign() * (each - level) > slack)
+  stays = any i in 2..readings.size {
+    readings[i - 2..i + 1].all(each => is_close(each, median, swing))
   }
 
-  if 2 * (close.size - doubtful) > sorted.size { level } else { none }
+  if stays or 4 * farther < close.size { level } else { none }
+}
+
+fn is_close(reading: Reading, level: Reading, swing: Int) -> Bool {
+  20 * (reading - level).abs() <= swing
 }
 
 // Returns each climb from `inset` percent above the base to as far under the top.

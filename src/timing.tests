@@ -162,6 +162,12 @@ test "a signal that dwells nowhere is timed between its extremes, however its sa
   }
 }
 
+test "pulses of one sample keep their level, if few are taller" {
+  (usual, taller) = (flat(0, 19) + [100], flat(0, 19) + [150])
+  pulses = List.filled_by(20, i => if i % 10 == 5 { taller } else { usual }).flat_map(each => each)
+  expect period(pulses, 1) == 20.0
+}
+
 test "noise doesn't turn the tips of the narrowest pulses into spikes" {
   shape = Pulse { low: 0, high: 1_000_000, period: 100, width: 18, rise: 6, fall: 6 }.shape()
     else panic("it fits")
