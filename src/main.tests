@@ -419,6 +419,17 @@ test "a clock keeps its times and its frequency under glitches" with scenarios {
   })
 }
 
+test "a sine keeps its time in a capture that ends on a glitch above its crest" with scenarios {
+  with_server(() => {
+    set_up(["INTERVAL 5ns", "SIGNAL 1 SINE high=3V period=1us"])
+    set_up(["GLITCH 1 every=5us width=20ns height=1.2V"])
+    for _ in 0..40 {
+      id = acquire("ARM EDGE 1 RISING level=3.05V before=1000 after=0")
+      expect is_about(ask("MEASURE {id} 1 RISE"), 295e-9)
+    }
+  })
+}
+
 test "narrow pulses and overshoot aren't spikes" with scenarios {
   (wave, trigger, frequency) = each(
     ("PULSE high=3.3V period=10us width=100ns rise=40ns", "1.6V before=5000 after=5000", 1e5),
