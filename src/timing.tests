@@ -277,6 +277,29 @@ test "a tall spike that the window cuts off isn't a level" (start: Phase, width:
   }
 }
 
+// From 2% to 30% of the swing.
+type Excess = Int where 20_000 <= it <= 300_000
+
+test "a spike that the window cuts off isn't a level, however little it goes beyond one" (
+  start: Phase,
+  width: SpikeWidth,
+  excess: Excess,
+  is_down: Bool,
+  is_last: Bool,
+  seed: u8,
+) {
+  position = if is_last { 1000 - width } else { 0 }
+  for form in Form.all {
+    var readings = sampled_from(start, 1000, Signal { seed, shape: form.shape(), noise: 2000 })
+    under = readings[position..position + width].sorted()
+    height = excess + if is_down { under[0] } else { 1_000_000 - under[width - 1] }
+    Spike { width, height: max(height, 333_334), is_down }.add_to(edit readings, position)
+    for ratio in form.ratios(readings, position) {
+      expect ratio is some(measured) and (measured - 1.0).abs() < 0.02
+    }
+  }
+}
+
 test "a window that shows too little to tell a spike by still gives no mixture" {
   pulse = Signal { seed: 0, shape: Form.clock.shape() }
   var readings = sampled_from(1700, 170, pulse)
