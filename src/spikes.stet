@@ -29,6 +29,12 @@ pub fn remove(readings: [Reading], min_swing: Int) -> List<Reading> {
     steady.extend(source[steady.size..steady.size + run.size])
   }
 
+  // This looks at the start, and then at the end.
+  for _ in 0..2 {
+    limits.remove_cut_spike(edit steady, noise)
+    steady.reverse()
+  }
+
   steady
 }
 
@@ -100,6 +106,22 @@ fn Limits.pad(self, readings: [Reading]) -> List<Reading> {
 
 fn Limits.padding(self, end: Reading, nearby: [Reading]) -> Reading {
   if @base - @below <= end <= @top + @above { end } else { median(nearby) }
+}
+
+// Takes out a spike that the window's start cuts off, and that passes the other readings by too
+// little for `padding` to notice. It would still become a level. 1% and the noise are let pass, or
+// a real edge at the start could be lost.
+fn Limits.remove_cut_spike(self, edit steady: [Reading], noise: Int) {
+  middle = median(steady.first_items(2 * @longest + 1))
+  side = (steady[0] - middle).sign()
+  size = steady.find_where(reading => (reading - middle).sign() != side) else return
+
+  slack = (@top - @base) / 100 + noise
+  highest = max(middle + @above, (steady[size..].max() else never) + slack)
+  lowest = min(middle - @below, (steady[size..].min() else never) - slack)
+  if steady[..size].any(reading => not (lowest <= reading <= highest)) {
+    steady[..size].fill(middle)
+  }
 }
 
 // The highest and the lowest level that the readings hold for each length of time.
