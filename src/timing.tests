@@ -392,6 +392,15 @@ test "noise isn't timed, even if taking out its spikes leaves it smooth" {
   expect rise_time(noise, 1000, 0) fails :unresolved
 }
 
+test "a signal that's too fast to time isn't timed, even if a tall spike makes it look smooth" {
+  fast = sampled_from(0, 200, Signal { seed: 0, shape: pulses(76, 13) })
+  var spiked = copy fast
+  Spike { width: 1, height: 4_000_000, is_down: true }.add_to(edit spiked, 150)
+  for readings in [fast, spiked] {
+    for near in 0..100 { expect rise_time(readings, 1000, near) fails :unresolved }
+  }
+}
+
 test "20 steps are enough to time" {
   expect rise_time(flat(0, 20) + [5, 10, 15] + flat(20, 20), 1, 0).is_near(3.2, 1e-9)
 }
