@@ -4,6 +4,10 @@
 - **Should a very short window be refused outright?** Rules 7 and 8 can't be absolute there: in under 50 samples, noise that's a large part of the swing sometimes has just the shape of a whole edge (under 1 in 200 such windows, when tried). Refusing them would also refuse a clean, fast edge with its own time on both sides, which has to be measured. So they're timed.
 - **Should "full height" in rule 4 mean the voltage, or the sample?** A trigger sees the samples that `FETCH` gives. So a pulse that passes `full` by under half a step, or only between two samples, is called a runt: at `RANGE 1 7V`, a 3.3 V pulse reads 3.297 V and is a runt for `full=3.3V`. Allowing for that would miss real runts just under `full`, so it's left as it is.
 - **Is a few percent a mixture, under rule 9?** In a window of little more than a cycle of a sine, taking out a wide spike can flatten the crest and shorten a time by that much. The stricter test of a level that I tried cost slow, noisy clocks their times, so such a window is still timed.
+- **Should an edge be refused if it goes well past the levels that were found?** Rule 8 holds only for those levels. Among 2 V pulses, a 3 V one is timed as far as 2 V, so its 40 ns edge reads 27 ns. A clock that rings for most of each half cycle has no level to dwell at, and can read over twice its edge's time. Refusing the first would need a limit on overshoot, which has to be measured. So both are timed.
+- **Should a time be refused if it may be over a few percent off?** With only two samples on it, a 16 ns edge reads up to 22 ns at `INTERVAL 10ns`. Heavy noise stretches a time too, and can give a jump one. Asking for four samples and less noise would turn most of those into `INVALID`, along with many good answers. So they're timed, and README.md warns of it.
+- **Should a spike outside rule 9's limit be refused, where that can be told?** `GLITCH` sometimes puts two close together, which made a sine's time 22% long. One that's too wide for a short window gave four times the frequency. Both came with `OK`. Refusing them needs a wider limit, which would take more real pulses for spikes.
+- **Should ids differ after a restart?** They start again from 1, so a script that reconnects with an old id can get another's capture, against rule 3. Ids that start from the clock would prevent that, but wouldn't be 1, 2, 3.
 
 ## Rules that must always hold
 1. My capture has exactly as many samples before and after its trigger as I asked for.

@@ -41,7 +41,7 @@ Send a command on each line, in either case. Each gets one line back: `OK …`, 
 |-|-|
 | `SIGNAL ch DC volts` | A steady level. Each channel starts at 0 V |
 | `SIGNAL ch SINE [low=0] high= period=` | |
-| `SIGNAL ch PULSE [low=0] high= period= [width=] [rise=0] [fall=]` | `width` is at half height, and is half the period if left out. `rise` and `fall` are from 10% to 90%, and `fall` defaults to `rise` |
+| `SIGNAL ch PULSE [low=0] high= period= [width=] [rise=0] [fall=]` | `width` is at half height, and is half the period if left out. `rise` and `fall` are from 10% to 90%, and `fall` defaults to `rise`. A whole edge takes a quarter longer, and both have to fit |
 | `SIGNAL ch POINTS 0:0V 1ms:2V 3ms:0V` | Straight lines through up to 100 points. The last time is the period |
 | `NOISE ch volts` | Adds noise with this peak |
 | `GLITCH ch every= width= height=`, `GLITCH ch OFF` | Adds `height` for `width`, once at a random place in each `every` |
@@ -75,14 +75,16 @@ A signal is *at rest* when it's short of `level` by more than `hysteresis=`, whi
 
 `RISE` and `FALL` time the whole edge nearest the trigger, from 10% to 90% of the levels in the window. An edge is *whole* if the window goes on for three quarters of that time, both before it and after it. The levels are where the signal dwells, or else its extremes, so let the window show an edge settle if it pauses, rings or creeps. In under 50 samples, noise can happen to look like a whole edge.
 
-`FREQUENCY` averages all whole cycles, from one rising edge to the next. Those edges only have to show from 10% to 90%. Eight samples a cycle are enough for a square wave or a sine, and under six are too few.
+A time can be off by up to a sample, so put ten or more on an edge that matters. Noise lengthens the time of a signal that doesn't dwell, since it widens the extremes: a sine's grows by about 15% with noise of 7% of its swing.
+
+`FREQUENCY` averages all whole cycles, from one rising edge to the next. Those edges only have to show from 10% to 90%. Eight samples a cycle are enough for a square wave or a sine, and ten for a triangle. Under six are too few.
 
 **Spikes are left out of times and frequencies,** though `MIN`, `MAX` and `MEAN` count every sample. A *spike* leaves the signal, up or down and by any height, for at most a quarter of the width of the signal's pulses. An edge that one lands on is passed over for the next nearest. Pulses on a flat line are the signal, however narrow, and an edge that runs into overshoot at an even pace is still timed.
 
 That rule has a limit:
 - **Width.** A pulse's width is the longest that the window shows the signal both high and low without a break, at levels two thirds of its swing apart. With a few cycles in the window, a spike may last about a tenth of a square wave's period, a sixteenth of a sine's or a twentieth of a triangle's. Anything longer counts as signal, as do spikes that crowd together, and any at all beside pulses of under four samples. To time a real pulse that's as brief as a spike, use `from` and `to` to show it on a flat line.
 - **Height.** A spike of under a third of the swing can pass for noise.
-- **Disguise.** A spike that joins an edge without breaking its climb looks like part of it, or like overshoot. One that the window cuts off looks like an edge, unless it goes beyond the signal's levels.
+- **Disguise.** A spike that joins an edge without breaking its climb looks like part of it, or like overshoot. One that the window cuts off looks like an edge, unless it goes beyond the rest of the signal by over 1% of the swing, noise aside.
 
 | `INVALID` | The measurement |
 |-|-|
@@ -109,6 +111,6 @@ As on a real scope, a signal that's far too fast for the interval can alias to a
 - That the levels, the edge and the period are the signal's own, and that a clean signal isn't refused a time or a frequency. That includes leaving out spikes and noise, which is tried on drawn windows of five waveforms, with spikes of up to four samples. One miss is known: if a window shows little more than a cycle of a sine, a spike near the widest allowed can still shorten a time by a few percent.
 - That a sine has no peak between two samples but its crest or its trough.
 - The signals' shapes, noise and glitches, and the pace of sampling. The proofs take a signal's voltage as they find it.
-- Parsing commands, handing each to the scope or to a measurement, and wording replies. These are run with several clients at once.
+- Parsing commands, handing each to the scope or to a measurement, making the change that it asks for, and wording replies. These are run with several clients at once.
 
 The scope is also compared with a plain model, on every kind of trigger, both channels, clipping and overloads.
