@@ -226,6 +226,25 @@ test "a rare glitch is caught as a runt in a noisy signal, until it's turned off
   })
 }
 
+test "a pulse that reads as full does isn't a runt, and one that reads less is" with scenarios {
+  (up, down) = ("POSITIVE level=0.8V", "NEGATIVE level=-0.8V")
+  (range, levels, trigger, status) = each(
+    ("7V", "high=3.3V", "{up} full=3.3V", "waiting"),
+    ("7V", "high=3.295V", "{up} full=3.3V", "waiting"),
+    ("7V", "high=3.29V", "{up} full=3.3V", "done"),
+    ("7V", "high=3.3V", "{up} full=3.302V", "done"),
+    ("7V", "low=-3.3V high=0", "{down} full=-3.3V", "waiting"),
+    ("7V", "low=-3.29V high=0", "{down} full=-3.3V", "done"),
+    ("5V center=3mV", "high=3.3V", "{up} full=3.3V", "waiting"),
+  )
+  with_server(() => {
+    set_up(["INTERVAL 5ns", "RANGE 1 {range}", "SIGNAL 1 PULSE {levels} period=1us rise=40ns"])
+    id = ask("ARM RUNT 1 {trigger} before=200 after=200").trim_prefix("OK ")
+    wait(50ms)
+    expect ask("STATUS {id}").starts_with("OK {status}")
+  })
+}
+
 test "each channel has its own noise and glitches, which outlast a new shape" with scenarios {
   (own, other) = each((1, 2), (2, 1))
   with_server(() => {
