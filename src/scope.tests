@@ -276,3 +276,38 @@ test "every trigger fires where the model's does, unless an overload comes first
     rig.compare()
   }
 }
+
+type Millivolts = Int where 10 <= it <= 100_000
+
+// Returns whether one pulse, from `rest` to `peak` and back, fires the trigger.
+fn fires_on_pulse(trigger: Trigger, range: Range, rest: Int, peak: Int) -> Bool {
+  var rig = Rig.new()
+  rig.scope.apply(:range(trigger.channel, range))
+  id = rig.scope.arm(Plan { trigger, length: Length { before: 0, after: 0 } })
+  for voltage in [rest, peak, rest] {
+    rig.scope.apply(:shape(trigger.channel, shape.dc(voltage)))
+    rig.now += 1ms
+    rig.scope.catch_up(rig.now)
+  }
+
+  rig.scope.progress(id) is :captured(_)
+}
+
+test "on any range, a runt is a pulse that's short of full and doesn't read the same" (
+  channel: Channel,
+  polarity: Polarity,
+  reach: Millivolts,
+  seed: u32,
+) {
+  var rng = random.new(seed)
+  spare = 100 * volt - 1000 * reach
+  range = Range { reach: 1000 * reach, center: rng.below(2 * spare + 1) - spare }
+  full = range.center + polarity.sign * (range.reach / 4 + rng.below(range.reach / 2))
+  peak = full + rng.below(2 * range.step() + 1) - range.step()
+
+  trigger = Trigger { channel, polarity, level: range.center, event: :runt(full) }
+  rest = range.center - polarity.sign * range.reach
+  is_runt = polarity.sign * (peak - full) < 0 and range.digitize(peak) != range.digitize(full)
+  expect not fires_on_pulse(trigger, range, rest, full)
+  expect fires_on_pulse(trigger, range, rest, peak) == is_runt
+}

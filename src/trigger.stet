@@ -1,7 +1,7 @@
 // Watches one channel's samples for the event that a caller described.
 must only panic explicitly
 
-import ./capture { Interval }
+import ./capture { Interval, Settings }
 import ./sample { Channel, Range, Sample }
 import ./units { Microvolts, Nanoseconds }
 
@@ -123,6 +123,24 @@ pub proof fn compares_as_the_voltage_does(trigger: Trigger, range: Range, voltag
     trigger.polarity.is_past(sample, threshold) == is_past
       or (sample is :volts(_) and 2000 * (voltage - threshold).abs() <= range.reach)
   }
+}
+
+// A pulse whose voltage was at or past `full` at any of its samples isn't a runt, on any range.
+pub proof fn full_pulse_is_no_runt(
+  trigger: Trigger,
+  settings: Settings,
+  samples: [Sample],
+  first: Int,
+  last: Int,
+  voltage: Int,
+) {
+  spec range = settings.ranges[Int(trigger.channel)]
+
+  require trigger.fits(range), trigger.ends_pulse(samples, first, last)
+  require trigger.event is :runt(full) and trigger.polarity.sign * (voltage - full) >= 0
+  require any i in first..=last { samples[i] == range.digitize(voltage) }
+
+  claim not trigger.fires(samples, settings.interval)
 }
 
 // A clipped sample can only be compared with a threshold that's inside the range.
