@@ -2,7 +2,6 @@
 
 ## Open questions
 - **Should a very short window be refused outright?** Rules 7 and 8 can't be absolute there: in under 50 samples, noise that's a large part of the swing sometimes has just the shape of a whole edge (under 1 in 200 such windows, when tried). Refusing them would also refuse a clean, fast edge with its own time on both sides, which has to be measured. So they're timed.
-- **Should "full height" in rule 4 mean the voltage, or the sample?** A trigger sees the samples that `FETCH` gives. So a pulse that passes `full` by under half a step, or only between two samples, is called a runt: at `RANGE 1 7V`, a 3.3 V pulse reads 3.297 V and is a runt for `full=3.3V`. Allowing for that would miss real runts just under `full`, so it's left as it is.
 - **Is a few percent a mixture, under rule 9?** In a window of little more than a cycle of a sine, taking out a wide spike can flatten the crest and shorten a time by that much. The stricter test of a level that I tried cost slow, noisy clocks their times, so such a window is still timed.
 - **Should an edge be refused if it goes well past the levels that were found?** Rule 8 holds only for those levels. Among 2 V pulses, a 3 V one is timed as far as 2 V, so its 40 ns edge reads 27 ns. A clock that rings for most of each half cycle has no level to dwell at, and can read over twice its edge's time. Refusing the first would need a limit on overshoot, which has to be measured. So both are timed.
 - **Should a time be refused if it may be over a few percent off?** With only two samples on it, a 16 ns edge reads up to 22 ns at `INTERVAL 10ns`. Heavy noise stretches a time too, and can give a jump one. Asking for four samples and less noise would turn most of those into `INVALID`, along with many good answers. So they're timed, and README.md warns of it.
@@ -13,7 +12,7 @@
 1. My capture has exactly as many samples before and after its trigger as I asked for.
 2. Its samples were taken one after another, all after I armed and all with the same settings.
 3. If I ask too early or too late, I'm told so. I never get part of a capture, or some other one.
-4. The trigger fires on the first event that I described once it's ready, and on nothing else. A pulse that reached full height is never called a runt.
+4. The trigger fires on the first event that I described once it's ready, and on nothing else. A pulse whose voltage was at or past `full` at any of its samples is never called a runt, on any range. A peak that falls between two samples isn't seen.
 5. I'm never given a number that depends on a clipped sample.
 6. An overloaded 50 Ω input disconnects, and stays that way until someone reconnects it.
 7. A clean, well-sampled clock, sine or triangle is measured, and noise alone isn't timed.
@@ -25,7 +24,7 @@
 - Times and frequencies depend on every sample in the window, since their thresholds come from all of them. So any clipped sample there invalidates them.
 - A voltage is whole microvolts within ±100 V, and a time is whole nanoseconds up to 100 s. A finer one is refused and not rounded, apart from a float's error.
 - A range is whole millivolts from 10 mV to 100 V.
-- A trigger that couldn't work gets `ERR conflict`: a threshold or its hysteresis is outside the range, no whole number of samples has the width, or its input is disconnected.
+- A trigger that couldn't work gets `ERR conflict`: a threshold or its hysteresis is outside the range, no whole number of samples has the width, no reading could be a runt's, or its input is disconnected. A `full` that isn't past `level` is wrong on any range, and gets `ERR argument`.
 - If the trigger's input disconnects before the trigger, the acquisition is aborted. Any other disconnection leaves `off` samples in the capture.
 - The signal source is ideal, so the 50 Ω input doesn't lower its voltage.
 - To be safe, the protection takes a glitch that starts or ends between two samples to land on the worst voltage between them. The noise there is that of the later sample.

@@ -73,6 +73,8 @@ While an acquisition runs, a new setting or another `ARM` gets `ERR busy`. The s
 
 A signal is *at rest* when it's short of `level` by more than `hysteresis=`, which is 0 unless you give it. Make it twice the noise's peak. An edge is the first sample at or past `level` after a rest. A pulse runs from there to the last such sample before the next rest, and that rest is where a width or runt trigger fires.
 
+A pulse has reached `full` once a sample is at or past what a voltage of exactly `full` would read on the channel's range. So a runt that reads the same as `full` is missed, and `ARM` gets `ERR conflict` if no reading could reach `level` and not `full`. A peak that falls between two samples isn't seen, so a pulse that's only at `full` there can be called a runt.
+
 `RISE` and `FALL` time the whole edge nearest the trigger, from 10% to 90% of the levels in the window. An edge is *whole* if the window goes on for three quarters of that time, both before it and after it. The levels are where the signal dwells, or else its extremes, so let the window show an edge settle if it pauses, rings or creeps. In under 50 samples, noise can happen to look like a whole edge.
 
 A time can be off by about a sample, so put ten or more on an edge that matters. Noise lengthens the time of a signal that doesn't dwell, since it widens the extremes: a sine's grows by about 15% with noise of 7% of its swing.
@@ -100,7 +102,7 @@ As on a real scope, a signal that's far too fast for the interval can alias to a
 ## What's proved
 - **Captures.** An id gives only what was armed under it: exactly the samples asked for around the first event that had enough before it. They were taken one after another since the `ARM`, and each is its channel's signal at its own moment, or `off`. No sample is skipped or misses the running acquisition, and the interval and ranges can't change meanwhile. A window holds exactly the positions asked for, with its capture's interval and its channel's range.
 - **Too early or too late.** An id is never reused, and gives no capture while it runs. `filling`, `waiting`, `triggered` and `aborted overload` are each true of the samples so far. An id expires just when 16 later ones have ended. `ARM` is refused just when the scope is busy or the trigger couldn't work.
-- **Triggers.** Each fires just when it's described above to, on the samples of the channel that you chose. A clipped sample is always on the same side of `level`, its hysteresis and `full` as its voltage. So is any other, unless the voltage is within half a step of that threshold. Nothing is proved of what a trigger misses between samples.
+- **Triggers.** Each fires just when it's described above to, on the samples of the channel that you chose. A pulse whose voltage was at or past `full` at any of its samples is never a runt, on any range. A clipped sample is always on the same side of `level`, its hysteresis and `full` as its voltage. So is any other, unless the voltage is within half a step of that threshold. Nothing is proved of what a trigger misses between samples.
 - **Clipping.** A sample is marked clipped just when its voltage is out of range, and is otherwise right to half a step. No measurement succeeds with a clipped or disconnected sample in its window, except a minimum with one that's `over`, or a maximum with one that's `under`.
 - **Voltages.** Minimums and maximums are exact, and a mean is right to half a microvolt. They're refused only if a sample's voltage is needed and isn't known.
 - **Times.** A rise or fall time is that of one edge in the window, from 10% to 90% of the levels that were found. The edge has two samples on it, and three quarters of its time on both sides. A time is positive, and a frequency's period is from five samples to the window's length. Both are scaled by the capture's interval. Finding the levels, choosing the edge and counting the cycles are only tested.

@@ -1,7 +1,7 @@
 // One acquisition, which hands each frame to its trigger and its memory.
 must only panic explicitly
 
-import ./capture { Capture, Interval, Settings }
+import ./capture { Capture, Settings }
 import ./memory { Length, Memory, Stage }
 import ./sample { Frame, Sample }
 import ./trigger { Detector, Trigger }
@@ -15,52 +15,52 @@ spec fn watched(trigger: Trigger, frame: Frame) -> Sample {
 
 // Whether the last frame has the event, on the trigger's own channel. Here and below, `frames` are
 // those that have been taken since the plan was armed.
-spec fn Plan.ends_in_event(self, frames: [Frame], interval: Interval) -> Bool {
+spec fn Plan.ends_in_event(self, frames: [Frame], settings: Settings) -> Bool {
   opaque
 
   trigger = @trigger else return true
   samples = frames.map(frame => watched(trigger, frame))
-  trigger.fires(samples, interval) and not samples.has(:off)
+  trigger.fires(samples, settings) and not samples.has(:off)
 }
 
 // Whether no frame before `end` has the event, apart from those that came too early.
-spec fn Plan.waits_until(self, end: Int, frames: [Frame], interval: Interval) -> Bool {
+spec fn Plan.waits_until(self, end: Int, frames: [Frame], settings: Settings) -> Bool {
   @length.before <= end <= frames.size
-    and every i in @length.before..end { not @ends_in_event(frames[..i + 1], interval) }
+    and every i in @length.before..end { not @ends_in_event(frames[..i + 1], settings) }
 }
 
-spec fn Plan.triggers_at(self, at: Int, frames: [Frame], interval: Interval) -> Bool {
+spec fn Plan.triggers_at(self, at: Int, frames: [Frame], settings: Settings) -> Bool {
   at < frames.size
-    and @waits_until(at, frames, interval)
-    and @ends_in_event(frames[..at + 1], interval)
+    and @waits_until(at, frames, settings)
+    and @ends_in_event(frames[..at + 1], settings)
 }
 
 // What each stage means.
-pub spec fn Plan.is_at(self, stage: Stage, frames: [Frame], interval: Interval) -> Bool {
+pub spec fn Plan.is_at(self, stage: Stage, frames: [Frame], settings: Settings) -> Bool {
   match stage {
     :filling => frames.size < @length.before
-    :waiting => @waits_until(frames.size, frames, interval)
+    :waiting => @waits_until(frames.size, frames, settings)
     :triggered => any at in frames.size - @length.after..frames.size {
-      @triggers_at(at, frames, interval)
+      @triggers_at(at, frames, settings)
     }
-    :done => @triggers_at(frames.size - 1 - @length.after, frames, interval)
+    :done => @triggers_at(frames.size - 1 - @length.after, frames, settings)
   }
 }
 
 // Whether the next frame shows the trigger's input disconnected, before it has triggered.
-pub spec fn Plan.is_lost_at(self, next: Frame, frames: [Frame], interval: Interval) -> Bool {
+pub spec fn Plan.is_lost_at(self, next: Frame, frames: [Frame], settings: Settings) -> Bool {
   opaque
 
   @trigger is some(trigger)
     and watched(trigger, next) is :off
-    and (@is_at(:filling, frames, interval) or @is_at(:waiting, frames, interval))
+    and (@is_at(:filling, frames, settings) or @is_at(:waiting, frames, settings))
 }
 
 // Whether these frames finish the plan, and the capture is those around its trigger.
 pub spec fn Plan.yields(self, capture: Capture, frames: [Frame], settings: Settings) -> Bool {
   opaque
 
-  @is_at(:done, frames, settings.interval)
+  @is_at(:done, frames, settings)
     and capture.settings == settings
     and capture.length == @length
     and capture.frames == frames[frames.size - (@length.before + 1 + @length.after)..]
@@ -72,7 +72,7 @@ pub type Acquisition {
   pub readonly memory: Memory,
   detector: Detector?,
 }
-  claim if @detector is some(detector) { detector.interval == @settings.interval }
+  claim if @detector is some(detector) { detector.settings == @settings }
 
   // Until the trigger, the detector sees every sample of its channel, and the memory is told its
   // answer.
@@ -81,7 +81,7 @@ pub type Acquisition {
       and not detector.seen.has(:off)
   }
   claim every i in 0..min(@memory.seen.size, @memory.trigger_position() + 1) {
-    @memory.events[i] == @plan().ends_in_event(@memory.seen[..i + 1], @settings.interval)
+    @memory.events[i] == @plan().ends_in_event(@memory.seen[..i + 1], @settings)
   }
 
 pub spec fn Acquisition.plan(self) -> Plan {
@@ -92,15 +92,15 @@ pub fn Acquisition.new(id: Int, plan: Plan, settings: Settings) -> Acquisition {
   claim result.id == id and result.plan() == plan and result.settings == settings
   claim result.memory.seen.is_empty() and result.stage() is not :done
 
-  detector = plan.trigger.map(trigger => Detector.new(trigger, settings.interval))
+  detector = plan.trigger.map(trigger => Detector.new(trigger, settings))
   Acquisition { id, settings, memory: Memory.new(plan.length), detector }
 }
 
 pub fn Acquisition.stage(self) -> Stage {
-  claim @plan().is_at(result, @memory.seen, @settings.interval)
+  claim @plan().is_at(result, @memory.seen, @settings)
 
   prove if @memory.stage() is :triggered {
-    @plan().triggers_at(@memory.trigger_position(), @memory.seen, @settings.interval)
+    @plan().triggers_at(@memory.trigger_position(), @memory.seen, @settings)
   }
 
   @memory.stage()
@@ -108,7 +108,7 @@ pub fn Acquisition.stage(self) -> Stage {
 
 // Whether it has yet to trigger, and now never can.
 pub fn Acquisition.has_lost_trigger(self, frame: Frame) -> Bool {
-  claim result == @plan().is_lost_at(frame, @memory.seen, @settings.interval)
+  claim result == @plan().is_lost_at(frame, @memory.seen, @settings)
 
   @detector is some(detector)
     and frame[Int(detector.trigger.channel)] is :off

@@ -284,6 +284,16 @@ test "a trigger that couldn't work is refused" with scenarios {
   })
 }
 
+test "a runt trigger needs a reading that reaches its level and is short of full" with scenarios {
+  (direction, sign) = each(("POSITIVE", ""), ("NEGATIVE", "-"))
+  arm = "ARM RUNT 1 {direction} before=1 after=1"
+  with_server(() => {
+    expect ask("{arm} level={sign}1V full={sign}1.001V").starts_with("ERR conflict no reading")
+    expect ask("{arm} level={sign}1.001V full={sign}1.004V").starts_with("ERR conflict no reading")
+    expect ask("{arm} level={sign}1V full={sign}1.003V").starts_with("OK ")
+  })
+}
+
 test "an overloaded 50 ohm input stays disconnected until it's reconnected" with scenarios {
   with_server(() => {
     set_up(["INPUT 1 50", "SIGNAL 1 DC 12V", "SIGNAL 2 DC 12V"])

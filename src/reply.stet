@@ -67,6 +67,7 @@ pub fn refusal(reason: Refusal) -> Text {
     :busy(id) => "ERR busy acquisition {id} is running"
     :level_outside_range => "ERR conflict the trigger's levels must be inside the channel's range"
     :width_unresolved => "ERR conflict no whole number of samples has that width"
+    :runt_unresolved => "ERR conflict no reading on this range reaches level and is short of full"
     :disconnected => "ERR conflict the trigger's input was overloaded, and is disconnected"
     :unknown => "ERR unknown no acquisition has that id"
     :expired => "ERR expired only the last {max_kept} acquisitions are kept"

@@ -46,10 +46,16 @@ pub fn Range.digitize(self, voltage: Int) -> Sample {
     result is :volts(reading) and 2000 * (reading - voltage).abs() <= @reach
   }
 
-  bottom = @center - @reach
-  if voltage < bottom { return :under }
+  claim if result is :volts(reading) { reading == @round(voltage) }
+
+  if voltage < @center - @reach { return :under }
   if voltage > @center + @reach { return :over }
-  step = @step()
+  :volts(i32(@round(voltage)))
+}
+
+// Returns what a voltage reads, if the range covers it.
+pub fn Range.round(self, voltage: Reading) -> Int {
+  (bottom, step) = (@center - @reach, @step())
   rounded = voltage - bottom + step / 2
-  :volts(i32(bottom + rounded - rounded % step))
+  bottom + rounded - rounded % step
 }

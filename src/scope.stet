@@ -35,6 +35,7 @@ pub type Refusal =
   | busy(id: Int)
   | level_outside_range
   | width_unresolved
+  | runt_unresolved
   | disconnected
   | unknown
   | expired
@@ -52,13 +53,12 @@ spec data Order { plan: Plan, settings: Settings, start: Int }
 // Whether an order has come to this, given all the frames that the scope has taken.
 spec fn Order.has_come_to(self, progress: Progress, taken: [Frame]) -> Bool {
   0 <= @start <= taken.size and match progress {
-    :running(stage) =>
-      stage is not :done and @plan.is_at(stage, taken[@start..], @settings.interval)
+    :running(stage) => stage is not :done and @plan.is_at(stage, taken[@start..], @settings)
     :captured(capture) => any end in @start..=taken.size {
       @plan.yields(capture, taken[@start..end], @settings)
     }
     :aborted(:overload) => any at in @start..taken.size {
-      @plan.is_lost_at(taken[at], taken[@start..at], @settings.interval)
+      @plan.is_lost_at(taken[at], taken[@start..at], @settings)
     }
     :aborted(:requested) => true
   }
@@ -186,9 +186,11 @@ pub fn Scope.arm(edit self, plan: Plan) -> Int fails Refusal {
 
 spec fn Scope.can_fire(self, trigger: Trigger) -> Bool {
   input = @inputs[Int(trigger.channel)]
-  input.relay is :connected(_)
-    and trigger.fits(input.range)
-    and if trigger.event is :width(limits) { limits.can_be_met(@interval) }
+  input.relay is :connected(_) and trigger.fits(input.range) and match trigger.event {
+    :edge => true
+    :width(limits) => limits.can_be_met(@interval)
+    :runt(full) => trigger.can_see_runt(full, @settings())
+  }
 }
 
 // Says why a trigger couldn't work with the present settings.
@@ -197,6 +199,10 @@ fn Scope.trigger_refusal(self, trigger: Trigger) -> Refusal? {
   if not trigger.fits(@inputs[Int(trigger.channel)].range) { return :level_outside_range }
   if trigger.event is :width(limits) and not limits.can_be_met(@interval) {
     return :width_unresolved
+  }
+
+  if trigger.event is :runt(full) and not trigger.can_see_runt(full, @settings()) {
+    return :runt_unresolved
   }
 
   none

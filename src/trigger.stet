@@ -70,6 +70,11 @@ spec fn Trigger.rests(self, sample: Sample) -> Bool { not @polarity.is_past(samp
 
 spec fn Trigger.reaches(self, sample: Sample) -> Bool { @polarity.is_past(sample, @level) }
 
+// Whether a sample is at or past what a voltage of exactly `full` would read.
+spec fn Trigger.is_full(self, sample: Sample, full: Microvolts, settings: Settings) -> Bool {
+  @polarity.is_past(sample, settings.ranges[Int(@channel)].round(full))
+}
+
 // Whether the sample at `at` is the first to reach the level after a rest.
 spec fn Trigger.has_edge(self, samples: [Sample], at: Int) -> Bool {
   0 <= at < samples.size and @reaches(samples[at]) and any rest in 0..at {
@@ -88,20 +93,20 @@ spec fn Trigger.ends_pulse(self, samples: [Sample], first: Int, last: Int) -> Bo
 }
 
 // Whether the event happens at the last of these samples, as README.md describes it.
-pub spec fn Trigger.fires(self, samples: [Sample], interval: Interval) -> Bool {
+pub spec fn Trigger.fires(self, samples: [Sample], settings: Settings) -> Bool {
   opaque
 
   match @event {
     :edge => @has_edge(samples, samples.size - 1)
     :width(limits) => any first in 0..samples.size {
       any last in 0..samples.size {
-        @ends_pulse(samples, first, last) and limits.include((last - first + 1) * interval)
+        @ends_pulse(samples, first, last) and limits.include((last - first + 1) * settings.interval)
       }
     }
     :runt(full) => any first in 0..samples.size {
       any last in 0..samples.size {
         @ends_pulse(samples, first, last)
-          and every i in first..=last { not @polarity.is_past(samples[i], full) }
+          and every i in first..=last { not @is_full(samples[i], full, settings) }
       }
     }
   }
@@ -140,7 +145,7 @@ pub proof fn full_pulse_is_no_runt(
   require trigger.event is :runt(full) and trigger.polarity.sign * (voltage - full) >= 0
   require any i in first..=last { samples[i] == range.digitize(voltage) }
 
-  claim not trigger.fires(samples, settings.interval)
+  claim not trigger.fires(samples, settings)
 }
 
 // A clipped sample can only be compared with a threshold that's inside the range.
@@ -152,6 +157,19 @@ pub fn Trigger.fits(self, range: Range) -> Bool {
   range.covers(@level) and range.covers(@level - @polarity.sign * @hysteresis)
 }
 
+// Whether any reading could reach the level and not `full`.
+pub fn Trigger.can_see_runt(self, full: Microvolts, settings: Settings) -> Bool {
+  spec range = settings.ranges[Int(@channel)]
+  proved require range.covers(@level) and range.covers(full)
+  claim result == any voltage: Int {
+    @reaches(range.digitize(voltage)) and not @is_full(range.digitize(voltage), full, settings)
+  }
+
+  spec step_short = range.round(full) - @polarity.sign * range.step()
+  prove if range.covers(step_short) { range.digitize(step_short).reading() == step_short }
+  @is_reached(@full_height(full, settings) - settings.ranges[Int(@channel)].step())
+}
+
 // A voltage in the trigger's direction, so that every pulse points up.
 type Height = Int where -beyond_any_range <= it <= beyond_any_range
 
@@ -161,8 +179,8 @@ fn Trigger.height(self, sample: Sample) -> Height {
   proved require sample is not :off
   claim @is_reached(result) == @polarity.is_past(sample, @level)
   claim @is_rest(result) == not @polarity.is_past(sample, @rest_level())
-  claim if @event is :runt(full) {
-    (result >= @polarity.sign * full) == @polarity.is_past(sample, full)
+  claim every threshold in 1 - beyond_any_range..beyond_any_range {
+    (result >= @polarity.sign * threshold) == @polarity.is_past(sample, threshold)
   }
 
   @polarity.sign * match sample {
@@ -177,13 +195,18 @@ fn Trigger.is_rest(self, height: Height) -> Bool { height < @polarity.sign * @le
 
 fn Trigger.is_reached(self, height: Height) -> Bool { height >= @polarity.sign * @level }
 
+// `full` is rounded as a sample is, or a pulse that got there could read short of it.
+fn Trigger.full_height(self, full: Microvolts, settings: Settings) -> Height {
+  @polarity.sign * settings.ranges[Int(@channel)].round(full)
+}
+
 // The part of a run that reached the level: where it first and last did, and how high it got.
 data Pulse { first: Size, last: Size, peak: Height }
 
 // `seen` has every sample that it was given. The run is those since the signal was last at rest.
 pub type Detector {
   pub readonly trigger: Trigger,
-  pub readonly interval: Interval,
+  pub readonly settings: Settings,
   has_rested: Bool = false,
   run_size: Size = 0,
   pulse: Pulse? = none,
@@ -195,10 +218,18 @@ pub type Detector {
   claim if @pulse is none {
     every i in @seen.size - @run_size..@seen.size { not @trigger.reaches(@seen[i]) }
   }
-  claim if @pulse is some(pulse) { pulse.sums_up(@trigger, @seen, @seen.size - @run_size) }
+  claim if @pulse is some(pulse) {
+    pulse.sums_up(@trigger, @settings, @seen, @seen.size - @run_size)
+  }
 
 // Whether this is the pulse of the run that begins at `start`.
-spec fn Pulse.sums_up(self, trigger: Trigger, seen: [Sample], start: Int) -> Bool {
+spec fn Pulse.sums_up(
+  self,
+  trigger: Trigger,
+  settings: Settings,
+  seen: [Sample],
+  start: Int,
+) -> Bool {
   (first, last) = (start + @first, start + @last)
   0 <= start <= first <= last < seen.size
     and trigger.reaches(seen[first])
@@ -207,27 +238,27 @@ spec fn Pulse.sums_up(self, trigger: Trigger, seen: [Sample], start: Int) -> Boo
       if trigger.reaches(seen[i]) { first <= i <= last }
     })
     and if trigger.event is :runt(full) {
-      (@peak >= trigger.polarity.sign * full)
-        == any i in first..=last { trigger.polarity.is_past(seen[i], full) }
+      (@peak >= trigger.full_height(full, settings))
+        == any i in first..=last { trigger.is_full(seen[i], full, settings) }
     }
 }
 
-pub fn Detector.new(trigger: Trigger, interval: Interval) -> Detector {
-  claim result.trigger == trigger and result.interval == interval and result.seen.is_empty()
+pub fn Detector.new(trigger: Trigger, settings: Settings) -> Detector {
+  claim result.trigger == trigger and result.settings == settings and result.seen.is_empty()
 
-  Detector { trigger, interval }
+  Detector { trigger, settings }
 }
 
 // Returns whether the event happens at this sample.
 pub fn Detector.watch(edit self, sample: Sample) -> Bool {
   proved require sample is not :off
-  claim @trigger == old @trigger and @interval == old @interval and @seen == old @seen + [sample]
-  claim result == @trigger.fires(@seen, @interval)
+  claim @trigger == old @trigger and @settings == old @settings and @seen == old @seen + [sample]
+  claim result == @trigger.fires(@seen, @settings)
 
   @seen = proof_only(@seen + [sample])
   height = @trigger.height(sample)
   if @trigger.is_rest(height) {
-    is_event = @has_rested and @pulse is some(pulse) and @trigger.fires_after(pulse, @interval)
+    is_event = @has_rested and @pulse is some(pulse) and @trigger.fires_after(pulse, @settings)
     @has_rested = true
     @run_size = 0
     @pulse = none
@@ -246,10 +277,10 @@ pub fn Detector.watch(edit self, sample: Sample) -> Bool {
   is_edge and @trigger.event is :edge
 }
 
-fn Trigger.fires_after(self, pulse: Pulse, interval: Interval) -> Bool {
+fn Trigger.fires_after(self, pulse: Pulse, settings: Settings) -> Bool {
   match @event {
     :edge => false
-    :width(limits) => limits.admit(pulse.last - pulse.first + 1, interval)
-    :runt(full) => pulse.peak < @polarity.sign * full
+    :width(limits) => limits.admit(pulse.last - pulse.first + 1, settings.interval)
+    :runt(full) => pulse.peak < @full_height(full, settings)
   }
 }

@@ -1,6 +1,9 @@
 // Returns the positions at which the trigger fires.
 fn firings(trigger: Trigger, samples: [Sample]) -> List<Int> {
-  var detector = Detector.new(trigger, 10), positions = List<Int>()
+  // The range is centered on `full`, so that it isn't rounded.
+  range = Range { center: if trigger.event is :runt(full) { full } else { 0 } }
+  settings = Settings { interval: 10, ranges: [range, range] }
+  var detector = Detector.new(trigger, settings), positions = List<Int>()
   for position, sample in samples {
     if detector.watch(sample) { positions.push(position) }
   }
