@@ -18,9 +18,16 @@ fn set_up(lines: [Str]) {
   for line in lines { expect ask(line) == "OK" }
 }
 
+// Returns the id in an ARM's reply.
+fn id_in(reply: Str) -> Int {
+  reply.trim_prefix("OK ").to_int() else panic("ARM got {reply}")
+}
+
+fn begin(arm: Str) -> Int { id_in(ask(arm)) }
+
 // Arms the scope, polls until it's done, and returns the acquisition's id.
-fn acquire(arm: Str) -> Text {
-  id = ask(arm).trim_prefix("OK ")
+fn acquire(arm: Str) -> Int {
+  id = begin(arm)
   for _ in 0..100 {
     wait(20ms)
     if ask("STATUS {id}").starts_with("OK done") { return id }
@@ -73,51 +80,49 @@ test "a bad argument changes nothing, and leaves the connection open" with scena
 test "an acquisition takes as long as its samples do" with scenarios {
   with_server(() => {
     expect ask("INTERVAL 1ms") == "OK"
-    expect ask("ARM NOW before=1000 after=2000") == "OK 1"
+    id = begin("ARM NOW before=1000 after=2000")
     wait(500ms)
-    expect ask("STATUS 1") == "OK filling"
+    expect ask("STATUS {id}") == "OK filling"
     wait(2s)
-    expect ask("STATUS 1") == "OK triggered"
+    expect ask("STATUS {id}") == "OK triggered"
     wait(600ms)
-    expect ask("STATUS 1").starts_with("OK done before=1000 after=2000 interval=0.001 range1=5")
+    expect ask("STATUS {id}").starts_with("OK done before=1000 after=2000 interval=0.001 range1=5")
   })
 }
 
 test "nobody can change the settings until the acquisition has ended" with scenarios {
   with_server(() => {
-    expect ask("ARM NOW before=99999 after=0") == "OK 1"
+    id = begin("ARM NOW before=99999 after=0")
     for line in ["RANGE 2 1V", "INTERVAL 1ms", "INPUT 1 50", "ARM NOW before=0 after=0"] {
-      expect ask_as("other", line) == "ERR busy acquisition 1 is running"
+      expect ask_as("other", line) == "ERR busy acquisition {id} is running"
     }
 
     expect ask_as("other", "SIGNAL 1 DC 1V") == "OK"
-    expect ask_as("other", "ABORT 1") == "OK aborted requested"
-    expect ask("STATUS 1") == "OK aborted requested"
+    expect ask_as("other", "ABORT {id}") == "OK aborted requested"
+    expect ask("STATUS {id}") == "OK aborted requested"
     expect ask_as("other", "RANGE 2 1V") == "OK"
   })
 }
 
 test "a late abort harms neither its capture nor the next acquisition" with scenarios {
   with_server(() => {
-    expect ask("ARM NOW before=0 after=0") == "OK 1"
+    id = begin("ARM NOW before=0 after=0")
     wait(1ms)
-    expect ask("ARM NOW before=99999 after=0") == "OK 2"
-    expect ask("ABORT 1").starts_with("OK done")
-    expect ask("ABORT 3") == "ERR unknown no acquisition has that id"
-    expect ask("STATUS 2") == "OK filling"
+    expect begin("ARM NOW before=99999 after=0") == id + 1
+    expect ask("ABORT {id}").starts_with("OK done")
+    expect ask("ABORT {id + 2}") == "ERR unknown no acquisition has that id"
+    expect ask("STATUS {id + 1}") == "OK filling"
   })
 }
 
 test "the last 16 acquisitions are kept" with scenarios {
   with_server(() => {
-    for id in 1..=17 {
-      expect ask("ARM NOW before=0 after=0") == "OK {id}"
-      wait(1ms)
-    }
+    id = acquire("ARM NOW before=0 after=0")
+    for later in 1..=16 { expect acquire("ARM NOW before=0 after=0") == id + later }
 
-    expect ask("STATUS 1") == "ERR expired only the last 16 acquisitions are kept"
-    expect ask("STATUS 2").starts_with("OK done")
-    expect ask("STATUS 0").starts_with("ERR unknown")
+    expect ask("STATUS {id}") == "ERR expired only the last 16 acquisitions are kept"
+    expect ask("STATUS {id + 1}").starts_with("OK done")
+    for other in [0, id - 1, id + 17] { expect ask("STATUS {other}").starts_with("ERR unknown") }
   })
 }
 
@@ -152,32 +157,34 @@ test "a capture outlasts new settings, and clipped samples have no voltage" with
 
 test "a script that reads too early isn't given the previous capture" with scenarios {
   with_server(() => {
-    expect acquire("ARM NOW before=0 after=0") == "1"
-    expect ask("ARM NOW before=0 after=99999") == "OK 2"
-    expect fetch("2 1") == "ERR unfinished the acquisition is still running"
-    expect ask("ABORT 2") == "OK aborted requested"
-    expect fetch("2 1") == "ERR aborted the acquisition left no capture"
+    id = acquire("ARM NOW before=0 after=0")
+    expect begin("ARM NOW before=0 after=99999") == id + 1
+    expect fetch("{id + 1} 1") == "ERR unfinished the acquisition is still running"
+    expect ask("ABORT {id + 1}") == "OK aborted requested"
+    expect fetch("{id + 1} 1") == "ERR aborted the acquisition left no capture"
   })
 }
 
 test "a script arms, waits until the scope is ready, and then stimulates" with scenarios {
   with_server(() => {
-    expect ask("ARM EDGE 2 RISING level=1.5 before=3 after=2") == "OK 1"
+    id = begin("ARM EDGE 2 RISING level=1.5 before=3 after=2")
     set_up(["SIGNAL 1 DC 2V"])
     wait(50ms)
-    expect ask("STATUS 1") == "OK waiting"
+    expect ask("STATUS {id}") == "OK waiting"
     set_up(["SIGNAL 2 DC 3.3V"])
     wait(50ms)
-    expect fetch("1 2") == "0,0,0,3.3,3.3,3.3"
-    expect fetch("1 1") == "2,2,2,2,2,2"
+    expect fetch("{id} 2") == "0,0,0,3.3,3.3,3.3"
+    expect fetch("{id} 1") == "2,2,2,2,2,2"
   })
 }
 
 test "samples that were due before an ARM aren't in its capture" with scenarios {
   with_server(() => {
+    first = acquire("ARM NOW before=0 after=0")
+
     // Each pair arrives at one instant, and the waits put it anywhere between the sampler's turns.
-    for id in 1..=10 {
-      wait(1ms * id)
+    for id in first + 1..=first + 10 {
+      wait(1ms * (id - first))
       reply = write_bytes("script", "ARM NOW before=1 after=0\nSTATUS {id}\n", 1s)
       expect reply.bytes() == "OK {id}\nOK filling\n"
     }
@@ -187,11 +194,11 @@ test "samples that were due before an ARM aren't in its capture" with scenarios 
 test "an edge that comes while the memory fills is passed over" with scenarios {
   with_server(() => {
     set_up(["INTERVAL 1ms", "SIGNAL 1 DC 3V"])
-    expect ask("ARM EDGE 1 FALLING level=1.5 before=1000 after=0") == "OK 1"
+    id = begin("ARM EDGE 1 FALLING level=1.5 before=1000 after=0")
     wait(100ms)
     set_up(["SIGNAL 1 DC 0V"])
     wait(2s)
-    expect ask("STATUS 1") == "OK waiting"
+    expect ask("STATUS {id}") == "OK waiting"
   })
 }
 
@@ -215,14 +222,15 @@ test "a rare glitch is caught as a runt in a noisy signal, until it's turned off
   with_server(() => {
     set_up(["NOISE 1 100mV", "GLITCH 1 every=50ms width=30us height=1.5V"])
     arm = "ARM RUNT 1 POSITIVE level=1 full=2.5 before=4 after=0"
-    readings = fetch("{acquire(arm)} 1").split(',').filter_map(text => text.to_float())
+    id = acquire(arm)
+    readings = fetch("{id} 1").split(',').filter_map(text => text.to_float())
     expect readings.size == 5 and readings[1..4] != [1.5, 1.5, 1.5]
     for i, clean in [0.0, 1.5, 1.5, 1.5, 0.0] { expect (readings[i] - clean).abs() < 0.101 }
 
     set_up(["GLITCH 1 OFF"])
-    expect ask(arm) == "OK 2"
+    expect begin(arm) == id + 1
     wait(300ms)
-    expect ask("STATUS 2") == "OK waiting"
+    expect ask("STATUS {id + 1}") == "OK waiting"
   })
 }
 
@@ -239,7 +247,7 @@ test "a pulse that reads as full does isn't a runt, and one that reads less is" 
   )
   with_server(() => {
     set_up(["INTERVAL 5ns", "RANGE 1 {range}", "SIGNAL 1 PULSE {levels} period=1us rise=40ns"])
-    id = ask("ARM RUNT 1 {trigger} before=200 after=200").trim_prefix("OK ")
+    id = begin("ARM RUNT 1 {trigger} before=200 after=200")
     wait(50ms)
     expect ask("STATUS {id}").starts_with("OK {status}")
   })
@@ -265,12 +273,12 @@ test "each channel has its own noise and glitches, which outlast a new shape" wi
 test "a dip that's within the hysteresis isn't a rest" with scenarios {
   with_server(() => {
     set_up(["SIGNAL 2 PULSE low=1.5 high=3 period=1ms"])
-    expect ask("ARM EDGE 2 RISING level=2 hysteresis=0.5 before=1 after=0") == "OK 1"
+    id = begin("ARM EDGE 2 RISING level=2 hysteresis=0.5 before=1 after=0")
     wait(20ms)
-    expect ask("STATUS 1") == "OK waiting"
+    expect ask("STATUS {id}") == "OK waiting"
     set_up(["SIGNAL 2 PULSE low=1.495 high=3 period=1ms"])
     wait(20ms)
-    expect fetch("1 2") == "1.495,3"
+    expect fetch("{id} 2") == "1.495,3"
   })
 }
 
@@ -280,7 +288,7 @@ test "a trigger that couldn't work is refused" with scenarios {
     expect ask("ARM WIDTH 1 POSITIVE level=1 shorter=10us before=0 after=0")
       == "ERR conflict no whole number of samples has that width"
     set_up(["RANGE 2 10V"])
-    expect ask("ARM EDGE 2 RISING level=6 before=0 after=0") == "OK 1"
+    expect begin("ARM EDGE 2 RISING level=6 before=0 after=0") > 0
   })
 }
 
@@ -290,7 +298,7 @@ test "a runt trigger needs a reading that reaches its level and is short of full
   with_server(() => {
     expect ask("{arm} level={sign}1V full={sign}1.001V").starts_with("ERR conflict no reading")
     expect ask("{arm} level={sign}1.001V full={sign}1.004V").starts_with("ERR conflict no reading")
-    expect ask("{arm} level={sign}1V full={sign}1.003V").starts_with("OK ")
+    expect begin("{arm} level={sign}1V full={sign}1.003V") > 0
   })
 }
 
@@ -300,10 +308,11 @@ test "an overloaded 50 ohm input stays disconnected until it's reconnected" with
     wait(1ms)
     set_up(["SIGNAL 1 DC 1V"])
     expect ask("INPUT 1") == "OK disconnected" and ask("INPUT 2") == "OK 1M"
-    expect fetch("{acquire("ARM NOW before=1 after=0")} 1") == "off,off"
+    id = acquire("ARM NOW before=1 after=0")
+    expect fetch("{id} 1") == "off,off"
     expect ask("ARM EDGE 1 RISING level=1 before=0 after=0").ends_with("is disconnected")
 
-    expect ask("MEASURE 1 1 MEAN") == "INVALID disconnected"
+    expect ask("MEASURE {id} 1 MEAN") == "INVALID disconnected"
 
     set_up(["INPUT 1 50", "INPUT 2 50"])
     expect fetch("{acquire("ARM NOW before=1 after=0")} 1") == "1,1"
@@ -319,25 +328,25 @@ test "a spike between samples disconnects the input, which doesn't pass for an e
     with scenarios {
   with_server(() => {
     set_up(["INTERVAL 1ms", "INPUT 1 50", "SIGNAL 1 DC 3V"])
-    expect ask("ARM EDGE 1 FALLING level=1 before=0 after=0") == "OK 1"
+    id = begin("ARM EDGE 1 FALLING level=1 before=0 after=0")
     wait(10ms)
     set_up(["GLITCH 1 every=100ms width=1ns height=3V"])
     wait(200ms)
-    expect ask("STATUS 1") == "OK aborted overload"
+    expect ask("STATUS {id}") == "OK aborted overload"
   })
 }
 
 test "an overload after the trigger leaves a whole capture, which shows it" with scenarios {
   with_server(() => {
     set_up(["INTERVAL 1ms", "INPUT 1 50"])
-    expect ask("ARM EDGE 1 RISING level=1 before=1 after=500") == "OK 1"
+    id = begin("ARM EDGE 1 RISING level=1 before=1 after=500")
     for level in ["2V", "9V"] {
       wait(20ms)
       set_up(["SIGNAL 1 DC {level}"])
     }
 
     wait(600ms)
-    expect fetch("1 1 to=1") == "0,2,2" and fetch("1 1 from=499") == "off,off"
+    expect fetch("{id} 1 to=1") == "0,2,2" and fetch("{id} 1 from=499") == "off,off"
   })
 }
 
@@ -556,8 +565,9 @@ test "of clients that arm at once, just one succeeds" with scenarios {
       only: [],
       () => tasks.map_index(3, i => ask_as("client-{i}", "ARM NOW before=99999 after=0")),
     )
-    busy = "ERR busy acquisition 1 is running"
-    expect replies.sorted() == [busy, busy, "OK 1"]
+    id = id_in(replies.sorted()[2])
+    busy = "ERR busy acquisition {id} is running"
+    expect replies.sorted() == [busy, busy, "OK {id}"]
   })
 }
 
