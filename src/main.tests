@@ -1,6 +1,8 @@
 // These tests run the real main on a simulated network and clock.
 import tasks
-import server/scenarios { checkpoint, send_sigterm, wait, write_bytes, write_bytes_until }
+import server/scenarios {
+  checkpoint, close, kill, send_sigterm, start, wait, write_bytes, write_bytes_until,
+}
 
 fn with_server(scenario: fn()) {
   scenarios.run(main, settings: ["--listen", "127.0.0.1:8090"], scenario)
@@ -123,6 +125,32 @@ test "the last 16 acquisitions are kept" with scenarios {
     expect ask("STATUS {id}") == "ERR expired only the last 16 acquisitions are kept"
     expect ask("STATUS {id + 1}").starts_with("OK done")
     for other in [0, id - 1, id + 17] { expect ask("STATUS {other}").starts_with("ERR unknown") }
+  })
+}
+
+fn expect_unknown(id: Int) {
+  for line in ["STATUS {id}", "FETCH {id} 1", "MEASURE {id} 1 MEAN", "ABORT {id}"] {
+    expect ask(line) == "ERR unknown no acquisition has that id"
+  }
+}
+
+// Starts the server again, once it has stopped. The next line goes on a new connection.
+fn start_again() {
+  close("script")
+  start([])
+}
+
+test "an id from before a restart names nobody else's acquisition" with scenarios {
+  with_server(() => {
+    set_up(["SIGNAL 1 DC 1V"])
+    earlier = acquire("ARM NOW before=0 after=9")
+    kill()
+    start_again()
+
+    set_up(["SIGNAL 1 DC 2V"])
+    id = begin("ARM EDGE 1 RISING level=3V before=0 after=9")
+    expect_unknown(earlier)
+    expect ask("STATUS {id}") == "OK waiting"
   })
 }
 
