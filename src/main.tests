@@ -1,7 +1,7 @@
 // These tests run the real main on a simulated network and clock.
 import tasks
 import server/scenarios {
-  checkpoint, close, kill, send_sigterm, start, wait, write_bytes, write_bytes_until,
+  checkpoint, close, kill, move_clock, send_sigterm, start, wait, write_bytes, write_bytes_until,
 }
 
 fn with_server(scenario: fn()) {
@@ -151,6 +151,34 @@ test "an id from before a restart names nobody else's acquisition" with scenario
     id = begin("ARM EDGE 1 RISING level=3V before=0 after=9")
     expect_unknown(earlier)
     expect ask("STATUS {id}") == "OK waiting"
+  })
+}
+
+// Enough for some to expire.
+type Arms = Int where 1 <= it <= 20
+
+// A run of the server, how it ends, and how far the date moves before the next.
+data Run { arms: Arms, is_killed: Bool, clock_ms: i8 }
+
+test "no run knows another's ids, however many it gives and whenever it starts" (runs: [Run; 3])
+    with scenarios {
+  with_server(() => {
+    var earlier = List<Int>()
+    for run in runs {
+      var ids = List<Int>()
+      for count in 0..run.arms {
+        id = begin("ARM EDGE 1 RISING level=3V before=0 after=0")
+        ids.push(id)
+        expect id == ids[0] + count and 0 < id < 1 << 53 and not earlier.has(id)
+        expect ask("ABORT {id}") == "OK aborted requested"
+      }
+
+      for id in earlier.first_items(1) + earlier.last_items(1) { expect_unknown(id) }
+      earlier.extend(ids)
+      if run.is_killed { kill() } else { send_sigterm() }
+      move_clock(1ms * run.clock_ms)
+      start_again()
+    }
   })
 }
 
