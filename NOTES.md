@@ -6,12 +6,11 @@
 - **Should an edge be refused if it goes well past the levels that were found?** Rule 8 holds only for those levels. Among 2 V pulses, a 3 V one is timed as far as 2 V, so its 40 ns edge reads 27 ns. A clock that rings for most of each half cycle has no level to dwell at, and can read over twice its edge's time. Refusing the first would need a limit on overshoot, which has to be measured. So both are timed.
 - **Should a time be refused if it may be over a few percent off?** With only two samples on it, a 16 ns edge reads up to 22 ns at `INTERVAL 10ns`. Heavy noise stretches a time too, and can give a jump one. Asking for four samples and less noise would turn most of those into `INVALID`, along with many good answers. So they're timed, and README.md warns of it.
 - **Should a spike outside rule 9's limit be refused, where that can be told?** `GLITCH` sometimes puts two close together, which made a sine's time 22% long. One that's too wide for a short window gave four times the frequency. Both came with `OK`. Refusing them needs a wider limit, which would take more real pulses for spikes.
-- **Should ids differ after a restart?** They start again from 1, so a script that reconnects with an old id can get another's capture, against rule 3. Ids that start from the clock would prevent that, but wouldn't be 1, 2, 3.
 
 ## Rules that must always hold
 1. My capture has exactly as many samples before and after its trigger as I asked for.
 2. Its samples were taken one after another, all after I armed and all with the same settings.
-3. If I ask too early or too late, I'm told so. I never get part of a capture, or some other one.
+3. If I ask too early or too late, I'm told so. I never get part of a capture, or some other one. An id never gives me, or lets me abort, any acquisition but the one that was armed under it, even after a restart, short of the chance that README.md gives.
 4. The trigger fires on the first event that I described once it's ready, and on nothing else. A pulse whose voltage was at or past `full` at any of its samples is never called a runt, on any range. A peak that falls between two samples isn't seen.
 5. I'm never given a number that depends on a clipped sample.
 6. An overloaded 50 Ω input disconnects, and stays that way until someone reconnects it.
@@ -30,5 +29,5 @@
 - To be safe, the protection takes a glitch that starts or ends between two samples to land on the worst voltage between them. The noise there is that of the later sample.
 - A changed signal takes effect at the next sample. Its phase comes from a clock that both channels share, so it doesn't restart. `SIGNAL` leaves the noise and glitches as they were.
 - If the server stalls for over 50 ms, the signals pause with it, and no sample is skipped.
-- An acquisition outlives the connection that armed it, has no time limit, and can be aborted or read by anyone. Ids start again from 1 when the server restarts.
+- An acquisition outlives the connection that armed it, has no time limit, and can be aborted or read by anyone.
 - A blank line gets no reply. A line that doesn't begin with a command, or has over 4,096 bytes, gets `ERR command` and closes the connection. A minute of silence closes it too.

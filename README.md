@@ -67,7 +67,9 @@ While an acquisition runs, a new setting or another `ARM` gets `ERR busy`. The s
 | `FETCH id ch [from=] [to=]` | Returns `from= count= interval= samples=…`. A clipped sample is `over` or `under`, and one from a disconnected input is `off` |
 | `MEASURE id ch kind [from=] [to=]` | `MIN`, `MAX`, `MEAN`, `RISE`, `FALL` or `FREQUENCY` |
 
-`from` and `to` count samples from the trigger, which is 0, and include both ends. The last 16 acquisitions to end are kept.
+`from` and `to` count samples from the trigger, which is 0, and include both ends.
+
+Ids are positive whole numbers under 2^53. Each run of the server starts them at a random place, and they go up by one. The last 16 acquisitions to end are kept, and this run's older ids get `ERR expired`. An id from an earlier run gets `ERR unknown`, however soon the restart came and whatever the clock says. The limit is chance: the odds that a run gives out a particular old id again are one in 2^52 for each `ARM`, or under one in four billion after a million of them.
 
 **Wait for `waiting` before you stimulate.** While the scope is `filling` it lacks the samples from before a trigger, so it passes over events.
 
@@ -101,16 +103,17 @@ As on a real scope, a signal that's far too fast for the interval can alias to a
 
 ## What's proved
 - **Captures.** An id gives only what was armed under it: exactly the samples asked for around the first event that had enough before it. They were taken one after another since the `ARM`, and each is its channel's signal at its own moment, or `off`. No sample is skipped or misses the running acquisition, and the interval and ranges can't change meanwhile. A window holds exactly the positions asked for, with its capture's interval and its channel's range.
-- **Too early or too late.** An id is never reused, and gives no capture while it runs. `filling`, `waiting`, `triggered` and `aborted overload` are each true of the samples so far. An id expires just when 16 later ones have ended. `ARM` is refused just when the scope is busy or the trigger couldn't work.
+- **Too early or too late.** A run never reuses an id, and an id is unknown just when this run didn't give it. `ABORT` stops only its id's acquisition, and an id gives no capture while it runs. `filling`, `waiting`, `triggered` and `aborted overload` are each true of the samples so far. An id expires just when 16 later ones have ended. `ARM` is refused just when the scope is busy or the trigger couldn't work.
 - **Triggers.** Each fires just when it's described above to, on the samples of the channel that you chose. A pulse whose voltage was at or past `full` at any of its samples is never a runt, on any range. A clipped sample is always on the same side of `level`, its hysteresis and `full` as its voltage. So is any other, unless the voltage is within half a step of that threshold. Nothing is proved of what a trigger misses between samples.
 - **Clipping.** A sample is marked clipped just when its voltage is out of range, and is otherwise right to half a step. No measurement succeeds with a clipped or disconnected sample in its window, except a minimum with one that's `over`, or a maximum with one that's `under`.
 - **Voltages.** Minimums and maximums are exact, and a mean is right to half a microvolt. They're refused only if a sample's voltage is needed and isn't known.
 - **Times.** A rise or fall time is that of one edge in the window, from 10% to 90% of the levels that were found. The edge has two samples on it, and three quarters of its time on both sides. A time is positive, and a frequency's period is from five samples to the window's length. Both are scaled by the capture's interval. Finding the levels, choosing the edge and counting the cycles are only tested.
 - **Overload.** The 50 Ω input disconnects just when a level that the shape has at two samples, or turns at between them, is beyond ±5 V with the glitch of any moment there and the later sample's noise. So unless the shape is a sine, it's never left connected through a nanosecond beyond ±5 V, noise aside. A signal whose levels, noise and glitches can't add up to over 5 V is never disconnected. Sampling never reconnects the input, and nor does any change but `INPUT`.
-- **No panics.** The shared scope's own code can't panic, short of a 64-bit counter or 292 years running out. No measurement can panic or hang.
+- **No panics.** The shared scope's own code can't panic, short of 2^52 ids, a 64-bit counter or 292 years running out. No measurement can panic or hang.
 
 ## What's only tested
 - That the levels, the edge and the period are the signal's own, and that a clean signal isn't refused a time or a frequency. That includes leaving out spikes and noise, which is tried on drawn windows of five waveforms, with spikes of up to four samples. One miss is known: if a window shows little more than a cycle of a sine, a spike near the widest allowed can still shorten a time by a few percent.
+- That a restart brings different ids.
 - That a sine has no peak between two samples but its crest or its trough.
 - The signals' shapes, noise and glitches, and the pace of sampling. The proofs take a signal's voltage as they find it.
 - Parsing commands, handing each to the scope or to a measurement, making the change that it asks for, and wording replies. These are run with several clients at once.

@@ -3,10 +3,11 @@
 // An oscilloscope that samples made-up signals. README.md describes its commands.
 
 import cli
+import clock { random_id }
 import net
 import tasks
 import server/listener
-import ./scope { Bench, Scope }
+import ./scope { Bench, Scope, max_first_id }
 import ./talk
 
 data Options is cli.Cli {
@@ -16,7 +17,10 @@ data Options is cli.Cli {
 // The exit code is 2 for a bad option, and 1 for any other failure.
 fn main() {
   Options { listen: address } = cli.read<Options>("scope")
-  with Bench = Scope.new(Clock.monotonic()) {
+
+  // Nothing is saved, so chance keeps this run's ids apart from an earlier one's. The date wouldn't
+  // do, since it can be set back.
+  with Bench = Scope.new(Clock.monotonic(), first_id: 1 + random_id(max_first_id)) {
     has_listened = listener.serve(
       address.host,
       address.port,

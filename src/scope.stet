@@ -17,6 +17,12 @@ pub shared port Bench = Scope { catch_up, settings, relay, apply, arm, abort, pr
 // How many ended acquisitions can still be asked about.
 pub const max_kept = 16
 
+// Ids stay under 2^53, so that a script can keep one in a float. A run starts in the lower half.
+const max_id = (1 << 53) - 1
+pub const max_first_id = 1 << 52
+
+type FirstId = Int where 1 <= it <= max_first_id
+
 pub type Change =
   | interval(Interval)
   | range(Channel, Range)
@@ -64,19 +70,20 @@ spec fn Order.has_come_to(self, progress: Progress, taken: [Frame]) -> Bool {
   }
 }
 
-// `taken` has every frame that was sampled, and `orders` has an item for each id.
+// `taken` has every frame that was sampled, and `orders` has an item for each of this run's ids.
 pub type Scope {
   pace: Pace,
   time: Time = 0,
   interval: Interval = 10_000,
   inputs: [Input; 2] = [Input.new(seed: 1), Input.new(seed: 2)],
-  last_id: Size = 0,
+  first_id: FirstId,
+  last_id: Size,
   running: Acquisition? = none,
   ended: List<Ended> = [],
   taken: ProofOnly<List<Frame>> = proof_only([]),
   orders: ProofOnly<List<Order>> = proof_only([]),
 }
-  claim @orders.size == @last_id
+  claim @orders.size == @last_id - @first_id + 1 and @last_id < 1 << 53
   claim every method {
     (old @taken).is_prefix_of(@taken) and (old @orders).is_prefix_of(@orders)
   }
@@ -95,9 +102,9 @@ pub type Scope {
       and acquisition.memory.seen == @taken[order.start..]
   }
   claim every each in @ended {
-    1 <= each.id <= @orders.size
+    @first_id <= each.id <= @last_id
       and each.progress is not :running(_)
-      and @orders[each.id - 1].has_come_to(each.progress, @taken)
+      and @orders[each.id - @first_id].has_come_to(each.progress, @taken)
   }
 
   // An acquisition has the same settings for as long as it runs.
@@ -114,24 +121,26 @@ pub type Scope {
   }
 
   // The last 16 to end are kept, in order.
-  claim @ended.size == min(@ended_count(), 16)
-  claim every i, each in @ended { each.id == @ended_count() - @ended.size + 1 + i }
+  claim @ended.size == min(@last_ended_id() - @first_id + 1, 16)
+  claim every i, each in @ended { each.id == @last_ended_id() - @ended.size + 1 + i }
 
   // No id is used twice, and each capture is kept under its own.
   claim if @running is some(acquisition) {
     acquisition.id == @last_id and every each in @ended { each.id < acquisition.id }
   }
   claim every each in @ended { each.id <= @last_id }
-  claim every method { @last_id >= old @last_id }
+  claim every method { @first_id == old @first_id and @last_id >= old @last_id }
   claim every each in @ended {
     if each.progress is :captured(capture) { capture.id == each.id }
   }
 
-spec fn Scope.ended_count(self) -> Int {
+spec fn Scope.last_ended_id(self) -> Int {
   if @running is none { @last_id } else { @last_id - 1 }
 }
 
-pub fn Scope.new(now: MonotonicTime) -> Scope { Scope { pace: Pace.new(now) } }
+pub fn Scope.new(now: MonotonicTime, first_id: FirstId) -> Scope {
+  Scope { pace: Pace.new(now), first_id, last_id: first_id - 1 }
+}
 
 pub fn Scope.settings(self) -> Settings {
   Settings { interval: @interval, ranges: [@inputs[0].range, @inputs[1].range] }
@@ -178,6 +187,7 @@ pub fn Scope.arm(edit self, plan: Plan) -> Int fails Refusal {
   if @running is some(acquisition) { fail Refusal.busy(acquisition.id) }
   if plan.trigger is some(trigger) and @trigger_refusal(trigger) is some(reason) { fail reason }
   settings = @settings()
+  if @last_id == max_id { panic("the server has armed 2^52 times") }
   @last_id += 1
   @running = Acquisition.new(@last_id, plan, settings)
   @orders = proof_only(@orders + [Order { plan, settings, start: @taken.size }])
@@ -222,26 +232,26 @@ pub fn Scope.abort(edit self, id: Int) {
 }
 
 pub fn Scope.progress(self, id: Int) -> Progress fails Refusal {
-  claim (fails Refusal.unknown) == not (1 <= id <= @last_id)
-  claim (fails Refusal.expired) == (1 <= id <= @ended_count() - 16)
-  claim succeeds == (max(@ended_count() - 16, 0) < id <= @last_id)
+  claim (fails Refusal.unknown) == not (@first_id <= id <= @last_id)
+  claim (fails Refusal.expired) == (@first_id <= id <= @last_ended_id() - 16)
+  claim succeeds == (max(@last_ended_id() - 15, @first_id) <= id <= @last_id)
   claim if succeeds and result is :captured(capture) { capture.id == id }
   claim if succeeds {
-    1 <= id <= @orders.size and @orders[id - 1].has_come_to(result, @taken)
+    @first_id <= id <= @last_id and @orders[id - @first_id].has_come_to(result, @taken)
   }
 
   if @running is some(acquisition) and acquisition.id == id { return :running(acquisition.stage()) }
 
-  spec oldest = @ended_count() - @ended.size + 1
-  prove if oldest <= id <= @ended_count() { @ended[id - oldest].id == id }
+  spec oldest = @last_ended_id() - @ended.size + 1
+  prove if oldest <= id <= @last_ended_id() { @ended[id - oldest].id == id }
   if @ended.first_where(each => each.id == id) is some(ended) { return ended.progress }
-  fail if 1 <= id <= @last_id { Refusal.expired } else { Refusal.unknown }
+  fail if @first_id <= id <= @last_id { Refusal.expired } else { Refusal.unknown }
 }
 
 pub fn Scope.capture(self, id: Int) -> Frozen<Capture> fails Refusal {
   claim if succeeds { result.id == id }
   claim if succeeds {
-    1 <= id <= @orders.size and @orders[id - 1].has_come_to(:captured(result), @taken)
+    @first_id <= id <= @last_id and @orders[id - @first_id].has_come_to(:captured(result), @taken)
   }
 
   claim if @running?.id == id { fails Refusal.unfinished }

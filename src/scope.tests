@@ -8,6 +8,8 @@ import ./trigger { Event, Polarity, WidthLimits }
 const volt = 1_000_000
 const millisecond = 1_000_000
 
+const first_id = 1000
+
 type Few = Int where 0 <= it <= 3
 type Hold = Int where 1 <= it <= 3
 
@@ -159,6 +161,8 @@ fn Rig.sample(edit self, voltages: [Int; 2], count: Int) {
   }
 }
 
+fn Rig.last_id(self) -> Int { first_id + @model.size - 1 }
+
 fn Rig.is_busy(self) -> Bool { @model.any(each => each.is_running()) }
 
 // Returns whether the change was made.
@@ -171,7 +175,7 @@ fn Rig.arm(edit self, before: Few, after: Few, wanted: Wanted?) {
   plan = Plan { trigger: wanted.map(each => each.trigger()), length: Length { before, after } }
   var refusal: Refusal? = none
   if wanted is some(each) { refusal = @inputs[Int(each.channel)].refusal(each) }
-  if @is_busy() { refusal = :busy(@model.size) }
+  if @is_busy() { refusal = :busy(@last_id()) }
 
   id = @scope.arm(plan) catch e {
     expect refusal == e
@@ -179,16 +183,18 @@ fn Rig.arm(edit self, before: Few, after: Few, wanted: Wanted?) {
   }
 
   @model.push(Modeled { before, after, wanted, ranges: [@inputs[0].range(), @inputs[1].range()] })
-  expect refusal is none and id == @model.size
+  expect refusal is none and id == @last_id()
 }
 
 fn Rig.take_step(edit self, step: Step) {
   match step {
     :arm(before, after, wanted) => @arm(before, after, wanted)
     :abort(age) => {
-      id = @model.size - age
+      id = @last_id() - age
       @scope.abort(id)
-      if edit @model.get(id - 1) is some(each) and each.is_running() { each.aborted = :requested }
+      if edit @model.get(id - first_id) is some(each) and each.is_running() {
+        each.aborted = :requested
+      }
     }
     :set_range(channel, is_narrow) => {
       changed = ModelInput { ..@inputs[Int(channel)], is_narrow }
@@ -221,8 +227,9 @@ fn Rig.compare(self) {
     expect (@scope.relay(channel) is :disconnected) == @inputs[Int(channel)].is_off
   }
 
+  for id in [first_id - 1, @last_id() + 1] { expect @scope.capture(id) fails :unknown }
   for index, modeled in @model {
-    id = index + 1
+    id = first_id + index
     if @model.count(each => not each.is_running()) - index > 16 {
       expect @scope.capture(id) fails :expired
     } else if modeled.is_done() {
@@ -239,7 +246,7 @@ fn Rig.compare(self) {
 
 fn Rig.new() -> Rig {
   now = Clock.monotonic()
-  var scope = Scope.new(now)
+  var scope = Scope.new(now, first_id)
   scope.apply(:interval(millisecond))
   Rig { scope, now }
 }
