@@ -537,6 +537,50 @@ test "narrow pulses and overshoot aren't spikes" with scenarios {
   })
 }
 
+// One pulse of 3 V and three of 2 V, all with 40 ns edges. `sign` goes before each voltage.
+fn set_up_tall_pulse(sign: Str) {
+  var line = "SIGNAL 1 POINTS 0:0"
+  for i, volts in [3, 2, 2, 2] {
+    line.add(" {i}050ns:{sign}{volts} {i}500ns:{sign}{volts} {i}550ns:0 {i + 1}us:0")
+  }
+
+  set_up(["INTERVAL 5ns", line])
+}
+
+test "a tall pulse's edges are only timed in a window that shows it alone" with scenarios {
+  with_server(() => {
+    set_up_tall_pulse("")
+    id = acquire("ARM EDGE 1 RISING level=2.5V before=1000 after=1000")
+    for kind in ["RISE", "FALL"] {
+      expect ask("MEASURE {id} 1 {kind}") == "INVALID irregular"
+      expect is_about(ask("MEASURE {id} 1 {kind} from=-60 to=150"), 40e-9)
+      expect is_about(ask("MEASURE {id} 1 {kind} from=150 to=750"), 40e-9)
+    }
+
+    expect is_about(ask("MEASURE {id} 1 FREQUENCY"), 1e6)
+    usual = acquire("ARM RUNT 1 POSITIVE level=1V full=2.5V before=1000 after=1000")
+    expect is_about(ask("MEASURE {usual} 1 FALL"), 40e-9)
+  })
+}
+
+test "a noisy pulse that stays below the base is tall too" with scenarios {
+  with_server(() => {
+    set_up_tall_pulse("-")
+    set_up(["NOISE 1 20mV"])
+    id = acquire("ARM EDGE 1 FALLING level=-2.5V hysteresis=0.1V before=1000 after=1000")
+    for kind in ["RISE", "FALL"] { expect ask("MEASURE {id} 1 {kind}") == "INVALID irregular" }
+  })
+}
+
+test "overshoot that settles doesn't make a pulse tall" with scenarios {
+  with_server(() => {
+    ringing = "0:0 50ns:1 75ns:1.5 100ns:0.8 125ns:1.1 150ns:1 500ns:1 550ns:0 1us:0"
+    set_up(["INTERVAL 5ns", "SIGNAL 1 POINTS {ringing}"])
+    id = acquire("ARM EDGE 1 RISING level=0.5V before=1000 after=1000")
+    for kind in ["RISE", "FALL"] { expect is_about(ask("MEASURE {id} 1 {kind}"), 40e-9) }
+  })
+}
+
 test "half an edge isn't timed, with or without noise" with scenarios {
   (kind, trigger) = each(
     ("RISE", "RISING level=1.6V before=0 after=50"),
