@@ -430,3 +430,53 @@ test "the cycles need 50 samples in all, between edges that no spike has spoiled
   spiked[20] = 300
   expect period(spiked, 1) fails :noisy
 }
+
+// In samples, from 0% to 100%.
+type Ramp = Int where 8 <= it <= 40
+
+// A cycle of 200 samples, which begins as its pulse does. `width` is at half height.
+fn ramped_cycle(height: Reading, ramp: Ramp, width: Int = 100) -> List<Reading> {
+  List.filled_by(200, i => height * min(i, width + ramp - i).clamp(0, ramp) / ramp)
+}
+
+// Puts a cycle at position 600, with three usual ones on each side.
+fn amid(usual: [Reading], odd: [Reading], noise: Signal = Signal { seed: 0 }) -> List<Reading> {
+  List.filled_by(
+    1400,
+    i => noise.voltage(i) + if i / 200 == 3 { odd[i % 200] } else { usual[i % 200] },
+  )
+}
+
+// Times the rising edge that's nearest to `near`. Turned round and upside down, it's the same edge,
+// but it ends a pulse below the base.
+fn time_either_way(readings: [Reading], near: Int, is_mirrored: Bool) -> F64 {
+  if not is_mirrored { return rise_time(readings, 1000, near) }
+  rise_time(readings.reversed().map(each => -each), 1000, readings.size - 1 - near)
+}
+
+// Among pulses of 1 V.
+type TallHeight = Int where 1_120_000 <= it <= 1_900_000
+
+// How long it stays there, which is most of the time between its edges.
+type Stay = Int where 16 <= it <= 100
+
+test "no window gives the time of part of a tall pulse's edge" (
+  height: TallHeight,
+  stay: Stay,
+  ramp: Ramp,
+  is_mirrored: Bool,
+  lead: WindowSize,
+  seed: u8,
+) {
+  (width, noise) = (ramp + stay, Signal { seed, noise: 2000 })
+  readings = amid(ramped_cycle(1_000_000, ramp), ramped_cycle(height, ramp, width), noise)
+  expect time_either_way(readings, 600, is_mirrored) fails :irregular
+  expect (time_either_way(readings, 1000, is_mirrored) / F64(ramp)).is_near(0.8, 0.016)
+
+  // These cut the pulse off at each of its samples. All of the edges take the same time, so a
+  // shorter one is of part of an edge.
+  for end in 601..600 + width + ramp {
+    time = time_either_way(readings[600 - lead..end], lead, is_mirrored) catch _ { continue }
+    expect time > 0.98 * 0.8 * F64(ramp)
+  }
+}
