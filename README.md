@@ -79,6 +79,8 @@ A pulse has reached `full` once a sample is at or past what a voltage of exactly
 
 `RISE` and `FALL` time the whole edge nearest the trigger, from 10% to 90% of the levels in the window. An edge is *whole* if the window goes on for three quarters of that time, both before it and after it. The levels are where the signal dwells, or else its extremes, so let the window show an edge settle if it pauses, rings or creeps. In under 50 samples, noise can happen to look like a whole edge.
 
+**A tall pulse's edges aren't timed,** since only part of each is between the levels. A pulse is *tall* if, for most of its width, it stays above the top or below the base by over a tenth of the swing, noise aside. That width is the time between its edges. If the edge that would be timed begins or ends one, the reply is `INVALID irregular`, so use `from` and `to` to show that pulse alone. Overshoot that settles is still timed, as far as the level. Where the window cuts a pulse off, the part that it shows is judged, so cut-off overshoot may be refused.
+
 A time can be off by about a sample, so put ten or more on an edge that matters. Noise lengthens the time of a signal that doesn't dwell, since it widens the extremes: a sine's grows by about 15% with noise of 7% of its swing.
 
 `FREQUENCY` averages all whole cycles, from one rising edge to the next. Those edges only have to show from 10% to 90%. Eight samples a cycle are enough for a square wave or a sine, and ten for a triangle. Under six are too few.
@@ -97,7 +99,7 @@ That rule has a limit:
 | `no_edges` | lacks a whole edge, or a whole cycle for a frequency. A spike can hide one |
 | `unresolved` | is of noise, or needs a shorter interval: two samples on an edge, or six in each cycle and 50 across them all |
 | `noisy` | is of an edge that turns back by over 5% or leaps to a level that doesn't last, or spikes spoil the edges that it needs |
-| `irregular` | is of cycles that differ from their mean by over 5% and a sample, or of which one gets to 75% and not to 90% |
+| `irregular` | is of cycles that differ from their mean by over 5% and a sample, or of which one gets to 75% and not to 90%, or is of an edge that begins or ends a tall pulse |
 
 As on a real scope, a signal that's far too fast for the interval can alias to a slower one, which isn't detected.
 

@@ -4,12 +4,13 @@ part proofs/timing
 import ./memory { max_samples }
 import ./sample { Reading, Step }
 import ./spikes
+import ./tall { Height, is_tall }
 
 // - too_small: the signal spans too few of the converter's steps.
 // - unresolved: it changes too much from one sample to the next, or there are too few to time it.
 // - no_edges: it lacks a whole edge, or for a period, a whole cycle.
 // - noisy: the edge turns back on its way, or spikes spoil the edges.
-// - irregular: the cycles differ in length.
+// - irregular: the cycles differ in length, or the edge is a tall pulse's.
 pub type Untimeable = too_small | unresolved | no_edges | noisy | irregular
 
 const min_swing_in_steps = 20
@@ -100,6 +101,7 @@ pub fn rise_time(readings: [Reading], step: Step, near: Int) -> F64 fails Untime
   if wave.is_jump(edge) { fail Untimeable.unresolved }
   turns_back = 20 * largest_drop(readings[edge.start..edge.end]) > wave.levels.swing()
   if turns_back or wave.leaps_to_brief_level(edge) { fail Untimeable.noisy }
+  if wave.borders_tall_pulse(edge) { fail Untimeable.irregular }
 
   proof whole_edge_is_timed(wave, edge)
   wave.duration(edge)
@@ -260,7 +262,7 @@ fn Wave.has_even_pace(self, edge: Edge) -> Bool {
   proved require @has_edge(edge)
 
   pace = @pace(edge)
-  slack = pace / 3.0 + @tolerance()
+  slack = @slack(pace)
   for i in edge.start..edge.end {
     climb = F64(@readings[i + 1] - @readings[i])
     if climb > pace + slack { return false }
@@ -287,6 +289,26 @@ fn Wave.leaps_to_brief_level(self, edge: Edge) -> Bool {
   limit = 3.0 * @pace(edge) + @tolerance()
   any i in edge.start..edge.end { F64(@readings[i + 1] - @readings[i]) > limit }
 }
+
+// Whether the edge begins a tall pulse above the top, or ends one below the base. Only part of such
+// an edge is between the levels.
+fn Wave.borders_tall_pulse(self, edge: Edge) -> Bool {
+  proved require @has_edge(edge)
+  claim never panics
+
+  (swing, max_climb) = (@levels.swing(), @pace(edge) + @slack(@pace(edge)))
+  (after, before) = (edge.end, edge.start + 1)
+  is_tall(@levels.above(@readings[after..]), @levels.above(@steady[after..]), swing, max_climb)
+    or is_tall(
+      @levels.below(@readings[..before].reversed()),
+      @levels.below(@steady[..before].reversed()),
+      swing,
+      max_climb,
+    )
+}
+
+// How far one sample's climb may be from an even pace.
+fn Wave.slack(self, pace: F64) -> F64 { pace / 3.0 + @tolerance() }
 
 fn Wave.tolerance(self) -> F64 { F64(spikes.tolerance(@levels.swing(), @noise)) }
 
@@ -331,6 +353,10 @@ fn Wave.time_at(self, edge: Edge, percent: Percent) -> F64 {
 }
 
 fn Levels.swing(self) -> Int { @top - @base }
+
+fn Levels.above(self, readings: [Reading]) -> List<Height> { readings.map(each => each - @top) }
+
+fn Levels.below(self, readings: [Reading]) -> List<Height> { readings.map(each => @base - each) }
 
 fn Levels.at(self, percent: Percent) -> F64 {
   claim (result - (F64(@base) + F64(@top - @base) * F64(percent) / 100.0)).abs() <= 1e-4

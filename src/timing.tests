@@ -480,3 +480,40 @@ test "no window gives the time of part of a tall pulse's edge" (
     expect time > 0.98 * 0.8 * F64(ramp)
   }
 }
+
+test "a pulse is tall if it's beyond the level by over a tenth, noise aside" {
+  (noise, short, tall) = each((0, 1_100_000, 1_100_001), (25_000, 1_085_000, 1_115_000))
+  (usual, is_mirrored) = (ramped_cycle(1_000_000, 10), each(false, true))
+  source = Signal { seed: u8(each(0..10)), noise }
+  expect time_either_way(amid(usual, ramped_cycle(short, 10), source), 600, is_mirrored) succeeds
+  expect time_either_way(
+    amid(usual, ramped_cycle(tall, 10), source),
+    600,
+    is_mirrored,
+  ) fails :irregular
+}
+
+test "a pulse is tall if it's beyond the level for most of its width, at either end" {
+  // It has 93 samples between its edges.
+  (usual, is_mirrored, from) = (ramped_cycle(1_000_000, 10), each(false, true), each(11, 52))
+  var odd = copy usual
+  odd[from..from + 46].fill(1_500_000)
+  expect time_either_way(amid(usual, odd), 600, is_mirrored).is_near(8.0, 1e-9)
+  odd[from + 46] = 1_500_000
+  expect time_either_way(amid(usual, odd), 600, is_mirrored) fails :irregular
+}
+
+test "a spike doesn't make a pulse tall, even if it's most of what the window shows" {
+  usual = ramped_cycle(1_000_000, 10)
+  var readings = amid(usual, usual)
+  readings[617..629].fill(2_000_000)
+  expect rise_time(readings[450..629], 1000, 150).is_near(8.0, 1e-9)
+}
+
+test "a spike doesn't hide a tall pulse" {
+  (usual, is_mirrored) = (ramped_cycle(1_000_000, 10), each(false, true))
+  var odd = copy usual
+  odd[30..85].fill(1_500_000)
+  odd[40..44].fill(0)
+  expect time_either_way(amid(usual, odd), 600, is_mirrored) fails :irregular
+}
