@@ -572,6 +572,19 @@ test "a noisy pulse that stays below the base is tall too" with scenarios {
   })
 }
 
+test "a pulse that's over twice as tall as the others isn't timed from their top" with scenarios {
+  var line = "SIGNAL 1 POINTS 0:0"
+  for i, volts in [5, 2, 2, 2] {
+    line.add(" {i}050ns:{volts} {i}700ns:{volts} {i}750ns:0 {i + 1}us:0")
+  }
+
+  with_server(() => {
+    set_up(["INTERVAL 5ns", line])
+    id = acquire("ARM EDGE 1 RISING level=2.5V before=1000 after=1000")
+    for kind in ["RISE", "FALL"] { expect ask("MEASURE {id} 1 {kind}") == "INVALID irregular" }
+  })
+}
+
 test "overshoot that settles doesn't make a pulse tall" with scenarios {
   with_server(() => {
     ringing = "0:0 50ns:1 75ns:1.5 100ns:0.8 125ns:1.1 150ns:1 500ns:1 550ns:0 1us:0"
