@@ -481,6 +481,25 @@ test "no window gives the time of part of a tall pulse's edge" (
   }
 }
 
+type AnyTallHeight = Int where 1_120_000 <= it <= 10_000_000
+
+// Neither the pulses nor their gaps are as brief as a spike.
+type UsualWidth = Int where 50 <= it <= 150
+
+test "a pulse of any height gets its whole time or none, whichever level the others dwell at" (
+  height: AnyTallHeight,
+  width: UsualWidth,
+  ramp: Ramp,
+  is_mirrored: Bool,
+  lead: WindowSize,
+  seed: u8,
+) {
+  (usual, odd) = (ramped_cycle(1_000_000, ramp, width), ramped_cycle(height, ramp, width))
+  readings = amid(usual, odd, Signal { seed, noise: 2000 })
+  time = time_either_way(readings[600 - lead..], lead, is_mirrored) catch _ { return }
+  expect (time / F64(ramp)).is_near(0.8, 0.016)
+}
+
 test "a pulse is tall if it's beyond the level by over a tenth, noise aside" {
   (noise, short, tall) = each((0, 1_100_000, 1_100_001), (25_000, 1_085_000, 1_115_000))
   (usual, is_mirrored) = (ramped_cycle(1_000_000, 10), each(false, true))
