@@ -15,7 +15,7 @@
 5. I'm never given a number that depends on a clipped sample.
 6. An overloaded 50 Ω input disconnects, and stays that way until someone reconnects it.
 7. A clean, well-sampled clock, sine or triangle is measured, and noise alone isn't timed.
-8. I'm never given the time of part of an edge, whether the window cuts it or it's a tall pulse's.
+8. I'm never given the time of part of an edge, whether the window cuts it or it's a tall pulse's. README.md says what a window has to show to tell the signal's levels.
 9. A time or frequency that comes with `OK` is never that of a mixture of my signal and a brief spike, within the limit that README.md gives.
 
 ## Other rules

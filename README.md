@@ -81,6 +81,8 @@ A pulse has reached `full` once a sample is at or past what a voltage of exactly
 
 **A tall pulse's edges aren't timed,** since only part of each is between the levels. A pulse is *tall* if, for most of its width, it stays above the top or below the base by over a tenth of the swing, noise aside. That width is the time between its edges. If the edge that would be timed begins or ends one, the reply is `INVALID irregular`, so use `from` and `to` to show that pulse alone. Overshoot that settles is still timed, as far as the level. Where the window cuts a pulse off, the part that it shows is judged, so cut-off overshoot may be refused.
 
+A pulse that isn't tall is timed between the levels, so its time is off by as much as its height differs from theirs. Beside a pulse of over twice their height, the other pulses' top can be taken for the base, or their base for the top. That's noticed and refused if the window shows one of them whole, between gaps that pass that level by over a tenth of the swing. Gaps that are as brief as a spike, or that together last under a quarter of that pulse, pass for spikes or overshoot, and the edge is then timed from that level.
+
 A time can be off by about a sample, so put ten or more on an edge that matters. Noise lengthens the time of a signal that doesn't dwell, since it widens the extremes: a sine's grows by about 15% with noise of 7% of its swing.
 
 `FREQUENCY` averages all whole cycles, from one rising edge to the next. Those edges only have to show from 10% to 90%. Eight samples a cycle are enough for a square wave or a sine, and ten for a triangle. Under six are too few.

@@ -1,28 +1,57 @@
 // Tells a tall pulse, which stays beyond the signal's level, from overshoot and spikes, which come
 // back. All times here are counted in samples.
 
-// How far a reading is beyond one of the signal's levels. It's negative toward the other level.
-pub type Height = Int where -(1 << 32) <= it <= 1 << 32
+type Distance = Int where -(1 << 32) <= it <= 1 << 32
 
-// `readings` go outward from one end of an edge, and `steady` is the same without spikes. The edge
-// climbs by no more than `max_climb` in a sample.
-pub fn is_tall(readings: [Height], steady: [Height], swing: Height, max_climb: F64) -> Bool {
-  proved require readings.size == steady.size
+// How far a sample is beyond one of the signal's levels, as it was read and with spikes taken out.
+// It's negative toward the other level.
+pub data Height { reading: Distance, steady: Distance }
+
+// `heights` go outward from one end of an edge, which climbs by at most `max_climb` in a sample.
+pub fn is_tall(heights: [Height], swing: Distance, max_climb: F64) -> Bool {
   claim never panics
 
   // The width leaves out the edges, which could be most of what a window shows.
-  end = steady.find_where(each => is_past_middle(each, swing)) else steady.size
-  width = 1 + (readings[..end].find_last_where(each => 10 * each >= -swing) else return false)
+  end = heights.find_where(each => is_past_middle(each.steady, swing)) else heights.size
+  last = heights[..end].find_last_where(each => 10 * each.reading >= -swing) else return false
+  pulse = heights[..last + 1]
 
   // The top of a narrow or cut-off pulse is taken out like a spike, but the edge runs on into it.
-  first = readings.find_where(each => is_beyond(each, swing)) else return false
-  runs_on = first == 0 or F64(readings[first] - readings[first - 1]) <= max_climb
-  pulse = List.filled_by(width, i => if runs_on { max(readings[i], steady[i]) } else { steady[i] })
+  first = pulse.find_where(each => is_beyond(each.reading, swing)) else return false
+  runs_on = first == 0 or F64(pulse[first].reading - pulse[first - 1].reading) <= max_climb
 
-  // Noise moves readings both ways, so this needs no allowance for it.
-  2 * pulse.count(each => is_beyond(each, swing)) > width
+  // Noise moves readings both ways, so a majority needs no allowance for it.
+  beyond = pulse.count(
+    each => is_beyond(each.steady, swing) or (runs_on and is_beyond(each.reading, swing))
+  )
+  2 * beyond > pulse.size
 }
 
-fn is_beyond(height: Height, swing: Height) -> Bool { 10 * height > swing }
+// Whether an edge runs on past a level that's only the top of lower pulses. Beside a pulse of over
+// twice their height, that top can be taken for the base, and their gaps for overshoot. But gaps
+// come on both sides of it, and aren't brief beside it. `extent` is the edge with its margins.
+pub fn passes_lower_pulses(
+  heights: [Height],
+  extent: [Height],
+  swing: Distance,
+  noise: Int,
+) -> Bool {
+  proved require 0 <= noise <= 1 << 35
+  claim never panics
 
-fn is_past_middle(height: Height, swing: Height) -> Bool { 2 * height <= -swing }
+  if not extent.any(each => is_beyond(each.steady, swing)) { return false }
+  runs = heights.chunks_by(each => each.steady > swing / 10 + 2 * noise)
+  any i in 1..runs.size - 1 {
+    dwells(runs[i], swing) and 4 * (runs[i - 1].size + runs[i + 1].size) > runs[i].size
+  }
+}
+
+// Whether these have no edge among them, and are mostly at the level, which ringing isn't.
+fn dwells(heights: [Height], swing: Distance) -> Bool {
+  not heights.any(each => is_past_middle(each.steady, swing))
+    and 2 * heights.count(each => 20 * each.reading.abs() <= swing) > heights.size
+}
+
+fn is_beyond(height: Distance, swing: Distance) -> Bool { 10 * height > swing }
+
+fn is_past_middle(height: Distance, swing: Distance) -> Bool { 2 * height <= -swing }

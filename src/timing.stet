@@ -4,7 +4,7 @@ part proofs/timing
 import ./memory { max_samples }
 import ./sample { Reading, Step }
 import ./spikes
-import ./tall { Height, is_tall }
+import ./tall { Height, is_tall, passes_lower_pulses }
 
 // - too_small: the signal spans too few of the converter's steps.
 // - unresolved: it changes too much from one sample to the next, or there are too few to time it.
@@ -293,18 +293,26 @@ fn Wave.leaps_to_brief_level(self, edge: Edge) -> Bool {
 // Whether the edge begins a tall pulse above the top, or ends one below the base. Only part of such
 // an edge is between the levels.
 fn Wave.borders_tall_pulse(self, edge: Edge) -> Bool {
-  proved require @has_edge(edge)
+  proved require @has_edge(edge) and @is_whole(edge)
   claim never panics
 
+  (above, below) = (@heights(@levels.top, 1), @heights(@levels.base, -1))
   (swing, max_climb) = (@levels.swing(), @pace(edge) + @slack(@pace(edge)))
-  (after, before) = (edge.end, edge.start + 1)
-  is_tall(@levels.above(@readings[after..]), @levels.above(@steady[after..]), swing, max_climb)
-    or is_tall(
-      @levels.below(@readings[..before].reversed()),
-      @levels.below(@steady[..before].reversed()),
-      swing,
-      max_climb,
-    )
+  (first, last) = @extent(edge)
+  is_tall(above[edge.end..], swing, max_climb)
+    or is_tall(below[..edge.start + 1].reversed(), swing, max_climb)
+    or passes_lower_pulses(above, above[first..last + 1], swing, @noise)
+    or passes_lower_pulses(below, below[first..last + 1], swing, @noise)
+}
+
+// Returns how far each sample is above the level, or with a `sign` of -1, below it.
+fn Wave.heights(self, level: Reading, sign: Int) -> List<Height> {
+  proved require sign is 1 | -1
+
+  List.filled_by(@readings.size, i => Height {
+    reading: sign * (@readings[i] - level),
+    steady: sign * (@steady[i] - level),
+  })
 }
 
 // How far one sample's climb may be from an even pace.
@@ -353,10 +361,6 @@ fn Wave.time_at(self, edge: Edge, percent: Percent) -> F64 {
 }
 
 fn Levels.swing(self) -> Int { @top - @base }
-
-fn Levels.above(self, readings: [Reading]) -> List<Height> { readings.map(each => each - @top) }
-
-fn Levels.below(self, readings: [Reading]) -> List<Height> { readings.map(each => @base - each) }
 
 fn Levels.at(self, percent: Percent) -> F64 {
   claim (result - (F64(@base) + F64(@top - @base) * F64(percent) / 100.0)).abs() <= 1e-4

@@ -497,7 +497,10 @@ test "a pulse of any height gets its whole time or none, whichever level the oth
   (usual, odd) = (ramped_cycle(1_000_000, ramp, width), ramped_cycle(height, ramp, width))
   readings = amid(usual, odd, Signal { seed, noise: 2000 })
   time = time_either_way(readings[600 - lead..], lead, is_mirrored) catch _ { return }
-  expect (time / F64(ramp)).is_near(0.8, 0.016)
+
+  // Far lower pulses blur into one base, which the edge may pass by a tenth of the swing.
+  least = if height > 7_000_000 { 0.98 / 1.1 } else { 0.98 }
+  expect least <= time / (0.8 * F64(ramp)) <= 1.02
 }
 
 test "a pulse is tall if it's beyond the level by over a tenth, noise aside" {
@@ -535,4 +538,14 @@ test "a spike doesn't hide a tall pulse" {
   odd[30..85].fill(1_500_000)
   odd[40..44].fill(0)
   expect time_either_way(amid(usual, odd), 600, is_mirrored) fails :irregular
+}
+
+test "ringing isn't taken for lower pulses, and nor is a dip on each side of a narrow pulse" {
+  pulse = [20, 40, 60, 80] + flat(100, 12) + [80, 60, 40, 20, 0]
+  ringing = flat(-30, 8) + flat(25, 8) + flat(-20, 8) + flat(15, 8) + flat(0, 100)
+  cycle = pulse + each(ringing, flat(-20, 8) + flat(0, 100) + flat(-20, 8) + [0])
+  for sign in [1, -1] {
+    readings: List<Reading> = (cycle + cycle + cycle).map(each => sign * each)
+    expect rise_time(readings, 1, cycle.size).is_near(4.0, 1e-9)
+  }
 }
