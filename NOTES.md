@@ -1,12 +1,5 @@
 # Notes
 
-## Open questions
-- **Should a very short window be refused outright?** Rules 7 and 8 can't be absolute there: in under 50 samples, noise that's a large part of the swing sometimes has just the shape of a whole edge (under 1 in 200 such windows, when tried). Refusing them would also refuse a clean, fast edge with its own time on both sides, which has to be measured. So they're timed.
-- **Is a few percent a mixture, under rule 9?** In a window of little more than a cycle of a sine, taking out a wide spike can flatten the crest and shorten a time by that much. The stricter test of a level that I tried cost slow, noisy clocks their times, so such a window is still timed.
-- **Should a long-ringing clock be refused?** One that rings for most of each half cycle has no level to dwell at, and can read over twice its edge's time.
-- **Should a time be refused if it may be over a few percent off?** With only two samples on it, a 16 ns edge reads up to 22 ns at `INTERVAL 10ns`. Heavy noise stretches a time too, and can give a jump one. Asking for four samples and less noise would turn most of those into `INVALID`, along with many good answers. So they're timed, and README.md warns of it.
-- **Should a spike outside rule 9's limit be refused, where that can be told?** `GLITCH` sometimes puts two close together, which made a sine's time 22% long. One that's too wide for a short window gave four times the frequency. Both came with `OK`. Refusing them needs a wider limit, which would take more real pulses for spikes.
-
 ## Rules that must always hold
 1. My capture has exactly as many samples before and after its trigger as I asked for.
 2. Its samples were taken one after another, all after I armed and all with the same settings.
@@ -14,9 +7,11 @@
 4. The trigger fires on the first event that I described once it's ready, and on nothing else. A pulse whose voltage was at or past `full` at any of its samples is never called a runt, on any range. A peak that falls between two samples isn't seen.
 5. I'm never given a number that depends on a clipped sample.
 6. An overloaded 50 Ω input disconnects, and stays that way until someone reconnects it.
-7. A clean, well-sampled clock, sine or triangle is measured, and noise alone isn't timed.
-8. I'm never given the time of part of an edge, whether the window cuts it or it's a tall pulse's. README.md says what a window has to show to tell the signal's levels.
-9. A time or frequency that comes with `OK` is never that of a mixture of my signal and a brief spike, within the limit that README.md gives.
+7. A clean, well-sampled clock, sine or triangle is measured, and noise alone isn't timed in a window of 50 samples or more.
+8. I'm never given the time of part of a tall pulse's edge, within README.md's limit on telling the signal's levels. Nor am I given that of an edge that the window cuts, unless noise disguises it in under 50 samples.
+9. A time or frequency that comes with `OK` is never that of a mixture of my signal and a brief spike, within the limit that README.md gives. That limit includes the few percent that a wide spike can take off about one cycle of a sine.
+
+Rules 7 to 9 don't make every time exact. An edge with only two samples on it or with heavy noise is timed, a clock that rings too long to dwell is timed between its extremes, and aliasing isn't detected.
 
 ## Other rules
 - An overload counts however brief it is. Heating isn't modeled.

@@ -77,13 +77,13 @@ A signal is *at rest* when it's short of `level` by more than `hysteresis=`, whi
 
 A pulse has reached `full` once a sample is at or past what a voltage of exactly `full` would read on the channel's range. So a runt that reads the same as `full` is missed, and `ARM` gets `ERR conflict` if no reading could reach `level` and not `full`. A peak that falls between two samples isn't seen, so a pulse that's only at `full` there can be called a runt.
 
-`RISE` and `FALL` time the whole edge nearest the trigger, from 10% to 90% of the levels in the window. An edge is *whole* if the window goes on for three quarters of that time, both before it and after it. The levels are where the signal dwells, or else its extremes, so let the window show an edge settle if it pauses, rings or creeps. In under 50 samples, noise can happen to look like a whole edge.
+`RISE` and `FALL` time the whole edge nearest the trigger, from 10% to 90% of the levels in the window. An edge is *whole* if the window goes on for three quarters of that time, both before it and after it. The levels are where the signal dwells, or else its extremes, so let the window show an edge settle if it pauses, rings or creeps. A clock that rings too long to dwell anywhere is timed between its extremes, and can read over twice its edge's time. A window of under 50 samples is still timed, though noise there can happen to look like a whole edge.
 
 **A tall pulse's edges aren't timed,** since only part of each is between the levels. A pulse is *tall* if, for most of its width, it stays above the top or below the base by over a tenth of the swing, noise aside. That width is the time between its edges. If the edge that would be timed begins or ends one, the reply is `INVALID irregular`, so use `from` and `to` to show that pulse alone. Overshoot that settles is still timed, as far as the level. Where the window cuts a pulse off, the part that it shows is judged, so cut-off overshoot may be refused.
 
 A pulse that isn't tall is timed between the levels, so its time is off by as much as its height differs from theirs. Beside a pulse of over twice their height, the other pulses' top can be taken for the base, or their base for the top. That's noticed and refused if the window shows one of them whole, between gaps that pass that level by over a tenth of the swing. Gaps that are as brief as a spike, or that together last under a quarter of that pulse, pass for spikes or overshoot, and the edge is then timed from that level.
 
-A time can be off by about a sample, so put ten or more on an edge that matters. Noise lengthens the time of a signal that doesn't dwell, since it widens the extremes: a sine's grows by about 15% with noise of 7% of its swing.
+A time can be off by about a sample, so put ten or more on an edge that matters. One with only two is still timed, and can read over a third long. An edge with heavy noise is timed too, and the noise can even give a jump a time. Noise lengthens the time of a signal that doesn't dwell, since it widens the extremes: a sine's grows by about 15% with noise of 7% of its swing.
 
 `FREQUENCY` averages all whole cycles, from one rising edge to the next. Those edges only have to show from 10% to 90%. Eight samples a cycle are enough for a square wave or a sine, and ten for a triangle. Under six are too few.
 
@@ -93,6 +93,9 @@ That rule has a limit:
 - **Width.** A pulse's width is the longest that the window shows the signal both high and low without a break, at levels two thirds of its swing apart. With a few cycles in the window, a spike may last about a tenth of a square wave's period, a sixteenth of a sine's or a twentieth of a triangle's. Anything longer counts as signal, as do spikes that crowd together, and any at all beside pulses of under four samples. To time a real pulse that's as brief as a spike, use `from` and `to` to show it on a flat line.
 - **Height.** A spike of under a third of the swing can pass for noise.
 - **Disguise.** A spike that joins an edge without breaking its climb looks like part of it, or like overshoot. One that the window cuts off looks like an edge, unless it goes beyond the rest of the signal by over 1% of the swing, noise aside.
+- **Crests.** If a window shows little more than a cycle of a sine, a spike near the widest allowed can shorten a time by a few percent.
+
+A spike that's outside that limit can give a wrong time or frequency with `OK`.
 
 | `INVALID` | The measurement |
 |-|-|
@@ -116,7 +119,8 @@ As on a real scope, a signal that's far too fast for the interval can alias to a
 - **No panics.** The shared scope's own code can't panic, short of 2^52 ids, a 64-bit counter or 292 years running out. No measurement can panic or hang.
 
 ## What's only tested
-- That the levels, the edge and the period are the signal's own, and that a clean signal isn't refused a time or a frequency. That includes leaving out spikes and noise, which is tried on drawn windows of five waveforms, with spikes of up to four samples. One miss is known: if a window shows little more than a cycle of a sine, a spike near the widest allowed can still shorten a time by a few percent.
+- That the levels, the edge and the period are the signal's own, and that a clean signal isn't refused a time or a frequency. That includes leaving out spikes and noise, which is tried on drawn windows of five waveforms, with spikes of up to four samples.
+- That a tall pulse's edge is refused, and that overshoot that settles isn't. Tall pulses are drawn with many heights and widths, either way up, and cut off at each sample.
 - That a restart brings different ids.
 - That a sine has no peak between two samples but its crest or its trough.
 - The signals' shapes, noise and glitches, and the pace of sampling. The proofs take a signal's voltage as they find it.
