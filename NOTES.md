@@ -8,7 +8,7 @@
 5. I'm never given a number that depends on a clipped sample.
 6. An overloaded 50 Ω input disconnects, and stays that way until someone reconnects it.
 7. A clean, well-sampled clock, sine or triangle is measured, and noise alone isn't timed in a window of 50 samples or more.
-8. I'm never given the time of part of a tall pulse's edge, within README.md's limit on telling the signal's levels. Nor am I given that of an edge that the window cuts, unless noise disguises it in under 50 samples.
+8. I'm never given the time of part of an edge, unless noise disguises it in a window of under 50 samples. That goes for a tall pulse's edge too, within README.md's limit on telling the signal's levels.
 9. A time or frequency that comes with `OK` is never that of a mixture of my signal and a brief spike, within the limit that README.md gives. That limit includes the few percent that a wide spike can take off about one cycle of a sine.
 
 Rules 7 to 9 don't make every time exact. An edge with only two samples on it or with heavy noise is timed, a clock that rings too long to dwell is timed between its extremes, and aliasing isn't detected.
