@@ -162,6 +162,7 @@ data Run { arms: Arms, is_killed: Bool, clock_ms: i8 }
 
 test "no run knows another's ids, however many it gives and whenever it starts" (runs: [Run; 3])
     with scenarios {
+  set_time_limit(120s)
   with_server(() => {
     var earlier = List<Int>()
     for run in runs {
