@@ -1,4 +1,4 @@
-// What a finished acquisition leaves. It never changes afterward.
+// One whole segment of an acquisition. It never changes.
 must only panic explicitly
 
 import ./memory { Length, Memory, max_samples }
@@ -9,21 +9,26 @@ pub type Interval = Int where 1 <= it <= 1_000_000
 
 pub data Settings { interval: Interval, ranges: [Range; 2] }
 
+// `trigger_at` is how many frames the acquisition had taken before this segment's trigger.
 pub type Capture {
   pub readonly id: Int,
+  pub readonly trigger_at: Size,
   pub readonly settings: Settings,
   pub readonly length: Length,
   pub readonly frames: List<Frame>,
 }
   claim @frames.size == @length.before + 1 + @length.after
 
+// Copies the segment that ends with the memory's latest frame.
 pub fn Capture.new(id: Int, settings: Settings, memory: Memory) -> Capture {
-  proved require memory.stage() is :done
+  proved require memory.count >= memory.length.total()
   claim result.id == id and result.settings == settings and result.length == memory.length
+  claim result.trigger_at == memory.count - 1 - memory.length.after
   claim every i in 0..memory.frames.size { result.frames[i] == memory.frames[i] }
 
   frames = List.filled_by(memory.frames.size, i => memory.frames[i])
-  Capture { id, settings, length: memory.length, frames }
+  trigger_at = memory.count - 1 - memory.length.after
+  Capture { id, trigger_at, settings, length: memory.length, frames }
 }
 
 // Part of one channel. Positions count samples from the trigger, and include both ends. An end

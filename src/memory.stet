@@ -1,5 +1,5 @@
-// The rolling memory of one acquisition. It fills to the number of frames wanted before the
-// trigger, rolls until the trigger comes, and then fills to the end.
+// The rolling memory of one acquisition. It holds as many of the latest frames as a capture has,
+// so each segment is copied from it as its last frame arrives.
 must only panic explicitly
 
 import ./sample { Frame }
@@ -11,27 +11,19 @@ pub type Count = Int where 0 <= it < max_samples
 // The trigger's own sample comes between the two.
 pub data Length { before: Count, after: Count } where before + after < max_samples
 
-pub type Stage = filling | waiting | triggered | done
+pub fn Length.total(self) -> Int { @before + 1 + @after }
 
-// `seen` and `events` have an item for every call of `record`.
+// `seen` has every frame that it was given, and `count` is how many that is.
 pub type Memory {
   pub readonly length: Length,
   pub readonly frames: Deque<Frame> = Deque(),
+  pub readonly count: Size = 0,
   pub readonly seen: ProofOnly<List<Frame>> = proof_only([]),
-  pub readonly events: ProofOnly<List<Bool>> = proof_only([]),
 }
-  claim @frames.size <= @length.before + 1 + @length.after
-  claim min(@seen.size, @length.before) <= @frames.size <= @seen.size == @events.size
+  claim @count == @seen.size and @frames.size == min(@count, @length.before + 1 + @length.after)
 
   // It holds the latest frames that it was given, in order and with none missing.
   claim every i in 0..@frames.size { @frames[i] == @seen[@seen.size - @frames.size + i] }
-
-  // The trigger is the first event that had enough frames before it.
-  claim if @frames.size > @length.before { @events[@seen.size - @frames.size + @length.before] }
-  claim every i in @length.before..@seen.size - @frames.size + @length.before { not @events[i] }
-
-// Where the trigger is in `seen`, or the earliest that it could yet be.
-pub spec fn Memory.trigger_position(self) -> Int { @seen.size - @frames.size + @length.before }
 
 pub fn Memory.new(length: Length) -> Memory {
   claim result.length == length and result.seen.is_empty()
@@ -39,23 +31,11 @@ pub fn Memory.new(length: Length) -> Memory {
   Memory { length }
 }
 
-pub fn Memory.stage(self) -> Stage {
-  claim (result is :done) == (@frames.size == @length.before + 1 + @length.after)
+pub fn Memory.record(edit self, frame: Frame) {
+  claim @length == old @length and @seen == old @seen + [frame]
 
-  if @frames.size < @length.before { return :filling }
-  if @frames.size == @length.before { return :waiting }
-  if @frames.size <= @length.before + @length.after { :triggered } else { :done }
-}
-
-// `is_event` says whether this frame meets the trigger's condition.
-pub fn Memory.record(edit self, frame: Frame, is_event: Bool) {
-  require @stage() is not :done
-  claim @length == old @length
-  claim @seen == old @seen + [frame] and @events == old @events + [is_event]
-
-  rolls = @stage() is :waiting and not is_event
+  if @frames.size == @length.total() { @frames.pop_front() }
   @frames.push_back(frame)
-  if rolls { @frames.pop_front() }
+  @count += 1
   @seen = proof_only(@seen + [frame])
-  @events = proof_only(@events + [is_event])
 }

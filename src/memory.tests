@@ -1,16 +1,12 @@
 fn numbered(n: Int) -> Frame { [:volts(i32(n)), :volts(i32(-n))] }
 
-test "the memory ends with the frames around the first event that had enough before it" {
-  length = Length { before: each(0..4), after: each(0..4) }
-  events = [each(0..6), each(3..12)]
-  var memory = Memory.new(length), count = 0
-  while memory.stage() is not :done {
-    expect (memory.stage() is :filling) == (count < length.before)
-    memory.record(numbered(count), events.has(count))
-    count += 1
+test "the memory holds the latest frames, up to a capture's worth" {
+  (before, after) = (each(0..4), each(0..4))
+  var memory = Memory.new(Length { before, after }), given = List<Frame>()
+  for n in 0..20 {
+    memory.record(numbered(n))
+    given.push(numbered(n))
+    expect memory.count == given.size
+    expect memory.frames.map(frame => frame) == given.last_items(before + 1 + after)
   }
-
-  trigger = events.filter(at => at >= length.before).min() else panic("the second is late enough")
-  expected = List.filled_by(length.before + 1 + length.after, i => trigger - length.before + i)
-  expect memory.frames.map(frame => frame) == expected.map(n => numbered(n))
 }

@@ -2,12 +2,12 @@
 // server, so the guards are proved here. Each module that this imports needs the same line.
 must only panic explicitly
 
-import ./acquisition { Acquisition, Plan }
+import ./acquisition { Acquisition, Plan, Stage }
 import ./capture { Capture, Interval, Settings }
 import ./input { Input, Relay, Resistance }
-import ./memory { Stage }
 import ./pace { Pace }
 import ./sample { Channel, Frame, Range }
+import ./segments { Segments }
 import ./shape { Gap, Shape, Time }
 import ./signal { Glitches, Noise }
 import ./trigger { Trigger }
@@ -61,7 +61,7 @@ spec fn Order.has_come_to(self, progress: Progress, taken: [Frame]) -> Bool {
   0 <= @start <= taken.size and match progress {
     :running(stage) => stage is not :done and @plan.is_at(stage, taken[@start..], @settings)
     :captured(capture) => any end in @start..=taken.size {
-      @plan.yields(capture, taken[@start..end], @settings)
+      @plan.yields(Segments { asked: 1, whole: [capture] }, taken[@start..end], @settings)
     }
     :aborted(:overload) => any at in @start..taken.size {
       @plan.is_lost_at(taken[at], taken[@start..at], @settings)
@@ -96,7 +96,7 @@ pub type Scope {
   // Every frame that's been taken since an acquisition was armed has reached it.
   claim if @running is some(acquisition) {
     @orders.last() is some(order)
-      and acquisition.plan() == order.plan
+      and acquisition.plan == order.plan
       and acquisition.settings == order.settings
       and 0 <= order.start <= @taken.size
       and acquisition.memory.seen == @taken[order.start..]
@@ -116,7 +116,7 @@ pub type Scope {
   claim if @running is some(acquisition) { acquisition.stage() is not :done }
 
   // Its trigger's thresholds are in the range, so clipped samples can be compared with them.
-  claim if @running is some(acquisition) and acquisition.plan().trigger is some(trigger) {
+  claim if @running is some(acquisition) and acquisition.plan.trigger is some(trigger) {
     trigger.fits(@inputs[Int(trigger.channel)].range)
   }
 
@@ -176,7 +176,7 @@ pub fn Scope.arm(edit self, plan: Plan) -> Int fails Refusal {
     result == old @last_id + 1
       and @running is some(acquisition)
       and acquisition.id == result
-      and acquisition.plan() == plan
+      and acquisition.plan == plan
       and acquisition.memory.seen.is_empty()
   }
 
@@ -320,7 +320,7 @@ fn Scope.take_sample(edit self) {
   } else {
     acquisition.record(frame)
     if acquisition.stage() is not :done { return }
-    :captured(Frozen.of(acquisition.capture()))
+    :captured(acquisition.segments.whole[0])
   }
 
   keep(edit @ended, Ended { id: acquisition.id, progress })
