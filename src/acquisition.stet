@@ -11,7 +11,8 @@ import ./trigger { Detector, Trigger }
 pub data Plan { trigger: Trigger?, length: Length, segments: SegmentCount = 1 }
   where segments * length.total() <= max_samples
 
-pub type Stage = filling | waiting | triggered | done
+// It ends as `lost` if the trigger's input disconnected before the last trigger.
+pub type Stage = filling | waiting | triggered | done | lost
 
 spec fn watched(trigger: Trigger, frame: Frame) -> Sample {
   if trigger.channel is :one { frame[0] } else { frame[1] }
@@ -36,25 +37,22 @@ pub spec fn Plan.triggers(self, frames: [Frame], settings: Settings) -> [Int] {
   if is_ready and @ends_in_event(frames, settings) { earlier + [at] } else { earlier }
 }
 
+spec fn Plan.is_disconnected(self, frames: [Frame]) -> Bool {
+  @trigger is some(trigger) and any frame in frames { watched(trigger, frame) is :off }
+}
+
 // What each stage means.
 pub spec fn Plan.is_at(self, stage: Stage, frames: [Frame], settings: Settings) -> Bool {
   triggers = @triggers(frames, settings)
+  can_trigger = triggers.size < @segments and not @is_disconnected(frames)
   are_whole = every at in triggers { at + @length.after < frames.size }
   match stage {
-    :filling => frames.size < @length.before
-    :waiting => frames.size >= @length.before and triggers.size < @segments
-    :triggered => triggers.size == @segments and not are_whole
-    :done => triggers.size == @segments and are_whole
+    :filling => can_trigger and frames.size < @length.before
+    :waiting => can_trigger and frames.size >= @length.before
+    :triggered => not can_trigger and not are_whole
+    :done => are_whole and triggers.size == @segments
+    :lost => are_whole and triggers.size < @segments and @is_disconnected(frames)
   }
-}
-
-// Whether the next frame shows the trigger's input disconnected, before the last trigger.
-pub spec fn Plan.is_lost_at(self, next: Frame, frames: [Frame], settings: Settings) -> Bool {
-  opaque
-
-  @trigger is some(trigger)
-    and watched(trigger, next) is :off
-    and (@is_at(:filling, frames, settings) or @is_at(:waiting, frames, settings))
 }
 
 // Whether the capture is the frames around its own trigger.
@@ -88,22 +86,27 @@ pub type Acquisition {
   pub readonly segments: Segments,
   detector: Detector?,
   triggers: List<Int> = [],
+  has_lost_trigger: Bool = false,
 }
   claim @memory.length == @plan.length and @detector?.trigger == @plan.trigger
   claim if @detector is some(detector) { detector.settings == @settings }
 
   // Until the last trigger, the detector sees every sample of its channel.
-  claim if @detector is some(detector) and @triggers.size < @plan.segments {
-    detector.seen == @memory.seen.map(frame => watched(detector.trigger, frame))
-      and not detector.seen.has(:off)
-  }
+  claim if @detector is some(detector)
+      and @triggers.size < @plan.segments
+      and not @has_lost_trigger {
+        detector.seen == @memory.seen.map(frame => watched(detector.trigger, frame))
+          and not detector.seen.has(:off)
+      }
   claim @triggers == @plan.triggers(@memory.seen, @settings)
+  claim @has_lost_trigger
+    == (@triggers.size < @plan.segments and @plan.is_disconnected(@memory.seen))
   claim @plan.yields(@segments, @memory.seen, @settings)
   claim every capture in @segments.whole { capture.id == @id }
 
 pub fn Acquisition.new(id: Int, plan: Plan, settings: Settings) -> Acquisition {
   claim result.id == id and result.plan == plan and result.settings == settings
-  claim result.memory.seen.is_empty() and result.stage() is not :done
+  claim result.memory.seen.is_empty() and result.stage() is :filling | :waiting
 
   detector = plan.trigger.map(trigger => Detector.new(trigger, settings))
   segments = Segments { asked: plan.segments }
@@ -117,28 +120,25 @@ pub fn Acquisition.stage(self) -> Stage {
     return if @memory.count < @plan.length.before { :filling } else { :waiting }
   }
 
-  if @segments.whole.size < @triggers.size { :triggered } else { :done }
+  if @segments.whole.size < @triggers.size { return :triggered }
+  if @has_lost_trigger { :lost } else { :done }
 }
 
-fn Acquisition.can_trigger(self) -> Bool { @triggers.size < @plan.segments }
-
-// Whether it has a segment yet to trigger, which now never can.
-pub fn Acquisition.has_lost_trigger(self, frame: Frame) -> Bool {
-  claim result == @plan.is_lost_at(frame, @memory.seen, @settings)
-
-  @detector is some(detector) and frame[Int(detector.trigger.channel)] is :off and @can_trigger()
+fn Acquisition.can_trigger(self) -> Bool {
+  @triggers.size < @plan.segments and not @has_lost_trigger
 }
 
 // The detector also watches while the memory fills, so a pulse may begin before the scope is ready.
 pub fn Acquisition.record(edit self, frame: Frame) {
-  proved require not @has_lost_trigger(frame)
   claim @memory.seen == old @memory.seen + [frame]
   claim @id == old @id and @plan == old @plan and @settings == old @settings
 
   at = @memory.count
   if @can_trigger() {
     is_event = if edit @detector is some(detector) {
-      detector.watch(frame[Int(detector.trigger.channel)])
+      sample = frame[Int(detector.trigger.channel)]
+      @has_lost_trigger = sample is :off
+      not @has_lost_trigger and detector.watch(sample)
     } else {
       true
     }

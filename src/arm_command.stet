@@ -3,6 +3,7 @@ import ./acquisition { Plan }
 import ./arguments { Named, missing, refuse }
 import ./memory { Length, max_samples }
 import ./sample { Channel }
+import ./segments { SegmentCount, max_segments }
 import ./trigger { Event, Hysteresis, Polarity, Trigger, WidthLimits }
 
 pub fn parse(words: [Str]) -> Plan {
@@ -10,7 +11,8 @@ pub fn parse(words: [Str]) -> Plan {
     ["now", ..] => Plan { trigger: none, length: arguments.read_named(words[1..], read_length) }
     [kind, channel, direction, ..] => arguments.read_named(words[3..], named => {
       trigger = read_trigger(edit named, kind, arguments.channel(channel), direction)
-      Plan { trigger, length: read_length(edit named) }
+      length = read_length(edit named)
+      Plan { trigger, length, segments: read_segments(edit named, length) }
     })
     else => refuse("usage: ARM NOW ..., or ARM trigger channel direction ...")
   }
@@ -59,4 +61,14 @@ fn read_length(edit named: Named) -> Length {
   }
 
   Length { before, after }
+}
+
+fn read_segments(edit named: Named, length: Length) -> SegmentCount {
+  count = SegmentCount.of(named.integer("segments") else 1)
+    else refuse("segments must be from 1 to {max_segments}")
+  if count * length.total() > max_samples {
+    refuse("the memory holds {max_samples} samples, which the segments share")
+  }
+
+  count
 }

@@ -15,8 +15,8 @@ pub type Command =
   | arm(Plan)
   | status(id: Int)
   | abort(id: Int)
-  | fetch(id: Int, window: Window)
-  | measure(id: Int, window: Window, kind: Kind)
+  | fetch(id: Int, segment: Int?, window: Window)
+  | measure(id: Int, segment: Int?, window: Window, kind: Kind)
 
 // Returns none if the line doesn't begin with a command's name.
 pub fn parse(line: [u8]) -> Command? {
@@ -48,12 +48,17 @@ pub fn parse(line: [u8]) -> Command? {
     "status" => :status(parse_id(rest, "usage: STATUS id"))
     "abort" => :abort(parse_id(rest, "usage: ABORT id"))
     "fetch" => {
-      [id, channel, ..] = rest else refuse("usage: FETCH id channel [from=] [to=]")
-      :fetch(arguments.id(id), parse_window(channel, rest[2..]))
+      [id_text, channel, ..] = rest else refuse("usage: FETCH id channel [from=] [to=]")
+      id = arguments.id(id_text)
+      (segment, window) = parse_selection(channel, rest[2..])
+      :fetch(id, segment, window)
     }
     "measure" => {
-      [id, channel, kind, ..] = rest else refuse("usage: MEASURE id channel kind [from=] [to=]")
-      :measure(arguments.id(id), parse_window(channel, rest[3..]), parse_kind(kind))
+      [id_text, channel, kind, ..] =
+        rest else refuse("usage: MEASURE id channel kind [from=] [to=]")
+      id = arguments.id(id_text)
+      (segment, window) = parse_selection(channel, rest[3..])
+      :measure(id, segment, window, parse_kind(kind))
     }
     else => none
   }
@@ -87,9 +92,13 @@ fn parse_id(words: [Str], usage: Str) -> Int {
   arguments.id(text)
 }
 
-fn parse_window(channel: Str, words: [Str]) -> Window {
-  (from, to) = arguments.read_named(words, named => (named.integer("from"), named.integer("to")))
-  Window { channel: arguments.channel(channel), from, to }
+// Returns the segment's number, if one is given, and the window in it.
+fn parse_selection(channel: Str, words: [Str]) -> (Int?, Window) {
+  (segment, from, to) = arguments.read_named(
+    words,
+    named => (named.integer("segment"), named.integer("from"), named.integer("to")),
+  )
+  (segment, Window { channel: arguments.channel(channel), from, to })
 }
 
 fn parse_kind(name: Str) -> Kind {

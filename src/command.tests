@@ -87,3 +87,18 @@ test "a trigger that makes no sense is refused" {
   expect complaint("ARM EDGE 1 RISING level=1 hysteresis=-1") == "hysteresis can't be negative"
   expect complaint("ARM EDGE 1 RISING level=1 full=2 before=0 after=0") == "full doesn't apply here"
 }
+
+test "the segments have to fit in the memory together" {
+  arm =
+    "ARM {each("EDGE 1 RISING", "WIDTH 1 POSITIVE longer=1us", "RUNT 1 POSITIVE full=2")} level=1"
+  expect complaint("{arm} before=49 after=50 segments=1000") == "nothing"
+  expect complaint("{arm} before=49 after=51 segments=1000").starts_with("the memory holds 100000")
+  expect complaint("{arm} before=0 after=9090 segments=11").starts_with("the memory holds 100000")
+  for count in [-1, 0, 1001, Int.max_value()] {
+    expect complaint("{arm} before=0 after=0 segments={count}") == "segments must be from 1 to 1000"
+  }
+}
+
+expect complaint("ARM NOW before=0 after=9 segments=2") == "segments doesn't apply here"
+expect complaint("ARM NOW before=0 after=9 segments=1") == "segments doesn't apply here"
+expect complaint("FETCH 1 1 segment=1.5") == "segment must be a whole number"

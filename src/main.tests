@@ -672,6 +672,116 @@ test "noise has no times and no frequency" with scenarios {
   })
 }
 
+// Sends each voltage to channel 1, with a pause before and after.
+fn step_to(voltages: [Int]) {
+  for volts in voltages {
+    wait(50ms)
+    set_up(["SIGNAL 1 DC {volts}"])
+    wait(50ms)
+  }
+}
+
+// Three segments of a noisy clock, which are each five cycles long.
+fn acquire_overlapping() -> Int {
+  set_up(["INTERVAL 10ns", "SIGNAL 1 PULSE high=3.3V period=1us rise=80ns"])
+  set_up(["NOISE 1 20mV", "NOISE 2 1V"])
+  acquire("ARM EDGE 1 RISING level=1.5V hysteresis=0.1V before=250 after=250 segments=3")
+}
+
+test "segments that overlap are each whole, and share their samples" with scenarios {
+  with_server(() => {
+    id = acquire_overlapping()
+    for segment in 1..=3 {
+      expect ask("FETCH {id} 1 segment={segment}").starts_with("OK from=-250 count=501 ")
+      expect is_about(ask("MEASURE {id} 1 RISE segment={segment}"), 80e-9, 0.05)
+      expect is_about(ask("MEASURE {id} 1 FREQUENCY segment={segment}"), 1e6, 0.05)
+    }
+
+    for channel in [1, 2] {
+      common = fetch("{id} {channel} segment=2 from=-250 to=150")
+      expect common.count(",") == 400
+      expect fetch("{id} {channel} segment=1 from=-150 to=250") == common
+    }
+
+    expect fetch("{id} 1 segment=1 to=251").starts_with("ERR argument from and to")
+  })
+}
+
+test "whole segments can be read while the rest are to come, and after an abort" with scenarios {
+  with_server(() => {
+    set_up(["INTERVAL 10ns"])
+    id = begin("ARM EDGE 1 RISING level=0.5V before=5 after=5 segments=3")
+    step_to([1, 0, 2])
+    expect ask("STATUS {id}") == "OK waiting"
+    expect ask("RANGE 1 2V").starts_with("ERR busy")
+
+    for third in [
+      "ERR unfinished the acquisition is still running",
+      "ERR aborted the acquisition left no capture after segment 2",
+    ] {
+      expect ask("MEASURE {id} 1 MAX segment=1") == "OK 1"
+      expect ask("MEASURE {id} 1 MAX segment=2") == "OK 2"
+      expect ask("MEASURE {id} 1 MAX segment=3") == third
+      for segment in ["segment=0", "segment=4", "segment={Int.min_value()}", ""] {
+        expect ask("MEASURE {id} 1 MAX {segment}") == "ERR argument give a segment from 1 to 3"
+      }
+
+      expect ask("ABORT {id}") == "OK aborted requested"
+    }
+  })
+}
+
+test "an abort drops the segments that are still filling" with scenarios {
+  with_server(() => {
+    set_up(["INTERVAL 1ms"])
+    id = begin("ARM EDGE 1 RISING level=0.5V before=0 after=40000 segments=2")
+    step_to([1])
+    expect ask("STATUS {id}") == "OK waiting"
+    step_to([0, 1])
+    expect ask("STATUS {id}") == "OK triggered"
+    expect ask("ABORT {id}") == "OK aborted requested"
+    expect fetch("{id} 1 segment=1") == "ERR aborted the acquisition left no capture"
+  })
+}
+
+test "a segment that has triggered runs to its end after an overload" with scenarios {
+  (asked, ending, second) =
+    each((3, "aborted overload", "ERR aborted"), (1, "done", "ERR argument"))
+  with_server(() => {
+    set_up(["INTERVAL 1ms", "INPUT 1 50"])
+    id = begin("ARM EDGE 1 RISING level=0.5V before=2 after=2000 segments={asked}")
+    step_to([1, 6])
+    expect ask("STATUS {id}") == "OK triggered"
+    expect ask("INPUT 1 50").starts_with("ERR busy")
+    wait(2s)
+    expect ask("STATUS {id}").starts_with("OK {ending}")
+
+    samples = fetch("{id} 1 segment=1")
+    ones = samples.count("1")
+    expect ones > 0 and samples == "0,0{",1".repeat(ones)}{",off".repeat(2001 - ones)}"
+    expect ask("MEASURE {id} 1 MAX segment=1") == "INVALID disconnected"
+    expect fetch("{id} 1 segment=2").starts_with(second)
+  })
+}
+
+test "an acquisition counts once among the 16, however many segments it has" with scenarios {
+  with_server(() => {
+    id = acquire_overlapping()
+    segments = [1, 2, 3].map(number => fetch("{id} 1 segment={number}"))
+    for _ in 0..15 {
+      single = acquire("ARM NOW before=0 after=9")
+      expect fetch("{single} 1").count(",") == 9
+      expect ask("FETCH {single} 1 segment=1") == ask("FETCH {single} 1")
+    }
+
+    expect [1, 2, 3].map(number => fetch("{id} 1 segment={number}")) == segments
+    _ = acquire("ARM NOW before=0 after=9")
+    for number in 1..=3 {
+      expect fetch("{id} 1 segment={number}").starts_with("ERR expired")
+    }
+  })
+}
+
 test "of clients that arm at once, just one succeeds" with scenarios {
   with_server(() => {
     expect ask("INTERVAL 1ms") == "OK"

@@ -19,10 +19,8 @@ pub fn progress(current: Progress) -> Text {
   match current {
     :running(stage) => "OK {stage.name}"
     :aborted(reason) => "OK aborted {reason.name}"
-    :captured(capture) => {
-      length = capture.length
-      "OK done before={length.before} after={length.after} {settings_text(capture.settings)}"
-    }
+    :done(length, used) =>
+      "OK done before={length.before} after={length.after} {settings_text(used)}"
   }
 }
 
@@ -71,8 +69,10 @@ pub fn refusal(reason: Refusal) -> Text {
     :disconnected => "ERR conflict the trigger's input was overloaded, and is disconnected"
     :unknown => "ERR unknown no acquisition has that id"
     :expired => "ERR expired only the last {max_kept} acquisitions are kept"
+    :no_such_segment(asked) => "ERR argument give a segment from 1 to {asked}"
     :unfinished => "ERR unfinished the acquisition is still running"
-    :aborted => "ERR aborted the acquisition left no capture"
+    :aborted(0) => "ERR aborted the acquisition left no capture"
+    :aborted(whole) => "ERR aborted the acquisition left no capture after segment {whole}"
   }
 }
 

@@ -5,9 +5,10 @@ must only panic explicitly
 import ./acquisition { Acquisition, Plan, Stage }
 import ./capture { Capture, Interval, Settings }
 import ./input { Input, Relay, Resistance }
+import ./memory { Length }
 import ./pace { Pace }
 import ./sample { Channel, Frame, Range }
-import ./segments { Segments }
+import ./segments { SegmentCount, Segments }
 import ./shape { Gap, Shape, Time }
 import ./signal { Glitches, Noise }
 import ./trigger { Trigger }
@@ -45,27 +46,36 @@ pub type Refusal =
   | disconnected
   | unknown
   | expired
+  | no_such_segment(asked: SegmentCount)
   | unfinished
-  | aborted
+  | aborted(whole: Size)
 
 pub type AbortReason = requested | overload
-pub type Progress = running(Stage) | captured(Frozen<Capture>) | aborted(AbortReason)
+pub type Progress = running(Stage) | done(Length, Settings) | aborted(AbortReason)
 
-data Ended { id: Int, progress: Progress }
+data Ended { id: Int, progress: Progress, segments: Segments }
 
 // What a caller armed. `start` is how many frames the scope had taken by then.
 spec data Order { plan: Plan, settings: Settings, start: Int }
 
 // Whether an order has come to this, given all the frames that the scope has taken.
-spec fn Order.has_come_to(self, progress: Progress, taken: [Frame]) -> Bool {
+spec fn Order.has_come_to(self, progress: Progress, segments: Segments, taken: [Frame]) -> Bool {
   0 <= @start <= taken.size and match progress {
-    :running(stage) => stage is not :done and @plan.is_at(stage, taken[@start..], @settings)
-    :captured(capture) => any end in @start..=taken.size {
-      @plan.yields(Segments { asked: 1, whole: [capture] }, taken[@start..end], @settings)
-    }
-    :aborted(:overload) => any at in @start..taken.size {
-      @plan.is_lost_at(taken[at], taken[@start..at], @settings)
-    }
+    :running(_) => @gives(progress, segments, taken[@start..])
+    else => any end in @start..=taken.size { @gives(progress, segments, taken[@start..end]) }
+  }
+}
+
+// The same, given just the frames that were taken while it ran.
+spec fn Order.gives(self, progress: Progress, segments: Segments, frames: [Frame]) -> Bool {
+  opaque
+
+  @plan.yields(segments, frames, @settings) and match progress {
+    :running(stage) =>
+      stage is :filling | :waiting | :triggered and @plan.is_at(stage, frames, @settings)
+    :done(length, settings) =>
+      @plan.is_at(:done, frames, @settings) and length == @plan.length and settings == @settings
+    :aborted(:overload) => @plan.is_at(:lost, frames, @settings)
     :aborted(:requested) => true
   }
 }
@@ -104,7 +114,7 @@ pub type Scope {
   claim every each in @ended {
     @first_id <= each.id <= @last_id
       and each.progress is not :running(_)
-      and @orders[each.id - @first_id].has_come_to(each.progress, @taken)
+      and @orders[each.id - @first_id].has_come_to(each.progress, each.segments, @taken)
   }
 
   // An acquisition has the same settings for as long as it runs.
@@ -113,7 +123,7 @@ pub type Scope {
       and acquisition.settings.ranges[0] == @inputs[0].range
       and acquisition.settings.ranges[1] == @inputs[1].range
   }
-  claim if @running is some(acquisition) { acquisition.stage() is not :done }
+  claim if @running is some(acquisition) { acquisition.stage() is :filling | :waiting | :triggered }
 
   // Its trigger's thresholds are in the range, so clipped samples can be compared with them.
   claim if @running is some(acquisition) and acquisition.plan.trigger is some(trigger) {
@@ -131,7 +141,7 @@ pub type Scope {
   claim every each in @ended { each.id <= @last_id }
   claim every method { @first_id == old @first_id and @last_id >= old @last_id }
   claim every each in @ended {
-    if each.progress is :captured(capture) { capture.id == each.id }
+    every capture in each.segments.whole { capture.id == each.id }
   }
 
 spec fn Scope.last_ended_id(self) -> Int {
@@ -218,7 +228,7 @@ fn Scope.trigger_refusal(self, trigger: Trigger) -> Refusal? {
   none
 }
 
-// Stops this acquisition, unless it has already ended.
+// Stops this acquisition, unless it has already ended. Its whole segments are kept.
 pub fn Scope.abort(edit self, id: Int) {
   claim if (old @running)?.id == id {
     @progress(id) is :aborted(:requested)
@@ -226,8 +236,9 @@ pub fn Scope.abort(edit self, id: Int) {
     identical(self, old self)
   }
 
-  if @running?.id != id { return }
-  keep(edit @ended, Ended { id, progress: :aborted(:requested) })
+  acquisition = @running else return
+  if acquisition.id != id { return }
+  keep(edit @ended, Ended { id, progress: :aborted(:requested), segments: acquisition.segments })
   @running = none
 }
 
@@ -235,33 +246,50 @@ pub fn Scope.progress(self, id: Int) -> Progress fails Refusal {
   claim (fails Refusal.unknown) == not (@first_id <= id <= @last_id)
   claim (fails Refusal.expired) == (@first_id <= id <= @last_ended_id() - 16)
   claim succeeds == (max(@last_ended_id() - 15, @first_id) <= id <= @last_id)
-  claim if succeeds and result is :captured(capture) { capture.id == id }
   claim if succeeds {
-    @first_id <= id <= @last_id and @orders[id - @first_id].has_come_to(result, @taken)
+    @first_id <= id <= @last_id
+      and @segments(id) returns segments
+      and @orders[id - @first_id].has_come_to(result, segments, @taken)
   }
 
   if @running is some(acquisition) and acquisition.id == id { return :running(acquisition.stage()) }
+  @find_ended(id).progress
+}
 
+fn Scope.segments(self, id: Int) -> read Segments fails Refusal {
+  if @running is some(acquisition) and acquisition.id == id { return acquisition.segments }
+  @find_ended(id).segments
+}
+
+fn Scope.find_ended(self, id: Int) -> read Ended fails Refusal {
   spec oldest = @last_ended_id() - @ended.size + 1
   prove if oldest <= id <= @last_ended_id() { @ended[id - oldest].id == id }
-  if @ended.first_where(each => each.id == id) is some(ended) { return ended.progress }
+  if @ended.first_where(each => each.id == id) is some(ended) { return ended }
   fail if @first_id <= id <= @last_id { Refusal.expired } else { Refusal.unknown }
 }
 
-pub fn Scope.capture(self, id: Int) -> Frozen<Capture> fails Refusal {
+// `segment` counts from 1, and may be left out if only one was asked for.
+pub fn Scope.capture(self, id: Int, segment: Int?) -> Frozen<Capture> fails Refusal {
+  spec wanted = segment else 1
   claim if succeeds { result.id == id }
-  claim if succeeds {
-    @first_id <= id <= @last_id and @orders[id - @first_id].has_come_to(:captured(result), @taken)
+  claim if @segments(id) returns segments {
+    if wanted < 1 or wanted > segments.asked or (segment is none and segments.asked > 1) {
+      fails Refusal.no_such_segment(_)
+    } else if wanted <= segments.whole.size {
+      succeeds and result == segments.whole[wanted - 1]
+    } else if @running?.id == id {
+      fails Refusal.unfinished
+    } else {
+      (fails Refusal.aborted(_)) and @progress(id) returns :aborted(_)
+    }
+  } else {
+    fails
   }
 
-  claim if @running?.id == id { fails Refusal.unfinished }
-  claim succeeds == (@progress(id) returns :captured(_))
-
-  match @progress(id) {
-    :captured(capture) => capture
-    :running(_) => fail Refusal.unfinished
-    :aborted(_) => fail Refusal.aborted
-  }
+  segments = @segments(id)
+  index = segments.index_of(segment) else fail Refusal.no_such_segment(segments.asked)
+  if segments.whole.get(index) is some(capture) { return capture }
+  fail if @running?.id == id { Refusal.unfinished } else { Refusal.aborted(segments.whole.size) }
 }
 
 // Takes the samples that have come due.
@@ -315,15 +343,14 @@ fn Scope.take_sample(edit self) {
   @taken = proof_only(@taken + [frame])
 
   edit acquisition = @running else return
-  progress: Progress = if acquisition.has_lost_trigger(frame) {
-    :aborted(:overload)
-  } else {
-    acquisition.record(frame)
-    if acquisition.stage() is not :done { return }
-    :captured(acquisition.segments.whole[0])
+  acquisition.record(frame)
+  progress: Progress = match acquisition.stage() {
+    :filling | :waiting | :triggered => return
+    :done => :done(acquisition.plan.length, acquisition.settings)
+    :lost => :aborted(:overload)
   }
 
-  keep(edit @ended, Ended { id: acquisition.id, progress })
+  keep(edit @ended, Ended { id: acquisition.id, progress, segments: acquisition.segments })
   @running = none
 }
 

@@ -1,6 +1,5 @@
 import random
 import ./capture { Window }
-import ./memory { Length }
 import ./sample { Sample }
 import ./trigger { Event, Polarity, WidthLimits }
 
@@ -18,7 +17,14 @@ data Tick { levels: [Few; 2], hold: Hold }
 
 type Watch = edge | width(longer: Few, leeway: Few) | runt(further: Bool)
 
-data Wanted { channel: Channel, is_up: Bool, is_far: Bool, has_hysteresis: Bool, watch: Watch }
+data Wanted {
+  channel: Channel,
+  is_up: Bool,
+  is_far: Bool,
+  has_hysteresis: Bool,
+  watch: Watch,
+  more_segments: Few,
+}
 
 type Step =
   | arm(before: Few, after: Few, wanted: Wanted?)
@@ -107,31 +113,37 @@ data Modeled {
   ranges: [Range; 2],
   voltages: List<[Int; 2]> = [],
   frames: List<Frame> = [],
-  trigger_at: Int? = none,
+  triggers: List<Int> = [],
+  is_cut_off: Bool = false,
   aborted: AbortReason? = none,
 }
 
-fn Modeled.is_done(self) -> Bool { @trigger_at is some(at) and @frames.size == at + 1 + @after }
+fn Modeled.asked(self) -> Int { 1 + (@wanted?.more_segments else 0) }
+
+fn Modeled.whole(self) -> List<Int> { @triggers.filter(at => at + @after < @frames.size) }
+
+fn Modeled.is_done(self) -> Bool { @whole().size == @asked() }
 
 fn Modeled.is_running(self) -> Bool { @aborted is none and not @is_done() }
 
 fn Modeled.add(edit self, voltages: [Int; 2], frame: Frame) {
   @voltages.push(voltages)
   @frames.push(frame)
-  if @trigger_at is not none { return }
+  if @triggers.size == @asked() { return }
 
   var is_event = true
   if @wanted is some(wanted) {
     channel = Int(wanted.channel)
-    if frame[channel] is :off { @aborted = :overload }
+    if frame[channel] is :off { @is_cut_off = true }
     is_event = wanted.fires(@voltages.map(each => each[channel]))
   }
 
-  if is_event and @aborted is none and @frames.size > @before { @trigger_at = @frames.size - 1 }
+  if is_event and not @is_cut_off and @frames.size > @before { @triggers.push(@frames.size - 1) }
+  if @is_cut_off and @whole() == @triggers { @aborted = :overload }
 }
 
 fn Modeled.stage(self) -> Stage {
-  if @trigger_at is not none { return :triggered }
+  if @triggers.size == @asked() or @is_cut_off { return :triggered }
   if @frames.size < @before { :filling } else { :waiting }
 }
 
@@ -172,7 +184,12 @@ fn Rig.set(edit self, change: Change) -> Bool {
 }
 
 fn Rig.arm(edit self, before: Few, after: Few, wanted: Wanted?) {
-  plan = Plan { trigger: wanted.map(each => each.trigger()), length: Length { before, after } }
+  plan = Plan {
+    trigger: wanted.map(each => each.trigger()),
+    length: Length { before, after },
+    segments: 1 + (wanted?.more_segments else 0),
+  }
+
   var refusal: Refusal? = none
   if wanted is some(each) { refusal = @inputs[Int(each.channel)].refusal(each) }
   if @is_busy() { refusal = :busy(@last_id()) }
@@ -212,14 +229,43 @@ fn Rig.take_step(edit self, step: Step) {
   }
 }
 
-fn Rig.compare_capture(self, id: Int, modeled: Modeled) {
-  frames = modeled.frames.last_items(modeled.before + 1 + modeled.after)
+fn Rig.compare_capture(self, id: Int, segment: Int?, modeled: Modeled) {
+  at = modeled.triggers[(segment else 1) - 1]
+  frames = modeled.frames[at - modeled.before..at + 1 + modeled.after]
   for channel in Channel.all {
-    trace = @scope.capture(id).trace(Window { channel })
+    trace = @scope.capture(id, segment).trace(Window { channel })
     expect trace.samples == frames.map(frame => frame[Int(channel)])
     expect trace.first == -modeled.before
     expect trace.interval == millisecond and trace.range == modeled.ranges[Int(channel)]
   }
+}
+
+fn Rig.compare_segment(self, id: Int, segment: Int?, modeled: Modeled) {
+  number = segment else 1
+  if number < 1 or number > modeled.asked() or (segment is none and modeled.asked() > 1) {
+    expect @scope.capture(id, segment) fails :no_such_segment(_)
+  } else if number <= modeled.whole().size {
+    @compare_capture(id, segment, modeled)
+  } else if modeled.is_running() {
+    expect @scope.capture(id, segment) fails :unfinished
+  } else {
+    expect @scope.capture(id, segment) fails :aborted(_)
+  }
+}
+
+fn Rig.compare_acquisition(self, id: Int, modeled: Modeled) {
+  if modeled.is_done() {
+    expect @scope.progress(id) is :done(length, settings)
+      and (length.before, length.after) == (modeled.before, modeled.after)
+      and settings == Settings { interval: millisecond, ranges: modeled.ranges }
+  } else if modeled.aborted is some(reason) {
+    expect @scope.progress(id) == :aborted(reason)
+  } else {
+    expect @scope.progress(id) == :running(modeled.stage())
+  }
+
+  @compare_segment(id, none, modeled)
+  for number in 0..=modeled.asked() + 1 { @compare_segment(id, number, modeled) }
 }
 
 fn Rig.compare(self) {
@@ -227,19 +273,13 @@ fn Rig.compare(self) {
     expect (@scope.relay(channel) is :disconnected) == @inputs[Int(channel)].is_off
   }
 
-  for id in [first_id - 1, @last_id() + 1] { expect @scope.capture(id) fails :unknown }
+  for id in [first_id - 1, @last_id() + 1] { expect @scope.capture(id, none) fails :unknown }
   for index, modeled in @model {
     id = first_id + index
     if @model.count(each => not each.is_running()) - index > 16 {
-      expect @scope.capture(id) fails :expired
-    } else if modeled.is_done() {
-      @compare_capture(id, modeled)
-    } else if modeled.aborted is some(reason) {
-      expect @scope.capture(id) fails :aborted
-      expect @scope.progress(id) is :aborted(given) and given == reason
+      expect @scope.capture(id, none) fails :expired
     } else {
-      expect @scope.capture(id) fails :unfinished
-      expect @scope.progress(id) is :running(stage) and stage == modeled.stage()
+      @compare_acquisition(id, modeled)
     }
   }
 }
@@ -297,7 +337,7 @@ fn fires_on_pulse(trigger: Trigger, range: Range, rest: Int, peak: Int) -> Bool 
     rig.scope.catch_up(rig.now)
   }
 
-  rig.scope.progress(id) is :captured(_)
+  rig.scope.progress(id) is :done(_, _)
 }
 
 test "on any range, a runt is a pulse that's short of full and doesn't read the same" (

@@ -9,3 +9,13 @@ pub type SegmentCount = Int where 1 <= it <= max_segments
 
 // How many segments were asked for, and those that are whole, in the order of their triggers.
 pub data Segments { asked: SegmentCount, whole: List<Frozen<Capture>> = [] }
+
+// Where a caller's segment is in `whole`, or would be. One of several has to be named, so that it
+// can't be taken for them all.
+pub fn Segments.index_of(self, number: Int?) -> Size? {
+  match number {
+    none if @asked == 1 => 0
+    some(given) if 1 <= given <= @asked => given - 1
+    else => none
+  }
+}

@@ -33,8 +33,8 @@ pub fn handle_connection(edit connection: listener.Connection) {
 
     // This closes the connection, since the client may be speaking some other protocol.
     request = parsed else return connection.send("ERR command there's no such command\n")
-    if request is :fetch(_, _) { connection.reserve_memory(trace_memory) }
-    if request is :measure(_, _, _) { connection.reserve_memory(2 * trace_memory) }
+    if request is :fetch(_, _, _) { connection.reserve_memory(trace_memory) }
+    if request is :measure(_, _, _, _) { connection.reserve_memory(2 * trace_memory) }
     connection.send(answer(request) + "\n")
   }
 }
@@ -71,8 +71,9 @@ fn run(request: Command) -> Text {
       Bench.abort(id)
       reply.progress(Bench.progress(id))
     }
-    :fetch(id, window) => reply.samples(Bench.capture(id).trace(window))
-    :measure(id, window, kind) => reply.measurement(measure(kind, Bench.capture(id).trace(window)))
+    :fetch(id, segment, window) => reply.samples(Bench.capture(id, segment).trace(window))
+    :measure(id, segment, window, kind) =>
+      reply.measurement(measure(kind, Bench.capture(id, segment).trace(window)))
   }
 }
 
