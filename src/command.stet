@@ -14,6 +14,7 @@ pub type Command =
   | change(Change)
   | arm(Plan)
   | status(id: Int)
+  | segments(id: Int)
   | abort(id: Int)
   | fetch(id: Int, segment: Int?, window: Window)
   | measure(id: Int, segment: Int?, window: Window, kind: Kind)
@@ -46,6 +47,7 @@ pub fn parse(line: [u8]) -> Command? {
     }
     "arm" => :arm(arm_command.parse(rest))
     "status" => :status(parse_id(rest, "usage: STATUS id"))
+    "segments" => :segments(parse_id(rest, "usage: SEGMENTS id"))
     "abort" => :abort(parse_id(rest, "usage: ABORT id"))
     "fetch" => {
       [id_text, channel, ..] = rest else refuse("usage: FETCH id channel [from=] [to=]")

@@ -4,6 +4,7 @@ import ./input { Relay }
 import ./measure { Invalid, Value }
 import ./sample { Channel, Sample }
 import ./scope { Progress, Refusal, max_kept }
+import ./segments { Timeline }
 import ./timing { Untimeable }
 import ./units { seconds_text, six_digits, volts_text }
 
@@ -22,6 +23,11 @@ pub fn progress(current: Progress) -> Text {
     :done(length, used) =>
       "OK done before={length.before} after={length.after} {settings_text(used)}"
   }
+}
+
+pub fn timeline(current: Timeline) -> Text {
+  times = current.times.map(time => seconds_text(time)).join(",")
+  "OK count={current.times.size} of={current.asked} times={times}"
 }
 
 pub fn samples(trace: Trace) -> Text {

@@ -8,12 +8,22 @@ import ./input { Input, Relay, Resistance }
 import ./memory { Length }
 import ./pace { Pace }
 import ./sample { Channel, Frame, Range }
-import ./segments { SegmentCount, Segments }
+import ./segments { SegmentCount, Segments, Timeline }
 import ./shape { Gap, Shape, Time }
 import ./signal { Glitches, Noise }
 import ./trigger { Trigger }
 
-pub shared port Bench = Scope { catch_up, settings, relay, apply, arm, abort, progress, capture }
+pub shared port Bench = Scope {
+  catch_up,
+  settings,
+  relay,
+  apply,
+  arm,
+  abort,
+  progress,
+  timeline,
+  capture,
+}
 
 // How many ended acquisitions can still be asked about.
 pub const max_kept = 16
@@ -266,6 +276,20 @@ fn Scope.find_ended(self, id: Int) -> read Ended fails Refusal {
   prove if oldest <= id <= @last_ended_id() { @ended[id - oldest].id == id }
   if @ended.first_where(each => each.id == id) is some(ended) { return ended }
   fail if @first_id <= id <= @last_id { Refusal.expired } else { Refusal.unknown }
+}
+
+pub fn Scope.timeline(self, id: Int) -> Timeline fails Refusal {
+  claim succeeds == (@segments(id) returns _)
+  claim if succeeds and @segments(id) returns segments {
+    result.asked == segments.asked
+      and result.times.size == segments.whole.size
+      and every i, capture in segments.whole {
+        result.times[i]
+          == (capture.trigger_at - segments.whole[0].trigger_at) * capture.settings.interval
+      }
+  }
+
+  @segments(id).timeline()
 }
 
 // `segment` counts from 1, and may be left out if only one was asked for.

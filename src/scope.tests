@@ -264,6 +264,8 @@ fn Rig.compare_acquisition(self, id: Int, modeled: Modeled) {
     expect @scope.progress(id) == :running(modeled.stage())
   }
 
+  times = modeled.whole().map(at => (at - modeled.triggers[0]) * millisecond)
+  expect @scope.timeline(id) == Timeline { asked: modeled.asked(), times }
   @compare_segment(id, none, modeled)
   for number in 0..=modeled.asked() + 1 { @compare_segment(id, number, modeled) }
 }

@@ -19,3 +19,18 @@ pub fn Segments.index_of(self, number: Int?) -> Size? {
     else => none
   }
 }
+
+// When each whole segment triggered, in nanoseconds of the signals' time after the first one did.
+pub data Timeline { asked: SegmentCount, times: List<Int> }
+
+pub fn Segments.timeline(self) -> Timeline {
+  var times = List<Int>()
+  for capture in @whole {
+    samples = capture.trigger_at - @whole[0].trigger_at
+    time =
+      samples.checked_mul(capture.settings.interval) else panic("the server has run for 292 years")
+    times.push(time)
+  }
+
+  Timeline { asked: @asked, times }
+}

@@ -67,6 +67,7 @@ fn run(request: Command) -> Text {
     }
     :arm(plan) => "OK {Bench.arm(plan)}"
     :status(id) => reply.progress(Bench.progress(id))
+    :segments(id) => reply.timeline(Bench.timeline(id))
     :abort(id) => {
       Bench.abort(id)
       reply.progress(Bench.progress(id))
