@@ -6,10 +6,15 @@ import ./memory { Length, Memory, max_samples }
 import ./sample { Frame, Sample }
 import ./segments { SegmentCount, Segments }
 import ./trigger { Detector, Trigger }
+import ./units { Nanoseconds }
 
 // With no trigger, the scope triggers as soon as it has enough samples.
-pub data Plan { trigger: Trigger?, length: Length, segments: SegmentCount = 1 }
-  where segments * length.total() <= max_samples
+pub data Plan {
+  trigger: Trigger?,
+  length: Length,
+  segments: SegmentCount = 1,
+  holdoff: Nanoseconds = 0,
+} where segments * length.total() <= max_samples
 
 // It ends as `lost` if the trigger's input disconnected before the last trigger.
 pub type Stage = filling | waiting | triggered | done | lost
@@ -33,7 +38,8 @@ pub spec fn Plan.triggers(self, frames: [Frame], settings: Settings) -> [Int] {
   if frames.is_empty() { return [] }
   at = frames.size - 1
   earlier = @triggers(frames[..at], settings)
-  is_ready = at >= @length.before and earlier.size < @segments
+  is_held_off = earlier.last() is some(latest) and (at - latest) * settings.interval < @holdoff
+  is_ready = at >= @length.before and earlier.size < @segments and not is_held_off
   if is_ready and @ends_in_event(frames, settings) { earlier + [at] } else { earlier }
 }
 
@@ -128,13 +134,21 @@ fn Acquisition.can_trigger(self) -> Bool {
   @triggers.size < @plan.segments and not @has_lost_trigger
 }
 
-// The detector also watches while the memory fills, so a pulse may begin before the scope is ready.
+// Whether the next frame has enough before it, and is past the latest trigger's holdoff.
+fn Acquisition.is_ready(self) -> Bool {
+  latest = @triggers.last() else return @memory.count >= @plan.length.before
+  (i128(@memory.count) - latest) * @settings.interval >= @plan.holdoff
+}
+
+// The detector also watches while the memory fills and during a holdoff, so a pulse may begin
+// before the scope is ready.
 pub fn Acquisition.record(edit self, frame: Frame) {
   claim @memory.seen == old @memory.seen + [frame]
   claim @id == old @id and @plan == old @plan and @settings == old @settings
 
   at = @memory.count
   if @can_trigger() {
+    is_ready = @is_ready()
     is_event = if edit @detector is some(detector) {
       sample = frame[Int(detector.trigger.channel)]
       @has_lost_trigger = sample is :off
@@ -143,7 +157,7 @@ pub fn Acquisition.record(edit self, frame: Frame) {
       true
     }
 
-    if is_event and at >= @plan.length.before { @triggers.push(at) }
+    if is_event and is_ready { @triggers.push(at) }
   }
 
   // No two segments end on the same frame, so only the oldest that's filling can end on this one.

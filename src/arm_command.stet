@@ -12,7 +12,8 @@ pub fn parse(words: [Str]) -> Plan {
     [kind, channel, direction, ..] => arguments.read_named(words[3..], named => {
       trigger = read_trigger(edit named, kind, arguments.channel(channel), direction)
       length = read_length(edit named)
-      Plan { trigger, length, segments: read_segments(edit named, length) }
+      holdoff = named.time("holdoff") else 0
+      Plan { trigger, length, segments: read_segments(edit named, length), holdoff }
     })
     else => refuse("usage: ARM NOW ..., or ARM trigger channel direction ...")
   }

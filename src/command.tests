@@ -101,4 +101,9 @@ test "the segments have to fit in the memory together" {
 
 expect complaint("ARM NOW before=0 after=9 segments=2") == "segments doesn't apply here"
 expect complaint("ARM NOW before=0 after=9 segments=1") == "segments doesn't apply here"
+expect complaint("ARM NOW before=0 after=9 holdoff=0") == "holdoff doesn't apply here"
+
+expect complaint("ARM EDGE 1 RISING level=1 before=0 after=0 holdoff=-1ns")
+  .starts_with("holdoff must")
+
 expect complaint("FETCH 1 1 segment=1.5") == "segment must be a whole number"

@@ -682,10 +682,10 @@ fn step_to(voltages: [Int]) {
 }
 
 // Three segments of a noisy clock, which are each five cycles long.
-fn acquire_overlapping() -> Int {
+fn acquire_overlapping(options: Str = "") -> Int {
   set_up(["INTERVAL 10ns", "SIGNAL 1 PULSE high=3.3V period=1us rise=80ns"])
   set_up(["NOISE 1 20mV", "NOISE 2 1V"])
-  acquire("ARM EDGE 1 RISING level=1.5V hysteresis=0.1V before=250 after=250 segments=3")
+  acquire("ARM EDGE 1 RISING level=1.5V hysteresis=0.1V before=250 after=250 segments=3 {options}")
 }
 
 test "segments that overlap are each whole, and share their samples" with scenarios {
@@ -704,6 +704,23 @@ test "segments that overlap are each whole, and share their samples" with scenar
     }
 
     expect fetch("{id} 1 segment=1 to=251").starts_with("ERR argument from and to")
+  })
+}
+
+test "an event within the holdoff is passed over, and doesn't restart it" with scenarios {
+  (holdoff, times) = each(("2us", "0,0.000002,0.000004"), ("2001ns", "0,0.000003,0.000006"))
+  with_server(() => {
+    id = acquire_overlapping("holdoff={holdoff}")
+    expect ask("SEGMENTS {id}") == "OK count=3 of=3 times={times}"
+  })
+}
+
+test "a pulse that begins in the holdoff counts if it fires after it" with scenarios {
+  trigger = each("WIDTH 1 POSITIVE longer=400ns", "RUNT 1 POSITIVE full=2V")
+  with_server(() => {
+    set_up(["INTERVAL 10ns", "SIGNAL 1 PULSE high=1V period=1us"])
+    id = acquire("ARM {trigger} level=0.5V before=0 after=0 segments=3 holdoff=1us")
+    expect ask("SEGMENTS {id}") == "OK count=3 of=3 times=0,0.000001,0.000002"
   })
 }
 

@@ -10,6 +10,7 @@ const millisecond = 1_000_000
 const first_id = 1000
 
 type Few = Int where 0 <= it <= 3
+type HalfMilliseconds = Int where 0 <= it <= 20
 type Hold = Int where 1 <= it <= 3
 
 // The two signals hold these levels for some samples.
@@ -24,6 +25,7 @@ data Wanted {
   has_hysteresis: Bool,
   watch: Watch,
   more_segments: Few,
+  holdoff: HalfMilliseconds,
 }
 
 type Step =
@@ -135,7 +137,8 @@ fn Modeled.add(edit self, voltages: [Int; 2], frame: Frame) {
   if @wanted is some(wanted) {
     channel = Int(wanted.channel)
     if frame[channel] is :off { @is_cut_off = true }
-    is_event = wanted.fires(@voltages.map(each => each[channel]))
+    is_held_off = @triggers.any(at => 2 * (@frames.size - 1 - at) < wanted.holdoff)
+    is_event = not is_held_off and wanted.fires(@voltages.map(each => each[channel]))
   }
 
   if is_event and not @is_cut_off and @frames.size > @before { @triggers.push(@frames.size - 1) }
@@ -188,6 +191,7 @@ fn Rig.arm(edit self, before: Few, after: Few, wanted: Wanted?) {
     trigger: wanted.map(each => each.trigger()),
     length: Length { before, after },
     segments: 1 + (wanted?.more_segments else 0),
+    holdoff: (wanted?.holdoff else 0) * millisecond / 2,
   }
 
   var refusal: Refusal? = none
