@@ -330,6 +330,29 @@ test "every trigger fires where the model's does, unless an overload comes first
   }
 }
 
+test "an overload at any sample of overlapping segments leaves those that had triggered" {
+  (surge_at, channel) = (each(0..12), each(Channel.all))
+  wanted = Wanted {
+    channel: :one,
+    is_up: true,
+    is_far: false,
+    has_hysteresis: false,
+    watch: :edge,
+    more_segments: 2,
+    holdoff: 0,
+  }
+
+  var rig = Rig.new()
+  rig.take_step(:connect(channel, :low))
+  rig.take_step(:arm(1, 3, wanted))
+  for at in 0..12 {
+    if at == surge_at { rig.take_step(:surge(channel, true)) } else { rig.sample([at % 2, 0], 1) }
+    rig.compare()
+  }
+
+  expect not rig.is_busy()
+}
+
 type Millivolts = Int where 10 <= it <= 100_000
 
 // Returns whether one pulse, from `rest` to `peak` and back, fires the trigger.
