@@ -35,6 +35,26 @@ spec fn Plan.ends_in_event(self, frames: [Frame], settings: Settings) -> Bool {
 
 // The positions of the frames that trigger a segment.
 pub spec fn Plan.triggers(self, frames: [Frame], settings: Settings) -> [Int] {
+  claim result.size <= @segments
+
+  // Each is an event that had enough before it.
+  claim every at in result {
+    @length.before <= at < frames.size and @ends_in_event(frames[..at + 1], settings)
+  }
+
+  // They're in order, none comes twice, and none is within the holdoff of the one before.
+  claim every j, later in result { every i in 0..j { result[i] < later } }
+  claim every i in 1..result.size { (result[i] - result[i - 1]) * settings.interval >= @holdoff }
+
+  // No event is missed, unless it's within a trigger's holdoff or after the last one asked for.
+  claim every at in @length.before..frames.size {
+    if @ends_in_event(frames[..at + 1], settings) {
+      result.has(at)
+        or (any other in result { other < at and (at - other) * settings.interval < @holdoff })
+        or (result.size == @segments and result[@segments - 1] < at)
+    }
+  }
+
   if frames.is_empty() { return [] }
   at = frames.size - 1
   earlier = @triggers(frames[..at], settings)

@@ -140,6 +140,15 @@ pub type Scope {
     trigger.fits(@inputs[Int(trigger.channel)].range)
   }
 
+  // A whole segment reads the same for as long as its id is kept, however the acquisition ends.
+  claim every method {
+    every id: Int {
+      if (old self).segments(id) returns earlier and @segments(id) returns later {
+        earlier.asked == later.asked and earlier.whole.is_prefix_of(later.whole)
+      }
+    }
+  }
+
   // The last 16 to end are kept, in order.
   claim @ended.size == min(@last_ended_id() - @first_id + 1, 16)
   claim every i, each in @ended { each.id == @last_ended_id() - @ended.size + 1 + i }
@@ -244,6 +253,10 @@ pub fn Scope.abort(edit self, id: Int) {
     @progress(id) is :aborted(:requested)
   } else {
     identical(self, old self)
+  }
+
+  claim if old @running is some(acquisition) and acquisition.id == id {
+    @segments(id) == acquisition.segments
   }
 
   acquisition = @running else return
