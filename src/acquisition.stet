@@ -43,7 +43,10 @@ pub spec fn Plan.triggers(self, frames: [Frame], settings: Settings) -> [Int] {
   }
 
   // They're in order, none comes twice, and none is within the holdoff of the one before.
-  claim every j, later in result { every i in 0..j { result[i] < later } }
+  claim every j, later in result {
+    every i in 0..j { result[i] < later }
+  }
+
   claim every i in 1..result.size { (result[i] - result[i - 1]) * settings.interval >= @holdoff }
 
   // No event is missed, unless it's within a trigger's holdoff or after the last one asked for.

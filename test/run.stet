@@ -69,6 +69,21 @@ fn measure_times(client: net.Conn, id: Str) {
   expect_near(client, "MEASURE {id} 2 FREQUENCY", 1000.0)
 }
 
+// The most segments that there can be, which overlap and fill the memory between them.
+fn fetch_every_segment(client: net.Conn) {
+  expect_reply(client, "INTERVAL 10ns", "OK")
+  expect_reply(client, "SIGNAL 1 PULSE high=1V period=20ns", "OK")
+  id = acquire(client, "ARM EDGE 1 RISING level=0.5V before=49 after=50 segments=1000")
+  times = List.filled_by(1000, i => "0.{(20 * i).zero_pad(9)}".without_trailing_zeros())
+  expect_reply(client, "SEGMENTS {id}", "OK count=1000 of=1000 times={times.join(",")}")
+
+  samples = "OK from=-49 count=100 interval=0.00000001 samples=0,1{",0,1".repeat(49)}"
+  for segment in 1..=1000 {
+    expect_reply(client, "FETCH {id} 1 segment={segment}", samples)
+    expect_reply(client, "MEASURE {id} 1 MEAN segment={segment}", "OK 0.5")
+  }
+}
+
 // They all get the same whole capture, while the next acquisition runs.
 fn fetch_from_many_clients(client: net.Conn, port: net.Port, id: Str) {
   expected = ask(client, "FETCH {id} 1")
@@ -88,6 +103,7 @@ fn main() {
   if Exec.stream(server, :output)?.next() is none { panic("the server didn't start") }
 
   client = net.connect("127.0.0.1", port)
+  fetch_every_segment(client)
   load_both_channels(client)
   arm = "ARM EDGE 1 RISING level=-2.5 hysteresis=0.1 before=50000 after=49999"
   id = acquire(client, arm)
