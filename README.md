@@ -1,6 +1,6 @@
 # Triggered bench oscilloscope
 
-A two-channel oscilloscope on TCP, for trying out hardware test scripts. You describe a signal, arm a trigger for an edge, a pulse width or a runt, poll until it fires, and then fetch samples and measurements. Each acquisition has an id, so a script that reads at the wrong moment gets an error, and not stale data.
+A two-channel oscilloscope on TCP, for trying out hardware test scripts. You describe a signal, arm a trigger for an edge, a pulse width or a runt, poll until it fires, and then fetch samples and measurements. One `ARM` can catch a whole run of events, and say when each came. Each acquisition has an id, so a script that reads at the wrong moment gets an error, and not stale data.
 
     stet build
     tmp/main --listen 127.0.0.1:5025
@@ -34,6 +34,29 @@ print(ask(f"MEASURE {id} 1 RISE"))        # about 0.00000004
 print(ask(f"MEASURE {id} 1 FREQUENCY"))   # about 1000000
 ```
 
+### Counting the glitches in a test
+Ask for more segments than you expect, run the test, and abort. This goes on from the script above. It counts the glitches that make runts, and not those that land on a pulse of the clock.
+
+```python
+ask("GLITCH 1 OFF")
+id = ask("ARM RUNT 1 POSITIVE level=0.8V full=2.5V hysteresis=0.1V before=20 after=20 segments=1000")
+while ask(f"STATUS {id}") == "filling":
+    time.sleep(0.01)
+
+ask("GLITCH 1 every=100us width=20ns height=1.2V")  # the test begins
+time.sleep(1)
+ask("GLITCH 1 OFF")                                 # and ends
+time.sleep(0.05)                                    # the last segment fills
+
+# After any other status, the scope had stopped watching and may have missed some.
+assert ask(f"ABORT {id}") == "aborted requested"
+
+found = dict(field.split("=") for field in ask(f"SEGMENTS {id}").split())
+print(found["count"], "runts, at", found["times"])
+for segment in range(1, int(found["count"]) + 1):
+    print(ask(f"MEASURE {id} 1 MAX segment={segment} from=-4 to=0"))  # each runt's height
+```
+
 ## Commands
 Send a command on each line, in either case. Each gets one line back: `OK …`, `INVALID reason` or `ERR code message`. Write voltages as `3.3`, `3.3V`, `20mV` or `5uV`, and times as `1e-6`, `2s`, `5ms`, `1.5us` or `40ns`. Replies are in volts, seconds and hertz. `ch` is 1 or 2.
 
@@ -62,16 +85,24 @@ While an acquisition runs, a new setting or another `ARM` gets `ERR busy`. The s
 | `ARM EDGE ch RISING level= before= after=` | Or `FALLING` |
 | `ARM WIDTH ch POSITIVE level= [longer=] [shorter=] before= after=` | Or `NEGATIVE`. Give one limit or both. A width that equals one doesn't count |
 | `ARM RUNT ch POSITIVE level= full= before= after=` | Or `NEGATIVE`. A pulse that reaches `level` and never `full` |
+| `ARM … [segments=1] [holdoff=0]` | For `EDGE`, `WIDTH` and `RUNT`. Captures up to 1,000 events, with up to 100,000 samples among them |
 | `STATUS id` | `filling`, `waiting`, `triggered`, `done …`, `aborted requested` or `aborted overload` |
-| `ABORT id` | Stops it if it's still running, and returns its status |
-| `FETCH id ch [from=] [to=]` | Returns `from= count= interval= samples=…`. A clipped sample is `over` or `under`, and one from a disconnected input is `off` |
-| `MEASURE id ch kind [from=] [to=]` | `MIN`, `MAX`, `MEAN`, `RISE`, `FALL` or `FREQUENCY` |
+| `SEGMENTS id` | Returns `count= of= times=…` at any stage: how many segments are whole, how many were asked for, and each whole one's trigger, in seconds after the first one's |
+| `ABORT id` | Stops it if it's still running, and returns its status. Whole segments are kept, and any that are still filling are dropped |
+| `FETCH id ch [segment=] [from=] [to=]` | Returns `from= count= interval= samples=…`. A clipped sample is `over` or `under`, and one from a disconnected input is `off` |
+| `MEASURE id ch kind [segment=] [from=] [to=]` | `MIN`, `MAX`, `MEAN`, `RISE`, `FALL` or `FREQUENCY` |
 
 `from` and `to` count samples from the trigger, which is 0, and include both ends.
 
 Ids are positive whole numbers under 2^53. Each run of the server starts them at a random place, and they go up by one. The last 16 acquisitions to end are kept, and this run's older ids get `ERR expired`. An id from an earlier run gets `ERR unknown`, however soon the restart came and whatever the clock says. The limit is chance: the odds that a run gives out a particular old id again are one in 2^52 for each `ARM`, or under one in four billion after a million of them.
 
 **Wait for `waiting` before you stimulate.** While the scope is `filling` it lacks the samples from before a trigger, so it passes over events.
+
+**Each event triggers a segment,** until there are as many as you asked for. A segment is a whole capture of both channels with its own `before` and `after`, so segments may overlap. An event that would fire less than `holdoff` after the latest trigger is passed over, and doesn't restart the holdoff. The holdoff and the `times` are exact, and in the signals' own time, whatever the slow motion. The status is `waiting` while another segment can still trigger, then `triggered`, and `done` once all are whole. It's all one acquisition, with one id.
+
+`segment` counts from 1, and a segment can be read as soon as it's whole. Until then it gets `ERR unfinished`, or `ERR aborted` once the acquisition is. A number that you didn't ask for gets `ERR argument`, and so does leaving `segment` out when you asked for several.
+
+If the trigger's input disconnects before the last trigger, no more segments start. The status is `triggered` while those that have started run to their end with `off` samples. Then it's `aborted overload`, and they can all be read.
 
 A signal is *at rest* when it's short of `level` by more than `hysteresis=`, which is 0 unless you give it. Make it twice the noise's peak. An edge is the first sample at or past `level` after a rest. A pulse runs from there to the last such sample before the next rest, and that rest is where a width or runt trigger fires.
 
@@ -109,8 +140,9 @@ A spike that's outside that limit can give a wrong time or frequency with `OK`.
 As on a real scope, a signal that's far too fast for the interval can alias to a slower one, which isn't detected.
 
 ## What's proved
-- **Captures.** An id gives only what was armed under it: exactly the samples asked for around the first event that had enough before it. They were taken one after another since the `ARM`, and each is its channel's signal at its own moment, or `off`. No sample is skipped or misses the running acquisition, and the interval and ranges can't change meanwhile. A window holds exactly the positions asked for, with its capture's interval and its channel's range.
-- **Too early or too late.** A run never reuses an id, and an id is unknown just when this run didn't give it. `ABORT` stops only its id's acquisition, and an id gives no capture while it runs. `filling`, `waiting`, `triggered` and `aborted overload` are each true of the samples so far. An id expires just when 16 later ones have ended. `ARM` is refused just when the scope is busy or the trigger couldn't work.
+- **Captures.** An id gives only what was armed under it: for each segment, exactly the samples asked for around its own trigger. They were taken one after another since the `ARM`, and each is its channel's signal at its own moment, or `off`. No sample is skipped or misses the running acquisition, and the interval and ranges can't change meanwhile. A window holds exactly the positions asked for, with its capture's interval and its channel's range.
+- **Segments.** From the first event that had enough before it to the last trigger, each event triggers exactly one segment, in order, unless it's within the holdoff of a trigger. Nothing else triggers one. A segment is counted and can be read just when it's whole, and its time is exactly the samples since the first trigger, times the interval. A whole segment stays the same until its id expires, through an `ABORT` or an overload. One of several is only given by its number.
+- **Too early or too late.** A run never reuses an id, and an id is unknown just when this run didn't give it. `ABORT` stops only its id's acquisition, and an id gives no segment that isn't whole. `filling`, `waiting`, `triggered`, `done` and `aborted overload` are each true of the samples so far. An id expires just when 16 later ones have ended. `ARM` is refused just when the scope is busy or the trigger couldn't work.
 - **Triggers.** Each fires just when it's described above to, on the samples of the channel that you chose. A pulse whose voltage was at or past `full` at any of its samples is never a runt, on any range. A clipped sample is always on the same side of `level`, its hysteresis and `full` as its voltage. So is any other, unless the voltage is within half a step of that threshold. Nothing is proved of what a trigger misses between samples.
 - **Clipping.** A sample is marked clipped just when its voltage is out of range, and is otherwise right to half a step. No measurement succeeds with a clipped or disconnected sample in its window, except a minimum with one that's `over`, or a maximum with one that's `under`.
 - **Voltages.** Minimums and maximums are exact, and a mean is right to half a microvolt. They're refused only if a sample's voltage is needed and isn't known.
@@ -126,4 +158,4 @@ As on a real scope, a signal that's far too fast for the interval can alias to a
 - The signals' shapes, noise and glitches, and the pace of sampling. The proofs take a signal's voltage as they find it.
 - Parsing commands, handing each to the scope or to a measurement, making the change that it asks for, and wording replies. These are run with several clients at once.
 
-The scope is also compared with a plain model, on every kind of trigger, both channels, clipping and overloads.
+The scope is also compared with a plain model, on every kind of trigger, both channels, segments, holdoffs, clipping and overloads.
