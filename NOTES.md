@@ -10,13 +10,16 @@
 7. A clean, well-sampled clock, sine or triangle is measured, and noise alone isn't timed in a window of 50 samples or more.
 8. I'm never given the time of part of an edge, unless noise disguises it in a window of under 50 samples. That goes for a tall pulse's edge too, within README.md's limit on telling the signal's levels.
 9. A time or frequency that comes with `OK` is never that of a mixture of my signal and a brief spike, within the limit that README.md gives. That limit includes the few percent that a wide spike can take off about one cycle of a sine.
+10. Each number that `FETCH` gives me for a difference is exactly one channel's reading minus the other's, at the same moment of the same segment.
 
 Rules 7 to 9 don't make every time exact. An edge with only two samples on it or with heavy noise is timed, a clock that rings too long to dwell is timed between its extremes, and aliasing isn't detected.
 
 ## Other rules
 - An overload counts however brief it is. Heating isn't modeled.
 - Times and frequencies depend on every sample in the window, since their thresholds come from all of them. So any clipped sample there invalidates them.
-- A voltage is whole microvolts within ±100 V, and a time is whole nanoseconds up to 100 s. A finer one is refused and not rounded, apart from a float's error.
+- A difference has no number where either channel has none. It's `off` if either is `off`. Otherwise it has the first channel's `over` or `under`, or else the opposite of the second's.
+- Any clipped sample in the window invalidates all six measurements of a difference. The other channel moves too, so an `over` there could be the minimum, and an `under` the maximum.
+- A voltage in a command is whole microvolts within ±100 V, and a time is whole nanoseconds up to 100 s. A finer one is refused and not rounded, apart from a float's error.
 - A range is whole millivolts from 10 mV to 100 V.
 - A trigger that couldn't work gets `ERR conflict`: a threshold or its hysteresis is outside the range, no whole number of samples has the width, no reading could be a runt's, or its input is disconnected. A `full` that isn't past `level` is wrong on any range, and gets `ERR argument`.
 - If the trigger's input disconnects before the last trigger, no more segments start, and the acquisition is aborted once those that have triggered are whole. An `ABORT` before then drops them as usual, and the status is `aborted requested`. Any other disconnection only leaves `off` samples.
