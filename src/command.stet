@@ -50,14 +50,14 @@ pub fn parse(line: [u8]) -> Command? {
     "segments" => :segments(parse_id(rest, "usage: SEGMENTS id"))
     "abort" => :abort(parse_id(rest, "usage: ABORT id"))
     "fetch" => {
-      [id_text, channel, ..] = rest else refuse("usage: FETCH id channel [from=] [to=]")
+      [id_text, channel, ..] = rest else refuse("usage: FETCH id channel [segment=] [from=] [to=]")
       id = arguments.id(id_text)
       (segment, window) = parse_selection(channel, rest[2..])
       :fetch(id, segment, window)
     }
     "measure" => {
       [id_text, channel, kind, ..] =
-        rest else refuse("usage: MEASURE id channel kind [from=] [to=]")
+        rest else refuse("usage: MEASURE id channel kind [segment=] [from=] [to=]")
       id = arguments.id(id_text)
       (segment, window) = parse_selection(channel, rest[3..])
       :measure(id, segment, window, parse_kind(kind))

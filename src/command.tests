@@ -107,3 +107,5 @@ expect complaint("ARM EDGE 1 RISING level=1 before=0 after=0 holdoff=-1ns")
   .starts_with("holdoff must")
 
 expect complaint("FETCH 1 1 segment=1.5") == "segment must be a whole number"
+expect complaint("FETCH 1") == "usage: FETCH id channel [segment=] [from=] [to=]"
+expect complaint("MEASURE 1 1") == "usage: MEASURE id channel kind [segment=] [from=] [to=]"
