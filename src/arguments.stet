@@ -1,5 +1,5 @@
 // Reads the words that follow a command's name, and says what's wrong with a bad one.
-import ./sample { Channel }
+import ./sample { Channel, Source }
 import ./units { Microvolts, Nanoseconds }
 
 pub data BadArgument { message: Text }
@@ -16,6 +16,11 @@ pub fn time(name: Str, text: Str) -> Nanoseconds {
 
 pub fn channel(text: Str) -> Channel {
   Channel.all.first_where(each => each.label == text) else refuse("the channel must be 1 or 2")
+}
+
+pub fn source(text: Str) -> Source {
+  Source.all.first_where(each => each.label == text)
+    else refuse("the channel must be 1, 2, 1-2 or 2-1")
 }
 
 pub fn id(text: Str) -> Int {

@@ -50,16 +50,16 @@ pub fn parse(line: [u8]) -> Command? {
     "segments" => :segments(parse_id(rest, "usage: SEGMENTS id"))
     "abort" => :abort(parse_id(rest, "usage: ABORT id"))
     "fetch" => {
-      [id_text, channel, ..] = rest else refuse("usage: FETCH id channel [segment=] [from=] [to=]")
+      [id_text, source, ..] = rest else refuse("usage: FETCH id channel [segment=] [from=] [to=]")
       id = arguments.id(id_text)
-      (segment, window) = parse_selection(channel, rest[2..])
+      (segment, window) = parse_selection(source, rest[2..])
       :fetch(id, segment, window)
     }
     "measure" => {
-      [id_text, channel, kind, ..] =
+      [id_text, source, kind, ..] =
         rest else refuse("usage: MEASURE id channel kind [segment=] [from=] [to=]")
       id = arguments.id(id_text)
-      (segment, window) = parse_selection(channel, rest[3..])
+      (segment, window) = parse_selection(source, rest[3..])
       :measure(id, segment, window, parse_kind(kind))
     }
     else => none
@@ -95,12 +95,12 @@ fn parse_id(words: [Str], usage: Str) -> Int {
 }
 
 // Returns the segment's number, if one is given, and the window in it.
-fn parse_selection(channel: Str, words: [Str]) -> (Int?, Window) {
+fn parse_selection(source: Str, words: [Str]) -> (Int?, Window) {
   (segment, from, to) = arguments.read_named(
     words,
     named => (named.integer("segment"), named.integer("from"), named.integer("to")),
   )
-  (segment, Window { channel: arguments.channel(channel), from, to })
+  (segment, Window { source: arguments.source(source), from, to })
 }
 
 fn parse_kind(name: Str) -> Kind {

@@ -109,3 +109,26 @@ expect complaint("ARM EDGE 1 RISING level=1 before=0 after=0 holdoff=-1ns")
 expect complaint("FETCH 1 1 segment=1.5") == "segment must be a whole number"
 expect complaint("FETCH 1") == "usage: FETCH id channel [segment=] [from=] [to=]"
 expect complaint("MEASURE 1 1") == "usage: MEASURE id channel kind [segment=] [from=] [to=]"
+
+test "only FETCH and MEASURE take a difference, and only as 1-2 or 2-1" {
+  for bad in ["3", "1-1", "2-2", "1-3", "1+2", "-1", "1-", "01-2", "1-2-1", "1−2"] {
+    expect complaint("FETCH 1 {bad}") == "the channel must be 1, 2, 1-2 or 2-1"
+    expect complaint("MEASURE 1 {bad} MIN") == "the channel must be 1, 2, 1-2 or 2-1"
+  }
+
+  expect complaint("FETCH 1 1 - 2") == "expected name=value, and not -"
+  expect complaint("MEASURE 1 1 - 2 MIN") == "expected name=value, and not 2"
+
+  difference = each("1-2", "2-1")
+  for line in [
+    "RANGE {difference} 5V",
+    "SIGNAL {difference} DC 1",
+    "NOISE {difference} 1",
+    "GLITCH {difference} OFF",
+    "INPUT {difference}",
+    "INPUT {difference} 50",
+    "ARM EDGE {difference} RISING level=1V before=0 after=9",
+  ] {
+    expect complaint(line) == "the channel must be 1 or 2"
+  }
+}

@@ -841,6 +841,17 @@ test "an acquisition counts once among the 16, however many segments it has" wit
   })
 }
 
+test "a difference is read either way round, with no need to ask before arming" with scenarios {
+  with_server(() => {
+    set_up(["SIGNAL 1 DC 3.5", "SIGNAL 2 DC 1.5"])
+    id = acquire("ARM NOW before=1 after=1")
+    expect ask("FETCH {id} 1-2") == "OK from=-1 count=3 interval=0.00001 samples=2,2,2"
+    expect ask("FETCH {id} 2-1 from=0") == "OK from=0 count=2 interval=0.00001 samples=-2,-2"
+    for kind in ["MIN", "MAX", "MEAN"] { expect ask("MEASURE {id} 1-2 {kind}") == "OK 2" }
+    expect ask("MEASURE {id} 1-2 RISE") == "INVALID too_small"
+  })
+}
+
 test "of clients that arm at once, just one succeeds" with scenarios {
   with_server(() => {
     expect ask("INTERVAL 1ms") == "OK"

@@ -1,6 +1,6 @@
 // Measures a trace, or says why it can't be trusted to.
 import ./capture { Interval, Trace }
-import ./sample { Reading, Sample }
+import ./sample { Reading, Sample, Source }
 import ./timing { Untimeable }
 
 pub type Kind = min | max | mean | rise | fall | frequency
@@ -14,12 +14,13 @@ pub fn measure(kind: Kind, trace: Trace) -> Value fails Invalid | Untimeable {
   claim terminates
 
   // No number depends on a sample whose voltage isn't known. One that's over the range can't be
-  // the lowest, though, and one that's under it can't be the highest.
+  // its channel's lowest, though, and one that's under it can't be the highest.
+  spec is_channel = trace.source is :one | :two
   claim if succeeds {
     every sample in trace.samples {
       sample is :volts(_)
-        or (sample is :over and kind is :min)
-        or (sample is :under and kind is :max)
+        or (sample is :over and kind is :min and is_channel)
+        or (sample is :under and kind is :max and is_channel)
     }
   }
 
@@ -51,35 +52,38 @@ pub fn measure(kind: Kind, trace: Trace) -> Value fails Invalid | Untimeable {
   // fall is a rise turned upside down.
   spec known = trace.samples.filter_map(sample => sample.reading())
   claim if kind is :rise and succeeds {
-    timing.rise_time(known, trace.range.step(), -trace.first) returns count
+    timing.rise_time(known, trace.step, -trace.first) returns count
       and result.is_time(count, trace.interval)
   }
 
   claim if kind is :fall and succeeds {
-    timing.rise_time(known.map(each => -each), trace.range.step(), -trace.first) returns count
+    timing.rise_time(known.map(each => -each), trace.step, -trace.first) returns count
       and result.is_time(count, trace.interval)
   }
 
   claim if kind is :frequency and succeeds {
-    timing.period(known, trace.range.step()) returns count
-      and result.is_frequency(count, trace.interval)
+    timing.period(known, trace.step) returns count and result.is_frequency(count, trace.interval)
   }
 
   // A voltage is only refused if it isn't known.
   spec has_reading = any sample in trace.samples { sample is :volts(_) }
   claim if kind is :min
+      and is_channel
       and has_reading
       and every sample in trace.samples { sample is :volts(_) | :over } {
     succeeds
   }
 
   claim if kind is :max
+      and is_channel
       and has_reading
       and every sample in trace.samples { sample is :volts(_) | :under } {
     succeeds
   }
 
-  claim if kind is :mean and every sample in trace.samples { sample is :volts(_) } { succeeds }
+  claim if kind is :min | :max | :mean and every sample in trace.samples { sample is :volts(_) } {
+    succeeds
+  }
 
   // A trace whose samples are all good is never blamed for them.
   claim if trace.samples.all(sample => sample is :volts(_)) {
@@ -87,12 +91,12 @@ pub fn measure(kind: Kind, trace: Trace) -> Value fails Invalid | Untimeable {
   }
 
   if trace.samples.has(:off) { fail Invalid.disconnected }
-  if trace.samples.any(sample => kind.is_spoiled_by(sample)) { fail Invalid.clipped }
+  if trace.samples.any(sample => kind.is_spoiled_by(sample, trace.source)) { fail Invalid.clipped }
 
   readings = trace.samples.filter_map(sample => sample.reading())
   if readings.is_empty() { fail Invalid.clipped }
 
-  (step, trigger) = (trace.range.step(), -trace.first)
+  (step, trigger) = (trace.step, -trace.first)
   prove 0.4 * F64(readings.size) <= 50_000.0 and F64(readings.size) <= 100_000.0
   match kind {
     :min => :microvolts(readings.min() else never)
@@ -134,11 +138,12 @@ fn as_frequency(count: F64, interval: Interval) -> Value {
   :hertz(1.0 / (count * (F64(interval) / 1e9)))
 }
 
-table Kind.is_spoiled_by(self, sample: Sample) -> Bool {
-  _    | :volts(_) => false
-  :min | :over     => false
-  :max | :under    => false
-  _    | _         => true
+// A difference can be at its lowest while one channel is over its range, if the other is high too.
+table Kind.is_spoiled_by(self, sample: Sample, source: Source) -> Bool {
+  _    | :volts(_) | _            => false
+  :min | :over     | :one or :two => false
+  :max | :under    | :one or :two => false
+  _    | _         | _            => true
 }
 
 fn mean(readings: [Reading]) -> Int {

@@ -1,9 +1,7 @@
-import ./sample { Range }
-
-fn trace_of(samples: [Sample]) -> Trace {
+fn trace_of(samples: [Sample], source: Source = :one) -> Trace {
   require not samples.is_empty()
 
-  Trace { first: 0, interval: 1000, range: Range {}, samples }
+  Trace { source, first: 0, interval: 1000, step: 5000, samples }
 }
 
 const clean: Trace = trace_of([:volts(-4), :volts(9), :volts(3)])
@@ -17,6 +15,12 @@ test "an extreme survives clipping on the other side" {
   expect measure(:max, trace_of([:volts(2), :under])) == :microvolts(2)
   expect measure(:max, trace_of([:volts(2), :over])) fails :clipped
   expect measure(:min, trace_of([:volts(2), :under])) fails :clipped
+}
+
+test "no measurement of a difference survives clipping on either side" {
+  source = each(Source.one_minus_two, Source.two_minus_one)
+  trace = trace_of([:volts(2), each(Sample.over, Sample.under)], source)
+  expect measure(each(Kind.all), trace) fails :clipped
 }
 
 test "nothing is measured from samples that are all clipped, or any that's off" {

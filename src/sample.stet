@@ -8,6 +8,14 @@ pub table Channel | label: Str {
   two             | "2"
 }
 
+// What can be read from a capture: a channel, or one minus the other.
+pub table Source | label: Str | channel: Channel | minus: Channel? {
+  one            | "1"        | :one             | none
+  two            | "2"        | :two             | none
+  one_minus_two  | "1-2"      | :one             | Channel.two
+  two_minus_one  | "2-1"      | :two             | Channel.one
+}
+
 // A clipped sample has no voltage, so nothing can use the edge of the range in its place. `off`
 // is what a disconnected input reads.
 pub type Sample = volts(i32) | over | under | off
@@ -19,8 +27,31 @@ pub fn Sample.reading(self) -> Reading? {
   if self is :volts(reading) { reading } else { none }
 }
 
+// No range reads beyond 200 V, so the difference of two of these fits in a sample.
+pub type ChannelSample = Sample
+  where if it is :volts(reading) { -200_000_000 <= reading <= 200_000_000 }
+
 // What the two channels read at one moment.
-pub type Frame = [Sample; 2]
+pub type Frame = [ChannelSample; 2]
+
+// `over` and `under` only say which way a channel was clipped. They don't say that the difference
+// is above or below any other.
+pub fn subtract(first: ChannelSample, second: ChannelSample) -> Sample {
+  claim if first is :volts(a) and second is :volts(b) {
+    result is :volts(difference) and difference == a - b
+  } else {
+    result is not :volts(_)
+  }
+
+  claim (result is :off) == (first is :off or second is :off)
+
+  match (first, second) {
+    (:volts(a), :volts(b)) => :volts(a - b)
+    (:off, _) | (_, :off) => :off
+    (:over, _) | (:volts(_), :under) => :over
+    (:under, _) | (:volts(_), :over) => :under
+  }
+}
 
 // The converter has this many steps on each side of the range's center.
 const steps = 1000

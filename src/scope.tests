@@ -1,6 +1,6 @@
 import random
 import ./capture { Window }
-import ./sample { Sample }
+import ./sample { Sample, Source }
 import ./trigger { Event, Polarity, WidthLimits }
 
 // Voltages here are whole volts, and times are milliseconds, which is one for each sample.
@@ -233,14 +233,38 @@ fn Rig.take_step(edit self, step: Step) {
   }
 }
 
+fn modeled_sample(source: Source, frame: Frame) -> Sample {
+  (first, second) = if source.label.starts_with("1") {
+    (frame[0], frame[1])
+  } else {
+    (frame[1], frame[0])
+  }
+
+  if source is :one | :two { return first }
+  if second is :off { return :off }
+  :volts(reading) = first else return first
+  if second is :volts(other) {
+    :volts(reading - other)
+  } else if second is :over {
+    :under
+  } else {
+    :over
+  }
+}
+
 fn Rig.compare_capture(self, id: Int, segment: Int?, modeled: Modeled) {
   at = modeled.triggers[(segment else 1) - 1]
   frames = modeled.frames[at - modeled.before..at + 1 + modeled.after]
-  for channel in Channel.all {
-    trace = @scope.capture(id, segment).trace(Window { channel })
-    expect trace.samples == frames.map(frame => frame[Int(channel)])
-    expect trace.first == -modeled.before
-    expect trace.interval == millisecond and trace.range == modeled.ranges[Int(channel)]
+  (step1, step2) = (modeled.ranges[0].reach / 1000, modeled.ranges[1].reach / 1000)
+  for source in Source.all {
+    trace = @scope.capture(id, segment).trace(Window { source })
+    expect trace.samples == frames.map(frame => modeled_sample(source, frame))
+    expect trace.first == -modeled.before and trace.interval == millisecond
+    expect trace.step == match source {
+      :one => step1
+      :two => step2
+      else => max(step1, step2)
+    }
   }
 }
 
