@@ -38,7 +38,13 @@ data Levels { base: Reading, top: Reading, are_flat: Bool } where base < top
 
 // `steady` is the readings without their spikes. It gives the levels and counts the cycles, but
 // taking out a spike can move an edge, so every time that's reported comes from `readings`.
-type Wave { readings: [Reading], steady: List<Reading>, levels: Levels, noise: Int }
+type Wave {
+  readings: [Reading],
+  steady: List<Reading>,
+  levels: Levels,
+  noise: Int,
+  is_difference: Bool,
+}
   claim 0 < @readings.size <= max_samples and @steady.size == @readings.size
   claim 0 <= @noise <= 1 << 35
 
@@ -82,19 +88,20 @@ spec fn Levels.time_whole_edge(self, readings: [Reading], edge: Edge, time: F64)
 }
 
 // Returns the time from 10% to 90% of the whole rising edge that's nearest to the position `near`.
-pub fn rise_time(readings: [Reading], step: Step, near: Int) -> F64 fails Untimeable {
+pub fn rise_time(readings: [Reading], step: Step, near: Int, is_difference: Bool = false) -> F64
+    fails Untimeable {
   proved require 0 < readings.size <= max_samples and -max_samples <= near <= max_samples
   claim never panics
   claim terminates
   claim if succeeds {
-    Wave.new(readings, step) returns wave
+    Wave.new(readings, step, is_difference) returns wave
       and any edge: Edge { wave.levels.time_whole_edge(readings, edge, result) }
   }
 
   // A time is about a sample or more, and the window is two and a half times as long.
   claim if succeeds { 0.999 <= result <= 0.4 * F64(readings.size) }
 
-  wave = Wave.new(readings, step)
+  wave = Wave.new(readings, step, is_difference)
   if wave.is_rough() { fail Untimeable.unresolved }
 
   edge = wave.nearest_whole_edge(near)
@@ -108,13 +115,14 @@ pub fn rise_time(readings: [Reading], step: Step, near: Int) -> F64 fails Untime
 }
 
 // Returns the mean time between rising edges, at 50%.
-pub fn period(readings: [Reading], step: Step) -> F64 fails Untimeable {
+pub fn period(readings: [Reading], step: Step, is_difference: Bool = false) -> F64
+    fails Untimeable {
   proved require 0 < readings.size <= max_samples
   claim never panics
   claim terminates
   claim if succeeds { 5.0 <= result <= F64(readings.size) }
 
-  wave = Wave.new(readings, step)
+  wave = Wave.new(readings, step, is_difference)
   estimate = wave.steady_period()
   [first, .., last] = wave.unspoiled(wave.own_edges()) else fail Untimeable.noisy
   span = wave.time_at(last, 50) - wave.time_at(first, 50)
@@ -131,7 +139,7 @@ pub fn period(readings: [Reading], step: Step) -> F64 fails Untimeable {
 
 fn is_regular(cycle: F64, mean: F64) -> Bool { (cycle - mean).abs() <= mean / 20.0 + 1.0 }
 
-fn Wave.new(readings: [Reading], step: Step) -> Wave fails Untimeable {
+fn Wave.new(readings: [Reading], step: Step, is_difference: Bool) -> Wave fails Untimeable {
   proved require 0 < readings.size <= max_samples
 
   min_swing = min_swing_in_steps * step
@@ -142,7 +150,8 @@ fn Wave.new(readings: [Reading], step: Step) -> Wave fails Untimeable {
   }
 
   noise = spikes.noise_peak(readings)
-  Wave { readings, steady, levels: find_levels(steady, stand_ins, min_swing, noise), noise }
+  levels = find_levels(steady, stand_ins, min_swing, noise)
+  Wave { readings, steady, levels, noise, is_difference }
 }
 
 fn Wave.nearest_whole_edge(self, near: Int) -> Edge fails Untimeable {
@@ -194,7 +203,8 @@ fn Wave.steady_period(self) -> F64 fails Untimeable {
 fn Wave.is_rough(self, cycles: Int = 0) -> Bool {
   proved require 0 <= cycles <= max_samples
 
-  bends_like_noise(@readings, cycles) or bends_like_noise(@steady, cycles)
+  bends_like_noise(@readings, cycles, @is_difference)
+    or bends_like_noise(@steady, cycles, @is_difference)
 }
 
 // Returns the rising edges of the signal, and not those of its spikes.
@@ -391,7 +401,10 @@ fn find_levels(readings: [Reading], stand_ins: [Reading], min_swing: Int, noise:
 // sample, where a sine of eight samples a cycle bends by 0.2. A square wave can bend as much as
 // noise, but only by four swings in each cycle. Count `cycles` only if they must also prove to be
 // regular, which those of noise aren't.
-fn bends_like_noise(readings: [Reading], cycles: Int) -> Bool {
+//
+// Two channels' noise has rarer peaks, so it can bend by as little of its swing as that sine. But
+// it bends by about 2.4 times its distance from its mean, and the sine by 0.6.
+fn bends_like_noise(readings: [Reading], cycles: Int, is_difference: Bool) -> Bool {
   proved require readings.size <= max_samples and 0 <= cycles <= max_samples
   claim never panics
 
@@ -403,7 +416,18 @@ fn bends_like_noise(readings: [Reading], cycles: Int) -> Bool {
   }
 
   swing = (readings.max() else return false) - (readings.min() else never)
-  4 * bends > swing * readings.size and bends > 5 * swing * cycles
+  if bends <= 5 * swing * cycles { return false }
+  if 4 * bends > swing * readings.size { return true }
+  is_difference and 7 * bends > swing * readings.size and 4 * bends > 5 * total_deviation(readings)
+}
+
+// Adds up how far each reading is from their mean.
+fn total_deviation(readings: [Reading]) -> Int {
+  proved require 0 < readings.size <= max_samples
+  claim 0 <= result <= 1 << 50
+
+  mean: Reading = readings.sum() / readings.size
+  readings.sum(reading => (reading - mean).abs())
 }
 
 // Returns the level at which half of a signal dwells, if it does. Using that and not the extreme

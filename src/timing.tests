@@ -1,4 +1,5 @@
 import math { tau }
+import ./sample { Range }
 import ./shape { Lines, Point, Pulse, Shape, Sine }
 import ./signal { Signal }
 
@@ -548,4 +549,58 @@ test "ringing isn't taken for lower pulses, and nor is a dip on each side of a n
     readings: List<Reading> = (cycle + cycle + cycle).map(each => sign * each)
     expect rise_time(readings, 1, cycle.size).is_near(4.0, 1e-9)
   }
+}
+
+// Samples two signals every nanosecond, and subtracts their readings. The first is on the 5 V
+// range.
+fn subtracted(
+  first: Signal,
+  second: Signal,
+  start: Size,
+  count: Size,
+  second_range: Range = Range {},
+) -> List<Reading> {
+  List.filled_by(
+    count,
+    i => Range {}.round(first.voltage(start + i)) - second_range.round(second.voltage(start + i)),
+  )
+}
+
+fn noise_of_both(start: Size, count: Size) -> List<Reading> {
+  subtracted(
+    Signal { seed: 1, noise: 1_000_000 },
+    Signal { seed: 2, noise: 1_000_000 },
+    start,
+    count,
+  )
+}
+
+test "two channels' noise isn't timed where it bends by little of its swing" {
+  (start, count) =
+    each((1_483_215, 50), (1_843_580, 50), (73_970, 64), (4_023_140, 100), (8_783_850, 100))
+  expect rise_time(noise_of_both(start, count), 5000, 0, is_difference: true) fails :unresolved
+}
+
+test "two channels' noise alone is never timed" (start: u32, extra: u8) {
+  noise = noise_of_both(start, 50 + Int(extra))
+  expect rise_time(noise, 5000, 0, is_difference: true) fails Untimeable
+  expect period(noise, 5000, is_difference: true) fails Untimeable
+}
+
+test "a clean difference with few samples a cycle isn't taken for noise" (start: u16) {
+  for cycle in 80..=200 by 3 {
+    narrow = Pulse { low: 0, high: 1_000_000, period: cycle, width: 16, rise: 24 }.shape()
+      else panic("it fits")
+    for shape in [sine(cycle), triangle(cycle), pulses(cycle, 0), pulses(cycle, 24), narrow] {
+      readings = sampled_from(start, 100, Signal { seed: 0, shape })
+      expect times_of(readings, is_difference: true) == times_of(readings, is_difference: false)
+    }
+  }
+}
+
+// Returns the rise time and the period.
+fn times_of(readings: [Reading], is_difference: Bool) -> List<F64?> {
+  rise: F64? = rise_time(readings, 1, 0, is_difference) catch _ { none }
+  cycle: F64? = period(readings, 1, is_difference) catch _ { none }
+  [rise, cycle]
 }
