@@ -7,13 +7,13 @@ import ./sample { Reading }
 // Returns the readings with each spike replaced by the median of the readings around it. A spike
 // near an edge pulls the medians along, so that edge may move by the spike's width. A line that
 // spans under `min_swing` is flat, so the pulses on it are the signal, however narrow.
-pub fn remove(readings: [Reading], min_swing: Int) -> List<Reading> {
-  proved require min_swing >= 1 and readings.size <= max_samples
+pub fn remove(readings: [Reading], min_swing: Int, min_noise: Int = 0) -> List<Reading> {
+  proved require min_swing >= 1 and min_noise <= 1 << 35 and readings.size <= max_samples
   claim never panics
   claim terminates
   claim result.size == readings.size
 
-  noise = noise_peak(readings)
+  noise = max(noise_peak(readings), min_noise)
   limits = find_limits(readings, max(min_swing, 2 * noise), noise) else return copy readings
   medians = running_medians(limits.pad(readings), limits.longest)
   departures = List.filled_by(readings.size, i => readings[i] - medians[i])

@@ -43,6 +43,7 @@ type Wave {
   steady: List<Reading>,
   levels: Levels,
   noise: Int,
+  step: Step,
   is_difference: Bool,
 }
   claim 0 < @readings.size <= max_samples and @steady.size == @readings.size
@@ -106,8 +107,7 @@ pub fn rise_time(readings: [Reading], step: Step, near: Int, is_difference: Bool
 
   edge = wave.nearest_whole_edge(near)
   if wave.is_jump(edge) { fail Untimeable.unresolved }
-  turns_back = 20 * largest_drop(readings[edge.start..edge.end]) > wave.levels.swing()
-  if turns_back or wave.leaps_to_brief_level(edge) { fail Untimeable.noisy }
+  if wave.turns_back(edge) or wave.leaps_to_brief_level(edge) { fail Untimeable.noisy }
   if wave.borders_tall_pulse(edge) { fail Untimeable.irregular }
 
   proof whole_edge_is_timed(wave, edge)
@@ -142,16 +142,18 @@ fn is_regular(cycle: F64, mean: F64) -> Bool { (cycle - mean).abs() <= mean / 20
 fn Wave.new(readings: [Reading], step: Step, is_difference: Bool) -> Wave fails Untimeable {
   proved require 0 < readings.size <= max_samples
 
+  // Each channel is rounded by itself, so even a clean difference jitters.
+  min_noise = if is_difference { step / 2 } else { 0 }
   min_swing = min_swing_in_steps * step
-  steady = spikes.remove(readings, min_swing)
+  steady = spikes.remove(readings, min_swing, min_noise)
   var stand_ins = List<Reading>()
   for i, reading in steady {
     if reading != readings[i] { stand_ins.push(reading) }
   }
 
-  noise = spikes.noise_peak(readings)
+  noise = max(spikes.noise_peak(readings), min_noise)
   levels = find_levels(steady, stand_ins, min_swing, noise)
-  Wave { readings, steady, levels, noise, is_difference }
+  Wave { readings, steady, levels, noise, step, is_difference }
 }
 
 fn Wave.nearest_whole_edge(self, near: Int) -> Edge fails Untimeable {
@@ -266,6 +268,14 @@ fn Wave.is_jump(self, edge: Edge) -> Bool {
 
   edge.end - edge.start - 1 < min_samples_on_edge
     or (@duration(edge) < F64(min_samples_on_edge) and not @is_clear(edge))
+}
+
+// Rounding alone can take a difference back by anything under two steps.
+fn Wave.turns_back(self, edge: Edge) -> Bool {
+  proved require @has_edge(edge)
+
+  drop = largest_drop(@readings[edge.start..edge.end])
+  20 * drop > @levels.swing() and not (@is_difference and drop < 2 * @step)
 }
 
 fn Wave.has_even_pace(self, edge: Edge) -> Bool {

@@ -1,7 +1,9 @@
 import math { tau }
+import random
 import ./sample { Range }
 import ./shape { Lines, Point, Pulse, Shape, Sine }
 import ./signal { Signal }
+import ./units { Microvolts }
 
 // Samples a 1 V signal every nanosecond.
 fn sampled(shape: Shape, count: Size, noise: signal.Noise = 0, seed: u8 = 0) -> List<Reading> {
@@ -412,6 +414,15 @@ test "an edge may turn back by 5%, and no more" {
   expect rise_time(first_half + flat(44, 15) + second_half, 1, 0) fails :noisy
 }
 
+test "a difference may also turn back by under two steps, and no more" {
+  (first_half, second_half) = (flat(0, 40) + [20] + flat(50, 15), [80] + flat(100, 40))
+  (jittery, turning) =
+    (first_half + flat(41, 15) + second_half, first_half + flat(40, 15) + second_half)
+  expect rise_time(jittery, 5, 0, is_difference: true).is_near(32.0, 1e-9)
+  expect rise_time(turning, 5, 0, is_difference: true) fails :noisy
+  expect rise_time(jittery, 5, 0) fails :noisy
+}
+
 fn square_cycle(length: Size) -> List<Reading> { flat(100, 10) + flat(0, length - 10) }
 
 test "a cycle may differ from the mean by 5% and a sample, and no more" {
@@ -603,4 +614,48 @@ fn times_of(readings: [Reading], is_difference: Bool) -> List<F64?> {
   rise: F64? = rise_time(readings, 1, 0, is_difference) catch _ { none }
   cycle: F64? = period(readings, 1, is_difference) catch _ { none }
   [rise, cycle]
+}
+
+// The form with other levels and another period.
+fn Form.signal(self, low: Microvolts, high: Microvolts, period: shape.Period) -> Signal {
+  if self is :sine {
+    return Signal { seed: 0, shape: :sine(Sine { low, high, period }) }
+  }
+
+  (width, rise) = ((@fall_start - @rise_start) * period / 2000, @rise * period / 2000)
+  shape = Pulse { low, high, period, width, rise, fall: rise }.shape() else panic("it fits")
+  Signal { seed: 0, shape }
+}
+
+test "the jitter of two channels' rounding is neither a spike nor an edge turning back" {
+  (form, low, high, common, cycle) = each(
+    (Form.sine, 1869, 1_318_874, 1_196_701, 4556),
+    (Form.sine, 9164, 988_462, 844_905, 4742),
+    (Form.triangle, 8242, 1_175_570, 1_053_037, 2400),
+    (Form.triangle, 9789, 499_418, 343_581, 1760),
+  )
+  (first, second) = (form.signal(low, high, cycle), form.signal(0, common, cycle))
+  fine =
+    subtracted(first, second, each(0..10), 3 * cycle, Range { reach: each(4_000_000, 5_000_000) })
+  readings: List<Reading> = List.filled_by(fine.size / 10, i => fine[10 * i])
+  time = rise_time(readings, 5000, 0, is_difference: true)
+  expect (10.0 * time / F64(form.rise * cycle / 2000)).is_near(1.0, 0.15)
+  expect (10.0 * period(readings, 5000, is_difference: true) / F64(cycle)).is_near(1.0, 0.02)
+}
+
+test "a small, clean difference is timed, however the two channels' rounding falls" (seed: u32) {
+  var rng = random.new(seed)
+  for form in Form.all {
+    for reach in [2_000_000, 4_000_000, 4_900_000, 5_000_000] {
+      // The difference spans from 22 to 40 steps, and both channels move by far more.
+      (swing, common, offset) = (110_000 + rng.below(90_000), rng.below(2_000_000), rng.below(5000))
+      cycle = 200 + 50 * rng.below(9)
+      (first, second) =
+        (form.signal(offset, offset + common + swing, cycle), form.signal(0, common, cycle))
+      readings = subtracted(first, second, rng.below(cycle), 3 * cycle, Range { reach })
+      time = rise_time(readings, 5000, 0, is_difference: true)
+      expect (time / F64(form.rise * cycle / 2000)).is_near(1.0, 0.25)
+      expect (period(readings, 5000, is_difference: true) / F64(cycle)).is_near(1.0, 0.01)
+    }
+  }
 }
