@@ -84,6 +84,46 @@ fn fetch_every_segment(client: net.Conn) {
   }
 }
 
+// The ranges' steps have no common factor, so the difference has thousands of levels, and its
+// samples have the most digits.
+fn read_largest_difference(client: net.Conn) {
+  for line in [
+    "INTERVAL 1us",
+    "RANGE 1 99.999 center=-100",
+    "RANGE 2 97.003 center=100",
+    "SIGNAL 1 PULSE low=-100 high=-30 period=10us",
+    "SIGNAL 2 DC 100",
+    "NOISE 1 4",
+    "NOISE 2 4",
+  ] {
+    expect_reply(client, line, "OK")
+  }
+
+  id = acquire(client, "ARM NOW before=0 after=99999")
+  (one, two) = (fetch_microvolts(client, "{id} 1"), fetch_microvolts(client, "{id} 2"))
+  if fetch_microvolts(client, "{id} 1-2") != List.filled_by(100_000, i => one[i] - two[i]) {
+    panic("1-2 isn't channel 1 minus channel 2")
+  }
+
+  expect_near(client, "MEASURE {id} 1-2 MEAN", -165.0)
+  expect_near(client, "MEASURE {id} 2-1 FREQUENCY", 100_000.0)
+
+  // These signals and their noise would overload the 50 Ω inputs.
+  for channel in [1, 2] {
+    expect_reply(client, "SIGNAL {channel} DC 0", "OK")
+    expect_reply(client, "NOISE {channel} 0", "OK")
+  }
+}
+
+fn fetch_microvolts(client: net.Conn, request: Str) -> List<Int> {
+  reply = ask(client, "FETCH {request}")
+  samples = reply.cut_text("samples=").1 else panic("FETCH {request} got {reply}")
+  samples.split(',').map(text => {
+    volts = text.to_float() else panic("a sample is {text}")
+    (1e6 * volts).round().to_int() else panic("a sample is finite")
+  })
+}
+
 // They all get the same whole capture, while the next acquisition runs.
 fn fetch_from_many_clients(client: net.Conn, port: net.Port, id: Str) {
   expected = ask(client, "FETCH {id} 1")
@@ -104,6 +144,7 @@ fn main() {
 
   client = net.connect("127.0.0.1", port)
   fetch_every_segment(client)
+  read_largest_difference(client)
   load_both_channels(client)
   arm = "ARM EDGE 1 RISING level=-2.5 hysteresis=0.1 before=50000 after=49999"
   id = acquire(client, arm)
