@@ -996,6 +996,37 @@ test "two clipped channels don't cancel, and a disconnected one leaves a differe
   })
 }
 
+test "a spike on one line of a pair is left out of the pair's times" with scenarios {
+  spike = "300ns:1.5 300ns:-2 320ns:-2 320ns:1.5"
+  with_server(() => {
+    set_up([
+      "INTERVAL 5ns",
+      "SIGNAL 1 POINTS 0:2.5 50ns:3.5 500ns:3.5 550ns:2.5 1us:2.5",
+      "SIGNAL 2 POINTS 0:2.5 50ns:1.5 {spike} 500ns:1.5 550ns:2.5 1us:2.5",
+    ])
+    id = acquire("ARM EDGE 2 FALLING level=0 before=500 after=500")
+    expect ask("MEASURE {id} 1-2 MAX") == "OK 5.5"
+    for source in ["1-2", "2-1"] {
+      for kind in ["RISE", "FALL"] { expect is_about(ask("MEASURE {id} {source} {kind}"), 40e-9) }
+      expect is_about(ask("MEASURE {id} {source} FREQUENCY"), 1e6)
+    }
+  })
+}
+
+test "a tall pulse in a difference is only timed in a window that shows it alone" with scenarios {
+  with_server(() => {
+    set_up_tall_pulse("")
+    set_up(["SIGNAL 2 DC 1.5"])
+    id = acquire("ARM EDGE 1 RISING level=2.5V before=1000 after=1000")
+    for source in ["1-2", "2-1"] {
+      for kind in ["RISE", "FALL"] {
+        expect ask("MEASURE {id} {source} {kind}") == "INVALID irregular"
+        expect is_about(ask("MEASURE {id} {source} {kind} from=-60 to=150"), 40e-9)
+      }
+    }
+  })
+}
+
 test "of clients that arm at once, just one succeeds" with scenarios {
   with_server(() => {
     expect ask("INTERVAL 1ms") == "OK"
