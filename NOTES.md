@@ -17,8 +17,7 @@ Rules 7 to 9 don't make every time exact. An edge with only two samples on it or
 ## Other rules
 - An overload counts however brief it is. Heating isn't modeled.
 - Times and frequencies depend on every sample in the window, since their thresholds come from all of them. So any clipped sample there invalidates them.
-- A difference has no number where either channel has none. It's `off` if either is `off`. Otherwise it has the first channel's `over` or `under`, or else the opposite of the second's.
-- Any clipped sample in the window invalidates all six measurements of a difference. The other channel moves too, so an `over` there could be the minimum, and an `under` the maximum.
+- A difference's sample that has no number is `off` if either channel's is. Otherwise it has the first channel's `over` or `under`, or else the opposite of the second's.
 - A voltage in a command is whole microvolts within ±100 V, and a time is whole nanoseconds up to 100 s. A finer one is refused and not rounded, apart from a float's error.
 - A range is whole millivolts from 10 mV to 100 V.
 - A trigger that couldn't work gets `ERR conflict`: a threshold or its hysteresis is outside the range, no whole number of samples has the width, no reading could be a runt's, or its input is disconnected. A `full` that isn't past `level` is wrong on any range, and gets `ERR argument`.

@@ -58,7 +58,7 @@ for segment in range(1, int(found["count"]) + 1):
 ```
 
 ## Commands
-Send a command on each line, in either case. Each gets one line back: `OK …`, `INVALID reason` or `ERR code message`. Write voltages as `3.3`, `3.3V`, `20mV` or `5uV`, and times as `1e-6`, `2s`, `5ms`, `1.5us` or `40ns`. Replies are in volts, seconds and hertz. `ch` is 1 or 2.
+Send a command on each line, in either case. Each gets one line back: `OK …`, `INVALID reason` or `ERR code message`. Write voltages as `3.3`, `3.3V`, `20mV` or `5uV`, and times as `1e-6`, `2s`, `5ms`, `1.5us` or `40ns`. Replies are in volts, seconds and hertz. `ch` is 1 or 2, and `FETCH` and `MEASURE` also take `1-2` or `2-1`.
 
 | Signal | |
 |-|-|
@@ -93,6 +93,10 @@ While an acquisition runs, a new setting or another `ARM` gets `ERR busy`. The s
 | `MEASURE id ch kind [segment=] [from=] [to=]` | `MIN`, `MAX`, `MEAN`, `RISE`, `FALL` or `FREQUENCY` |
 
 `from` and `to` count samples from the trigger, which is 0, and include both ends.
+
+**`1-2` is channel 1 minus channel 2,** sample by sample, and `2-1` is the reverse. Read either from any capture, as in `MEASURE id 1-2 RISE`, without asking for it before you arm. A difference is only for reading, so it can't trigger. The channels may be on different ranges. Their difference isn't rounded again, and may lie outside both ranges, or beyond 100 V. For a time or a frequency, its step is the larger of the two channels' steps in that capture.
+
+A difference has no number where either channel has none, so keep both within their ranges. Its `over` or `under` only says that a channel was clipped, and invalidates all six measurements, even `MIN` and `MAX`.
 
 Ids are positive whole numbers under 2^53. Each run of the server starts them at a random place, and they go up by one. The last 16 acquisitions to end are kept, and this run's older ids get `ERR expired`. An id from an earlier run gets `ERR unknown`, however soon the restart came and whatever the clock says. The limit is chance: the odds that a run gives out a particular old id again are one in 2^52 for each `ARM`, or under one in four billion after a million of them.
 
@@ -134,17 +138,18 @@ A spike that's outside that limit can give a wrong time or frequency with `OK`.
 | `too_small` | is of a signal that spans under 20 steps |
 | `no_edges` | lacks a whole edge, or a whole cycle for a frequency. A spike can hide one |
 | `unresolved` | is of noise, or needs a shorter interval: two samples on an edge, or six in each cycle and 50 across them all |
-| `noisy` | is of an edge that turns back by over 5% or leaps to a level that doesn't last, or spikes spoil the edges that it needs |
+| `noisy` | is of an edge that turns back by over 5% (and in a difference, by two steps or more) or leaps to a level that doesn't last, or spikes spoil the edges that it needs |
 | `irregular` | is of cycles that differ from their mean by over 5% and a sample, or of which one gets to 75% and not to 90%, or is of an edge that begins or ends a tall pulse |
 
 As on a real scope, a signal that's far too fast for the interval can alias to a slower one, which isn't detected.
 
 ## What's proved
-- **Captures.** An id gives only what was armed under it: for each segment, exactly the samples asked for around its own trigger. They were taken one after another since the `ARM`, and each is its channel's signal at its own moment, or `off`. No sample is skipped or misses the running acquisition, and the interval and ranges can't change meanwhile. A window holds exactly the positions asked for, with its capture's interval and its channel's range.
+- **Captures.** An id gives only what was armed under it: for each segment, exactly the samples asked for around its own trigger. They were taken one after another since the `ARM`, and each is its channel's signal at its own moment, or `off`. No sample is skipped or misses the running acquisition, and the interval and ranges can't change meanwhile. A window holds exactly the positions asked for, with its capture's interval and its channel's step.
+- **Differences.** Each number in a difference is exactly one channel's reading minus the other's, at the same moment of the same segment. There's a number just where both channels have one, and `off` just where either is `off`. Its step is the larger of that capture's two. What's said below of measurements holds for a difference too.
 - **Segments.** From the first event that had enough before it to the last trigger, each event triggers exactly one segment, in order, unless it's within the holdoff of a trigger. Nothing else triggers one. A segment is counted and can be read just when it's whole, and its time is exactly the samples since the first trigger, times the interval. A whole segment stays the same until its id expires, through an `ABORT` or an overload. One of several is only given by its number.
 - **Too early or too late.** A run never reuses an id, and an id is unknown just when this run didn't give it. `ABORT` stops only its id's acquisition, and an id gives no segment that isn't whole. `filling`, `waiting`, `triggered`, `done` and `aborted overload` are each true of the samples so far. An id expires just when 16 later ones have ended. `ARM` is refused just when the scope is busy or the trigger couldn't work.
 - **Triggers.** Each fires just when it's described above to, on the samples of the channel that you chose. A pulse whose voltage was at or past `full` at any of its samples is never a runt, on any range. A clipped sample is always on the same side of `level`, its hysteresis and `full` as its voltage. So is any other, unless the voltage is within half a step of that threshold. Nothing is proved of what a trigger misses between samples.
-- **Clipping.** A sample is marked clipped just when its voltage is out of range, and is otherwise right to half a step. No measurement succeeds with a clipped or disconnected sample in its window, except a minimum with one that's `over`, or a maximum with one that's `under`.
+- **Clipping.** A channel's sample is marked clipped just when its voltage is out of range, and is otherwise right to half a step. No measurement succeeds with a clipped or disconnected sample in its window, except a channel's minimum with one that's `over`, or its maximum with one that's `under`.
 - **Voltages.** Minimums and maximums are exact, and a mean is right to half a microvolt. They're refused only if a sample's voltage is needed and isn't known.
 - **Times.** A rise or fall time is that of one edge in the window, from 10% to 90% of the levels that were found. The edge has two samples on it, and three quarters of its time on both sides. A time is positive, and a frequency's period is from five samples to the window's length. Both are scaled by the capture's interval. Finding the levels, choosing the edge and counting the cycles are only tested.
 - **Overload.** The 50 Ω input disconnects just when a level that the shape has at two samples, or turns at between them, is beyond ±5 V with the glitch of any moment there and the later sample's noise. So unless the shape is a sine, it's never left connected through a nanosecond beyond ±5 V, noise aside. A signal whose levels, noise and glitches can't add up to over 5 V is never disconnected. Sampling never reconnects the input, and nor does any change but `INPUT`.
@@ -153,9 +158,11 @@ As on a real scope, a signal that's far too fast for the interval can alias to a
 ## What's only tested
 - That the levels, the edge and the period are the signal's own, and that a clean signal isn't refused a time or a frequency. That includes leaving out spikes and noise, which is tried on drawn windows of five waveforms, with spikes of up to four samples.
 - That a tall pulse's edge is refused, and that overshoot that settles isn't. Tall pulses are drawn with many heights and widths, either way up, and cut off at each sample.
+- That a difference is refused under 20 steps, that two channels' noise isn't timed, and that their rounding doesn't keep a small, clean difference from being timed. Spikes and tall pulses in a difference are tried on one example each.
+- Which of `over` and `under` a clipped difference reads.
 - That a restart brings different ids.
 - That a sine has no peak between two samples but its crest or its trough.
 - The signals' shapes, noise and glitches, and the pace of sampling. The proofs take a signal's voltage as they find it.
 - Parsing commands, handing each to the scope or to a measurement, making the change that it asks for, and wording replies. These are run with several clients at once.
 
-The scope is also compared with a plain model, on every kind of trigger, both channels, segments, holdoffs, clipping and overloads.
+The scope is also compared with a plain model, on every kind of trigger, both channels and their differences, segments, holdoffs, clipping and overloads.
