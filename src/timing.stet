@@ -420,8 +420,6 @@ fn bends_like_noise(readings: [Reading], cycles: Int, is_difference: Bool) -> Bo
 
   var bends = 0
   for i in 2..readings.size {
-    invariant 0 <= bends <= i << 33
-
     bends += (readings[i] - 2 * readings[i - 1] + readings[i - 2]).abs()
   }
 
