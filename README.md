@@ -150,9 +150,9 @@ As on a real scope, a signal that's far too fast for the interval can alias to a
 - **Too early or too late.** A run never reuses an id, and an id is unknown just when this run didn't give it. `ABORT` stops only its id's acquisition, and an id gives no segment that isn't whole. `filling`, `waiting`, `triggered`, `done` and `aborted overload` are each true of the samples so far. An id expires just when 16 later ones have ended. `ARM` is refused just when the scope is busy or the trigger couldn't work.
 - **Triggers.** Each fires just when it's described above to, on the samples of the channel that you chose. A pulse whose voltage was at or past `full` at any of its samples is never a runt, on any range. A clipped sample is always on the same side of `level`, its hysteresis and `full` as its voltage. So is any other, unless the voltage is within half a step of that threshold. Nothing is proved of what a trigger misses between samples.
 - **Clipping.** A channel's sample is marked clipped just when its voltage is out of range, and is otherwise right to half a step. No measurement succeeds with a clipped or disconnected sample in its window, except a channel's minimum with one that's `over`, or its maximum with one that's `under`.
-- **Voltages.** Minimums and maximums are exact, and a mean is right to half a microvolt. They're refused only if a sample's voltage is needed and isn't known.
-- **Times.** A rise or fall time is that of one edge in the window, from 10% to 90% of the levels that were found. The edge has two samples on it, and three quarters of its time on both sides. A time is positive, and a frequency's period is from five samples to the window's length. Both are scaled by the capture's interval. Finding the levels, choosing the edge and counting the cycles are only tested.
-- **Overload.** The 50 Ω input disconnects just when a level that the shape has at two samples, or turns at between them, is beyond ±5 V with the glitch of any moment there and the later sample's noise. So unless the shape is a sine, it's never left connected through a nanosecond beyond ±5 V, noise aside. A signal whose levels, noise and glitches can't add up to over 5 V is never disconnected. Sampling never reconnects the input, and nor does any change but `INPUT`.
+- **Voltages.** `MIN` and `MAX` are exactly the window's lowest and highest readings, and `MEAN` is their mean to half a microvolt. They're refused only if a sample's voltage is needed and isn't known.
+- **Times.** A rise or fall time is that of one passage from 10% to 90% of two levels in the window. It has at least two samples on it, and the window goes on for three quarters of its time on both sides. A time is positive, and a frequency's period is from five samples to the window's length. Both are scaled by the capture's interval. It isn't proved that either is your signal's, and not that of noise, a spike or part of an edge. Finding the levels, choosing the edge and counting the cycles are only tested, and REVIEWS.md has cases where they went wrong.
+- **Overload.** The 50 Ω input disconnects just when the worst case from one sample to the next is beyond ±5 V. That case adds up the shape's highest or lowest level there, any glitch there and the later sample's noise. So unless the shape is a sine, it's never left connected through a nanosecond beyond ±5 V, noise aside. A signal that you replace before the next sample isn't checked. A signal whose levels, noise and glitches can't add up to over 5 V is never disconnected. Sampling never reconnects the input, and nor does changing a signal, a range or the interval.
 - **No panics.** The shared scope's own code can't panic, short of 2^52 ids, a 64-bit counter or 292 years running out. No measurement can panic or hang.
 
 ## What's only tested
