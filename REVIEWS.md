@@ -73,3 +73,50 @@ README.md or NOTES.md allows each of these, but a script gets no warning. The fi
   - A 400 ns glitch on a 500 kHz clock gave 388 to 717 kHz, and up to 518 ns for an 80 ns edge.
   - A 3.3 V peak between two samples was called a runt of `full=3`.
   - Two channels' noise was timed in up to 1 in 900 windows of 8 to 20 samples.
+
+## 2027-01-07, at f8d3fa7
+A second review of the same code, which looked at triggers, the pace of sampling and uneven signals on one channel. I found two more bugs, numbered on from those above. Each input starts on a fresh server.
+
+These went right:
+- 28,000 drawn edge, width and runt triggers against a model of my own, with hysteresis, clipping, holdoffs and segments. Half of them fired, with the right samples and times, and the rest rightly didn't.
+- Floats as a script prints them, the extremes of each number, a last line that's cut short, and both of README.md's scripts.
+- 300 pipelined reads of 100,000 samples, 200 callers that stop reading, and the pace while 30 callers poll, which stayed within 0.3%.
+- The two channels' noise and glitches are independent.
+- 120,000 drawn pulses, sines, ramps, exponential and ringing edges, drooping pulses and bit patterns, and 18,000 captures cut by `from` and `to` in 12 ways each. Their wrong answers are among the questions below. Of 26,000 captures with a `GLITCH`, three had a frequency that was 4% to 6% off, and none had a time that was over 30% off.
+
+### Bug 5: with `before=0`, an edge that comes after `waiting` is missed
+The input has been at 0 V since the server started. Send each line once the one before is answered:
+
+    INTERVAL 1ms
+    ARM EDGE 1 RISING level=1V before=0 after=9
+    STATUS id                                     (OK waiting)
+    SIGNAL 1 DC 3.3
+    STATUS id                                     (50 ms later)
+
+- **Right:** `OK done …`. README.md says "Wait for `waiting` before you stimulate", and rule 4 that the trigger fires on the first event once it's ready. If the scope isn't ready, the first status shouldn't be `waiting`.
+- **Got:** `OK waiting`, and still that 5 s later. It depends on timing, so repeat it with `ABORT id`, `SIGNAL 1 DC 0` and a pause of 5 ms in between. A Python script lost 134 of 200 edges, and 57 of 200 at `INTERVAL 500us`. It lost none with `before=1`, or at 100 us and under.
+
+A count goes wrong with no warning too. With `before=0 after=2 segments=10`, I waited for `waiting`, made three 20 ms pulses with `SIGNAL`, and aborted. The status was `aborted requested`, which README.md's example takes to mean that none was missed, but `SEGMENTS` gave `count=2` in 20 of 30 tries.
+
+### Bug 6: if a line's idle level shifts by 5%, a sliver of its pulses' edges is timed
+Clean, active-low strobes on a line that idles at 3.3 V and 3.15 V by turns:
+
+    INTERVAL 1ns
+    SIGNAL 1 POINTS 0:3.3 4us:3.3 4100ns:0 4500ns:0 4600ns:3.15 9us:3.15 9100ns:0 9500ns:0 9600ns:3.3 10us:3.3
+    ARM EDGE 1 RISING level=1.5 before=10000 after=10000
+    MEASURE id 1 RISE
+
+- **Right:** about 80 ns, or `INVALID`. Every edge takes 80 ns, and rule 8 forbids the time of part of one. The reply is about 80 ns with 3.25 in place of 3.15, or with `before=1000 after=1000`.
+- **Got:** `OK 0.00000000371429` in every capture, and the same for `FALL`. `FREQUENCY` is `OK 100000` or `INVALID no_edges`, where the strobes come at 200 kHz.
+
+It's like bug 1, but here the pulses all go one way, and what's left without them spans 30 steps, so `too_small` wouldn't cover it. README.md's limit on a spike that joins an edge could be stretched to allow it, though each strobe is 500 samples wide with a flat bottom. Drawn pulse trains did the same when one pulse in several was 20% taller, with gaps of 15% of the pulses' width.
+
+### For the owner to decide
+README.md allows each of these, or doesn't say.
+
+- **Should a frequency pass over pulses that are under 75% of the tallest?** It does so with `OK`, though one between 75% and 90% makes it `irregular`. Both of these are at `INTERVAL 10ns`, with `ARM NOW before=0 after=1000` or longer:
+  - A 1 MHz clock of 1.8 V whose every third pulse is 3.7 V reads 333333, and 1000000 if that pulse is 3.3 V. It's `POINTS 0:0 0:1.8 500ns:1.8 500ns:0 1us:0 1us:1.8 1500ns:1.8 1500ns:0 2us:0 2us:3.7 2500ns:3.7 2500ns:0 3us:0`.
+  - `PULSE high=3.3 period=1005ns width=15ns rise=12ns` reads 497512 for 995 kHz with `after=3000`. Its pulses are all alike, but every other peak falls between samples. It has 100 samples a cycle, so README.md's warning about aliasing doesn't point to it.
+- **Is a pulse's width its number of samples, or the time from its first to its last?** README.md says that a width that equals a limit doesn't count, and not that a width can be a sample off. With `PULSE high=2 period=1ms width=100us rise=32us`, `ARM WIDTH 1 POSITIVE level=1` fires for `longer=100us` and `longer=109us`, and not for `longer=95us shorter=105us`. The pulse's first and last samples are 100 us apart.
+- **Should a drooping square wave's time depend on the window?** With `INTERVAL 10ns`, `POINTS 0:0 50ns:3.3 5us:2.65 5050ns:-0.65 10us:0` and a rising trigger at 1.5 V, `RISE` is 40 ns with 300 or 1,000 samples on each side, and `OK 0.00000103896` with 700.
+- **Should a narrow pulse with a slow 6% undershoot be refused?** With `INTERVAL 5ns`, `POINTS 0:0 50ns:3.3 100ns:3.3 150ns:-0.2 2us:0 10us:0` and the same trigger with 1,000 samples on each side, `RISE` and `FALL` are `INVALID noisy`, though there's no noise and each edge has ten samples.
