@@ -236,6 +236,42 @@ test "a script arms, waits until the scope is ready, and then stimulates" with s
   })
 }
 
+// Steps channel 1 from 0 V to 3.3 V once an acquisition is waiting, and returns its id. A scene
+// lets 100 ms pass after each reply, so this first tries sending the STATUS and the step with the
+// ARM.
+fn step_once_waiting(arm: Str) -> Int {
+  id = acquire("ARM NOW before=0 after=0") + 1
+  reply = write_bytes("script", "{arm}\nSTATUS {id}\nSIGNAL 1 DC 3.3\n", 1s).bytes()
+  if reply == "OK {id}\nOK waiting\nOK\n" { return id }
+  expect reply == "OK {id}\nOK filling\nOK\n" and ask("ABORT {id}") == "OK aborted requested"
+
+  set_up(["SIGNAL 1 DC 0"])
+  expect begin(arm) == id + 1 and ask("STATUS {id + 1}") == "OK waiting"
+  set_up(["SIGNAL 1 DC 3.3"])
+  id + 1
+}
+
+test "a step that comes right after waiting is caught, with no samples before it" with scenarios {
+  interval = each("1ms", "500us")
+  with_server(() => {
+    set_up(["INTERVAL {interval}"])
+    id = step_once_waiting("ARM EDGE 1 RISING level=1V before=0 after=9")
+    expect ask("STATUS {id}").starts_with("OK done")
+    expect fetch("{id} 1") == "3.3{",3.3".repeat(9)}"
+  })
+}
+
+test "three pulses that come right after waiting are all counted" with scenarios {
+  trigger = each("EDGE 1 RISING", "WIDTH 1 POSITIVE longer=5ms", "RUNT 1 POSITIVE full=4V")
+  with_server(() => {
+    set_up(["INTERVAL 1ms"])
+    id = step_once_waiting("ARM {trigger} level=1V before=0 after=2 segments=10")
+    for volts in ["0", "3.3", "0", "3.3", "0"] { set_up(["SIGNAL 1 DC {volts}"]) }
+    expect ask("ABORT {id}") == "OK aborted requested"
+    expect ask("SEGMENTS {id}").starts_with("OK count=3 ")
+  })
+}
+
 test "samples that were due before an ARM aren't in its capture" with scenarios {
   with_server(() => {
     first = acquire("ARM NOW before=0 after=0")
