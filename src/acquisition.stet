@@ -84,6 +84,26 @@ pub spec fn Plan.is_at(self, stage: Stage, frames: [Frame], settings: Settings) 
   }
 }
 
+// No event that's made after `waiting` is missed, however soon it comes, unless it's within a
+// trigger's holdoff or after the last one asked for. `held` is what the inputs showed at that
+// moment, whether or not the acquisition had sampled them yet, and `later` is what came next.
+pub proof fn waiting_misses_nothing(
+  plan: Plan,
+  settings: Settings,
+  frames: [Frame],
+  held: Frame,
+  later: [Frame],
+) {
+  require plan.is_at(:waiting, frames, settings), frames.is_empty() or frames.last() == held
+  require not later.is_empty(), plan.ends_in_event([held] + later, settings)
+
+  spec at = frames.size + later.size - 1
+  spec triggers = plan.triggers(frames + later, settings)
+  claim triggers.has(at)
+    or (any other in triggers { other < at and (at - other) * settings.interval < plan.holdoff })
+    or (triggers.size == plan.segments and triggers[plan.segments - 1] < at)
+}
+
 // Whether the capture is the frames around its own trigger.
 spec fn Plan.cuts(self, capture: Capture, frames: [Frame], settings: Settings) -> Bool {
   at = capture.trigger_at
