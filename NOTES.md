@@ -4,7 +4,7 @@
 1. My capture has exactly as many samples before and after its own trigger as I asked for. Each segment is such a capture. Once it's whole, it reads the same until its id expires, however the acquisition ends.
 2. Its samples were taken one after another, all after I armed and all with the same settings.
 3. If I ask too early or too late, I'm told so. I never get part of a capture, or some other one, or one of several segments without naming it. An id never gives me, or lets me abort, any acquisition but the one that was armed under it, even after a restart, short of the chance that README.md gives.
-4. The trigger fires on the first event that I described once it's ready. From then to the last trigger, every event that the holdoff doesn't pass over triggers exactly one segment, in order. Nothing else does, and the time that I'm given for each is exact. A pulse whose voltage was at or past `full` at any of its samples is never called a runt, on any range. A peak that falls between two samples isn't seen.
+4. The trigger fires on the first event that I described once it's ready. Once `STATUS` has said `waiting`, no event that I then make from rest is missed, unless it falls between samples or in a holdoff. From then to the last trigger, every event that the holdoff doesn't pass over triggers exactly one segment, in order. Nothing else does, and the time that I'm given for each is exact. A pulse whose voltage was at or past `full` at any of its samples is never called a runt, on any range. A peak that falls between two samples isn't seen.
 5. I'm never given a number that depends on a clipped sample.
 6. An overloaded 50 Ω input disconnects, and stays that way until someone reconnects it.
 7. A clean, well-sampled clock, sine or triangle is measured, and noise alone isn't timed in a window of 50 samples or more.

@@ -100,7 +100,7 @@ A difference has no number where either channel has none, so keep both within th
 
 Ids are positive whole numbers under 2^53. Each run of the server starts them at a random place, and they go up by one. The last 16 acquisitions to end are kept, and this run's older ids get `ERR expired`. An id from an earlier run gets `ERR unknown`, however soon the restart came and whatever the clock says. The limit is chance: the odds that a run gives out a particular old id again are one in 2^52 for each `ARM`, or under one in four billion after a million of them.
 
-**Wait for `waiting` before you stimulate.** While the scope is `filling` it lacks the samples from before a trigger, so it passes over events.
+**Wait for `waiting` before you stimulate.** While the scope is `filling` it lacks the samples from before a trigger, so it passes over events. Even with `before=0`, a trigger needs one sample to see the input at rest. After `waiting`, no event that you make from rest is missed, unless it falls between samples or in a holdoff.
 
 **Each event triggers a segment,** until there are as many as you asked for. A segment is a whole capture of both channels with its own `before` and `after`, so segments may overlap. An event that would fire less than `holdoff` after the latest trigger is passed over, and doesn't restart the holdoff. The holdoff and the `times` are exact, and in the signals' own time, whatever the slow motion. The status is `waiting` while another segment can still trigger, then `triggered`, and `done` once all are whole. It's all one acquisition, with one id.
 
@@ -146,7 +146,7 @@ As on a real scope, a signal that's far too fast for the interval can alias to a
 ## What's proved
 - **Captures.** An id gives only what was armed under it: for each segment, exactly the samples asked for around its own trigger. They were taken one after another since the `ARM`, and each is its channel's signal at its own moment, or `off`. No sample is skipped or misses the running acquisition, and the interval and ranges can't change meanwhile. A window holds exactly the positions asked for, with its capture's interval and its channel's step.
 - **Differences.** Each number in a difference is exactly one channel's reading minus the other's, at the same moment of the same segment. There's a number just where both channels have one, and `off` just where either is `off`. Its step is the larger of that capture's two. What's said below of measurements holds for a difference too.
-- **Segments.** From the first event that had enough before it to the last trigger, each event triggers exactly one segment, in order, unless it's within the holdoff of a trigger. Nothing else triggers one. A segment is counted and can be read just when it's whole, and its time is exactly the samples since the first trigger, times the interval. A whole segment stays the same until its id expires, through an `ABORT` or an overload. One of several is only given by its number.
+- **Segments.** From the first event that had enough before it to the last trigger, each event triggers exactly one segment, in order, unless it's within the holdoff of a trigger. Nothing else triggers one. That includes any event that begins from rest once the status is `waiting`, however soon. A segment is counted and can be read just when it's whole, and its time is exactly the samples since the first trigger, times the interval. A whole segment stays the same until its id expires, through an `ABORT` or an overload. One of several is only given by its number.
 - **Too early or too late.** A run never reuses an id, and an id is unknown just when this run didn't give it. `ABORT` stops only its id's acquisition, and an id gives no segment that isn't whole. `filling`, `waiting`, `triggered`, `done` and `aborted overload` are each true of the samples so far. An id expires just when 16 later ones have ended. `ARM` is refused just when the scope is busy or the trigger couldn't work.
 - **Triggers.** Each fires just when it's described above to, on the samples of the channel that you chose. A pulse whose voltage was at or past `full` at any of its samples is never a runt, on any range. A clipped sample is always on the same side of `level`, its hysteresis and `full` as its voltage. So is any other, unless the voltage is within half a step of that threshold. Nothing is proved of what a trigger misses between samples.
 - **Clipping.** A channel's sample is marked clipped just when its voltage is out of range, and is otherwise right to half a step. No measurement succeeds with a clipped or disconnected sample in its window, except a channel's minimum with one that's `over`, or its maximum with one that's `under`.

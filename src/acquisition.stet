@@ -1,6 +1,8 @@
 // One acquisition, which hands each frame to its trigger and its memory.
 must only panic explicitly
 
+part proofs/acquisition
+
 import ./capture { Capture, Settings }
 import ./memory { Length, Memory, max_samples }
 import ./sample { Frame, Sample }
@@ -75,9 +77,10 @@ pub spec fn Plan.is_at(self, stage: Stage, frames: [Frame], settings: Settings) 
   triggers = @triggers(frames, settings)
   can_trigger = triggers.size < @segments and not @is_disconnected(frames)
   are_whole = every at in triggers { at + @length.after < frames.size }
+  has_enough = frames.size >= @length.before and (@trigger is none or not frames.is_empty())
   match stage {
-    :filling => can_trigger and frames.size < @length.before
-    :waiting => can_trigger and frames.size >= @length.before
+    :filling => can_trigger and not has_enough
+    :waiting => can_trigger and has_enough
     :triggered => not can_trigger and not are_whole
     :done => are_whole and triggers.size == @segments
     :lost => are_whole and triggers.size < @segments and @is_disconnected(frames)
@@ -100,8 +103,17 @@ pub proof fn waiting_misses_nothing(
   spec at = frames.size + later.size - 1
   spec triggers = plan.triggers(frames + later, settings)
   claim triggers.has(at)
-    or (any other in triggers { other < at and (at - other) * settings.interval < plan.holdoff })
+    or (any other in triggers {
+      other < at and (at - other) * settings.interval < plan.holdoff
+    })
     or (triggers.size == plan.segments and triggers[plan.segments - 1] < at)
+
+  if not frames.is_empty() {
+    ends_in_event_after_anything(plan, frames[..frames.size - 1], [held] + later, settings)
+    prove frames[..frames.size - 1] + ([held] + later) == frames + later
+  }
+
+  prove plan.ends_in_event((frames + later)[..at + 1], settings)
 }
 
 // Whether the capture is the frames around its own trigger.
@@ -166,7 +178,9 @@ pub fn Acquisition.stage(self) -> Stage {
   claim @plan.is_at(result, @memory.seen, @settings)
 
   if @can_trigger() {
-    return if @memory.count < @plan.length.before { :filling } else { :waiting }
+    // An event starts from rest, so a trigger can't catch one until it has seen a sample.
+    is_blind = @plan.trigger is not none and @memory.count == 0
+    return if @memory.count < @plan.length.before or is_blind { :filling } else { :waiting }
   }
 
   if @segments.whole.size < @triggers.size { return :triggered }

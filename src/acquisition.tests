@@ -15,7 +15,7 @@ test "every short signal gives a segment around each edge that had enough before
     frames = frames_of(bits)
     var acquisition = Acquisition.new(1, plan, settings), edges = List<Int>()
     for at, frame in frames {
-      expect (acquisition.stage() is :filling) == (at < before)
+      expect (acquisition.stage() is :filling) == (at < max(before, 1))
       acquisition.record(frame)
 
       is_edge = at > 0 and (bits >> (at - 1)) & 3 == 2

@@ -147,7 +147,8 @@ fn Modeled.add(edit self, voltages: [Int; 2], frame: Frame) {
 
 fn Modeled.stage(self) -> Stage {
   if @triggers.size == @asked() or @is_cut_off { return :triggered }
-  if @frames.size < @before { :filling } else { :waiting }
+  needed = if @wanted is none { @before } else { max(@before, 1) }
+  if @frames.size < needed { :filling } else { :waiting }
 }
 
 type Rig {

@@ -1,6 +1,8 @@
 // Watches one channel's samples for the event that a caller described.
 must only panic explicitly
 
+part proofs/trigger
+
 import ./capture { Interval, Settings }
 import ./sample { Channel, Range, Sample }
 import ./units { Microvolts, Nanoseconds }
