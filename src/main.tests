@@ -632,6 +632,56 @@ test "overshoot that settles doesn't make a pulse tall" with scenarios {
   })
 }
 
+// Active-low strobes with 80 ns edges, on a line that idles at 3.3 V and at `other` by turns.
+fn set_up_strobes(other: Str) {
+  first = "0:3.3 4us:3.3 4100ns:0 4500ns:0 4600ns:{other}"
+  second = "9us:{other} 9100ns:0 9500ns:0 9600ns:3.3 10us:3.3"
+  set_up(["INTERVAL 1ns", "SIGNAL 1 POINTS {first} {second}"])
+}
+
+test "a sliver of a strobe's edge isn't timed, where the line's idle level shifts" with scenarios {
+  with_server(() => {
+    set_up_strobes("3.15")
+
+    // The two segments are triggered by one strobe each.
+    id = acquire("ARM EDGE 1 RISING level=1.5 before=10000 after=10000 segments=2")
+    for segment in [1, 2] {
+      for kind in ["RISE", "FALL"] {
+        request = "MEASURE {id} 1 {kind} segment={segment}"
+        reply = ask(request)
+        expect reply == "INVALID irregular" or is_about(reply, 80e-9, error: 0.1)
+        expect is_about(ask("{request} from=-1000 to=1000"), 80e-9, error: 0.1)
+      }
+    }
+  })
+}
+
+test "strobes are timed if the line shifts by too little to be a signal itself" with scenarios {
+  with_server(() => {
+    set_up_strobes("3.25")
+    id = acquire("ARM EDGE 1 RISING level=1.5 before=10000 after=10000 segments=2")
+    for segment in [1, 2] {
+      for kind in ["RISE", "FALL"] {
+        expect is_about(ask("MEASURE {id} 1 {kind} segment={segment}"), 80e-9, error: 0.1)
+      }
+    }
+  })
+}
+
+test "overshoot of more than the swing is irregular, even if it settles" with scenarios {
+  (arm, rest) = ("ARM EDGE 1 RISING level=0.5 before=5000 after=5000", "2us:1 2050ns:0 4us:0")
+  with_server(() => {
+    set_up(["INTERVAL 1ns", "SIGNAL 1 POINTS 0:0 125ns:2.5 175ns:1 {rest}"])
+    id = acquire(arm)
+    expect ask("MEASURE {id} 1 RISE") == "INVALID irregular"
+    expect is_about(ask("MEASURE {id} 1 FALL"), 40e-9, error: 0.01)
+    expect is_about(ask("MEASURE {id} 1 FREQUENCY"), 250e3, error: 0.01)
+
+    set_up(["SIGNAL 1 POINTS 0:0 90ns:1.8 140ns:1 {rest}"])
+    expect is_about(ask("MEASURE {acquire(arm)} 1 RISE"), 40e-9, error: 0.01)
+  })
+}
+
 test "half an edge isn't timed, with or without noise" with scenarios {
   (kind, trigger) = each(
     ("RISE", "RISING level=1.6V before=0 after=50"),
