@@ -562,6 +562,90 @@ test "ringing isn't taken for lower pulses, and nor is a dip on each side of a n
   }
 }
 
+type Curve = straight | smooth | settling
+
+// Returns how much of its height an edge has climbed, `time` after it began. It takes 0.8 from 10%
+// to 90%.
+fn Curve.part(self, time: F64) -> F64 {
+  if time <= 0.0 { return 0.0 }
+  match self {
+    :straight => min(time, 1.0)
+    :smooth => (1.0 - (tau / 2.0 * min(time / 1.3552, 1.0)).cos()) / 2.0
+    :settling => 1.0 - (-time / 0.3641).exp()
+  }
+}
+
+// From here, the signal makes for `level`.
+data Move { start: Int, level: Reading }
+
+// Samples a signal that starts at 0 V, on the 5 V range. Each of its edges takes 0.8 of `ramp`.
+fn moving(moves: [Move], count: Size, curve: Curve, ramp: Int, noise: Signal) -> List<Reading> {
+  List.filled_by(count, i => {
+    var level = 0.0, before = 0
+    for move in moves {
+      level += F64(move.level - before) * curve.part(F64(i - move.start) / F64(ramp))
+      before = move.level
+    }
+
+    Range {}.round(level.round().to_int_clamped(-4_900_000, 4_900_000) + noise.voltage(i))
+  })
+}
+
+type StrobeHeight = Int where 2_000_000 <= it <= 4_500_000
+
+type LongRamp = Int where 20 <= it <= 100
+
+test "a strobe gets its whole time or none, however its line's idle level shifts" (
+  height: StrobeHeight,
+  shift: Percent,
+  ramp: LongRamp,
+  curve: Curve,
+  noise: Percent,
+  near: u16,
+  seed: u8,
+) {
+  // The line shifts by up to 7% of the height, and the noise is up to 10 mV.
+  idle = height * shift * 7 / 10_000
+  for sign in [1, -1] {
+    var moves = List<Move>()
+    for i in 0..4 {
+      moves.push(Move { start: (40 * i + 20) * ramp, level: sign * height })
+      moves.push(Move { start: (40 * i + 24) * ramp, level: if i % 2 == 0 { idle } else { 0 } })
+    }
+
+    readings = moving(moves, 160 * ramp, curve, ramp, Signal { seed, noise: 100 * noise })
+    for is_mirrored in [false, true] {
+      shown: List<Reading> = if is_mirrored { readings.map(each => -each) } else { copy readings }
+      time = rise_time(shown, 5000, near % readings.size) catch _ { continue }
+      expect time > 0.85 * 0.8 * F64(ramp)
+    }
+  }
+}
+
+// From a tenth of the swing to five times it.
+type Overshoot = Int where 100_000 <= it <= 5_000_000
+
+test "an edge is timed if it runs on past a level by up to the swing, and not if by more" (
+  drawn: Overshoot,
+  is_mirrored: Bool,
+) {
+  for overshoot in [drawn, 1_000_000, 1_001_001] {
+    peak = 1_000_000 + overshoot
+    climb: List<Reading> = List.filled_by(peak.ceil_div(50_000), i => 50_000 * i)
+    back: List<Reading> = List.filled_by(overshoot.ceil_div(100_000), i => peak - 100_000 * i)
+    cycle = flat(0, 1000) + climb + back + flat(1_000_000, 1000 - climb.size - back.size)
+    readings = cycle + cycle + cycle
+    expect period(readings, 1000).is_near(2000.0, 1e-9)
+
+    // One step is left for rounding.
+    if overshoot <= 1_000_000 {
+      expect time_either_way(readings, 3000, is_mirrored).is_near(16.0, 1e-9)
+    } else if overshoot > 1_001_000 {
+      expect time_either_way(readings, 3000, is_mirrored) fails :irregular
+    }
+  }
+}
+
 // Samples two signals every nanosecond, and subtracts their readings. The first is on the 5 V
 // range.
 fn subtracted(
