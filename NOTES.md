@@ -8,7 +8,7 @@
 5. I'm never given a number that depends on a clipped sample.
 6. An overloaded 50 Ω input disconnects, and stays that way until someone reconnects it.
 7. A clean, well-sampled clock, sine or triangle is measured, and noise alone isn't timed in a window of 50 samples or more.
-8. I'm never given the time of part of an edge, unless noise disguises it in a window of under 50 samples. That goes for a tall pulse's edge too, within README.md's limit on telling the signal's levels.
+8. I'm never given the time of part of an edge, unless noise disguises it in a window of under 50 samples. That goes for a tall pulse's edge too, and for a sliver of a strobe's, within README.md's limits on telling the signal's levels.
 9. A time or frequency that comes with `OK` is never that of a mixture of my signal and a brief spike, within the limit that README.md gives. That limit includes the few percent that a wide spike can take off about one cycle of a sine.
 10. Each number that `FETCH` gives me for a difference is exactly one channel's reading minus the other's, at the same moment of the same segment.
 
@@ -17,6 +17,7 @@ Rules 7 to 9 don't make every time exact. An edge with only two samples on it or
 ## Other rules
 - An overload counts however brief it is. Heating isn't modeled.
 - Times and frequencies depend on every sample in the window, since their thresholds come from all of them. So any clipped sample there invalidates them.
+- An edge that only runs on past a level by leaping into a spike is passed over for the next nearest. If there's no other, it's `irregular`.
 - A difference's sample that has no number is `off` if either channel's is. Otherwise it has the first channel's `over` or `under`, or else the opposite of the second's.
 - A voltage in a command is whole microvolts within ±100 V, and a time is whole nanoseconds up to 100 s. A finer one is refused and not rounded, apart from a float's error.
 - A range is whole millivolts from 10 mV to 100 V.

@@ -114,7 +114,9 @@ A pulse has reached `full` once a sample is at or past what a voltage of exactly
 
 `RISE` and `FALL` time the whole edge nearest the trigger, from 10% to 90% of the levels in the window. An edge is *whole* if the window goes on for three quarters of that time, both before it and after it. The levels are where the signal dwells, or else its extremes, so let the window show an edge settle if it pauses, rings or creeps. A clock that rings too long to dwell anywhere is timed between its extremes, and can read over twice its edge's time. A window of under 50 samples is still timed, though noise there can happen to look like a whole edge.
 
-**A tall pulse's edges aren't timed,** since only part of each is between the levels. A pulse is *tall* if, for most of its width, it stays above the top or below the base by over a tenth of the swing, noise aside. That width is the time between its edges. If the edge that would be timed begins or ends one, the reply is `INVALID irregular`, so use `from` and `to` to show that pulse alone. Overshoot that settles is still timed, as far as the level. Where the window cuts a pulse off, the part that it shows is judged, so cut-off overshoot may be refused.
+**A tall pulse's edges aren't timed,** since only part of each is between the levels. A pulse is *tall* if, for most of its width, it stays above the top or below the base by over a tenth of the swing, noise aside. That width is the time between its edges. If the edge that would be timed begins or ends one, the reply is `INVALID irregular`, so use `from` and `to` to show that pulse alone. Where the window cuts a pulse off, the part that it shows is judged, so cut-off overshoot may be refused.
+
+**Nor is an edge that runs on past either level by more than the swing,** noise aside. It's `INVALID irregular` too, even if it settles, since samples can't always tell such overshoot from a narrow pulse on a line whose level shifts. Smaller overshoot that settles is timed, as far as the level. This rule doesn't touch `FREQUENCY`: if narrow pulses go one way from a line that shifts by 20 steps or more, they count as spikes, and the frequency can be that of the shifts. Use `from` and `to` to time one such pulse.
 
 A pulse that isn't tall is timed between the levels, so its time is off by as much as its height differs from theirs. Beside a pulse of over twice their height, the other pulses' top can be taken for the base, or their base for the top. That's noticed and refused if the window shows one of them whole, between gaps that pass that level by over a tenth of the swing. Gaps that are as brief as a spike, or that together last under a quarter of that pulse, pass for spikes or overshoot, and the edge is then timed from that level.
 
@@ -122,7 +124,7 @@ A time can be off by about a sample, so put ten or more on an edge that matters.
 
 `FREQUENCY` averages all whole cycles, from one rising edge to the next. Those edges only have to show from 10% to 90%. Eight samples a cycle are enough for a square wave or a sine, and ten for a triangle. Under six are too few.
 
-**Spikes are left out of times and frequencies,** though `MIN`, `MAX` and `MEAN` count every sample. A *spike* leaves the signal, up or down and by any height, for at most a quarter of the width of the signal's pulses. An edge that one lands on is passed over for the next nearest. Pulses on a flat line are the signal, however narrow, and an edge that runs into overshoot at an even pace is still timed.
+**Spikes are left out of times and frequencies,** though `MIN`, `MAX` and `MEAN` count every sample. A *spike* leaves the signal, up or down and by any height, for at most a quarter of the width of the signal's pulses. An edge that one lands on is passed over for the next nearest. Pulses on a flat line are the signal, however narrow, and an edge that runs into overshoot of up to the swing at an even pace is still timed.
 
 That rule has a limit:
 - **Width.** A pulse's width is the longest that the window shows the signal both high and low without a break, at levels two thirds of its swing apart. With a few cycles in the window, a spike may last about a tenth of a square wave's period, a sixteenth of a sine's or a twentieth of a triangle's. Anything longer counts as signal, as do spikes that crowd together, and any at all beside pulses of under four samples. To time a real pulse that's as brief as a spike, use `from` and `to` to show it on a flat line.
@@ -139,7 +141,7 @@ A spike that's outside that limit can give a wrong time or frequency with `OK`.
 | `no_edges` | lacks a whole edge, or a whole cycle for a frequency. A spike can hide one |
 | `unresolved` | is of noise, or needs a shorter interval: two samples on an edge, or six in each cycle and 50 across them all |
 | `noisy` | is of an edge that turns back by over 5% (and in a difference, by two steps or more) or leaps to a level that doesn't last, or spikes spoil the edges that it needs |
-| `irregular` | is of cycles that differ from their mean by over 5% and a sample, or of which one gets to 75% and not to 90%, or is of an edge that begins or ends a tall pulse |
+| `irregular` | is of cycles that differ from their mean by over 5% and a sample, or of which one gets to 75% and not to 90%, or is of an edge that begins or ends a tall pulse, or runs on past a level by more than the swing |
 
 As on a real scope, a signal that's far too fast for the interval can alias to a slower one, which isn't detected.
 
@@ -157,7 +159,7 @@ As on a real scope, a signal that's far too fast for the interval can alias to a
 
 ## What's only tested
 - That the levels, the edge and the period are the signal's own, and that a clean signal isn't refused a time or a frequency. That includes leaving out spikes and noise, which is tried on drawn windows of five waveforms, with spikes of up to four samples.
-- That a tall pulse's edge is refused, and that overshoot that settles isn't. Tall pulses are drawn with many heights and widths, either way up, and cut off at each sample.
+- That a tall pulse's edge is refused, and that overshoot that settles is only refused if it's more than the swing. Tall pulses are drawn with many heights and widths, either way up, and cut off at each sample. Strobes are drawn on lines that shift, with three shapes of edge.
 - That a difference is refused under 20 steps, that two channels' noise isn't timed, and that their rounding doesn't keep a small, clean difference from being timed. Spikes and tall pulses in a difference are tried on one example each.
 - Which of `over` and `under` a clipped difference reads.
 - That a restart brings different ids.

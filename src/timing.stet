@@ -10,7 +10,7 @@ import ./tall { Height, is_tall, passes_lower_pulses }
 // - unresolved: it changes too much from one sample to the next, or there are too few to time it.
 // - no_edges: it lacks a whole edge, or for a period, a whole cycle.
 // - noisy: the edge turns back on its way, or spikes spoil the edges.
-// - irregular: the cycles differ in length, or the edge is a tall pulse's.
+// - irregular: the cycles differ in length, or the edge goes well beyond the levels.
 pub type Untimeable = too_small | unresolved | no_edges | noisy | irregular
 
 const min_swing_in_steps = 20
@@ -106,6 +106,7 @@ pub fn rise_time(readings: [Reading], step: Step, near: Int, is_difference: Bool
   if wave.is_rough() { fail Untimeable.unresolved }
 
   edge = wave.nearest_whole_edge(near)
+  if wave.runs_on(edge) { fail Untimeable.irregular }
   if wave.is_jump(edge) { fail Untimeable.unresolved }
   if wave.turns_back(edge) or wave.leaps_to_brief_level(edge) { fail Untimeable.noisy }
   if wave.borders_tall_pulse(edge) { fail Untimeable.irregular }
@@ -168,7 +169,15 @@ fn Wave.nearest_whole_edge(self, near: Int) -> Edge fails Untimeable {
   // Unless the levels are flat, a spike beside an edge may be hiding the peak that it climbs to.
   edges = @unspoiled(whole).filter(each => @levels.are_flat or @is_clear(each))
   prove every each in edges { whole.has(each) }
-  edges.min_by(each => max(each.start - near, near - each.end)) else fail Untimeable.noisy
+  @nearest(edges, near) else fail Untimeable.noisy
+}
+
+// An edge that runs into a spike comes last.
+fn Wave.nearest(self, edges: [Edge], near: Int) -> Edge? {
+  proved require -max_samples <= near <= max_samples and every edge in edges { @has_edge(edge) }
+  claim if result is some(edge) { edges.has(edge) }
+
+  edges.min_by(each => (@runs_into_spike(each), max(each.start - near, near - each.end)))
 }
 
 // Checks that the cycles are regular, and returns a period that's good enough to count them by.
@@ -308,6 +317,58 @@ fn Wave.leaps_to_brief_level(self, edge: Edge) -> Bool {
 
   limit = 3.0 * @pace(edge) + @tolerance()
   any i in edge.start..edge.end { F64(@readings[i + 1] - @readings[i]) > limit }
+}
+
+// Whether the edge goes past either level by more than the swing. That may be overshoot, but the
+// levels may also be those of a line that shifts, and the edge that of a far taller pulse.
+fn Wave.runs_on(self, edge: Edge) -> Bool {
+  proved require @has_edge(edge)
+
+  (first, last) = @run(edge)
+  max(@levels.base - @readings[first], @readings[last] - @levels.top)
+    > @levels.swing() + @noise + @step
+}
+
+// Whether it only runs on by leaping into a spike, so that another edge is better.
+fn Wave.runs_into_spike(self, edge: Edge) -> Bool {
+  proved require @has_edge(edge)
+
+  if not @runs_on(edge) { return false }
+  (first, last) = @run(edge)
+  limit = @pace(edge) + F64(@levels.swing()) / 2.0
+  any i in first..last {
+    F64(@readings[i + 1] - @readings[i]) > limit and @readings[i..i + 2] != @steady[i..i + 2]
+  }
+}
+
+// Returns where the climb that takes in the edge begins and ends.
+fn Wave.run(self, edge: Edge) -> (Int, Int) {
+  proved require @has_edge(edge)
+  claim 0 <= result.0 < @readings.size and 0 <= result.1 < @readings.size
+
+  // Noise and rounding can hide a slow climb for a while, and an edge slows as it settles.
+  patience = 1.0 + 16.0 * F64(@step + @noise) / @pace(edge)
+  (@follow(edge.start, -1, patience), @follow(edge.end, 1, patience))
+}
+
+// Follows a climb forward, or with a `sign` of -1, back, until it has stalled for `patience` or
+// turned by half the swing. Returns the farthest that it got.
+fn Wave.follow(self, from: Int, sign: Int, patience: F64) -> Int {
+  proved require 0 <= from < @readings.size and sign is 1 | -1
+  claim 0 <= result < @readings.size
+
+  var farthest = from
+  for distance in 1..@readings.size {
+    invariant 0 <= farthest < @readings.size
+
+    next = from + sign * distance
+    if not (0 <= next < @readings.size) or F64((next - farthest).abs()) > patience { break }
+    gain = sign * (@readings[next] - @readings[farthest])
+    if 2 * gain < -@levels.swing() { break }
+    if gain > 0 { farthest = next }
+  }
+
+  farthest
 }
 
 // Whether the edge begins a tall pulse above the top, or ends one below the base. Only part of such

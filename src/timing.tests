@@ -646,6 +646,13 @@ test "an edge is timed if it runs on past a level by up to the swing, and not if
   }
 }
 
+test "an edge that only runs on by leaping into a spike is passed over, if there's another" {
+  edge = flat(0, 40) + [20, 40, 60, 80] + flat(100, 40)
+  spiked = flat(0, 40) + [25, 50, 75, 100, 400] + flat(100, 39)
+  expect rise_time(spiked + edge, 1, 40).is_near(4.0, 1e-9)
+  expect rise_time(spiked, 1, 40) fails :irregular
+}
+
 // Samples two signals every nanosecond, and subtracts their readings. The first is on the 5 V
 // range.
 fn subtracted(
