@@ -617,7 +617,9 @@ test "a strobe gets its whole time or none, however its line's idle level shifts
     for is_mirrored in [false, true] {
       shown: List<Reading> = if is_mirrored { readings.map(each => -each) } else { copy readings }
       time = rise_time(shown, 5000, near % readings.size) catch _ { continue }
-      expect time > 0.85 * 0.8 * F64(ramp)
+
+      // A level may be the line's other one. That takes up to 22% off an edge that settles slowly.
+      expect time > 0.8 * F64(ramp) * if curve is :settling { 0.75 } else { 0.85 }
     }
   }
 }
