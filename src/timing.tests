@@ -655,6 +655,98 @@ test "an edge that only runs on by leaping into a spike is passed over, if there
   expect rise_time(spiked, 1, 40) fails :irregular
 }
 
+// Pulses go up and down by turns from a line at 0 V. After each one that goes up, the line is at
+// `shift`.
+data BothWays { up: Reading, down: Reading, shift: Reading, width: Int, cycle: Int }
+
+fn BothWays.moves(self, start: Int, cycles: Int) -> List<Move> {
+  List.filled_by(cycles, i => start + i * @cycle).flat_map(first => {
+    second = first + @cycle / 2
+    [
+      Move { start: first, level: @up },
+      Move { start: first + @width, level: @shift },
+      Move { start: second, level: -@down },
+      Move { start: second + @width, level: 0 },
+    ]
+  })
+}
+
+type PulseHeight = Int where 1_000_000 <= it <= 4_500_000
+
+// In percent of the other pulses' height.
+type LesserHeight = Int where 20 <= it <= 100
+
+// In thousandths of the lesser height.
+type Shift = Int where -50 <= it <= 50
+
+// In ramps.
+type PulseWidth = Int where 4 <= it <= 12
+
+// In the pulses' widths. The line idles for over half of each.
+type IdleCycle = Int where 6 <= it <= 30
+
+type ShortRamp = Int where 12 <= it <= 30
+
+test "pulses that go both ways are timed from their line, through light noise and a shift in it" (
+  height: PulseHeight,
+  lesser: LesserHeight,
+  shift: Shift,
+  width: PulseWidth,
+  spacing: IdleCycle,
+  ramp: ShortRamp,
+  curve: Curve,
+  noise: Percent,
+  place: u16,
+  seed: u8,
+  is_difference: Bool,
+) {
+  cycle = spacing * width * ramp
+  for down in [height, height * lesser / 100] {
+    pulses = BothWays { up: height, down, shift: down * shift / 1000, width: width * ramp, cycle }
+
+    // The noise is up to 1% of the lesser height.
+    source = Signal { seed, noise: down * noise / 10_000 }
+    readings = moving(pulses.moves(cycle / 4, 3), 3 * cycle, curve, ramp, source)
+    for sign in [1, -1] {
+      shown: List<Reading> = readings.map(each => sign * each)
+      time = rise_time(shown, 5000, place % shown.size, is_difference)
+      expect (time / (0.8 * F64(ramp))).is_near(1.0, 0.1)
+      expect (period(shown, 5000, is_difference) / F64(cycle)).is_near(1.0, 0.01)
+    }
+  }
+}
+
+test "any window of such pulses gives a whole edge's time and their period, or none" (
+  height: PulseHeight,
+  shift: Shift,
+  width: PulseWidth,
+  spacing: IdleCycle,
+  noise: Percent,
+  from: u16,
+  size: u16,
+  seed: u8,
+) {
+  cycle = spacing * width * 20
+  pulses = BothWays {
+    up: height,
+    down: height,
+    shift: height * shift / 1000,
+    width: width * 20,
+    cycle,
+  }
+
+  source = Signal { seed, noise: height * noise / 10_000 }
+  readings = moving(pulses.moves(0, 4), 4 * cycle, :straight, 20, source)
+  for sign in [1, -1] {
+    shown: List<Reading> =
+      readings[from % cycle..][..50 + size % (2 * cycle)].map(each => sign * each)
+    time: F64? = rise_time(shown, 5000, 0) catch _ { none }
+    measured: F64? = period(shown, 5000) catch _ { none }
+    if time is some(rise) { expect (rise / 16.0).is_near(1.0, 0.15) }
+    if measured is some(mean) { expect (mean / F64(cycle)).is_near(1.0, 0.01) }
+  }
+}
+
 // Samples two signals every nanosecond, and subtracts their readings. The first is on the 5 V
 // range.
 fn subtracted(
