@@ -1,5 +1,8 @@
 # Notes
 
+## Open questions
+- Are narrow pulses that go both ways spikes, if their line moves by 20 steps or more between them? The samples are those of a small clock with tall spikes, so for now they are, even if the line moves by under 5% of their height. If it only shifts under the pulses, as in two clocks' difference, they're the signal.
+
 ## Rules that must always hold
 1. My capture has exactly as many samples before and after its own trigger as I asked for. Each segment is such a capture. Once it's whole, it reads the same until its id expires, however the acquisition ends.
 2. Its samples were taken one after another, all after I armed and all with the same settings.
@@ -7,7 +10,7 @@
 4. The trigger fires on the first event that I described once it's ready. Once `STATUS` has said `waiting`, no event that I then make from rest is missed, unless it falls between samples or in a holdoff. From then to the last trigger, every event that the holdoff doesn't pass over triggers exactly one segment, in order. Nothing else does, and the time that I'm given for each is exact. A pulse whose voltage was at or past `full` at any of its samples is never called a runt, on any range. A peak that falls between two samples isn't seen.
 5. I'm never given a number that depends on a clipped sample.
 6. An overloaded 50 Ω input disconnects, and stays that way until someone reconnects it.
-7. A clean, well-sampled clock, sine or triangle is measured, and noise alone isn't timed in a window of 50 samples or more.
+7. A clean, well-sampled clock, sine or triangle is measured, and noise alone isn't timed in a window of 50 samples or more. Nor is the noise between my pulses, whichever way they go.
 8. I'm never given the time of part of an edge, unless noise disguises it in a window of under 50 samples. That goes for a tall pulse's edge too, and for a sliver of a strobe's, within README.md's limits on telling the signal's levels.
 9. A time or frequency that comes with `OK` is never that of a mixture of my signal and a brief spike, within the limit that README.md gives. That limit includes the few percent that a wide spike can take off about one cycle of a sine.
 10. Each number that `FETCH` gives me for a difference is exactly one channel's reading minus the other's, at the same moment of the same segment.

@@ -114,6 +114,8 @@ A pulse has reached `full` once a sample is at or past what a voltage of exactly
 
 `RISE` and `FALL` time the whole edge nearest the trigger, from 10% to 90% of the levels in the window. An edge is *whole* if the window goes on for three quarters of that time, both before it and after it. The levels are where the signal dwells, or else its extremes, so let the window show an edge settle if it pauses, rings or creeps. A clock that rings too long to dwell anywhere is timed between its extremes, and can read over twice its edge's time. A window of under 50 samples is still timed, though noise there can happen to look like a whole edge.
 
+**Pulses may go both ways from a line,** as in the difference of a clock and a late one. If the line idles for over half the window, the levels are that line and the tips of the pulses that go one way. Those are the taller ones, or either if they're about equal. The others are used if they have flat tips and the window lacks an edge or a cycle of the first. `FREQUENCY` is that of the pulses that go one way. Light noise doesn't change this, and nor does a shift in the line of up to 5% of their height, since its level is taken from beside the edge. But a line that moves by 20 steps or more between the pulses, and not under them, is a signal itself, and pulses that are brief beside it are spikes. An edge that goes straight through the line from tip to tip is `INVALID irregular`.
+
 **A tall pulse's edges aren't timed,** since only part of each is between the levels. A pulse is *tall* if, for most of its width, it stays above the top or below the base by over a tenth of the swing, noise aside. That width is the time between its edges. If the edge that would be timed begins or ends one, the reply is `INVALID irregular`, so use `from` and `to` to show that pulse alone. Where the window cuts a pulse off, the part that it shows is judged, so cut-off overshoot may be refused.
 
 **Nor is an edge that runs on past either level by more than the swing,** noise aside. It's `INVALID irregular` too, even if it settles, since samples can't always tell such overshoot from a narrow pulse on a line whose level shifts. Smaller overshoot that settles is timed, as far as the level. This rule doesn't touch `FREQUENCY`: if narrow pulses go one way from a line that shifts by 20 steps or more, they count as spikes, and the frequency can be that of the shifts. Use `from` and `to` to time one such pulse.
@@ -141,7 +143,7 @@ A spike that's outside that limit can give a wrong time or frequency with `OK`.
 | `no_edges` | lacks a whole edge, or a whole cycle for a frequency. A spike can hide one |
 | `unresolved` | is of noise, or needs a shorter interval: two samples on an edge, or six in each cycle and 50 across them all |
 | `noisy` | is of an edge that turns back by over 5% (and in a difference, by two steps or more) or leaps to a level that doesn't last, or spikes spoil the edges that it needs |
-| `irregular` | is of cycles that differ from their mean by over 5% and a sample, or of which one gets to 75% and not to 90%, or is of an edge that begins or ends a tall pulse, or runs on past a level by more than the swing |
+| `irregular` | is of cycles that differ from their mean by over 5% and a sample, or of which one gets to 75% and not to 90%, or is of an edge that begins or ends a tall pulse, runs on past a level by more than the swing, or goes from tip to tip |
 
 As on a real scope, a signal that's far too fast for the interval can alias to a slower one, which isn't detected.
 
@@ -161,6 +163,7 @@ As on a real scope, a signal that's far too fast for the interval can alias to a
 - That the levels, the edge and the period are the signal's own, and that a clean signal isn't refused a time or a frequency. That includes leaving out spikes and noise, which is tried on drawn windows of five waveforms, with spikes of up to four samples.
 - That a tall pulse's edge is refused, and that overshoot that settles is only refused if it's more than the swing. Tall pulses are drawn with many heights and widths, either way up, and cut off at each sample. Strobes are drawn on lines that shift, with three shapes of edge.
 - That a difference is refused under 20 steps, that two channels' noise isn't timed, and that their rounding doesn't keep a small, clean difference from being timed. Spikes and tall pulses in a difference are tried on one example each.
+- That pulses that go both ways are timed from their line. They're drawn with many heights and widths, three shapes of edge, noise and a shift in the line.
 - Which of `over` and `under` a clipped difference reads.
 - That a restart brings different ids.
 - That a sine has no peak between two samples but its crest or its trough.

@@ -238,4 +238,4 @@ fn running_medians(readings: [Reading], reach: Size) -> List<Reading> {
   medians
 }
 
-fn median<T: Ordered + Copy>(values: [T]) -> T { values.sorted()[(values.size - 1) / 2] }
+pub fn median<T: Ordered + Copy>(values: [T]) -> T { values.sorted()[(values.size - 1) / 2] }

@@ -1,6 +1,7 @@
 // Finds the edges in a list of readings, and times them. All times here are counted in samples.
 part proofs/timing
 
+import ./idle
 import ./memory { max_samples }
 import ./sample { Reading, Step }
 import ./spikes
@@ -38,10 +39,14 @@ data Levels { base: Reading, top: Reading, are_flat: Bool } where base < top
 
 // `steady` is the readings without their spikes. It gives the levels and counts the cycles, but
 // taking out a spike can move an edge, so every time that's reported comes from `readings`.
+//
+// If pulses go both ways from a line, `levels` are that line and one way's tips. `other_way` is
+// then the line and the other tips.
 type Wave {
   readings: [Reading],
   steady: List<Reading>,
   levels: Levels,
+  other_way: Levels?,
   noise: Int,
   step: Step,
   is_difference: Bool,
@@ -95,18 +100,18 @@ pub fn rise_time(readings: [Reading], step: Step, near: Int, is_difference: Bool
   claim never panics
   claim terminates
   claim if succeeds {
-    Wave.new(readings, step, is_difference) returns wave
+    Wave.around(near, readings, step, is_difference) returns wave
       and any edge: Edge { wave.levels.time_whole_edge(readings, edge, result) }
   }
 
   // A time is about a sample or more, and the window is two and a half times as long.
   claim if succeeds { 0.999 <= result <= 0.4 * F64(readings.size) }
 
-  wave = Wave.new(readings, step, is_difference)
+  wave = Wave.around(near, readings, step, is_difference)
   if wave.is_rough() { fail Untimeable.unresolved }
 
   edge = wave.nearest_whole_edge(near)
-  if wave.runs_on(edge) { fail Untimeable.irregular }
+  if wave.runs_on(edge) or wave.joins_both_ways(edge) { fail Untimeable.irregular }
   if wave.is_jump(edge) { fail Untimeable.unresolved }
   if wave.turns_back(edge) or wave.leaps_to_brief_level(edge) { fail Untimeable.noisy }
   if wave.borders_tall_pulse(edge) { fail Untimeable.irregular }
@@ -123,7 +128,9 @@ pub fn period(readings: [Reading], step: Step, is_difference: Bool = false) -> F
   claim terminates
   claim if succeeds { 5.0 <= result <= F64(readings.size) }
 
-  wave = Wave.new(readings, step, is_difference)
+  var wave = Wave.new(readings, step, is_difference)
+  if wave.other_way is not none and find_edges(wave.steady, wave.levels).size < 2 { wave.turn() }
+
   estimate = wave.steady_period()
   [first, .., last] = wave.unspoiled(wave.own_edges()) else fail Untimeable.noisy
   span = wave.time_at(last, 50) - wave.time_at(first, 50)
@@ -146,15 +153,66 @@ fn Wave.new(readings: [Reading], step: Step, is_difference: Bool) -> Wave fails 
   // Each channel is rounded by itself, so even a clean difference jitters.
   min_noise = if is_difference { step / 2 } else { 0 }
   min_swing = min_swing_in_steps * step
-  steady = spikes.remove(readings, min_swing, min_noise)
+  noise = max(spikes.noise_peak(readings), min_noise)
+  var steady = spikes.remove(readings, min_swing, min_noise)
+  if idle.lost_height(readings, steady, min_swing, noise) is some(height) {
+    steady = spikes.remove(readings, max(min_swing, height / 4), min_noise)
+  }
+
   var stand_ins = List<Reading>()
   for i, reading in steady {
     if reading != readings[i] { stand_ins.push(reading) }
   }
 
-  noise = max(spikes.noise_peak(readings), min_noise)
-  levels = find_levels(steady, stand_ins, min_swing, noise)
-  Wave { readings, steady, levels, noise, step, is_difference }
+  (levels, other_way) = find_levels(steady, stand_ins, min_swing, noise)
+  Wave { readings, steady, levels, other_way, noise, step, is_difference }
+}
+
+// Returns the wave with the levels to time an edge by. A line can shift, so its level is taken from
+// beside the edge that's nearest to `near`.
+fn Wave.around(near: Int, readings: [Reading], step: Step, is_difference: Bool) -> Wave
+    fails Untimeable {
+  proved require 0 < readings.size <= max_samples and -max_samples <= near <= max_samples
+  claim if succeeds { result.readings == readings }
+
+  var wave = Wave.new(readings, step, is_difference)
+  if wave.other_way is none { return wave }
+  if not wave.own_edges().any(each => wave.is_whole(each)) { wave.turn() }
+
+  edge = wave.nearest_whole_edge(near) catch _ { return wave }
+  wave.levels = wave.levels_beside(edge)
+  wave
+}
+
+// Turns to the pulses that go the other way. Unless they're flat, they may only be overshoot.
+fn Wave.turn(edit self) {
+  if @other_way is some(other) and other.are_flat {
+    @other_way = @levels
+    @levels = other
+  }
+}
+
+// Whether other pulses rise from the top. If there are any and they don't, they fall from the base.
+fn Wave.idles_at_top(self) -> Bool { @other_way is some(other) and other.top > @levels.top }
+
+fn Wave.levels_beside(self, edge: Edge) -> Levels {
+  proved require @has_edge(edge)
+
+  (Levels { base, top, are_flat }, reach) = (@levels, 4 * (edge.end - edge.start))
+  (line, beside) = if @idles_at_top() {
+    (top, @steady[edge.end..].first_items(reach))
+  } else {
+    (base, @steady[..edge.start + 1].last_items(reach))
+  }
+
+  on_line = beside.filter(each => 10 * (each - line).abs() <= top - base)
+  if 2 * on_line.size < reach { return @levels }
+  level = spikes.median(on_line)
+  if @idles_at_top() {
+    Levels { base, top: level, are_flat }
+  } else {
+    Levels { base: level, top, are_flat }
+  }
 }
 
 fn Wave.nearest_whole_edge(self, near: Int) -> Edge fails Untimeable {
@@ -329,6 +387,21 @@ fn Wave.runs_on(self, edge: Edge) -> Bool {
     > @levels.swing() + @noise + @step
 }
 
+// Whether the edge goes through the line from one tip to the other, so that only half is timed.
+fn Wave.joins_both_ways(self, edge: Edge) -> Bool {
+  proved require @has_edge(edge)
+
+  @other_way is some(other) and other.are_flat and 4 * @past_line(edge) > 3 * @levels.swing()
+}
+
+// Returns how far the edge runs on past the line, toward the other pulses.
+fn Wave.past_line(self, edge: Edge) -> Int {
+  proved require @has_edge(edge)
+
+  (first, last) = @run(edge)
+  if @idles_at_top() { @readings[last] - @levels.top } else { @levels.base - @readings[first] }
+}
+
 // Whether it only runs on by leaping into a spike, so that another edge is better.
 fn Wave.runs_into_spike(self, edge: Edge) -> Bool {
   proved require @has_edge(edge)
@@ -380,8 +453,12 @@ fn Wave.borders_tall_pulse(self, edge: Edge) -> Bool {
   (above, below) = (@heights(@levels.top, 1), @heights(@levels.base, -1))
   (swing, max_climb) = (@levels.swing(), @pace(edge) + @slack(@pace(edge)))
   (first, last) = @extent(edge)
-  is_tall(above[edge.end..], swing, max_climb)
-    or is_tall(below[..edge.start + 1].reversed(), swing, max_climb)
+
+  // If the edge stops at a line, what's beyond that is a pulse of its own.
+  stops = @other_way is not none and 10 * @past_line(edge) <= swing
+  (stops_at_top, stops_at_base) = (stops and @idles_at_top(), stops and not @idles_at_top())
+  (not stops_at_top and is_tall(above[edge.end..], swing, max_climb))
+    or (not stops_at_base and is_tall(below[..edge.start + 1].reversed(), swing, max_climb))
     or passes_lower_pulses(above, above[first..last + 1], swing, @noise)
     or passes_lower_pulses(below, below[first..last + 1], swing, @noise)
 }
@@ -449,12 +526,22 @@ fn Levels.at(self, percent: Percent) -> F64 {
   F64(@base) + F64(@swing() * percent) / 100.0
 }
 
-// `stand_ins` are those of the readings that took the place of spikes.
-fn find_levels(readings: [Reading], stand_ins: [Reading], min_swing: Int, noise: Int) -> Levels
-    fails Untimeable {
+spec fn Levels.are_in(self, readings: [Reading]) -> Bool {
+  readings.has(@base) and readings.has(@top)
+}
+
+// Returns the levels, and if pulses go both ways, those of the lesser ones too. `stand_ins` are
+// those of the readings that took the place of spikes.
+fn find_levels(
+  readings: [Reading],
+  stand_ins: [Reading],
+  min_swing: Int,
+  noise: Int,
+) -> (Levels, Levels?) fails Untimeable {
   proved require readings.size > 0 and min_swing >= 1 and 0 <= noise <= 1 << 35
   claim never panics
-  claim if succeeds { readings.has(result.base) and readings.has(result.top) }
+  claim if succeeds { result.0.are_in(readings) }
+  claim if succeeds and result.1 is some(other) { other.are_in(readings) }
 
   sorted = readings.sorted()
   (lowest, highest) = (sorted[0], sorted[sorted.size - 1])
@@ -465,7 +552,44 @@ fn find_levels(readings: [Reading], stand_ins: [Reading], min_swing: Int, noise:
   base = plateau(readings, sorted[..middle], lowest, stand_ins, swing, noise)
   top = plateau(readings, sorted[middle..], highest, stand_ins, swing, noise)
   are_flat = base is not none and top is not none
-  Levels { base: base else lowest, top: top else highest, are_flat }
+  levels = Levels { base: base else lowest, top: top else highest, are_flat }
+
+  // A level that's neither the line nor near a tip is a pulse's own, and the tip is its overshoot.
+  if idle.find_line(sorted, min_swing, noise) is some(line)
+      and (line.has(levels.base) or 2 * levels.base < line.level + lowest)
+      and (line.has(levels.top) or 2 * levels.top > line.level + highest) {
+    up = pulse_levels(readings, sorted, line.level, highest, stand_ins, noise)
+    down = pulse_levels(readings, sorted, line.level, lowest, stand_ins, noise)
+
+    // Overshoot can hide a plateau from `pulse_levels`, so one that was found already stays.
+    if are_flat and line.has(levels.base) != line.has(levels.top) {
+      return (levels, if line.has(levels.base) { down } else { up })
+    }
+
+    return if line.is_down_taller { (down, up) } else { (up, down) }
+  }
+
+  // Both levels are in the noise of one line.
+  if 4 * levels.swing() < min_swing or levels.swing() <= noise { fail Untimeable.unresolved }
+  (levels, none)
+}
+
+// Returns the levels of the pulses that go from the line toward `extreme`.
+fn pulse_levels(
+  readings: [Reading],
+  sorted: [Reading],
+  line: Reading,
+  extreme: Reading,
+  stand_ins: [Reading],
+  noise: Int,
+) -> Levels {
+  proved require line != extreme and 0 <= noise <= 1 << 35
+  claim if sorted.has(line) and sorted.has(extreme) { result.are_in(sorted) }
+
+  far_half = sorted.filter(each => (each - extreme).abs() < (each - line).abs())
+  flat = plateau(readings, far_half, extreme, stand_ins, (extreme - line).abs(), noise)
+  tip = flat else extreme
+  Levels { base: min(line, tip), top: max(line, tip), are_flat: flat is not none }
 }
 
 // Pure noise has edges too, which mustn't be timed. It bends by about 0.4 of its swing at each

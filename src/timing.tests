@@ -747,6 +747,51 @@ test "any window of such pulses gives a whole edge's time and their period, or n
   }
 }
 
+test "the noise between such pulses isn't timed, however heavy it is" {
+  seed = u8(each(0..20))
+  moves =
+    BothWays { up: 2_000_000, down: 1_900_000, shift: 0, width: 200, cycle: 4000 }.moves(100, 2)
+  for noise in 0..=1_000_000 by 100_000 {
+    readings = moving(moves, 8000, :straight, 40, Signal { seed, noise })
+    time = rise_time(readings, 5000, 1500) catch _ { continue }
+
+    // Noise can shorten the pulses' edges of 32 samples, but its own take only a few.
+    expect time > 12.0
+  }
+}
+
+// A pulse from 0 with edges of five samples, and then a gap.
+fn pulse_to(tip: Reading, gap: Size, stay: Size = 20) -> List<Reading> {
+  edge: List<Reading> = List.filled_by(4, i => tip * (i + 1) / 5)
+  edge + flat(tip, stay) + edge.reversed() + flat(0, gap)
+}
+
+test "the lesser pulses are timed if the window lacks an edge or a cycle of the taller ones" {
+  cut_off = flat(0, 100) + pulse_to(-80, 100) + pulse_to(100, 0)[..20]
+  expect rise_time(cut_off.map(each => -each), 1, 0).is_near(4.0, 1e-9)
+  expect period(flat(0, 50) + pulse_to(-80, 72) + pulse_to(100, 72) + pulse_to(-80, 50), 1) == 200.0
+}
+
+test "a pulse that goes the other way isn't a tall one, even if it's most of what follows the edge" {
+  readings = flat(0, 200) + pulse_to(-100, 20) + pulse_to(80, 10, stay: 60)
+  expect rise_time(readings, 1, 200).is_near(4.0, 1e-9)
+}
+
+test "an edge that goes through the line from tip to tip isn't timed over half of it" {
+  cycle = pulse_to(-100, 1) + pulse_to(each(80, 100), 200)
+  expect rise_time(flat(0, 100) + cycle + cycle, 1, 125) fails :irregular
+}
+
+test "spikes that go both ways are still left out of a small clock, and out of such pulses" {
+  for cycle in [pulse_to(100, 100, stay: 92), pulse_to(100, 72) + pulse_to(-100, 72)] {
+    var readings = flat(0, 50) + cycle + cycle + cycle
+    readings[210..213].fill(3000)
+    readings[620..623].fill(-3000)
+    expect rise_time(readings, 1, 210).is_near(4.0, 1e-9)
+    expect period(readings, 1) == 200.0
+  }
+}
+
 // Samples two signals every nanosecond, and subtracts their readings. The first is on the 5 V
 // range.
 fn subtracted(
