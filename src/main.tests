@@ -1147,6 +1147,33 @@ test "a spike on one line of a pair is left out of the pair's times" with scenar
   })
 }
 
+test "a brief spike on a small triangle isn't timed in its place" with scenarios {
+  (spike, trigger, kind, expected, error) = each(
+    (
+      "480ns:0 480ns:-0.2 520ns:-0.2 520ns:0 3us:0",
+      "FALLING level=-0.1 before=50 after=550",
+      "FREQUENCY",
+      1e6,
+      0.01,
+    ),
+    (
+      "1360ns:0 1360ns:0.12 1400ns:0.12 1400ns:0 6us:0",
+      "RISING level=0.06 before=250 after=250",
+      "RISE",
+      400e-9,
+      0.1,
+    ),
+  )
+  with_server(() => {
+    set_up(["INTERVAL 10ns", "SIGNAL 1 POINTS 0:0 500ns:0.12 1us:0", "SIGNAL 2 POINTS 0:0 {spike}"])
+    id = acquire("ARM EDGE 2 {trigger}")
+    reply = ask("MEASURE {id} 1-2 {kind}")
+    expect reply.starts_with("INVALID") or is_about(reply, expected, error)
+    expect is_about(ask("MEASURE {id} 1 FREQUENCY"), 1e6, error: 0.01)
+    expect is_about(ask("MEASURE {id} 1 RISE"), 400e-9, error: 0.1)
+  })
+}
+
 test "a tall pulse in a difference is only timed in a window that shows it alone" with scenarios {
   with_server(() => {
     set_up_tall_pulse("")
