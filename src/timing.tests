@@ -889,3 +889,46 @@ test "a small, clean difference is timed, however the two channels' rounding fal
     }
   }
 }
+
+// In microvolts, from 20 steps to 60.
+type SmallSwing = Int where 100_000 <= it <= 300_000
+
+// In percent of the swing.
+type SmallSpike = Int where 34 <= it <= 1500
+
+test "brief spikes on a signal of any size leave its own numbers, or none" (
+  drawn: SmallSwing,
+  offset: Percent,
+  start: Phase,
+  width: SpikeWidth,
+  percent: SmallSpike,
+  is_down: Bool,
+  place: u16,
+  is_difference: Bool,
+) {
+  for swing in [drawn, 100_000] {
+    for form in Form.all {
+      source = form.signal(50 * offset, 50 * offset + swing, 2000)
+      var readings = sampled_from(start, 1200, source)
+
+      // The two spikes are three cycles apart, so they have a period of their own.
+      (first, height) = (1 + place % 590, swing * percent / if is_down { -100 } else { 100 })
+      for i in first..first + width {
+        readings[i] += height
+        readings[i + 600] += height
+      }
+
+      rounded: List<Reading> = readings.map(each => Range {}.round(each))
+      for sign in [1, -1] {
+        time = rise_time(rounded.map(each => sign * each), 5000, first, is_difference) catch _ {
+          continue
+        }
+
+        expect (10.0 * time / F64(form.rise)).is_near(1.0, 0.25)
+      }
+
+      cycle = period(rounded, 5000, is_difference) catch _ { continue }
+      expect cycle.is_near(200.0, 2.0)
+    }
+  }
+}
