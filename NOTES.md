@@ -12,7 +12,7 @@
 6. An overloaded 50 Ω input disconnects, and stays that way until someone reconnects it.
 7. A clean, well-sampled clock, sine or triangle is measured, and noise alone isn't timed in a window of 50 samples or more. Nor is the noise between my pulses, whichever way they go.
 8. I'm never given the time of part of an edge, unless noise disguises it in a window of under 50 samples. That goes for a tall pulse's edge too, and for a sliver of a strobe's, within README.md's limits on telling the signal's levels.
-9. A time or frequency that comes with `OK` is never that of a mixture of my signal and a brief spike, within the limit that README.md gives. That limit includes the few percent that a wide spike can take off about one cycle of a sine.
+9. A time or frequency that comes with `OK` is never that of a brief spike, or of a mixture of one and my signal, within the limit that README.md gives. That limit includes the few percent that a wide spike can take off about one cycle of a sine.
 10. Each number that `FETCH` gives me for a difference is exactly one channel's reading minus the other's, at the same moment of the same segment.
 
 Rules 7 to 9 don't make every time exact. An edge with only two samples on it or with heavy noise is timed, a clock that rings too long to dwell is timed between its extremes, and aliasing isn't detected.

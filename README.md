@@ -126,7 +126,7 @@ A time can be off by about a sample, so put ten or more on an edge that matters.
 
 `FREQUENCY` averages all whole cycles, from one rising edge to the next. Those edges only have to show from 10% to 90%. Eight samples a cycle are enough for a square wave or a sine, and ten for a triangle. Under six are too few.
 
-**Spikes are left out of times and frequencies,** though `MIN`, `MAX` and `MEAN` count every sample. A *spike* leaves the signal, up or down and by any height, for at most a quarter of the width of the signal's pulses. An edge that one lands on is passed over for the next nearest. Pulses on a flat line are the signal, however narrow, and an edge that runs into overshoot of up to the swing at an even pace is still timed.
+**Spikes are left out of times and frequencies,** though `MIN`, `MAX` and `MEAN` count every sample. A *spike* leaves the signal, up or down and by any height, for at most a quarter of the width of the signal's pulses. An edge that one lands on is passed over for the next nearest. Pulses on a flat line are the signal, however narrow. A line is *flat* if it spans under 20 steps, though one that's close to that may count as a signal if it slopes or is noisy. An edge that runs into overshoot of up to the swing at an even pace is still timed.
 
 That rule has a limit:
 - **Width.** A pulse's width is the longest that the window shows the signal both high and low without a break, at levels two thirds of its swing apart. With a few cycles in the window, a spike may last about a tenth of a square wave's period, a sixteenth of a sine's or a twentieth of a triangle's. Anything longer counts as signal, as do spikes that crowd together, and any at all beside pulses of under four samples. To time a real pulse that's as brief as a spike, use `from` and `to` to show it on a flat line.
@@ -160,7 +160,7 @@ As on a real scope, a signal that's far too fast for the interval can alias to a
 - **No panics.** The shared scope's own code can't panic, short of 2^52 ids, a 64-bit counter or 292 years running out. No measurement can panic or hang.
 
 ## What's only tested
-- That the levels, the edge and the period are the signal's own, and that a clean signal isn't refused a time or a frequency. That includes leaving out spikes and noise, which is tried on drawn windows of five waveforms, with spikes of up to four samples.
+- That the levels, the edge and the period are the signal's own, and that a clean signal isn't refused a time or a frequency. That includes leaving out spikes and noise, which is tried on drawn windows of five waveforms, down to 20 steps, with spikes of up to four samples.
 - That a tall pulse's edge is refused, and that overshoot that settles is only refused if it's more than the swing. Tall pulses are drawn with many heights and widths, either way up, and cut off at each sample. Strobes are drawn on lines that shift, with three shapes of edge.
 - That a difference is refused under 20 steps, that two channels' noise isn't timed, and that their rounding doesn't keep a small, clean difference from being timed. Spikes and tall pulses in a difference are tried on one example each.
 - That pulses that go both ways are timed from their line. They're drawn with many heights and widths, three shapes of edge, noise and a shift in the line.

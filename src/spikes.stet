@@ -6,7 +6,7 @@ import ./sample { Reading }
 
 // Returns the readings with each spike replaced by the median of the readings around it. A spike
 // near an edge pulls the medians along, so that edge may move by the spike's width. A line that
-// spans under `min_swing` is flat, so the pulses on it are the signal, however narrow.
+// clearly spans under `min_swing` is flat, so the pulses on it are the signal, however narrow.
 pub fn remove(readings: [Reading], min_swing: Int, min_noise: Int = 0) -> List<Reading> {
   proved require min_swing >= 1 and min_noise <= 1 << 35 and readings.size <= max_samples
   claim never panics
@@ -57,6 +57,9 @@ pub fn tolerance(swing: Int, noise: Int) -> Int { swing / 20 + 2 * noise }
 // The signal holds `top` and `base` for longer than that.
 data Limits { longest: Int, above: Int, below: Int, top: Reading, base: Reading }
 
+// Even in the largest window, noise holds two thirds of its height for no longer than this.
+const longest_held_by_noise = 10
+
 // Returns none if no pulse is wide enough for a spike to be brief beside it.
 fn find_limits(readings: [Reading], min_swing: Int, noise: Int) -> Limits? {
   proved require min_swing >= 1 and 0 <= noise <= 1 << 35
@@ -68,22 +71,42 @@ fn find_limits(readings: [Reading], min_swing: Int, noise: Int) -> Limits? {
 
   held = Held.new(readings)
 
-  // This looks for the widest pulse, at two thirds of its height.
+  // This looks for the widest pulse, at two thirds of its height. A triangle holds well under its
+  // span for that long, and noise takes off more.
+  var min_held = min_swing / 3
   for width in reverse 3..readings.size {
     longest = (width + 1) / 4
     (top, base) = (held.top(longest + 1), held.base(longest + 1))
     swing = held.top(width) - held.base(width)
-    if swing < min_swing or 3 * swing < 2 * (top - base) { continue }
+
+    // A step of the converter is a twentieth of `min_swing`, so it counts in a small signal.
+    rounding = if swing < min_swing { min_swing / 20 } else { 0 }
+    if swing < min_held or 3 * (swing + rounding) < 2 * (top - base) { continue }
+
+    var span = top - base, jitter = noise
+    if swing < min_swing {
+      // Noise lowers the levels that are held, even if it's too slight for `noise_peak` to see.
+      excess =
+        usual_excess(readings, top, span) + usual_excess(readings.map(each => -each), -base, span)
+      jitter = max(noise, excess / 2)
+      span += excess + held.tips(longest + 1, width)
+
+      // If this is only a flat line's noise or ripple, the pulses that are wanted stand on it.
+      if span < min_swing or (width <= longest_held_by_noise and swing < 3 * noise) {
+        min_held = min_swing
+        continue
+      }
+    }
 
     // The middle of a pulse of just three samples is its tip, and not a spike.
-    if held.top(4) - held.base(4) < min_swing { return none }
+    if width == 3 and held.top(4) - held.base(4) < min_swing { return none }
 
     // The median also cuts the tip off a sine or a triangle, but by no more than the signal
     // climbs in a slice of the same thickness just under that.
     return Limits {
       longest,
-      above: tolerance(top - base, noise) + top - held.top(2 * longest + 2),
-      below: tolerance(top - base, noise) + held.base(2 * longest + 2) - base,
+      above: tolerance(span, jitter) + top - held.top(2 * longest + 2),
+      below: tolerance(span, jitter) + held.base(2 * longest + 2) - base,
       top,
       base,
     }
@@ -134,6 +157,21 @@ fn Held.new(readings: [Reading]) -> Held {
 fn Held.top(self, time: Int) -> Reading { @tops[time - 1] }
 
 fn Held.base(self, time: Int) -> Reading { -@negated_bases[time - 1] }
+
+// Estimates how far a sine's or a triangle's two tips go beyond what's held for `time`. It goes by
+// the slopes of pulses that last for `width`, and errs toward too much.
+fn Held.tips(self, time: Int, width: Int) -> Int {
+  longer = min(3 * time, width)
+  @top(time) - @top(longer) + @base(longer) - @base(time)
+}
+
+// Returns how far above the level the readings usually are, where they hold it longest. Any that
+// are above it by over half the swing are a spike's.
+fn usual_excess(readings: [Reading], level: Reading, swing: Int) -> Int {
+  runs = readings.chunks_by(each => each >= level).filter(run => run[0] >= level)
+  longest = runs.max_by(run => run.size) else return 0
+  median(longest.filter(each => each - level <= swing / 2) + [level]) - level
+}
 
 // Item i of the result is the highest level that i + 1 readings in a row all reach.
 fn highest_held(readings: [Reading]) -> List<Reading> {

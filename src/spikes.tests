@@ -18,10 +18,20 @@ test "anything longer is part of the signal" {
 }
 
 test "pulses on a flat line are kept, however narrow they are and however noisy it is" {
-  (width, noise) = (each(1, 2, 3, 20), each(0, 5, 100))
+  (width, noise) = (each(1, 2, 3, 20), each(0, 5, 10, 100))
   line = Signal { seed: 0, noise }
   pulses: List<Reading> =
     List.filled_by(1000, i => line.voltage(i) + if i % 100 < width { 1000 } else { 0 })
+  expect remove(pulses, 20) == pulses
+}
+
+test "a line is still flat if it shifts by just too little, or ripples by well under that" {
+  is_shifting = each(true, false)
+  pulses: List<Reading> = List.filled_by(1000, i => {
+    line = if is_shifting { i / 200 % 2 * 19 } else { (i % 200 - 100).abs() * 15 / 100 }
+    line + if i % 100 < 3 { 1000 } else { 0 }
+  })
+
   expect remove(pulses, 20) == pulses
 }
 

@@ -325,8 +325,23 @@ fn Wave.is_clear(self, edge: Edge) -> Bool {
 
   (first, last) = @extent(edge)
   (from, to) = (max(first, 0), min(last + 1, @readings.size))
-  @readings[from..to] == @steady[from..to]
+  @readings[from..to] == @steady[from..to] and not @is_notched(edge)
 }
+
+// On a small signal's slope, a spike can stay too close to the medians to be taken out. One side of
+// it is then a leap in the edge, and the other is a lone drop nearby, of less than a whole jump.
+fn Wave.is_notched(self, edge: Edge) -> Bool {
+  proved require @has_edge(edge)
+
+  (swing, reach) = (@levels.swing(), 2 * (edge.end - edge.start))
+  swing <= 3 * min_swing_in_steps * @step
+    and (any i in edge.start..edge.end { 3 * @climb(i) >= swing })
+    and any i in max(edge.start - reach, 1)..min(edge.end + reach, @readings.size - 2) {
+      swing <= -5 * @climb(i) < 4 * swing and @climb(i - 1) >= 0 and @climb(i + 1) >= 0
+    }
+}
+
+fn Wave.climb(self, from: Int) -> Int { @readings[from + 1] - @readings[from] }
 
 // A spike's own leap can have a sample just inside each threshold, so near a spike the edge has to
 // last for that many samples too.

@@ -932,3 +932,10 @@ test "brief spikes on a signal of any size leave its own numbers, or none" (
     }
   }
 }
+
+test "a low spike on a small pulse's edge doesn't shorten it" {
+  var readings = sampled_from(18, 700, Form.narrow_pulse.signal(0, 100_000, 2000))
+  for i in 221..225 { readings[i] += 50_000 }
+  falling: List<Reading> = readings.map(each => -Range {}.round(each))
+  expect rise_time(falling, 5000, 221, is_difference: true).is_near(8.0, 0.5)
+}
