@@ -15,7 +15,7 @@
 9. A time or frequency that comes with `OK` is never that of a brief spike, or of a mixture of one and my signal, within the limit that README.md gives. That limit includes the few percent that a wide spike can take off about one cycle of a sine.
 10. Each number that `FETCH` gives me for a difference is exactly one channel's reading minus the other's, at the same moment of the same segment.
 
-Rules 7 to 9 don't make every time exact. An edge with only two samples on it or with heavy noise is timed, a clock that rings too long to dwell is timed between its extremes, and aliasing isn't detected.
+Rules 7 to 9 don't make every time exact. An edge with only two samples on it or with heavy noise is timed, a signal of three levels may be timed over one step or both, a clock that rings too long to dwell is timed between its extremes, and aliasing isn't detected.
 
 ## Other rules
 - An overload counts however brief it is. Heating isn't modeled.

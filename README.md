@@ -77,7 +77,7 @@ Send a command on each line, in either case. Each gets one line back: `OK …`, 
 | `INPUT ch` | Returns `1M`, `50` or `disconnected` |
 | `SETTINGS` | Returns the interval and the ranges |
 
-While an acquisition runs, a new setting or another `ARM` gets `ERR busy`. The signals can still be changed.
+While an acquisition runs, a new setting or another `ARM` gets `ERR busy`. The signals can still be changed. One that's replaced before the next sample never reaches the input, so it can't overload it.
 
 | Acquiring | |
 |-|-|
@@ -108,13 +108,15 @@ Ids are positive whole numbers under 2^53. Each run of the server starts them at
 
 If the trigger's input disconnects before the last trigger, no more segments start. The status is `triggered` while those that have started run to their end with `off` samples. Then it's `aborted overload`, and they can all be read.
 
-A signal is *at rest* when it's short of `level` by more than `hysteresis=`, which is 0 unless you give it. Make it twice the noise's peak. An edge is the first sample at or past `level` after a rest. A pulse runs from there to the last such sample before the next rest, and that rest is where a width or runt trigger fires.
+A signal is *at rest* when it's short of `level` by more than `hysteresis=`, which is 0 unless you give it. Make it twice the noise's peak. An edge is the first sample at or past `level` after a rest. A pulse runs from there to the last such sample before the next rest, and that rest is where a width or runt trigger fires. A pulse's width is a count of its samples, so it can be one off.
 
 A pulse has reached `full` once a sample is at or past what a voltage of exactly `full` would read on the channel's range. So a runt that reads the same as `full` is missed, and `ARM` gets `ERR conflict` if no reading could reach `level` and not `full`. A peak that falls between two samples isn't seen, so a pulse that's only at `full` there can be called a runt.
 
-`RISE` and `FALL` time the whole edge nearest the trigger, from 10% to 90% of the levels in the window. An edge is *whole* if the window goes on for three quarters of that time, both before it and after it. The levels are where the signal dwells, or else its extremes, so let the window show an edge settle if it pauses, rings or creeps. A clock that rings too long to dwell anywhere is timed between its extremes, and can read over twice its edge's time. A window of under 50 samples is still timed, though noise there can happen to look like a whole edge.
+`RISE` and `FALL` time the whole edge nearest the trigger, from 10% to 90% of the levels in the window. An edge is *whole* if the window goes on for three quarters of that time, both before it and after it. The levels are where the signal dwells, or else its extremes, so let the window show an edge settle if it pauses, rings or creeps. A heavy droop can count as part of an edge, and slow undershoot can be refused. A clock that rings too long to dwell anywhere is timed between its extremes, and can read over twice its edge's time. A window of under 50 samples is still timed, though noise there can happen to look like a whole edge.
 
 **Pulses may go both ways from a line,** as in the difference of a clock and a late one. If the line idles for over half the window, the levels are that line and the tips of the pulses that go one way. Those are the taller ones, or either if they're about equal. The others are used if they have flat tips and the window lacks an edge or a cycle of the first. `FREQUENCY` is that of the pulses that go one way. Light noise doesn't change this, and nor does a shift in the line of up to 5% of their height, since its level is taken from beside the edge. But a line that moves by 20 steps or more between the pulses, and not under them, is a signal itself, and pulses that are brief beside it are spikes. An edge that goes straight through the line from tip to tip is `INVALID irregular`.
+
+Any other signal of three levels may be timed over one step or both, and so may an edge whose pause the window ends in.
 
 **A tall pulse's edges aren't timed,** since only part of each is between the levels. A pulse is *tall* if, for most of its width, it stays above the top or below the base by over a tenth of the swing, noise aside. That width is the time between its edges. If the edge that would be timed begins or ends one, the reply is `INVALID irregular`, so use `from` and `to` to show that pulse alone. Where the window cuts a pulse off, the part that it shows is judged, so cut-off overshoot may be refused.
 
@@ -124,7 +126,7 @@ A pulse that isn't tall is timed between the levels, so its time is off by as mu
 
 A time can be off by about a sample, so put ten or more on an edge that matters. One with only two is still timed, and can read over a third long. An edge with heavy noise is timed too, and the noise can even give a jump a time. Noise lengthens the time of a signal that doesn't dwell, since it widens the extremes: a sine's grows by about 15% with noise of 7% of its swing.
 
-`FREQUENCY` averages all whole cycles, from one rising edge to the next. Those edges only have to show from 10% to 90%. Eight samples a cycle are enough for a square wave or a sine, and ten for a triangle. Under six are too few.
+`FREQUENCY` averages all whole cycles, from one rising edge to the next. Those edges only have to show from 10% to 90%. Eight samples a cycle are enough for a square wave or a sine, but a triangle's frequency can be refused with under 13. Under six are too few. A frequency passes over pulses that reach under 75% of the tallest, and that includes any whose peaks fall between samples.
 
 **Spikes are left out of times and frequencies,** though `MIN`, `MAX` and `MEAN` count every sample. A *spike* leaves the signal, up or down and by any height, for at most a quarter of the width of the signal's pulses. An edge that one lands on is passed over for the next nearest. Pulses on a flat line are the signal, however narrow. A line is *flat* if it spans under 20 steps, though one that's close to that may count as a signal if it slopes or is noisy. An edge that runs into overshoot of up to the swing at an even pace is still timed.
 
@@ -155,7 +157,7 @@ As on a real scope, a signal that's far too fast for the interval can alias to a
 - **Triggers.** Each fires just when it's described above to, on the samples of the channel that you chose. A pulse whose voltage was at or past `full` at any of its samples is never a runt, on any range. A clipped sample is always on the same side of `level`, its hysteresis and `full` as its voltage. So is any other, unless the voltage is within half a step of that threshold. Nothing is proved of what a trigger misses between samples.
 - **Clipping.** A channel's sample is marked clipped just when its voltage is out of range, and is otherwise right to half a step. No measurement succeeds with a clipped or disconnected sample in its window, except a channel's minimum with one that's `over`, or its maximum with one that's `under`.
 - **Voltages.** `MIN` and `MAX` are exactly the window's lowest and highest readings, and `MEAN` is their mean to half a microvolt. They're refused only if a sample's voltage is needed and isn't known.
-- **Times.** A rise or fall time is that of one passage from 10% to 90% of two levels in the window. It has at least two samples on it, and the window goes on for three quarters of its time on both sides. A time is positive, and a frequency's period is from five samples to the window's length. Both are scaled by the capture's interval. It isn't proved that either is your signal's, and not that of noise, a spike or part of an edge. Finding the levels, choosing the edge and counting the cycles are only tested, and REVIEWS.md has cases where they went wrong.
+- **Times.** A rise or fall time is that of one passage from 10% to 90% of two levels in the window. It has at least two samples on it, and the window goes on for three quarters of its time on both sides. A time is positive, and a frequency's period is from five samples to the window's length. Both are scaled by the capture's interval. It isn't proved that either is your signal's, and not that of noise, a spike or part of an edge. Finding the levels, choosing the edge and counting the cycles are only tested.
 - **Overload.** The 50 Ω input disconnects just when the worst case from one sample to the next is beyond ±5 V. That case adds up the shape's highest or lowest level there, any glitch there and the later sample's noise. So unless the shape is a sine, it's never left connected through a nanosecond beyond ±5 V, noise aside. A signal that you replace before the next sample isn't checked. A signal whose levels, noise and glitches can't add up to over 5 V is never disconnected. Sampling never reconnects the input, and nor does changing a signal, a range or the interval.
 - **No panics.** The shared scope's own code can't panic, short of 2^52 ids, a 64-bit counter or 292 years running out. No measurement can panic or hang.
 
