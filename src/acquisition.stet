@@ -110,10 +110,7 @@ pub proof fn waiting_misses_nothing(
 
   if not frames.is_empty() {
     ends_in_event_after_anything(plan, frames[..frames.size - 1], [held] + later, settings)
-    prove frames[..frames.size - 1] + ([held] + later) == frames + later
   }
-
-  prove plan.ends_in_event((frames + later)[..at + 1], settings)
 }
 
 // Whether the capture is the frames around its own trigger.

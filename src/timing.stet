@@ -447,8 +447,6 @@ fn Wave.follow(self, from: Int, sign: Int, patience: F64) -> Int {
 
   var farthest = from
   for distance in 1..@readings.size {
-    invariant 0 <= farthest < @readings.size
-
     next = from + sign * distance
     if not (0 <= next < @readings.size) or F64((next - farthest).abs()) > patience { break }
     gain = sign * (@readings[next] - @readings[farthest])

@@ -13,6 +13,5 @@ proof fn ends_in_event_after_anything(
     spec first = earlier.map(frame => watched(chosen, frame))
     spec second = frames.map(frame => watched(chosen, frame))
     trigger.fires_after_anything(chosen, first, second, settings)
-    prove (earlier + frames).map(frame => watched(chosen, frame)) == first + second
   }
 }

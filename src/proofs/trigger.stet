@@ -11,9 +11,6 @@ pub proof fn fires_after_anything(
   claim trigger.fires(earlier + samples, settings)
 
   spec all = earlier + samples
-  prove every at in 0..samples.size {
-    if trigger.has_edge(samples, at) { trigger.has_edge(all, earlier.size + at) }
-  }
 
   prove every first in 0..samples.size {
     every last in 0..samples.size {
