@@ -120,9 +120,9 @@ Any other signal of three levels may be timed over one step or both, and so may 
 
 **A tall pulse's edges aren't timed,** since only part of each is between the levels. A pulse is *tall* if, for most of its width, it stays above the top or below the base by over a tenth of the swing, noise aside. That width is the time between its edges. If the edge that would be timed begins or ends one, the reply is `INVALID irregular`, so use `from` and `to` to show that pulse alone. Where the window cuts a pulse off, the part that it shows is judged, so cut-off overshoot may be refused.
 
-**Nor is an edge that runs on past either level by more than the swing,** noise aside. It's `INVALID irregular` too, even if it settles, since samples can't always tell such overshoot from a narrow pulse on a line whose level shifts. Smaller overshoot that settles is timed, as far as the level. This rule doesn't touch `FREQUENCY`: if narrow pulses go one way from a line that shifts by 20 steps or more, they count as spikes, and the frequency can be that of the shifts. Use `from` and `to` to time one such pulse.
-
 A pulse that isn't tall is timed between the levels, so its time is off by as much as its height differs from theirs. Beside a pulse of over twice their height, the other pulses' top can be taken for the base, or their base for the top. That's noticed and refused if the window shows one of them whole, between gaps that pass that level by over a tenth of the swing. Gaps that are as brief as a spike, or that together last under a quarter of that pulse, pass for spikes or overshoot, and the edge is then timed from that level.
+
+**An edge isn't timed if it runs on past either level by more than the swing,** noise aside. It's `INVALID irregular` too, even if it settles, since samples can't always tell such overshoot from a narrow pulse on a line whose level shifts. Smaller overshoot that settles is timed, as far as the level. This rule doesn't touch `FREQUENCY`: if narrow pulses go one way from a line that shifts by 20 steps or more, they count as spikes, and the frequency can be that of the shifts. Use `from` and `to` to time one such pulse.
 
 A time can be off by about a sample, so put ten or more on an edge that matters. One with only two is still timed, and can read over a third long. An edge with heavy noise is timed too, and the noise can even give a jump a time. Noise lengthens the time of a signal that doesn't dwell, since it widens the extremes: a sine's grows by about 15% with noise of 7% of its swing.
 
