@@ -1,5 +1,5 @@
 // Tries the built server on real sockets, at its largest sizes. Tests of behavior and races are in
-// src/main.tests.
+// src/scenes/.
 import exec
 import net
 import settings
