@@ -1,6 +1,6 @@
 // One channel minus the other.
 import server/scenarios
-import ../main { acquire, ask, begin, fetch, is_about, set_up, with_server }
+import ../main { acquire, acquire_overlapping, ask, begin, fetch, is_about, set_up, with_server }
 import ../units
 
 fn fetch_microvolts(request: Str) -> List<Int> {
@@ -50,13 +50,7 @@ test "a difference may be outside both ranges, as far as 400 V" with scenarios {
 
 test "each segment's difference is that of its own samples" with scenarios {
   with_server(() => {
-    set_up([
-      "INTERVAL 10ns",
-      "SIGNAL 1 PULSE high=3.3V period=1us rise=80ns",
-      "NOISE 1 20mV",
-      "NOISE 2 1V",
-    ])
-    id = acquire("ARM EDGE 1 RISING level=1.5V hysteresis=0.1V before=250 after=250 segments=3")
+    id = acquire_overlapping()
     for number in 1..=3 {
       one = fetch_microvolts("{id} 1 segment={number}")
       two = fetch_microvolts("{id} 2 segment={number}")

@@ -2,11 +2,13 @@
 import server/scenarios
 import ../main { acquire, ask, is_about, set_up, with_server }
 
-// One pulse of 3 V and three of 2 V, all with 40 ns edges. `sign` goes before each voltage.
-fn set_up_tall_pulse(sign: Str) {
+// One tall pulse and three usual ones, 1 us apart and with 40 ns edges. The heights are in volts,
+// and the width is in nanoseconds.
+fn set_up_tall_pulse(tall: Int = 3, usual: Int = 2, width: Int = 500) {
   var line = "SIGNAL 1 POINTS 0:0"
-  for i, volts in [3, 2, 2, 2] {
-    line.add(" {i}050ns:{sign}{volts} {i}500ns:{sign}{volts} {i}550ns:0 {i + 1}us:0")
+  for i, volts in [tall, usual, usual, usual] {
+    end = 1000 * i + width
+    line.add(" {i}050ns:{volts} {end}ns:{volts} {end + 50}ns:0 {i + 1}us:0")
   }
 
   set_up(["INTERVAL 5ns", line])
@@ -21,7 +23,7 @@ fn set_up_strobes(other: Str) {
 
 test "a tall pulse's edges are only timed in a window that shows it alone" with scenarios {
   with_server(() => {
-    set_up_tall_pulse("")
+    set_up_tall_pulse()
     id = acquire("ARM EDGE 1 RISING level=2.5V before=1000 after=1000")
     for kind in ["RISE", "FALL"] {
       expect ask("MEASURE {id} 1 {kind}") == "INVALID irregular"
@@ -37,7 +39,7 @@ test "a tall pulse's edges are only timed in a window that shows it alone" with 
 
 test "a noisy pulse that stays below the base is tall too" with scenarios {
   with_server(() => {
-    set_up_tall_pulse("-")
+    set_up_tall_pulse(tall: -3, usual: -2)
     set_up(["NOISE 1 20mV"])
     id = acquire("ARM EDGE 1 FALLING level=-2.5V hysteresis=0.1V before=1000 after=1000")
     for kind in ["RISE", "FALL"] { expect ask("MEASURE {id} 1 {kind}") == "INVALID irregular" }
@@ -45,13 +47,8 @@ test "a noisy pulse that stays below the base is tall too" with scenarios {
 }
 
 test "a pulse that's over twice as tall as the others isn't timed from their top" with scenarios {
-  var line = "SIGNAL 1 POINTS 0:0"
-  for i, volts in [5, 2, 2, 2] {
-    line.add(" {i}050ns:{volts} {i}700ns:{volts} {i}750ns:0 {i + 1}us:0")
-  }
-
   with_server(() => {
-    set_up(["INTERVAL 5ns", line])
+    set_up_tall_pulse(tall: 5, width: 700)
     id = acquire("ARM EDGE 1 RISING level=2.5V before=1000 after=1000")
     for kind in ["RISE", "FALL"] { expect ask("MEASURE {id} 1 {kind}") == "INVALID irregular" }
   })
@@ -59,7 +56,7 @@ test "a pulse that's over twice as tall as the others isn't timed from their top
 
 test "a tall pulse in a difference is only timed in a window that shows it alone" with scenarios {
   with_server(() => {
-    set_up_tall_pulse("")
+    set_up_tall_pulse()
     set_up(["SIGNAL 2 DC 1.5"])
     id = acquire("ARM EDGE 1 RISING level=2.5V before=1000 after=1000")
     for source in ["1-2", "2-1"] {
