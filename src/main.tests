@@ -62,3 +62,9 @@ pub fn acquire_overlapping(options: Str = "") -> Int {
   set_up(["NOISE 1 20mV", "NOISE 2 1V"])
   acquire("ARM EDGE 1 RISING level=1.5V hysteresis=0.1V before=250 after=250 segments=3 {options}")
 }
+
+// Captures 10 us on each side of a rise through 1 V, in a signal with these points.
+pub fn acquire_points(points: Str) -> Int {
+  set_up(["INTERVAL 5ns", "SIGNAL 1 POINTS {points}"])
+  acquire("ARM EDGE 1 RISING level=1 before=2000 after=2000")
+}

@@ -1,7 +1,7 @@
 // How an acquisition runs and ends, and what its capture holds.
 import tasks
-import server/scenarios { wait, write_bytes }
-import ../main { acquire, ask, ask_as, begin, fetch, id_in, set_up, with_server }
+import server/scenarios { close, wait, write_bytes }
+import ../main { acquire, ask, ask_as, begin, fetch, id_in, set_up, step_to, with_server }
 
 test "an acquisition takes as long as its samples do" with scenarios {
   with_server(() => {
@@ -13,6 +13,19 @@ test "an acquisition takes as long as its samples do" with scenarios {
     expect ask("STATUS {id}") == "OK triggered"
     wait(600ms)
     expect ask("STATUS {id}").starts_with("OK done before=1000 after=2000 interval=0.001 range1=5")
+  })
+}
+
+test "an acquisition outlives the connection that armed it" with scenarios {
+  with_server(() => {
+    id = begin("ARM EDGE 1 POSITIVE level=1 before=1 after=1")
+    expect ask("STATUS {id}") == "OK waiting"
+    close("script")
+
+    expect ask("STATUS {id}") == "OK waiting"
+    step_to([2])
+    expect ask("STATUS {id}").starts_with("OK done")
+    expect ask("FETCH {id} 1") == "OK from=-1 count=3 interval=0.00001 samples=0,2,2"
   })
 }
 

@@ -1,6 +1,6 @@
 // The times of pulses that go both ways from a line.
 import server/scenarios
-import ../main { acquire, ask, is_about, set_up, with_server }
+import ../main { acquire, acquire_points, ask, is_about, set_up, with_server }
 
 test "the difference of a clock and a late one is timed from its line, whatever their heights"
     with scenarios {
@@ -47,5 +47,29 @@ test "the noise between pulses that go both ways isn't timed, and the pulses are
     }
 
     expect refusals.all(count => count <= 20)
+  })
+}
+
+test "an edge that goes from tip to tip is irregular, and those that stop at the line are timed"
+    with scenarios {
+  (points, fall) = each(
+    ("500ns:0 2us:0 2100ns:-2 2400ns:-2 2500ns:0", "OK 0.00000008"),
+    ("600ns:-2 900ns:-2 1us:0", "INVALID irregular"),
+  )
+  with_server(() => {
+    id = acquire_points("0:0 100ns:2 400ns:2 {points} 4us:0")
+    expect ask("MEASURE {id} 1 RISE") == "OK 0.00000008"
+    expect ask("MEASURE {id} 1 FALL") == fall
+    expect ask("MEASURE {id} 1 FREQUENCY") == "OK 250000"
+  })
+}
+
+test "narrow pulses both ways are spikes on a line that moves between them" with scenarios {
+  up = "0:0 100ns:0.15 1us:0.15 1020ns:4 1060ns:4 1080ns:0.15 2us:0.15"
+  down = "2100ns:0 3us:0 3020ns:-4 3060ns:-4 3080ns:0 4us:0"
+  with_server(() => {
+    id = acquire_points("{up} {down}")
+    for kind in ["RISE", "FALL"] { expect ask("MEASURE {id} 1 {kind}") == "OK 0.00000008" }
+    expect ask("MEASURE {id} 1 FREQUENCY") == "OK 250000"
   })
 }

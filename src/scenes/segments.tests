@@ -102,6 +102,27 @@ test "whole segments can be read while the rest are to come, and after an abort"
   })
 }
 
+test "a bad id is reported before a bad segment, and that before an unfinished one or its window"
+    with scenarios {
+  with_server(() => {
+    id = begin("ARM EDGE 1 RISING level=1 before=1 after=1 segments=2")
+    expect fetch("{id + 1} 1 segment=3 from=9") == "ERR unknown no acquisition has that id"
+    expect fetch("{id} 1 segment=3 from=9") == "ERR argument give a segment from 1 to 2"
+    expect fetch("{id} 1 segment=1 from=9") == "ERR unfinished the acquisition is still running"
+  })
+}
+
+test "clipping in one segment doesn't spoil another" with scenarios {
+  with_server(() => {
+    id = begin("ARM EDGE 1 RISING level=1 before=1 after=1 segments=2")
+    expect ask("STATUS {id}") == "OK waiting"
+    step_to([6, 0, 2])
+    expect ask("MEASURE {id} 1 MAX segment=1") == "INVALID clipped"
+    expect ask("MEASURE {id} 1 MAX segment=2") == "OK 2"
+    expect fetch("{id} 2-1 segment=1") == "0,under,under"
+  })
+}
+
 test "an abort drops the segments that are still filling" with scenarios {
   with_server(() => {
     set_up(["INTERVAL 1ms"])
@@ -151,6 +172,19 @@ test "a segment that has triggered runs to its end after an overload" with scena
     expect ones > 0 and samples == "0,0{",1".repeat(ones)}{",off".repeat(2001 - ones)}"
     expect ask("MEASURE {id} 1 MAX segment=1") == "INVALID disconnected"
     expect fetch("{id} 1 segment=2").starts_with(second)
+  })
+}
+
+test "an abort after an overload still drops the segments that are filling" with scenarios {
+  with_server(() => {
+    set_up(["INTERVAL 1ms", "INPUT 1 50"])
+    id = begin("ARM EDGE 1 RISING level=1 before=0 after=20000 segments=2")
+    expect ask("STATUS {id}") == "OK waiting"
+    step_to([2, 6])
+    expect ask("STATUS {id}") == "OK triggered"
+    expect ask("ABORT {id}") == "OK aborted requested"
+    expect ask("SEGMENTS {id}") == "OK count=0 of=2 times="
+    expect ask("INPUT 1") == "OK disconnected"
   })
 }
 

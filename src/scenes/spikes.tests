@@ -1,6 +1,6 @@
 // Brief spikes, which are left out of times and frequencies.
 import server/scenarios
-import ../main { acquire, ask, is_about, set_up, with_server }
+import ../main { acquire, acquire_points, ask, is_about, set_up, with_server }
 
 test "a tall spike is left out of times, but not out of the maximum" with scenarios {
   with_server(() => {
@@ -60,6 +60,14 @@ test "narrow pulses and overshoot aren't spikes" with scenarios {
     id = acquire("ARM EDGE 1 RISING level={trigger}")
     expect is_about(ask("MEASURE {id} 1 RISE"), 40e-9)
     expect is_about(ask("MEASURE {id} 1 FREQUENCY"), frequency)
+  })
+}
+
+test "narrow pulses on a line that slopes by nearly 20 steps are taken for spikes" with scenarios {
+  (dip, frequency) = each(("-75mV", "OK 250000"), ("-95mV", "INVALID too_small"))
+  with_server(() => {
+    id = acquire_points("0:0 50ns:3.3 150ns:3.3 200ns:{dip} 4us:0")
+    expect ask("MEASURE {id} 1 FREQUENCY") == frequency
   })
 }
 
