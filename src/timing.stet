@@ -1,11 +1,12 @@
 // Finds the edges in a list of readings, and times them. All times here are counted in samples.
 part proofs/timing
 
-import ./idle
 import ./memory { max_samples }
 import ./sample { Reading, Step }
-import ./spikes
-import ./tall { Height, is_tall, passes_lower_pulses }
+import ./timing/idle
+import ./timing/medians { median }
+import ./timing/spikes
+import ./timing/tall { Height, is_tall, passes_lower_pulses }
 
 // - too_small: the signal spans too few of the converter's steps.
 // - unresolved: it changes too much from one sample to the next, or there are too few to time it.
@@ -207,7 +208,7 @@ fn Wave.levels_beside(self, edge: Edge) -> Levels {
 
   on_line = beside.filter(each => 10 * (each - line).abs() <= top - base)
   if 2 * on_line.size < reach { return @levels }
-  level = spikes.median(on_line)
+  level = median(on_line)
   if @idles_at_top() {
     Levels { base, top: level, are_flat }
   } else {
@@ -648,8 +649,8 @@ fn plateau(
 ) -> Reading? {
   claim if result is some(level) { sorted.has(level) }
 
-  median = try sorted.get(sorted.size / 2)
-  close = sorted.filter(reading => is_close(reading, median, swing))
+  middle = try sorted.get(sorted.size / 2)
+  close = sorted.filter(reading => is_close(reading, middle, swing))
 
   // The first median counts the edges' samples too, which can pull it part of the way up one.
   level = try close.get(close.size / 2)
@@ -667,7 +668,7 @@ fn plateau(
   // peak. So it has to stay there, unless it seldom goes farther.
   farther = sorted.count(each => shortfall.sign() * (each - level) > slack)
   stays = any i in 2..readings.size {
-    readings[i - 2..i + 1].all(each => is_close(each, median, swing))
+    readings[i - 2..i + 1].all(each => is_close(each, middle, swing))
   }
 
   if stays or 4 * farther < close.size { level } else { none }

@@ -1,7 +1,7 @@
 // Finds the line that a signal idles on, between pulses that go both ways from it. All times here
 // are counted in samples.
-import ./sample { Reading }
-import ./spikes { median }
+import ../sample { Reading }
+import ./medians { median }
 
 // The readings within `band` of its level are on it.
 pub data Line { level: Reading, band: Int, is_down_taller: Bool }

@@ -1,4 +1,4 @@
-part of spikes
+part of medians
 
 spec fn count_under(ranks: [Int], limit: Int) -> Int {
   claim 0 <= result <= ranks.size
