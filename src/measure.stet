@@ -2,6 +2,7 @@
 import ./capture { Interval, Trace }
 import ./sample { Reading, Sample, Source }
 import ./timing { Untimeable }
+import ./timing/resolution { Resolution }
 
 pub type Kind = min | max | mean | rise | fall | frequency
 
@@ -51,23 +52,19 @@ pub fn measure(kind: Kind, trace: Trace) -> Value fails Invalid | Untimeable {
   // Times and frequencies come from all of the readings, and are scaled by the trace's interval. A
   // fall is a rise turned upside down.
   spec known = trace.samples.filter_map(sample => sample.reading())
+  spec fineness = Resolution.new(trace.step, is_difference: not is_channel)
   claim if kind is :rise and succeeds {
-    timing.rise_time(known, trace.step, -trace.first, not is_channel) returns count
+    timing.rise_time(known, fineness, -trace.first) returns count
       and result.is_time(count, trace.interval)
   }
 
   claim if kind is :fall and succeeds {
-    timing.rise_time(
-      known.map(each => -each),
-      trace.step,
-      -trace.first,
-      not is_channel,
-    ) returns count and result.is_time(count, trace.interval)
+    timing.rise_time(known.map(each => -each), fineness, -trace.first) returns count
+      and result.is_time(count, trace.interval)
   }
 
   claim if kind is :frequency and succeeds {
-    timing.period(known, trace.step, not is_channel) returns count
-      and result.is_frequency(count, trace.interval)
+    timing.period(known, fineness) returns count and result.is_frequency(count, trace.interval)
   }
 
   // A voltage is only refused if it isn't known.
@@ -101,18 +98,17 @@ pub fn measure(kind: Kind, trace: Trace) -> Value fails Invalid | Untimeable {
   readings = trace.samples.filter_map(sample => sample.reading())
   if readings.is_empty() { fail Invalid.clipped }
 
-  (step, trigger, is_difference) = (trace.step, -trace.first, trace.source.minus is not none)
+  resolution = Resolution.new(trace.step, is_difference: trace.source.minus is not none)
+  trigger = -trace.first
   prove 0.4 * F64(readings.size) <= 50_000.0 and F64(readings.size) <= 100_000.0
   match kind {
     :min => :microvolts(readings.min() else never)
     :max => :microvolts(readings.max() else never)
     :mean => :microvolts(mean(readings))
-    :rise => as_time(timing.rise_time(readings, step, trigger, is_difference), trace.interval)
-    :fall => as_time(
-      timing.rise_time(readings.map(each => -each), step, trigger, is_difference),
-      trace.interval,
-    )
-    :frequency => as_frequency(timing.period(readings, step, is_difference), trace.interval)
+    :rise => as_time(timing.rise_time(readings, resolution, trigger), trace.interval)
+    :fall =>
+      as_time(timing.rise_time(readings.map(each => -each), resolution, trigger), trace.interval)
+    :frequency => as_frequency(timing.period(readings, resolution), trace.interval)
   }
 }
 

@@ -2,9 +2,10 @@
 part proofs/timing
 
 import ./memory { max_samples }
-import ./sample { Reading, Step }
+import ./sample { Reading }
 import ./timing/idle
 import ./timing/medians { median }
+import ./timing/resolution { NoisePeak, Resolution, tolerance }
 import ./timing/spikes
 import ./timing/tall { Height, is_tall, passes_lower_pulses }
 
@@ -14,8 +15,6 @@ import ./timing/tall { Height, is_tall, passes_lower_pulses }
 // - noisy: the edge turns back on its way, or spikes spoil the edges.
 // - irregular: the cycles differ in length, or the edge goes well beyond the levels.
 pub type Untimeable = too_small | unresolved | no_edges | noisy | irregular
-
-const min_swing_in_steps = 20
 
 // An edge that's timed needs this many samples between 10% and 90%.
 const min_samples_on_edge = 2
@@ -48,12 +47,10 @@ type Wave {
   steady: List<Reading>,
   levels: Levels,
   other_way: Levels?,
-  noise: Int,
-  step: Step,
-  is_difference: Bool,
+  resolution: Resolution,
+  noise: NoisePeak,
 }
   claim 0 < @readings.size <= max_samples and @steady.size == @readings.size
-  claim 0 <= @noise <= 1 << 35
 
 // Whether the readings climb from `low` to `high` over just this edge.
 spec fn Edge.climbs(self, readings: [Reading], low: F64, high: F64) -> Bool {
@@ -95,20 +92,19 @@ spec fn Levels.time_whole_edge(self, readings: [Reading], edge: Edge, time: F64)
 }
 
 // Returns the time from 10% to 90% of the whole rising edge that's nearest to the position `near`.
-pub fn rise_time(readings: [Reading], step: Step, near: Int, is_difference: Bool = false) -> F64
-    fails Untimeable {
+pub fn rise_time(readings: [Reading], resolution: Resolution, near: Int) -> F64 fails Untimeable {
   proved require 0 < readings.size <= max_samples and -max_samples <= near <= max_samples
   claim never panics
   claim terminates
   claim if succeeds {
-    Wave.around(near, readings, step, is_difference) returns wave
+    Wave.around(near, readings, resolution) returns wave
       and any edge: Edge { wave.levels.time_whole_edge(readings, edge, result) }
   }
 
   // A time is about a sample or more, and the window is two and a half times as long.
   claim if succeeds { 0.999 <= result <= 0.4 * F64(readings.size) }
 
-  wave = Wave.around(near, readings, step, is_difference)
+  wave = Wave.around(near, readings, resolution)
   if wave.is_rough() { fail Untimeable.unresolved }
 
   edge = wave.nearest_whole_edge(near)
@@ -122,14 +118,13 @@ pub fn rise_time(readings: [Reading], step: Step, near: Int, is_difference: Bool
 }
 
 // Returns the mean time between rising edges, at 50%.
-pub fn period(readings: [Reading], step: Step, is_difference: Bool = false) -> F64
-    fails Untimeable {
+pub fn period(readings: [Reading], resolution: Resolution) -> F64 fails Untimeable {
   proved require 0 < readings.size <= max_samples
   claim never panics
   claim terminates
   claim if succeeds { 5.0 <= result <= F64(readings.size) }
 
-  var wave = Wave.new(readings, step, is_difference)
+  var wave = Wave.new(readings, resolution)
   if wave.other_way is not none and find_edges(wave.steady, wave.levels).size < 2 { wave.turn() }
 
   estimate = wave.steady_period()
@@ -148,16 +143,13 @@ pub fn period(readings: [Reading], step: Step, is_difference: Bool = false) -> F
 
 fn is_regular(cycle: F64, mean: F64) -> Bool { (cycle - mean).abs() <= mean / 20.0 + 1.0 }
 
-fn Wave.new(readings: [Reading], step: Step, is_difference: Bool) -> Wave fails Untimeable {
+fn Wave.new(readings: [Reading], resolution: Resolution) -> Wave fails Untimeable {
   proved require 0 < readings.size <= max_samples
 
-  // Each channel is rounded by itself, so even a clean difference jitters.
-  min_noise = if is_difference { step / 2 } else { 0 }
-  min_swing = min_swing_in_steps * step
-  noise = max(spikes.noise_peak(readings), min_noise)
-  var steady = spikes.remove(readings, min_swing, min_noise)
-  if idle.lost_height(readings, steady, min_swing, noise) is some(height) {
-    steady = spikes.remove(readings, max(min_swing, height / 4), min_noise)
+  noise = resolution.noise_in(readings)
+  var steady = spikes.remove(readings, resolution, noise)
+  if idle.lost_height(readings, steady, resolution, noise) is some(height) {
+    steady = spikes.remove(readings, resolution.coarsened(height / 4), noise)
   }
 
   var stand_ins = List<Reading>()
@@ -165,18 +157,17 @@ fn Wave.new(readings: [Reading], step: Step, is_difference: Bool) -> Wave fails 
     if reading != readings[i] { stand_ins.push(reading) }
   }
 
-  (levels, other_way) = find_levels(steady, stand_ins, min_swing, noise)
-  Wave { readings, steady, levels, other_way, noise, step, is_difference }
+  (levels, other_way) = find_levels(steady, stand_ins, resolution, noise)
+  Wave { readings, steady, levels, other_way, resolution, noise }
 }
 
 // Returns the wave with the levels to time an edge by. A line can shift, so its level is taken from
 // beside the edge that's nearest to `near`.
-fn Wave.around(near: Int, readings: [Reading], step: Step, is_difference: Bool) -> Wave
-    fails Untimeable {
+fn Wave.around(near: Int, readings: [Reading], resolution: Resolution) -> Wave fails Untimeable {
   proved require 0 < readings.size <= max_samples and -max_samples <= near <= max_samples
   claim if succeeds { result.readings == readings }
 
-  var wave = Wave.new(readings, step, is_difference)
+  var wave = Wave.new(readings, resolution)
   if wave.other_way is none { return wave }
   if not wave.own_edges().any(each => wave.is_whole(each)) { wave.turn() }
 
@@ -273,8 +264,7 @@ fn Wave.steady_period(self) -> F64 fails Untimeable {
 fn Wave.is_rough(self, cycles: Int = 0) -> Bool {
   proved require 0 <= cycles <= max_samples
 
-  bends_like_noise(@readings, cycles, @is_difference)
-    or bends_like_noise(@steady, cycles, @is_difference)
+  @resolution.bends_like_noise(@readings, cycles) or @resolution.bends_like_noise(@steady, cycles)
 }
 
 // Returns the rising edges of the signal, and not those of its spikes.
@@ -335,7 +325,7 @@ fn Wave.is_notched(self, edge: Edge) -> Bool {
   proved require @has_edge(edge)
 
   (swing, reach) = (@levels.swing(), 2 * (edge.end - edge.start))
-  swing <= 3 * min_swing_in_steps * @step
+  swing <= 3 * @resolution.min_swing
     and (any i in edge.start..edge.end { 3 * @climb(i) >= swing })
     and any i in max(edge.start - reach, 1)..min(edge.end + reach, @readings.size - 2) {
       swing <= -5 * @climb(i) < 4 * swing and @climb(i - 1) >= 0 and @climb(i + 1) >= 0
@@ -353,12 +343,11 @@ fn Wave.is_jump(self, edge: Edge) -> Bool {
     or (@duration(edge) < F64(min_samples_on_edge) and not @is_clear(edge))
 }
 
-// Rounding alone can take a difference back by anything under two steps.
 fn Wave.turns_back(self, edge: Edge) -> Bool {
   proved require @has_edge(edge)
 
   drop = largest_drop(@readings[edge.start..edge.end])
-  20 * drop > @levels.swing() and not (@is_difference and drop < 2 * @step)
+  20 * drop > @levels.swing() and not @resolution.can_round_back(drop)
 }
 
 fn Wave.has_even_pace(self, edge: Edge) -> Bool {
@@ -400,7 +389,7 @@ fn Wave.runs_on(self, edge: Edge) -> Bool {
 
   (first, last) = @run(edge)
   max(@levels.base - @readings[first], @readings[last] - @levels.top)
-    > @levels.swing() + @noise + @step
+    > @levels.swing() + @noise + @resolution.step()
 }
 
 // Whether the edge goes through the line from one tip to the other, so that only half is timed.
@@ -436,7 +425,7 @@ fn Wave.run(self, edge: Edge) -> (Int, Int) {
   claim 0 <= result.0 < @readings.size and 0 <= result.1 < @readings.size
 
   // Noise and rounding can hide a slow climb for a while, and an edge slows as it settles.
-  patience = 1.0 + 16.0 * F64(@step + @noise) / @pace(edge)
+  patience = 1.0 + 16.0 * F64(@resolution.step() + @noise) / @pace(edge)
   (@follow(edge.start, -1, patience), @follow(edge.end, 1, patience))
 }
 
@@ -490,7 +479,7 @@ fn Wave.heights(self, level: Reading, sign: Int) -> List<Height> {
 // How far one sample's climb may be from an even pace.
 fn Wave.slack(self, pace: F64) -> F64 { pace / 3.0 + @tolerance() }
 
-fn Wave.tolerance(self) -> F64 { F64(spikes.tolerance(@levels.swing(), @noise)) }
+fn Wave.tolerance(self) -> F64 { F64(tolerance(@levels.swing(), @noise)) }
 
 // Returns how far the edge climbs in a sample, on average.
 fn Wave.pace(self, edge: Edge) -> F64 {
@@ -549,10 +538,10 @@ spec fn Levels.are_in(self, readings: [Reading]) -> Bool {
 fn find_levels(
   readings: [Reading],
   stand_ins: [Reading],
-  min_swing: Int,
-  noise: Int,
+  resolution: Resolution,
+  noise: NoisePeak,
 ) -> (Levels, Levels?) fails Untimeable {
-  proved require readings.size > 0 and min_swing >= 1 and 0 <= noise <= 1 << 35
+  proved require readings.size > 0
   claim never panics
   claim if succeeds { result.0.are_in(readings) }
   claim if succeeds and result.1 is some(other) { other.are_in(readings) }
@@ -560,7 +549,7 @@ fn find_levels(
   sorted = readings.sorted()
   (lowest, highest) = (sorted[0], sorted[sorted.size - 1])
   swing = highest - lowest
-  if swing < min_swing { fail Untimeable.too_small }
+  if swing < resolution.min_swing { fail Untimeable.too_small }
 
   middle = sorted.partition_point(reading => 2 * reading <= lowest + highest)
   base = plateau(readings, sorted[..middle], lowest, stand_ins, swing, noise)
@@ -569,7 +558,7 @@ fn find_levels(
   levels = Levels { base: base else lowest, top: top else highest, are_flat }
 
   // A level that's neither the line nor near a tip is a pulse's own, and the tip is its overshoot.
-  if idle.find_line(sorted, min_swing, noise) is some(line)
+  if idle.find_line(sorted, resolution, noise) is some(line)
       and (line.has(levels.base) or 2 * levels.base < line.level + lowest)
       and (line.has(levels.top) or 2 * levels.top > line.level + highest) {
     up = pulse_levels(readings, sorted, line.level, highest, stand_ins, noise)
@@ -584,7 +573,10 @@ fn find_levels(
   }
 
   // Both levels are in the noise of one line.
-  if 4 * levels.swing() < min_swing or levels.swing() <= noise { fail Untimeable.unresolved }
+  if 4 * levels.swing() < resolution.min_swing or levels.swing() <= noise {
+    fail Untimeable.unresolved
+  }
+
   (levels, none)
 }
 
@@ -595,46 +587,15 @@ fn pulse_levels(
   line: Reading,
   extreme: Reading,
   stand_ins: [Reading],
-  noise: Int,
+  noise: NoisePeak,
 ) -> Levels {
-  proved require line != extreme and 0 <= noise <= 1 << 35
+  proved require line != extreme
   claim if sorted.has(line) and sorted.has(extreme) { result.are_in(sorted) }
 
   far_half = sorted.filter(each => (each - extreme).abs() < (each - line).abs())
   flat = plateau(readings, far_half, extreme, stand_ins, (extreme - line).abs(), noise)
   tip = flat else extreme
   Levels { base: min(line, tip), top: max(line, tip), are_flat: flat is not none }
-}
-
-// Pure noise has edges too, which mustn't be timed. It bends by about 0.4 of its swing at each
-// sample, where a sine of eight samples a cycle bends by 0.2. A square wave can bend as much as
-// noise, but only by four swings in each cycle. Count `cycles` only if they must also prove to be
-// regular, which those of noise aren't.
-//
-// Two channels' noise has rarer peaks, so it can bend by as little of its swing as that sine. But
-// it bends by about 2.4 times its distance from its mean, and the sine by 0.6.
-fn bends_like_noise(readings: [Reading], cycles: Int, is_difference: Bool) -> Bool {
-  proved require readings.size <= max_samples and 0 <= cycles <= max_samples
-  claim never panics
-
-  var bends = 0
-  for i in 2..readings.size {
-    bends += (readings[i] - 2 * readings[i - 1] + readings[i - 2]).abs()
-  }
-
-  swing = (readings.max() else return false) - (readings.min() else never)
-  if bends <= 5 * swing * cycles { return false }
-  if 4 * bends > swing * readings.size { return true }
-  is_difference and 7 * bends > swing * readings.size and 4 * bends > 5 * total_deviation(readings)
-}
-
-// Adds up how far each reading is from their mean.
-fn total_deviation(readings: [Reading]) -> Int {
-  proved require 0 < readings.size <= max_samples
-  claim 0 <= result <= 1 << 50
-
-  mean: Reading = readings.sum() / readings.size
-  readings.sum(reading => (reading - mean).abs())
 }
 
 // Returns the level at which half of a signal dwells, if it does. Using that and not the extreme
@@ -645,7 +606,7 @@ fn plateau(
   extreme: Reading,
   stand_ins: [Reading],
   swing: Int,
-  noise: Int,
+  noise: NoisePeak,
 ) -> Reading? {
   claim if result is some(level) { sorted.has(level) }
 

@@ -1,9 +1,13 @@
 import math { tau }
 import random
-import ./sample { Range }
+import ./sample { Range, Step }
 import ./shape { Lines, Point, Pulse, Shape, Sine }
 import ./signal { Signal }
 import ./units { Microvolts }
+
+fn channel(step: Step) -> Resolution { Resolution.new(step, is_difference: false) }
+
+fn difference(step: Step) -> Resolution { Resolution.new(step, is_difference: true) }
 
 // Samples a 1 V signal every nanosecond.
 fn sampled(shape: Shape, count: Size, noise: signal.Noise = 0, seed: u8 = 0) -> List<Reading> {
@@ -26,92 +30,98 @@ fn flat(level: Reading, count: Size) -> List<Reading> { List.filled(count, level
 
 test "a pulse has the rise time that it was made with" {
   rise: u16 = each(4, 20, 100)
-  expect rise_time(sampled(pulses(1000, rise), 3000), 1000, 1000).is_near(F64(rise), 0.01)
+  expect rise_time(sampled(pulses(1000, rise), 3000), channel(1000), 1000).is_near(F64(rise), 0.01)
 }
 
 test "a sine rises in 0.295 of its period, since it has no plateau" {
-  expect rise_time(sampled(sine(1000), 3000), 1000, 0).is_near(295.17, 0.01)
+  expect rise_time(sampled(sine(1000), 3000), channel(1000), 0).is_near(295.17, 0.01)
 }
 
 test "overshoot doesn't stretch a rise time" {
   step = flat(0, 20) + [250, 500, 750, 1000, 1300, 1100] + flat(1000, 20)
-  expect rise_time(step, 1, 0).is_near(3.2, 1e-9)
+  expect rise_time(step, channel(1), 0).is_near(3.2, 1e-9)
 }
 
 test "slow edges don't pull the levels toward the middle" {
   slow = sampled_from(0, 189, Signal { seed: 0, shape: pulses(2000, 400) })
-  expect rise_time(slow.map(each => -each), 1000, 0).is_near(40.0, 1e-9)
+  expect rise_time(slow.map(each => -each), channel(1000), 0).is_near(40.0, 1e-9)
 }
 
 test "the edge that's timed is the nearest" {
   two_edges = flat(0, 20) + [25, 50, 75] + flat(100, 20) + flat(0, 20) + flat(100, 20)
-  expect rise_time(two_edges, 1, 30).is_near(3.2, 1e-9)
-  expect rise_time(two_edges, 1, 55) fails :unresolved
+  expect rise_time(two_edges, channel(1), 30).is_near(3.2, 1e-9)
+  expect rise_time(two_edges, channel(1), 55) fails :unresolved
 }
 
 test "an edge that's missing, tiny or too fast isn't timed" {
-  expect rise_time(flat(100, 20) + flat(0, 20), 1, 0) fails :no_edges
-  expect rise_time(flat(0, 20) + [5, 10, 15] + flat(19, 20), 1, 0) fails :too_small
-  expect rise_time(flat(0, 20) + [50] + flat(100, 20), 1, 0) fails :unresolved
-  expect rise_time([7], 1, 0) fails :too_small
+  expect rise_time(flat(100, 20) + flat(0, 20), channel(1), 0) fails :no_edges
+  expect rise_time(flat(0, 20) + [5, 10, 15] + flat(19, 20), channel(1), 0) fails :too_small
+  expect rise_time(flat(0, 20) + [50] + flat(100, 20), channel(1), 0) fails :unresolved
+  expect rise_time([7], channel(1), 0) fails :too_small
 }
 
 test "a little noise moves a rise time by a little, and a lot makes it invalid" {
   seed = u8(each(0..20))
-  expect (rise_time(sampled(pulses(1000, 100), 3000, 20_000, seed), 1000, 1000) - 100.0).abs() < 5.0
-  expect rise_time(sampled(pulses(1000, 100), 3000, 150_000, seed), 1000, 1000) fails :noisy
+  expect (
+    rise_time(sampled(pulses(1000, 100), 3000, 20_000, seed), channel(1000), 1000) - 100.0
+  ).abs() < 5.0
+  expect rise_time(
+    sampled(pulses(1000, 100), 3000, 150_000, seed),
+    channel(1000),
+    1000,
+  ) fails :noisy
 }
 
 test "a period is found through noise" {
   cycle: shape.Period = each(20, 77, 1000)
   noisy = sampled(each(sine(cycle), pulses(cycle, 0)), 10 * cycle, 30_000)
-  expect (period(noisy, 1000) / F64(cycle) - 1.0).abs() < 0.005
+  expect (period(noisy, channel(1000)) / F64(cycle) - 1.0).abs() < 0.005
 }
 
 test "a period needs two edges, far enough apart" {
-  expect period(sampled(sine(1000), 1500), 1000) fails :no_edges
-  expect period(sampled(pulses(40, 0), 100), 1000) fails :unresolved
+  expect period(sampled(sine(1000), 1500), channel(1000)) fails :no_edges
+  expect period(sampled(pulses(40, 0), 100), channel(1000)) fails :unresolved
 }
 
 test "a glitch or a missing pulse doesn't give a wrong period" {
   var glitched = sampled(pulses(100, 0), 1000), skipped = sampled(pulses(100, 0), 1000)
   glitched[475] = 1_000_000
   for i in 400..450 { skipped[i] = 0 }
-  expect period(glitched, 1000) == 100.0
-  expect period(skipped, 1000) fails :irregular
+  expect period(glitched, channel(1000)) == 100.0
+  expect period(skipped, channel(1000)) fails :irregular
 }
 
 test "a cycle whose peak is missing doesn't halve the frequency" {
   (whole, low) = (flat(0, 50) + flat(100, 50), flat(0, 50) + flat(85, 50))
-  expect period(whole + low + whole, 1) fails :irregular
+  expect period(whole + low + whole, channel(1)) fails :irregular
 }
 
 test "an edge that a spike lands on is passed over, and isn't timed if it's the only one" {
   edge = flat(0, 40) + [20, 40, 60, 80] + flat(100, 40)
   spiked = flat(0, 40) + [20, 40, 260, 280] + flat(100, 40)
-  expect rise_time(spiked + edge, 1, 40).is_near(4.0, 1e-9)
-  expect rise_time(spiked, 1, 40) fails :noisy
+  expect rise_time(spiked + edge, channel(1), 40).is_near(4.0, 1e-9)
+  expect rise_time(spiked, channel(1), 40) fails :noisy
 }
 
 test "a spike that takes an edge straight to its end isn't timed in its place" {
   var readings = sampled_from(10, 450, Signal { seed: 120, shape: Form.clock.shape(), noise: 2000 })
   Spike { width: 2, height: 645_413, is_down: true }.add_to(edit readings, 101)
-  expect rise_time(readings.map(each => -each), 1000, 101).is_near(8.0, 0.1)
+  expect rise_time(readings.map(each => -each), channel(1000), 101).is_near(8.0, 0.1)
 }
 
 test "an edge that runs into its overshoot is timed, and so are jumps if most overshoot" {
   ringing = flat(0, 40) + [30, 60, 85, 115, 130, 110, 85, 95] + flat(100, 40)
-  expect rise_time(ringing, 1, 0).is_near(2.8333, 0.001)
+  expect rise_time(ringing, channel(1), 0).is_near(2.8333, 0.001)
 
   cycle = flat(0, 50) + [130, 115] + flat(100, 48)
-  expect period(cycle + cycle, 1) == 100.0
-  expect period(cycle + flat(0, 50) + flat(100, 50) + cycle, 1) == 100.0
+  expect period(cycle + cycle, channel(1)) == 100.0
+  expect period(cycle + flat(0, 50) + flat(100, 50) + cycle, channel(1)) == 100.0
 }
 
 test "noise alone is never timed" {
   noise = sampled(shape.dc(0), each(60, 100, 1000, 10_000), 500_000, u8(each(0..50)))
-  expect rise_time(noise, 1000, 0) fails Untimeable
-  expect period(noise, 1000) fails Untimeable
+  expect rise_time(noise, channel(1000), 0) fails Untimeable
+  expect period(noise, channel(1000)) fails Untimeable
 }
 
 // In tenths of a sample.
@@ -132,7 +142,8 @@ test "a clock or a sine with eight or more samples a cycle has its period" (
     else panic("it fits")
   for shape in [clock, sine(cycle)] {
     source = Signal { seed: 0, shape, noise: if is_noisy { 10_000 } else { 0 } }
-    expect (10.0 * period(sampled_from(start, 200, source), 1000) / F64(cycle) - 1.0).abs() < 0.02
+    expect (10.0 * period(sampled_from(start, 200, source), channel(1000)) / F64(cycle) - 1.0).abs()
+      < 0.02
   }
 }
 
@@ -158,7 +169,7 @@ test "a signal that dwells nowhere is timed between its extremes, however its sa
       (base, swing) = (F64(lowest), F64(highest - lowest))
       part = climb_to(base + 0.9 * swing, is_sine) - climb_to(base + 0.1 * swing, is_sine)
       for sign in [1, -1] {
-        time = rise_time(readings.map(each => sign * each), 1000, 0) catch _ { continue }
+        time = rise_time(readings.map(each => sign * each), channel(1000), 0) catch _ { continue }
         expect 10.0 * time > 0.98 * part * F64(cycle)
       }
     }
@@ -168,19 +179,19 @@ test "a signal that dwells nowhere is timed between its extremes, however its sa
 test "pulses of one sample keep their level, if few are taller" {
   (usual, taller) = (flat(0, 19) + [100], flat(0, 19) + [150])
   pulses = List.filled_by(20, i => if i % 10 == 5 { taller } else { usual }).flat_map(each => each)
-  expect period(pulses, 1) == 20.0
+  expect period(pulses, channel(1)) == 20.0
 }
 
 test "noise doesn't turn the tips of the narrowest pulses into spikes" {
   shape = Pulse { low: 0, high: 1_000_000, period: 100, width: 18, rise: 6, fall: 6 }.shape()
     else panic("it fits")
   readings = sampled_from(2, 200, Signal { seed: 0, shape, noise: 10_000 })
-  expect period(readings, 1000).is_near(10.0, 0.01)
+  expect period(readings, channel(1000)).is_near(10.0, 0.01)
 }
 
 test "a square wave with under six samples a cycle is unresolved" {
   source = Signal { seed: 0, shape: pulses(each(20..59), 0) }
-  expect period(sampled_from(0, 200, source), 1000) fails :unresolved
+  expect period(sampled_from(0, 200, source), channel(1000)) fails :unresolved
 }
 
 // Each is 1 V high and repeats every 2,000 ns. Its edges take `rise`, and start at 10% and 90%.
@@ -215,7 +226,7 @@ test "any window gives a whole edge's time or none, and gives it if it shows eno
         // This is the first edge with its own time before it.
         lead = (edge_start - form.rise - start).floor_mod(2000)
         shows_enough = lead + 3 * form.rise <= 10 * (count - 1)
-        time = rise_time(readings.map(each => sign * each), 1000, near) catch _ {
+        time = rise_time(readings.map(each => sign * each), channel(1000), near) catch _ {
           expect not shows_enough
           continue
         }
@@ -241,9 +252,9 @@ fn Spike.add_to(self, edit readings: [Reading], position: Int) {
 
 // Returns the rise time, the fall time and the period, each as a multiple of the true one.
 fn Form.ratios(self, readings: [Reading], near: Int) -> List<F64?> {
-  rise: F64? = rise_time(readings, 1000, near) catch _ { none }
-  fall: F64? = rise_time(readings.map(each => -each), 1000, near) catch _ { none }
-  cycle: F64? = period(readings, 1000) catch _ { none }
+  rise: F64? = rise_time(readings, channel(1000), near) catch _ { none }
+  fall: F64? = rise_time(readings.map(each => -each), channel(1000), near) catch _ { none }
+  cycle: F64? = period(readings, channel(1000)) catch _ { none }
   edge = F64(@rise) / 10.0
   [rise.map(time => time / edge), fall.map(time => time / edge), cycle.map(time => time / 200.0)]
 }
@@ -323,7 +334,7 @@ test "a spike beside a sine's crest doesn't leave a plateau in its place" {
   for i in position..position + 12 { readings[i] += height }
 
   // By the sine's own levels, each window just cuts its edge's margin.
-  expect rise_time(readings.map(each => sign * each), 1000, position) fails :no_edges
+  expect rise_time(readings.map(each => sign * each), channel(1000), position) fails :no_edges
 }
 
 test "many spikes don't cost a slow, noisy clock its plateaus" {
@@ -333,7 +344,7 @@ test "many spikes don't cost a slow, noisy clock its plateaus" {
     Spike { width: 4, height: 1_500_000, is_down: false }.add_to(edit readings, position)
   }
 
-  expect (rise_time(readings, 1000, 500) / 40.0 - 1.0).abs() < 0.02
+  expect (rise_time(readings, channel(1000), 500) / 40.0 - 1.0).abs() < 0.02
 }
 
 // README.md's width of a pulse: the longest that a 1 V signal is both high and low without a break,
@@ -386,13 +397,13 @@ test "in a short window, a spike within README.md's limit leaves the signal's ow
 test "a spike that hides a triangle's peak doesn't shorten its edge" {
   var readings = sampled_from(911, 290, Signal { seed: 0, shape: Form.triangle.shape() })
   Spike { width: 3, height: 1_330_000, is_down: true }.add_to(edit readings, 105)
-  expect rise_time(readings, 1000, 105) fails :noisy
+  expect rise_time(readings, channel(1000), 105) fails :noisy
 }
 
 test "noise isn't timed, even if taking out its spikes leaves it smooth" {
   (seed, start) = each((116, 360_000), (134, 140_000), (187, 390_000))
   noise = sampled_from(start, 40, Signal { seed: u8(seed), noise: 500_000 })
-  expect rise_time(noise, 1000, 0) fails :unresolved
+  expect rise_time(noise, channel(1000), 0) fails :unresolved
 }
 
 test "a signal that's too fast to time isn't timed, even if a tall spike makes it look smooth" {
@@ -400,47 +411,50 @@ test "a signal that's too fast to time isn't timed, even if a tall spike makes i
   var spiked = copy fast
   Spike { width: 1, height: 4_000_000, is_down: true }.add_to(edit spiked, 150)
   for readings in [fast, spiked] {
-    for near in 0..100 { expect rise_time(readings, 1000, near) fails :unresolved }
+    for near in 0..100 {
+      expect rise_time(readings, channel(1000), near) fails :unresolved
+    }
   }
 }
 
 test "20 steps are enough to time" {
-  expect rise_time(flat(0, 20) + [5, 10, 15] + flat(20, 20), 1, 0).is_near(3.2, 1e-9)
+  expect rise_time(flat(0, 20) + [5, 10, 15] + flat(20, 20), channel(1), 0).is_near(3.2, 1e-9)
 }
 
 test "an edge may turn back by 5%, and no more" {
   (first_half, second_half) = (flat(0, 40) + [20] + flat(50, 15), [80] + flat(100, 40))
-  expect rise_time(first_half + flat(45, 15) + second_half, 1, 0).is_near(32.0, 1e-9)
-  expect rise_time(first_half + flat(44, 15) + second_half, 1, 0) fails :noisy
+  expect rise_time(first_half + flat(45, 15) + second_half, channel(1), 0).is_near(32.0, 1e-9)
+  expect rise_time(first_half + flat(44, 15) + second_half, channel(1), 0) fails :noisy
 }
 
 test "a difference may also turn back by under two steps, and no more" {
   (first_half, second_half) = (flat(0, 40) + [20] + flat(50, 15), [80] + flat(100, 40))
   (jittery, turning) =
     (first_half + flat(41, 15) + second_half, first_half + flat(40, 15) + second_half)
-  expect rise_time(jittery, 5, 0, is_difference: true).is_near(32.0, 1e-9)
-  expect rise_time(turning, 5, 0, is_difference: true) fails :noisy
-  expect rise_time(jittery, 5, 0) fails :noisy
+  expect rise_time(jittery, difference(5), 0).is_near(32.0, 1e-9)
+  expect rise_time(turning, difference(5), 0) fails :noisy
+  expect rise_time(jittery, channel(5), 0) fails :noisy
 }
 
 fn square_cycle(length: Size) -> List<Reading> { flat(100, 10) + flat(0, length - 10) }
 
 test "a cycle may differ from the mean by 5% and a sample, and no more" {
-  expect period(flat(0, 20) + square_cycle(94) + square_cycle(106) + flat(100, 10), 1) == 100.0
+  expect period(flat(0, 20) + square_cycle(94) + square_cycle(106) + flat(100, 10), channel(1))
+    == 100.0
   expect period(
     flat(0, 20) + square_cycle(93) + square_cycle(107) + flat(100, 10),
-    1,
+    channel(1),
   ) fails :irregular
 }
 
 test "the cycles need 50 samples in all, between edges that no spike has spoiled" {
-  expect period(flat(0, 20) + square_cycle(50) + flat(100, 10), 1) == 50.0
-  expect period(flat(0, 20) + square_cycle(49) + flat(100, 10), 1) fails :unresolved
+  expect period(flat(0, 20) + square_cycle(50) + flat(100, 10), channel(1)) == 50.0
+  expect period(flat(0, 20) + square_cycle(49) + flat(100, 10), channel(1)) fails :unresolved
 
   var spiked = flat(0, 20) + square_cycle(20) + square_cycle(20) + square_cycle(20) + flat(100, 10)
-  expect period(spiked, 1) == 20.0
+  expect period(spiked, channel(1)) == 20.0
   spiked[20] = 300
-  expect period(spiked, 1) fails :noisy
+  expect period(spiked, channel(1)) fails :noisy
 }
 
 // In samples, from 0% to 100%.
@@ -462,8 +476,8 @@ fn amid(usual: [Reading], odd: [Reading], noise: Signal = Signal { seed: 0 }) ->
 // Times the rising edge that's nearest to `near`. Turned round and upside down, it's the same edge,
 // but it ends a pulse below the base.
 fn time_either_way(readings: [Reading], near: Int, is_mirrored: Bool) -> F64 {
-  if not is_mirrored { return rise_time(readings, 1000, near) }
-  rise_time(readings.reversed().map(each => -each), 1000, readings.size - 1 - near)
+  if not is_mirrored { return rise_time(readings, channel(1000), near) }
+  rise_time(readings.reversed().map(each => -each), channel(1000), readings.size - 1 - near)
 }
 
 // Among pulses of 1 V.
@@ -541,7 +555,7 @@ test "a spike doesn't make a pulse tall, even if it's most of what the window sh
   usual = ramped_cycle(1_000_000, 10)
   var readings = amid(usual, usual)
   readings[617..629].fill(2_000_000)
-  expect rise_time(readings[450..629], 1000, 150).is_near(8.0, 1e-9)
+  expect rise_time(readings[450..629], channel(1000), 150).is_near(8.0, 1e-9)
 }
 
 test "a spike doesn't hide a tall pulse" {
@@ -558,7 +572,7 @@ test "ringing isn't taken for lower pulses, and nor is a dip on each side of a n
   cycle = pulse + each(ringing, flat(-20, 8) + flat(0, 100) + flat(-20, 8) + [0])
   for sign in [1, -1] {
     readings: List<Reading> = (cycle + cycle + cycle).map(each => sign * each)
-    expect rise_time(readings, 1, cycle.size).is_near(4.0, 1e-9)
+    expect rise_time(readings, channel(1), cycle.size).is_near(4.0, 1e-9)
   }
 }
 
@@ -616,7 +630,7 @@ test "a strobe gets its whole time or none, however its line's idle level shifts
     readings = moving(moves, 160 * ramp, curve, ramp, Signal { seed, noise: 100 * noise })
     for is_mirrored in [false, true] {
       shown: List<Reading> = if is_mirrored { readings.map(each => -each) } else { copy readings }
-      time = rise_time(shown, 5000, near % readings.size) catch _ { continue }
+      time = rise_time(shown, channel(5000), near % readings.size) catch _ { continue }
 
       // A level may be the line's other one. That takes up to 22% off an edge that settles slowly.
       expect time > 0.8 * F64(ramp) * if curve is :settling { 0.75 } else { 0.85 }
@@ -637,7 +651,7 @@ test "an edge is timed if it runs on past a level by up to the swing, and not if
     back: List<Reading> = List.filled_by(overshoot.ceil_div(100_000), i => peak - 100_000 * i)
     cycle = flat(0, 1000) + climb + back + flat(1_000_000, 1000 - climb.size - back.size)
     readings = cycle + cycle + cycle
-    expect period(readings, 1000).is_near(2000.0, 1e-9)
+    expect period(readings, channel(1000)).is_near(2000.0, 1e-9)
 
     // One step is left for rounding.
     if overshoot <= 1_000_000 {
@@ -651,8 +665,8 @@ test "an edge is timed if it runs on past a level by up to the swing, and not if
 test "an edge that only runs on by leaping into a spike is passed over, if there's another" {
   edge = flat(0, 40) + [20, 40, 60, 80] + flat(100, 40)
   spiked = flat(0, 40) + [25, 50, 75, 100, 400] + flat(100, 39)
-  expect rise_time(spiked + edge, 1, 40).is_near(4.0, 1e-9)
-  expect rise_time(spiked, 1, 40) fails :irregular
+  expect rise_time(spiked + edge, channel(1), 40).is_near(4.0, 1e-9)
+  expect rise_time(spiked, channel(1), 40) fails :irregular
 }
 
 // Pulses go up and down by turns from a line at 0 V. After each one that goes up, the line is at
@@ -709,9 +723,9 @@ test "pulses that go both ways are timed from their line, through light noise an
     readings = moving(pulses.moves(cycle / 4, 3), 3 * cycle, curve, ramp, source)
     for sign in [1, -1] {
       shown: List<Reading> = readings.map(each => sign * each)
-      time = rise_time(shown, 5000, place % shown.size, is_difference)
+      time = rise_time(shown, Resolution.new(5000, is_difference), place % shown.size)
       expect (time / (0.8 * F64(ramp))).is_near(1.0, 0.1)
-      expect (period(shown, 5000, is_difference) / F64(cycle)).is_near(1.0, 0.01)
+      expect (period(shown, Resolution.new(5000, is_difference)) / F64(cycle)).is_near(1.0, 0.01)
     }
   }
 }
@@ -740,8 +754,8 @@ test "any window of such pulses gives a whole edge's time and their period, or n
   for sign in [1, -1] {
     shown: List<Reading> =
       readings[from % cycle..][..50 + size % (2 * cycle)].map(each => sign * each)
-    time: F64? = rise_time(shown, 5000, 0) catch _ { none }
-    measured: F64? = period(shown, 5000) catch _ { none }
+    time: F64? = rise_time(shown, channel(5000), 0) catch _ { none }
+    measured: F64? = period(shown, channel(5000)) catch _ { none }
     if time is some(rise) { expect (rise / 16.0).is_near(1.0, 0.15) }
     if measured is some(mean) { expect (mean / F64(cycle)).is_near(1.0, 0.01) }
   }
@@ -753,7 +767,7 @@ test "the noise between such pulses isn't timed, however heavy it is" {
     BothWays { up: 2_000_000, down: 1_900_000, shift: 0, width: 200, cycle: 4000 }.moves(100, 2)
   for noise in 0..=1_000_000 by 100_000 {
     readings = moving(moves, 8000, :straight, 40, Signal { seed, noise })
-    time = rise_time(readings, 5000, 1500) catch _ { continue }
+    time = rise_time(readings, channel(5000), 1500) catch _ { continue }
 
     // Noise can shorten the pulses' edges of 32 samples, but its own take only a few.
     expect time > 12.0
@@ -768,18 +782,19 @@ fn pulse_to(tip: Reading, gap: Size, stay: Size = 20) -> List<Reading> {
 
 test "the lesser pulses are timed if the window lacks an edge or a cycle of the taller ones" {
   cut_off = flat(0, 100) + pulse_to(-80, 100) + pulse_to(100, 0)[..20]
-  expect rise_time(cut_off.map(each => -each), 1, 0).is_near(4.0, 1e-9)
-  expect period(flat(0, 50) + pulse_to(-80, 72) + pulse_to(100, 72) + pulse_to(-80, 50), 1) == 200.0
+  expect rise_time(cut_off.map(each => -each), channel(1), 0).is_near(4.0, 1e-9)
+  expect period(flat(0, 50) + pulse_to(-80, 72) + pulse_to(100, 72) + pulse_to(-80, 50), channel(1))
+    == 200.0
 }
 
 test "a pulse that goes the other way isn't a tall one, even if it's most of what follows the edge" {
   readings = flat(0, 200) + pulse_to(-100, 20) + pulse_to(80, 10, stay: 60)
-  expect rise_time(readings, 1, 200).is_near(4.0, 1e-9)
+  expect rise_time(readings, channel(1), 200).is_near(4.0, 1e-9)
 }
 
 test "an edge that goes through the line from tip to tip isn't timed over half of it" {
   cycle = pulse_to(-100, 1) + pulse_to(each(80, 100), 200)
-  expect rise_time(flat(0, 100) + cycle + cycle, 1, 125) fails :irregular
+  expect rise_time(flat(0, 100) + cycle + cycle, channel(1), 125) fails :irregular
 }
 
 test "spikes that go both ways are still left out of a small clock, and out of such pulses" {
@@ -787,8 +802,8 @@ test "spikes that go both ways are still left out of a small clock, and out of s
     var readings = flat(0, 50) + cycle + cycle + cycle
     readings[210..213].fill(3000)
     readings[620..623].fill(-3000)
-    expect rise_time(readings, 1, 210).is_near(4.0, 1e-9)
-    expect period(readings, 1) == 200.0
+    expect rise_time(readings, channel(1), 210).is_near(4.0, 1e-9)
+    expect period(readings, channel(1)) == 200.0
   }
 }
 
@@ -819,13 +834,13 @@ fn noise_of_both(start: Size, count: Size) -> List<Reading> {
 test "two channels' noise isn't timed where it bends by little of its swing" {
   (start, count) =
     each((1_483_215, 50), (1_843_580, 50), (73_970, 64), (4_023_140, 100), (8_783_850, 100))
-  expect rise_time(noise_of_both(start, count), 5000, 0, is_difference: true) fails :unresolved
+  expect rise_time(noise_of_both(start, count), difference(5000), 0) fails :unresolved
 }
 
 test "two channels' noise alone is never timed" (start: u32, extra: u8) {
   noise = noise_of_both(start, 50 + Int(extra))
-  expect rise_time(noise, 5000, 0, is_difference: true) fails Untimeable
-  expect period(noise, 5000, is_difference: true) fails Untimeable
+  expect rise_time(noise, difference(5000), 0) fails Untimeable
+  expect period(noise, difference(5000)) fails Untimeable
 }
 
 test "a clean difference with few samples a cycle isn't taken for noise" (start: u16) {
@@ -841,8 +856,8 @@ test "a clean difference with few samples a cycle isn't taken for noise" (start:
 
 // Returns the rise time and the period.
 fn times_of(readings: [Reading], is_difference: Bool) -> List<F64?> {
-  rise: F64? = rise_time(readings, 1, 0, is_difference) catch _ { none }
-  cycle: F64? = period(readings, 1, is_difference) catch _ { none }
+  rise: F64? = rise_time(readings, Resolution.new(1, is_difference), 0) catch _ { none }
+  cycle: F64? = period(readings, Resolution.new(1, is_difference)) catch _ { none }
   [rise, cycle]
 }
 
@@ -868,9 +883,9 @@ test "the jitter of two channels' rounding is neither a spike nor an edge turnin
   fine =
     subtracted(first, second, each(0..10), 3 * cycle, Range { reach: each(4_000_000, 5_000_000) })
   readings: List<Reading> = List.filled_by(fine.size / 10, i => fine[10 * i])
-  time = rise_time(readings, 5000, 0, is_difference: true)
+  time = rise_time(readings, difference(5000), 0)
   expect (10.0 * time / F64(form.rise * cycle / 2000)).is_near(1.0, 0.15)
-  expect (10.0 * period(readings, 5000, is_difference: true) / F64(cycle)).is_near(1.0, 0.02)
+  expect (10.0 * period(readings, difference(5000)) / F64(cycle)).is_near(1.0, 0.02)
 }
 
 test "a small, clean difference is timed, however the two channels' rounding falls" (seed: u32) {
@@ -883,9 +898,9 @@ test "a small, clean difference is timed, however the two channels' rounding fal
       (first, second) =
         (form.signal(offset, offset + common + swing, cycle), form.signal(0, common, cycle))
       readings = subtracted(first, second, rng.below(cycle), 3 * cycle, Range { reach })
-      time = rise_time(readings, 5000, 0, is_difference: true)
+      time = rise_time(readings, difference(5000), 0)
       expect (time / F64(form.rise * cycle / 2000)).is_near(1.0, 0.25)
-      expect (period(readings, 5000, is_difference: true) / F64(cycle)).is_near(1.0, 0.01)
+      expect (period(readings, difference(5000)) / F64(cycle)).is_near(1.0, 0.01)
     }
   }
 }
@@ -920,14 +935,18 @@ test "brief spikes on a signal of any size leave its own numbers, or none" (
 
       rounded: List<Reading> = readings.map(each => Range {}.round(each))
       for sign in [1, -1] {
-        time = rise_time(rounded.map(each => sign * each), 5000, first, is_difference) catch _ {
+        time = rise_time(
+          rounded.map(each => sign * each),
+          Resolution.new(5000, is_difference),
+          first,
+        ) catch _ {
           continue
         }
 
         expect (10.0 * time / F64(form.rise)).is_near(1.0, 0.25)
       }
 
-      cycle = period(rounded, 5000, is_difference) catch _ { continue }
+      cycle = period(rounded, Resolution.new(5000, is_difference)) catch _ { continue }
       expect cycle.is_near(200.0, 2.0)
     }
   }
@@ -937,5 +956,5 @@ test "a low spike on a small pulse's edge doesn't shorten it" {
   var readings = sampled_from(18, 700, Form.narrow_pulse.signal(0, 100_000, 2000))
   for i in 221..225 { readings[i] += 50_000 }
   falling: List<Reading> = readings.map(each => -Range {}.round(each))
-  expect rise_time(falling, 5000, 221, is_difference: true).is_near(8.0, 0.5)
+  expect rise_time(falling, difference(5000), 221).is_near(8.0, 0.5)
 }

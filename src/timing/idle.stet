@@ -2,6 +2,7 @@
 // are counted in samples.
 import ../sample { Reading }
 import ./medians { median }
+import ./resolution { NoisePeak, Resolution }
 
 // The readings within `band` of its level are on it.
 pub data Line { level: Reading, band: Int, is_down_taller: Bool }
@@ -9,8 +10,8 @@ pub data Line { level: Reading, band: Int, is_down_taller: Bool }
 pub fn Line.has(self, reading: Reading) -> Bool { (reading - @level).abs() <= @band }
 
 // Returns none unless most of the readings are on one line, and they go well beyond it both ways.
-pub fn find_line(sorted: [Reading], min_swing: Int, noise: Int) -> Line? {
-  proved require sorted.size > 0 and min_swing >= 1 and 0 <= noise <= 1 << 35
+pub fn find_line(sorted: [Reading], resolution: Resolution, noise: NoisePeak) -> Line? {
+  proved require sorted.size > 0
   claim never panics
   claim if result is some(line) {
     sorted.has(line.level) and sorted[0] < line.level < sorted[sorted.size - 1]
@@ -20,9 +21,9 @@ pub fn find_line(sorted: [Reading], min_swing: Int, noise: Int) -> Line? {
   (lesser, greater) = (min(level - lowest, highest - level), max(level - lowest, highest - level))
 
   // Beside pulses of three times the height, the line is simply one of two levels.
-  if 3 * lesser < greater or 2 * lesser < min_swing or lesser < 4 * noise { return none }
+  if 3 * lesser < greater or 2 * lesser < resolution.min_swing or lesser < 4 * noise { return none }
 
-  band = lesser / 10 + min_swing / 20 + noise
+  band = lesser / 10 + resolution.step() + noise
   idle = sorted.filter(each => (each - level).abs() <= band)
   if 2 * idle.size <= sorted.size { return none }
 
@@ -33,7 +34,12 @@ pub fn find_line(sorted: [Reading], min_swing: Int, noise: Int) -> Line? {
 // A line that shifts looks like a small signal, and narrow pulses look like spikes beside it. If
 // `steady` has lost pulses both ways like that, this returns their height. They're told from spikes
 // on a small signal by the line, which only shifts where they are, and by about 5% of them at most.
-pub fn lost_height(readings: [Reading], steady: [Reading], min_swing: Int, noise: Int) -> Int? {
+pub fn lost_height(
+  readings: [Reading],
+  steady: [Reading],
+  resolution: Resolution,
+  noise: NoisePeak,
+) -> Int? {
   claim never panics
 
   (low, high) = (try steady.min(), try steady.max())
@@ -49,7 +55,7 @@ pub fn lost_height(readings: [Reading], steady: [Reading], min_swing: Int, noise
     // Medians leave out the noise and the pulses' feet.
     medians = List.filled_by(gap.size / width, i => median(gap[i * width..].first_items(width)))
       + [median(gap.last_items(width))]
-    if span(medians) >= max(min_swing / 2, noise) { return none }
+    if span(medians) >= max(resolution.min_swing / 2, noise) { return none }
     levels.push(median(gap))
   }
 

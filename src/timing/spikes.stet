@@ -2,18 +2,19 @@
 import ../memory { max_samples }
 import ../sample { Reading }
 import ./medians { median, running_medians }
+import ./resolution { NoisePeak, Resolution, tolerance }
 
 // Returns the readings with each spike replaced by the median of the readings around it. A spike
 // near an edge pulls the medians along, so that edge may move by the spike's width. A line that
-// clearly spans under `min_swing` is flat, so the pulses on it are the signal, however narrow.
-pub fn remove(readings: [Reading], min_swing: Int, min_noise: Int = 0) -> List<Reading> {
-  proved require min_swing >= 1 and min_noise <= 1 << 35 and readings.size <= max_samples
+// is clearly too small to time is flat, so the pulses on it are the signal, however narrow.
+pub fn remove(readings: [Reading], resolution: Resolution, noise: NoisePeak) -> List<Reading> {
+  proved require readings.size <= max_samples
   claim never panics
   claim terminates
   claim result.size == readings.size
 
-  noise = max(noise_peak(readings), min_noise)
-  limits = find_limits(readings, max(min_swing, 2 * noise), noise) else return copy readings
+  // Noise alone spans twice its peak, so a line that spans less is flat too.
+  limits = find_limits(readings, resolution.coarsened(2 * noise), noise) else return copy readings
   medians = running_medians(limits.pad(readings), limits.longest)
   departures = List.filled_by(readings.size, i => readings[i] - medians[i])
 
@@ -37,21 +38,6 @@ pub fn remove(readings: [Reading], min_swing: Int, min_noise: Int = 0) -> List<R
   steady
 }
 
-// Estimates the noise's peak from how far a typical reading sticks out past both its neighbors,
-// which is about an eighth of it. Spikes, edges and a signal's peaks are too few to move that.
-pub fn noise_peak(readings: [Reading]) -> Int {
-  claim 0 <= result <= 1 << 35
-
-  if readings.size < 3 { return 0 }
-  8 * median(List.filled_by(readings.size - 2, i => {
-    (before, reading, after) = (readings[i], readings[i + 1], readings[i + 2])
-    (reading - reading.clamp(min(before, after), max(before, after))).abs()
-  }))
-}
-
-// How far noise and small flaws may take a reading from where a signal of this swing should be.
-pub fn tolerance(swing: Int, noise: Int) -> Int { swing / 20 + 2 * noise }
-
 // A spike lasts for at most `longest`, and goes more than `above` or `below` from the median.
 // The signal holds `top` and `base` for longer than that.
 data Limits { longest: Int, above: Int, below: Int, top: Reading, base: Reading }
@@ -60,15 +46,14 @@ data Limits { longest: Int, above: Int, below: Int, top: Reading, base: Reading 
 const longest_held_by_noise = 10
 
 // Returns none if no pulse is wide enough for a spike to be brief beside it.
-fn find_limits(readings: [Reading], min_swing: Int, noise: Int) -> Limits? {
-  proved require min_swing >= 1 and 0 <= noise <= 1 << 35
+fn find_limits(readings: [Reading], resolution: Resolution, noise: NoisePeak) -> Limits? {
   claim if result is some(limits) {
     1 <= limits.longest < readings.size
       and limits.above.abs() <= 1 << 40
       and limits.below.abs() <= 1 << 40
   }
 
-  held = Held.new(readings)
+  (held, min_swing) = (Held.new(readings), resolution.min_swing)
 
   // This looks for the widest pulse, at two thirds of its height. A triangle holds well under its
   // span for that long, and noise takes off more.
@@ -78,8 +63,8 @@ fn find_limits(readings: [Reading], min_swing: Int, noise: Int) -> Limits? {
     (top, base) = (held.top(longest + 1), held.base(longest + 1))
     swing = held.top(width) - held.base(width)
 
-    // A step of the converter is a twentieth of `min_swing`, so it counts in a small signal.
-    rounding = if swing < min_swing { min_swing / 20 } else { 0 }
+    // In a small signal, a step of rounding counts.
+    rounding = if swing < min_swing { resolution.step() } else { 0 }
     if swing < min_held or 3 * (swing + rounding) < 2 * (top - base) { continue }
 
     var span = top - base, jitter = noise
@@ -133,7 +118,7 @@ fn Limits.padding(self, end: Reading, nearby: [Reading]) -> Reading {
 // Takes out a spike that the window's start cuts off, and that passes the other readings by too
 // little for `padding` to notice. It would still become a level. 1% and the noise are let pass, or
 // a real edge at the start could be lost.
-fn Limits.remove_cut_spike(self, edit steady: [Reading], noise: Int) {
+fn Limits.remove_cut_spike(self, edit steady: [Reading], noise: NoisePeak) {
   middle = median(steady.first_items(2 * @longest + 1))
   side = (steady[0] - middle).sign()
   size = steady.find_where(reading => (reading - middle).sign() != side) else return

@@ -4,17 +4,23 @@ fn flat(level: Reading, count: Size) -> List<Reading> { List.filled(count, level
 
 fn clock(width: Size) -> List<Reading> { List.filled_by(6 * width, i => i / width % 2 * 100) }
 
+// Takes the spikes out of a channel whose step is 1.
+fn steady(readings: [Reading]) -> List<Reading> {
+  resolution = Resolution.new(1, is_difference: false)
+  remove(readings, resolution, resolution.noise_in(readings))
+}
+
 test "a spike lasts for up to a quarter of a pulse's width" {
   (width, longest) = each((5, 1), (20, 5), (100, 25))
   height = each(-1000, -10, 10, 100, 1000)
   var spiked = clock(width)
   for i in 0..longest { spiked[2 * width + width / 2 - longest / 2 + i] = height }
-  expect remove(spiked, 20) == clock(width)
+  expect steady(spiked) == clock(width)
 }
 
 test "anything longer is part of the signal" {
   spiked = clock(20) + flat(0, 7) + flat(1000, 6) + flat(0, 7)
-  expect remove(spiked, 20) == spiked
+  expect steady(spiked) == spiked
 }
 
 test "pulses on a flat line are kept, however narrow they are and however noisy it is" {
@@ -22,7 +28,7 @@ test "pulses on a flat line are kept, however narrow they are and however noisy 
   line = Signal { seed: 0, noise }
   pulses: List<Reading> =
     List.filled_by(1000, i => line.voltage(i) + if i % 100 < width { 1000 } else { 0 })
-  expect remove(pulses, 20) == pulses
+  expect steady(pulses) == pulses
 }
 
 test "a line is still flat if it shifts by just too little, or ripples by well under that" {
@@ -32,31 +38,26 @@ test "a line is still flat if it shifts by just too little, or ripples by well u
     line + if i % 100 < 3 { 1000 } else { 0 }
   })
 
-  expect remove(pulses, 20) == pulses
+  expect steady(pulses) == pulses
 }
 
 test "the tip of a pulse of three samples is kept" {
   flank = each(30, 49, 70)
   pulses = flat(0, 7) + [flank, 100, flank] + flat(0, 7)
-  expect remove(pulses, 20) == pulses
+  expect steady(pulses) == pulses
 }
 
 test "the tips of a triangle and of a sawtooth are kept" {
   cycle: Int = each(8, 13, 50, 200)
   triangle: List<Reading> = List.filled_by(1000, i => 100 * (2 * (i % cycle) - cycle).abs())
   sawtooth: List<Reading> = List.filled_by(1000, i => 100 * (i % cycle))
-  expect remove(triangle, 20) == triangle
-  expect remove(sawtooth, 20) == sawtooth
+  expect steady(triangle) == triangle
+  expect steady(sawtooth) == sawtooth
 }
 
 test "what the window cuts off is a spike only if it's beyond the levels" {
-  expect remove(flat(100, 2) + clock(20), 20) == flat(100, 2) + clock(20)
-  expect remove(flat(300, 2) + clock(20), 20) == flat(0, 2) + clock(20)
-}
-
-test "the noise's peak is estimated to within a fifth" {
-  source = Signal { seed: u8(each(0..5)), noise: 1000 }
-  expect (noise_peak(List.filled_by(5000, i => source.voltage(i))) - 1000).abs() < 200
+  expect steady(flat(100, 2) + clock(20)) == flat(100, 2) + clock(20)
+  expect steady(flat(300, 2) + clock(20)) == flat(0, 2) + clock(20)
 }
 
 test "held levels are those that a plain search finds" (values: List<i8>) {

@@ -1,5 +1,6 @@
 // Tells a tall pulse, which stays beyond the signal's level, from overshoot and spikes, which come
 // back. All times here are counted in samples.
+import ./resolution { NoisePeak }
 
 type Distance = Int where -(1 << 32) <= it <= 1 << 32
 
@@ -34,9 +35,8 @@ pub fn passes_lower_pulses(
   heights: [Height],
   extent: [Height],
   swing: Distance,
-  noise: Int,
+  noise: NoisePeak,
 ) -> Bool {
-  proved require 0 <= noise <= 1 << 35
   claim never panics
 
   if not extent.any(each => is_beyond(each.steady, swing)) { return false }
