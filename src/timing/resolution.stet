@@ -60,7 +60,7 @@ pub fn Resolution.bends_like_noise(self, readings: [Reading], cycles: Int) -> Bo
 }
 
 // How far noise and small flaws may take a reading from where a signal of this swing should be.
-pub fn tolerance(swing: Int, noise: NoisePeak) -> Int { swing / 20 + 2 * noise }
+pub fn tolerance(swing: Int, noise: Int) -> Int { swing / 20 + 2 * noise }
 
 // Estimates the noise's peak from how far a typical reading sticks out past both its neighbors,
 // which is about an eighth of it. Spikes, edges and a signal's peaks are too few to move that.
