@@ -3,7 +3,9 @@ part proofs/timing
 
 import ./memory { max_samples }
 import ./sample { Reading }
+import ./timing/edges { Edge, crossing, find_edges, meets, meets_in_order }
 import ./timing/idle
+import ./timing/levels { Levels, Percent, Survey, levels_are_in_order }
 import ./timing/medians { median }
 import ./timing/resolution { NoisePeak, Resolution, tolerance }
 import ./timing/spikes
@@ -29,14 +31,6 @@ const min_samples_per_cycle = 6.0
 // from the window, so part of an edge has a 10% and a 90% too, but they're close to its ends.
 const margin_per_edge = 0.75
 
-type Percent = Int where 0 <= it <= 100
-
-// `start` is the last reading at or below 10%, and `end` is the first one at or above 90%.
-data Edge { start: Size, end: Size } where start < end
-
-// A signal's two levels, which are 0% and 100%. They're flat if it dwells at both.
-data Levels { base: Reading, top: Reading, are_flat: Bool } where base < top
-
 // `steady` is the readings without their spikes. It gives the levels and counts the cycles, but
 // taking out a spike can move an edge, so every time that's reported comes from `readings`.
 //
@@ -52,14 +46,6 @@ type Wave {
 }
   claim 0 < @readings.size <= max_samples and @steady.size == @readings.size
 
-// Whether the readings climb from `low` to `high` over just this edge.
-spec fn Edge.climbs(self, readings: [Reading], low: F64, high: F64) -> Bool {
-  @end < readings.size
-    and F64(readings[@start]) <= low
-    and F64(readings[@end]) >= high
-    and every i in @start + 1..@end { low < F64(readings[i]) < high }
-}
-
 spec fn Wave.has_edge(self, edge: Edge) -> Bool {
   opaque
 
@@ -68,22 +54,14 @@ spec fn Wave.has_edge(self, edge: Edge) -> Bool {
   edge.climbs(@readings, @levels.at(10), @levels.at(90))
 }
 
-// When a straight line from the reading at `before` to the next is at the threshold.
-spec fn meets(readings: [Reading], before: Int, threshold: F64) -> F64 {
-  opaque
-
-  if not (0 <= before < readings.size - 1 < max_samples) { return 0.0 }
-  (from, to) = (F64(readings[before]), F64(readings[before + 1]))
-  F64(before) + (threshold - from) / (to - from)
-}
-
 // Whether `time` is how long the readings take from 10% to 90% over this edge, and they go on for
 // three quarters of that on both sides.
-spec fn Levels.time_whole_edge(self, readings: [Reading], edge: Edge, time: F64) -> Bool {
+spec fn is_whole_edge_time(levels: Levels, readings: [Reading], edge: Edge, time: F64) -> Bool {
   opaque
 
-  (from, to) = (meets(readings, edge.start, @at(10)), meets(readings, edge.end - 1, @at(90)))
-  edge.climbs(readings, @at(10), @at(90))
+  (from, to) =
+    (meets(readings, edge.start, levels.at(10)), meets(readings, edge.end - 1, levels.at(90)))
+  edge.climbs(readings, levels.at(10), levels.at(90))
     and edge.end - edge.start > 2
     and identical(time, to - from)
     and from - 0.75 * time >= 0.0
@@ -98,7 +76,7 @@ pub fn rise_time(readings: [Reading], resolution: Resolution, near: Int) -> F64 
   claim terminates
   claim if succeeds {
     Wave.around(near, readings, resolution) returns wave
-      and any edge: Edge { wave.levels.time_whole_edge(readings, edge, result) }
+      and any edge: Edge { is_whole_edge_time(wave.levels, readings, edge, result) }
   }
 
   // A time is about a sample or more, and the window is two and a half times as long.
@@ -152,12 +130,7 @@ fn Wave.new(readings: [Reading], resolution: Resolution) -> Wave fails Untimeabl
     steady = spikes.remove(readings, resolution.coarsened(height / 4), noise)
   }
 
-  var stand_ins = List<Reading>()
-  for i, reading in steady {
-    if reading != readings[i] { stand_ins.push(reading) }
-  }
-
-  (levels, other_way) = find_levels(steady, stand_ins, resolution, noise)
+  (levels, other_way) = find_levels(Survey.new(readings, steady, noise), resolution, noise)
   Wave { readings, steady, levels, other_way, resolution, noise }
 }
 
@@ -521,51 +494,26 @@ fn Wave.time_at(self, edge: Edge, percent: Percent) -> F64 {
   crossing(@readings, edge, @levels.at(percent))
 }
 
-fn Levels.swing(self) -> Int { @top - @base }
-
-fn Levels.at(self, percent: Percent) -> F64 {
-  claim (result - (F64(@base) + F64(@top - @base) * F64(percent) / 100.0)).abs() <= 1e-4
-
-  F64(@base) + F64(@swing() * percent) / 100.0
-}
-
-spec fn Levels.are_in(self, readings: [Reading]) -> Bool {
-  readings.has(@base) and readings.has(@top)
-}
-
-// Returns the levels, and if pulses go both ways, those of the lesser ones too. `stand_ins` are
-// those of the readings that took the place of spikes.
-fn find_levels(
-  readings: [Reading],
-  stand_ins: [Reading],
-  resolution: Resolution,
-  noise: NoisePeak,
-) -> (Levels, Levels?) fails Untimeable {
-  proved require readings.size > 0
+// Returns the levels, and if pulses go both ways, those of the lesser ones too.
+fn find_levels(survey: Survey, resolution: Resolution, noise: NoisePeak) -> (Levels, Levels?)
+    fails Untimeable {
   claim never panics
-  claim if succeeds { result.0.are_in(readings) }
-  claim if succeeds and result.1 is some(other) { other.are_in(readings) }
+  claim if succeeds { result.0.are_in(survey.readings) }
+  claim if succeeds and result.1 is some(other) { other.are_in(survey.readings) }
 
-  sorted = readings.sorted()
-  (lowest, highest) = (sorted[0], sorted[sorted.size - 1])
-  swing = highest - lowest
-  if swing < resolution.min_swing { fail Untimeable.too_small }
-
-  middle = sorted.partition_point(reading => 2 * reading <= lowest + highest)
-  base = plateau(readings, sorted[..middle], lowest, stand_ins, swing, noise)
-  top = plateau(readings, sorted[middle..], highest, stand_ins, swing, noise)
-  are_flat = base is not none and top is not none
-  levels = Levels { base: base else lowest, top: top else highest, are_flat }
+  (lowest, highest) = (survey.lowest(), survey.highest())
+  if highest - lowest < resolution.min_swing { fail Untimeable.too_small }
+  levels = survey.levels()
 
   // A level that's neither the line nor near a tip is a pulse's own, and the tip is its overshoot.
-  if idle.find_line(sorted, resolution, noise) is some(line)
+  if idle.find_line(survey.sorted, resolution, noise) is some(line)
       and (line.has(levels.base) or 2 * levels.base < line.level + lowest)
       and (line.has(levels.top) or 2 * levels.top > line.level + highest) {
-    up = pulse_levels(readings, sorted, line.level, highest, stand_ins, noise)
-    down = pulse_levels(readings, sorted, line.level, lowest, stand_ins, noise)
+    up = survey.pulse_levels(line.level, highest)
+    down = survey.pulse_levels(line.level, lowest)
 
     // Overshoot can hide a plateau from `pulse_levels`, so one that was found already stays.
-    if are_flat and line.has(levels.base) != line.has(levels.top) {
+    if levels.are_flat and line.has(levels.base) != line.has(levels.top) {
       return (levels, if line.has(levels.base) { down } else { up })
     }
 
@@ -578,129 +526,6 @@ fn find_levels(
   }
 
   (levels, none)
-}
-
-// Returns the levels of the pulses that go from the line toward `extreme`.
-fn pulse_levels(
-  readings: [Reading],
-  sorted: [Reading],
-  line: Reading,
-  extreme: Reading,
-  stand_ins: [Reading],
-  noise: NoisePeak,
-) -> Levels {
-  proved require line != extreme
-  claim if sorted.has(line) and sorted.has(extreme) { result.are_in(sorted) }
-
-  far_half = sorted.filter(each => (each - extreme).abs() < (each - line).abs())
-  flat = plateau(readings, far_half, extreme, stand_ins, (extreme - line).abs(), noise)
-  tip = flat else extreme
-  Levels { base: min(line, tip), top: max(line, tip), are_flat: flat is not none }
-}
-
-// Returns the level at which half of a signal dwells, if it does. Using that and not the extreme
-// keeps overshoot and noise from moving the thresholds. `sorted` is that half of the readings.
-fn plateau(
-  readings: [Reading],
-  sorted: [Reading],
-  extreme: Reading,
-  stand_ins: [Reading],
-  swing: Int,
-  noise: NoisePeak,
-) -> Reading? {
-  claim if result is some(level) { sorted.has(level) }
-
-  middle = try sorted.get(sorted.size / 2)
-  close = sorted.filter(reading => is_close(reading, middle, swing))
-
-  // The first median counts the edges' samples too, which can pull it part of the way up one.
-  level = try close.get(close.size / 2)
-
-  if 2 * close.size <= sorted.size { return none }
-  (shortfall, slack) = (extreme - level, swing / 40 + 2 * noise)
-  if shortfall.abs() <= slack { return level }
-
-  // It's short of the extreme by more than noise explains. Stand-ins can flatten a sine's crest
-  // like that, so the signal has to dwell there without them.
-  doubtful = stand_ins.count(each => sorted[0] <= each <= sorted[sorted.size - 1])
-  if 2 * (close.size - doubtful) <= sorted.size { return none }
-
-  // With few samples a cycle, most may be at a level that the signal only passes on its way to each
-  // peak. So it has to stay there, unless it seldom goes farther.
-  farther = sorted.count(each => shortfall.sign() * (each - level) > slack)
-  stays = any i in 2..readings.size {
-    readings[i - 2..i + 1].all(each => is_close(each, middle, swing))
-  }
-
-  if stays or 4 * farther < close.size { level } else { none }
-}
-
-fn is_close(reading: Reading, level: Reading, swing: Int) -> Bool {
-  20 * (reading - level).abs() <= swing
-}
-
-// Returns each climb from `inset` percent above the base to as far under the top.
-fn find_edges(readings: [Reading], levels: Levels, inset: Percent = 10) -> List<Edge> {
-  claim result.size <= readings.size
-  claim every edge in result {
-    edge.climbs(readings, levels.at(inset), levels.at(100 - inset))
-  }
-
-  claim every i in 0..result.size {
-    every j in i + 1..result.size { result[i].end < result[j].start }
-  }
-
-  (low, high) = (levels.at(inset), levels.at(100 - inset))
-  var edges = List<Edge>(), last_low: Size? = none
-  for position, reading in readings {
-    invariant every edge in edges { edge.end < position and edge.climbs(readings, low, high) }
-
-    invariant if last_low is some(start) {
-      start < position
-        and F64(readings[start]) <= low
-        and (every i in start + 1..position { low < F64(readings[i]) < high })
-        and every edge in edges { edge.end < start }
-    }
-
-    if F64(reading) <= low {
-      last_low = position
-    } else if F64(reading) >= high and last_low is some(start) {
-      edges.push(Edge { start, end: position })
-      last_low = none
-    }
-  }
-
-  edges
-}
-
-// Returns when the edge first reaches the threshold, on a straight line between two samples.
-fn crossing(readings: [Reading], edge: Edge, threshold: F64) -> F64 {
-  proved require edge.end < readings.size <= max_samples
-  proved require readings[edge.start] < readings[edge.start + 1]
-  proved require F64(readings[edge.start]) <= threshold <= F64(readings[edge.end])
-  claim F64(edge.start) - 1e-6 <= result <= F64(edge.end) + 2e-6
-  claim if F64(readings[edge.start + 1]) >= threshold {
-    identical(result, meets(readings, edge.start, threshold))
-      and result <= F64(edge.start) + 1.0 + 1e-6
-  }
-
-  claim if every i in edge.start + 1..edge.end { F64(readings[i]) < threshold } {
-    identical(result, meets(readings, edge.end - 1, threshold))
-      and result >= F64(edge.end - 1) - 1e-6
-  }
-
-  var before = edge.start
-  while before + 1 < edge.end and F64(readings[before + 1]) < threshold {
-    invariant edge.start <= before < edge.end
-    invariant before == edge.start
-      or (F64(readings[before]) < threshold and F64(readings[edge.start + 1]) < threshold)
-
-    before += 1
-  }
-
-  proof meets_between(readings, before, threshold)
-  (from, to) = (F64(readings[before]), F64(readings[before + 1]))
-  F64(before) + (threshold - from) / (to - from)
 }
 
 fn largest_drop(readings: [Reading]) -> Int {

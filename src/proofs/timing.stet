@@ -1,28 +1,8 @@
 part of timing
 
-proof fn meets_between(readings: [Reading], before: Int, threshold: F64) {
-  require 0 <= before < readings.size - 1 < max_samples, readings[before] < readings[before + 1]
-  require F64(readings[before]) <= threshold <= F64(readings[before + 1])
-  claim F64(before) - 1e-6 <= meets(readings, before, threshold) <= F64(before) + 1.0 + 1e-6
-}
-
-proof fn meets_in_order(readings: [Reading], before: Int, low: F64, high: F64) {
-  require 0 <= before < readings.size - 1 < max_samples, readings[before] < readings[before + 1]
-  require F64(readings[before]) <= low <= high <= F64(readings[before + 1])
-  claim meets(readings, before, low) <= meets(readings, before, high) + 1e-6
-
-  (from, to) = (F64(readings[before]), F64(readings[before + 1]))
-  prove to - from >= 0.5
-  prove -1e-9 <= (low - from) / (to - from) <= 1.0 + 1e-9
-  prove -1e-9 <= (high - from) / (to - from) <= 1.0 + 1e-9
-  prove (low - from) / (to - from) <= (high - from) / (to - from) + 1e-8
-}
-
-proof fn levels_are_in_order(levels: Levels) { claim levels.at(10) < levels.at(50) < levels.at(90) }
-
 proof fn whole_edge_is_timed(wave: Wave, edge: Edge) {
   require wave.has_edge(edge), wave.is_whole(edge), edge.end - edge.start > 2
-  claim wave.levels.time_whole_edge(wave.readings, edge, wave.duration(edge))
+  claim is_whole_edge_time(wave.levels, wave.readings, edge, wave.duration(edge))
   claim 0.999 <= wave.duration(edge) <= 0.4 * F64(wave.readings.size)
 
   (first, last) = wave.extent(edge)
