@@ -1,8 +1,9 @@
 // Measures a trace, or says why it can't be trusted to.
 import ./capture { Interval, Trace }
 import ./sample { Reading, Sample, Source }
-import ./timing { Untimeable }
+import ./timing
 import ./timing/resolution { Resolution }
+import ./timing/untimeable { Untimeable }
 
 pub type Kind = min | max | mean | rise | fall | frequency
 

@@ -5,7 +5,7 @@ import ./measure { Invalid, Value }
 import ./sample { Channel, Sample }
 import ./scope { Progress, Refusal, max_kept }
 import ./segments { Timeline }
-import ./timing { Untimeable }
+import ./timing/untimeable { Untimeable }
 import ./units { seconds_text, six_digits, volts_text }
 
 pub fn settings(current: Settings) -> Text { "OK {settings_text(current)}" }

@@ -7,7 +7,7 @@ import ./command { Command }
 import ./measure { Invalid, measure }
 import ./reply
 import ./scope { Bench, Refusal }
-import ./timing { Untimeable }
+import ./timing/untimeable { Untimeable }
 
 const max_line_size = 4096
 

@@ -3,6 +3,7 @@ import random
 import ./sample { Range, Step }
 import ./shape { Lines, Point, Pulse, Shape, Sine }
 import ./signal { Signal }
+import ./timing/levels { Percent }
 import ./units { Microvolts }
 
 fn channel(step: Step) -> Resolution { Resolution.new(step, is_difference: false) }
