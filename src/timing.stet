@@ -3,12 +3,14 @@ part proofs/timing
 
 import ./memory { max_samples }
 import ./sample { Reading }
+import ./timing/choice { nearest_whole_edge }
 import ./timing/cycles
 import ./timing/edges { Edge, find_edges, meets }
 import ./timing/levels { Levels }
 import ./timing/medians { median }
+import ./timing/overrun { overrun, runs_on }
 import ./timing/resolution { Resolution }
-import ./timing/spoiled { is_clear, is_jump, unspoiled }
+import ./timing/spoiled { is_jump }
 import ./timing/tall { Height, is_tall, passes_lower_pulses }
 import ./timing/untimeable { Untimeable }
 import ./timing/wave { Wave }
@@ -102,29 +104,6 @@ fn levels_beside(wave: Wave, edge: Edge) -> Levels {
   }
 }
 
-fn nearest_whole_edge(wave: Wave, near: Int) -> Edge fails Untimeable {
-  proved require -max_samples <= near <= max_samples
-  claim never panics
-  claim if succeeds { wave.has_edge(result) and wave.is_whole(result) }
-
-  whole = wave.own_edges().filter(each => wave.is_whole(each))
-  if whole.is_empty() { fail Untimeable.no_edges }
-  prove every each in whole { wave.has_edge(each) and wave.is_whole(each) }
-
-  // Unless the levels are flat, a spike beside an edge may be hiding the peak that it climbs to.
-  edges = unspoiled(wave, whole).filter(each => wave.levels.are_flat or is_clear(wave, each))
-  prove every each in edges { whole.has(each) }
-  nearest(wave, edges, near) else fail Untimeable.noisy
-}
-
-// An edge that runs into a spike comes last.
-fn nearest(wave: Wave, edges: [Edge], near: Int) -> Edge? {
-  proved require -max_samples <= near <= max_samples and every edge in edges { wave.has_edge(edge) }
-  claim if result is some(edge) { edges.has(edge) }
-
-  edges.min_by(each => (runs_into_spike(wave, each), max(each.start - near, near - each.end)))
-}
-
 fn turns_back(wave: Wave, edge: Edge) -> Bool {
   proved require wave.has_edge(edge)
 
@@ -149,16 +128,6 @@ fn leaps_to_brief_level(wave: Wave, edge: Edge) -> Bool {
   any i in edge.start..edge.end { F64(wave.climb(i)) > limit }
 }
 
-// Whether the edge goes past either level by more than the swing. That may be overshoot, but the
-// levels may also be those of a line that shifts, and the edge that of a far taller pulse.
-fn runs_on(wave: Wave, edge: Edge) -> Bool {
-  proved require wave.has_edge(edge)
-
-  (first, last) = run(wave, edge)
-  max(wave.levels.base - wave.readings[first], wave.readings[last] - wave.levels.top)
-    > wave.levels.swing() + wave.noise + wave.resolution.step()
-}
-
 // Whether the edge goes through the line from one tip to the other, so that only half is timed.
 fn joins_both_ways(wave: Wave, edge: Edge) -> Bool {
   proved require wave.has_edge(edge)
@@ -172,52 +141,7 @@ fn joins_both_ways(wave: Wave, edge: Edge) -> Bool {
 fn past_line(wave: Wave, edge: Edge) -> Int {
   proved require wave.has_edge(edge)
 
-  (first, last) = run(wave, edge)
-  if wave.idles_at_top() {
-    wave.readings[last] - wave.levels.top
-  } else {
-    wave.levels.base - wave.readings[first]
-  }
-}
-
-// Whether it only runs on by leaping into a spike, so that another edge is better.
-fn runs_into_spike(wave: Wave, edge: Edge) -> Bool {
-  proved require wave.has_edge(edge)
-
-  if not runs_on(wave, edge) { return false }
-  (first, last) = run(wave, edge)
-  limit = wave.pace(edge) + F64(wave.levels.swing()) / 2.0
-  any i in first..last {
-    F64(wave.climb(i)) > limit and wave.readings[i..i + 2] != wave.steady[i..i + 2]
-  }
-}
-
-// Returns where the climb that takes in the edge begins and ends.
-fn run(wave: Wave, edge: Edge) -> (Int, Int) {
-  proved require wave.has_edge(edge)
-  claim 0 <= result.0 < wave.readings.size and 0 <= result.1 < wave.readings.size
-
-  // Noise and rounding can hide a slow climb for a while, and an edge slows as it settles.
-  patience = 1.0 + 16.0 * F64(wave.resolution.step() + wave.noise) / wave.pace(edge)
-  (follow(wave, edge.start, -1, patience), follow(wave, edge.end, 1, patience))
-}
-
-// Follows a climb forward, or with a `sign` of -1, back, until it has stalled for `patience` or
-// turned by half the swing. Returns the farthest that it got.
-fn follow(wave: Wave, from: Int, sign: Int, patience: F64) -> Int {
-  proved require 0 <= from < wave.readings.size and sign is 1 | -1
-  claim 0 <= result < wave.readings.size
-
-  var farthest = from
-  for distance in 1..wave.readings.size {
-    next = from + sign * distance
-    if not (0 <= next < wave.readings.size) or F64((next - farthest).abs()) > patience { break }
-    gain = sign * (wave.readings[next] - wave.readings[farthest])
-    if 2 * gain < -wave.levels.swing() { break }
-    if gain > 0 { farthest = next }
-  }
-
-  farthest
+  overrun(wave, edge, if wave.idles_at_top() { :top } else { :base })
 }
 
 // Whether the edge begins a tall pulse above the top, or ends one below the base. Only part of such

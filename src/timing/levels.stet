@@ -9,6 +9,21 @@ pub type Percent = Int where 0 <= it <= 100
 // A signal's two levels, which are 0% and 100%. They're flat if it dwells at both.
 pub data Levels { base: Reading, top: Reading, are_flat: Bool } where base < top
 
+// One of the two levels. `sign` is the direction that leads away from the other.
+pub table Side | sign: Int {
+  base         | -1
+  top          | 1
+}
+
+pub fn Levels.on(self, side: Side) -> Reading {
+  if side is :top { @top } else { @base }
+}
+
+// Returns how far a reading is beyond one level. It's negative toward the other.
+pub fn Levels.beyond(self, side: Side, reading: Reading) -> Int {
+  side.sign * (reading - @on(side))
+}
+
 pub fn Levels.swing(self) -> Int { @top - @base }
 
 pub fn Levels.at(self, percent: Percent) -> F64 {
