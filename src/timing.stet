@@ -3,12 +3,12 @@ part proofs/timing
 
 import ./memory { max_samples }
 import ./sample { Reading }
+import ./timing/both_ways { goes_from_tip_to_tip, stops_at_line }
 import ./timing/choice { nearest_whole_edge }
 import ./timing/cycles
 import ./timing/edges { Edge, find_edges, meets }
 import ./timing/levels { Levels }
-import ./timing/medians { median }
-import ./timing/overrun { overrun, runs_on }
+import ./timing/overrun { runs_on }
 import ./timing/resolution { Resolution }
 import ./timing/spoiled { is_jump }
 import ./timing/tall { Height, is_tall, passes_lower_pulses }
@@ -36,24 +36,35 @@ pub fn rise_time(readings: [Reading], resolution: Resolution, near: Int) -> F64 
   claim never panics
   claim terminates
   claim if succeeds {
-    wave_near(near, readings, resolution) returns wave
+    wave_for_edge(readings, resolution, near) returns wave
       and any edge: Edge { is_whole_edge_time(wave.levels, readings, edge, result) }
   }
 
   // A time is about a sample or more, and the window is two and a half times as long.
   claim if succeeds { 0.999 <= result <= 0.4 * F64(readings.size) }
 
-  wave = wave_near(near, readings, resolution)
+  wave = wave_for_edge(readings, resolution, near)
   if wave.is_rough() { fail Untimeable.unresolved }
 
   edge = nearest_whole_edge(wave, near)
-  if runs_on(wave, edge) or joins_both_ways(wave, edge) { fail Untimeable.irregular }
+  if runs_on(wave, edge) or goes_from_tip_to_tip(wave, edge) { fail Untimeable.irregular }
   if is_jump(wave, edge) { fail Untimeable.unresolved }
   if turns_back(wave, edge) or leaps_to_brief_level(wave, edge) { fail Untimeable.noisy }
   if borders_tall_pulse(wave, edge) { fail Untimeable.irregular }
 
   proof whole_edge_is_timed(wave, edge)
   wave.duration(edge)
+}
+
+// Returns the wave, with the levels that the edge nearest to `near` is timed between.
+fn wave_for_edge(readings: [Reading], resolution: Resolution, near: Int) -> Wave fails Untimeable {
+  proved require 0 < readings.size <= max_samples and -max_samples <= near <= max_samples
+  claim if succeeds { result.readings == readings }
+
+  var wave = Wave.new(readings, resolution)
+  both_ways.choose_pulses(edit wave, each => each.own_edges().any(edge => each.is_whole(edge)))
+  both_ways.level_line_near(edit wave, near)
+  wave
 }
 
 // Returns the mean time between rising edges, at 50%.
@@ -64,44 +75,8 @@ pub fn period(readings: [Reading], resolution: Resolution) -> F64 fails Untimeab
   claim if succeeds { 5.0 <= result <= F64(readings.size) }
 
   var wave = Wave.new(readings, resolution)
-  if wave.other_way is not none and find_edges(wave.steady, wave.levels).size < 2 { wave.turn() }
-
+  both_ways.choose_pulses(edit wave, each => find_edges(each.steady, each.levels).size >= 2)
   cycles.mean_period(wave)
-}
-
-// Returns the wave with the levels to time an edge by. A line can shift, so its level is taken from
-// beside the edge that's nearest to `near`.
-fn wave_near(near: Int, readings: [Reading], resolution: Resolution) -> Wave fails Untimeable {
-  proved require 0 < readings.size <= max_samples and -max_samples <= near <= max_samples
-  claim if succeeds { result.readings == readings }
-
-  var wave = Wave.new(readings, resolution)
-  if wave.other_way is none { return wave }
-  if not wave.own_edges().any(each => wave.is_whole(each)) { wave.turn() }
-
-  edge = nearest_whole_edge(wave, near) catch _ { return wave }
-  wave.set_levels(levels_beside(wave, edge))
-  wave
-}
-
-fn levels_beside(wave: Wave, edge: Edge) -> Levels {
-  proved require wave.has_edge(edge)
-
-  (Levels { base, top, are_flat }, reach) = (wave.levels, 4 * (edge.end - edge.start))
-  (line, beside) = if wave.idles_at_top() {
-    (top, wave.steady[edge.end..].first_items(reach))
-  } else {
-    (base, wave.steady[..edge.start + 1].last_items(reach))
-  }
-
-  on_line = beside.filter(each => 10 * (each - line).abs() <= top - base)
-  if 2 * on_line.size < reach { return wave.levels }
-  level = median(on_line)
-  if wave.idles_at_top() {
-    Levels { base, top: level, are_flat }
-  } else {
-    Levels { base: level, top, are_flat }
-  }
 }
 
 fn turns_back(wave: Wave, edge: Edge) -> Bool {
@@ -128,22 +103,6 @@ fn leaps_to_brief_level(wave: Wave, edge: Edge) -> Bool {
   any i in edge.start..edge.end { F64(wave.climb(i)) > limit }
 }
 
-// Whether the edge goes through the line from one tip to the other, so that only half is timed.
-fn joins_both_ways(wave: Wave, edge: Edge) -> Bool {
-  proved require wave.has_edge(edge)
-
-  wave.other_way is some(other)
-    and other.are_flat
-    and 4 * past_line(wave, edge) > 3 * wave.levels.swing()
-}
-
-// Returns how far the edge runs on past the line, toward the other pulses.
-fn past_line(wave: Wave, edge: Edge) -> Int {
-  proved require wave.has_edge(edge)
-
-  overrun(wave, edge, if wave.idles_at_top() { :top } else { :base })
-}
-
 // Whether the edge begins a tall pulse above the top, or ends one below the base. Only part of such
 // an edge is between the levels.
 fn borders_tall_pulse(wave: Wave, edge: Edge) -> Bool {
@@ -153,12 +112,9 @@ fn borders_tall_pulse(wave: Wave, edge: Edge) -> Bool {
   (above, below) = (heights(wave, wave.levels.top, 1), heights(wave, wave.levels.base, -1))
   (swing, max_climb) = (wave.levels.swing(), wave.pace(edge) + wave.slack(wave.pace(edge)))
   (first, last) = wave.extent(edge)
-
-  // If the edge stops at a line, what's beyond that is a pulse of its own.
-  stops = wave.other_way is not none and 10 * past_line(wave, edge) <= swing
-  (stops_at_top, stops_at_base) = (stops and wave.idles_at_top(), stops and not wave.idles_at_top())
-  (not stops_at_top and is_tall(above[edge.end..], swing, max_climb))
-    or (not stops_at_base and is_tall(below[..edge.start + 1].reversed(), swing, max_climb))
+  (not stops_at_line(wave, edge, :top) and is_tall(above[edge.end..], swing, max_climb))
+    or (not stops_at_line(wave, edge, :base)
+      and is_tall(below[..edge.start + 1].reversed(), swing, max_climb))
     or passes_lower_pulses(above, above[first..last + 1], swing, wave.noise)
     or passes_lower_pulses(below, below[first..last + 1], swing, wave.noise)
 }

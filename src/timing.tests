@@ -798,6 +798,23 @@ test "an edge that goes through the line from tip to tip isn't timed over half o
   expect rise_time(flat(0, 100) + cycle + cycle, channel(1), 125) fails :irregular
 }
 
+test "an edge that climbs to the other pulses' tips doesn't stop at the line" {
+  // The line shifts from 0 to 120 mV. The first edge ends at the tips of 275 mV, in a tall pulse.
+  moves = [
+    Move { start: -8, level: -1_500_000 },
+    Move { start: 156, level: 275_000 },
+    Move { start: 193, level: 500_000 },
+    Move { start: 280, level: -1_500_000 },
+    Move { start: 437, level: 0 },
+    Move { start: 924, level: -1_500_000 },
+    Move { start: 1081, level: 120_000 },
+    Move { start: 1888, level: 275_000 },
+    Move { start: 2015, level: -1_500_000 },
+  ]
+  readings = moving(moves, 2173, :straight, 8, Signal { seed: 0 })
+  expect rise_time(readings, difference(50_000), 160) fails :irregular
+}
+
 test "spikes that go both ways are still left out of a small clock, and out of such pulses" {
   for cycle in [pulse_to(100, 100, stay: 92), pulse_to(100, 72) + pulse_to(-100, 72)] {
     var readings = flat(0, 50) + cycle + cycle + cycle

@@ -15,8 +15,16 @@ pub table Side | sign: Int {
   top          | 1
 }
 
+pub fn Side.opposite(self) -> Side {
+  if self is :top { :base } else { :top }
+}
+
 pub fn Levels.on(self, side: Side) -> Reading {
   if side is :top { @top } else { @base }
+}
+
+pub fn Levels.moved(self, side: Side, level: Reading) -> Levels {
+  if side is :top { Levels { ..self, top: level } } else { Levels { ..self, base: level } }
 }
 
 // Returns how far a reading is beyond one level. It's negative toward the other.

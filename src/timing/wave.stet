@@ -5,10 +5,9 @@ part proofs/wave
 import ../memory { max_samples }
 import ../sample { Reading }
 import ./edges { Edge, crossing, find_edges, meets, meets_in_order }
-import ./idle
+import ./idle { Line }
 import ./levels { Levels, Percent, Survey, levels_are_in_order }
 import ./resolution { NoisePeak, Resolution }
-import ./spikes
 import ./untimeable { Untimeable }
 
 // An edge is whole if the window goes on for this much of its time on both sides. The levels come
@@ -18,13 +17,12 @@ const margin_per_edge = 0.75
 // `steady` is the readings without their spikes. It gives the levels and counts the cycles, but
 // taking out a spike can move an edge, so every time that's reported comes from `readings`.
 //
-// If pulses go both ways from a line, `levels` are that line and one way's tips. `other_way` is
-// then the line and the other tips.
+// If pulses go both ways from a line, `levels` are that line and one way's tips.
 pub type Wave {
   pub readonly readings: [Reading],
   pub readonly steady: List<Reading>,
   pub readonly levels: Levels,
-  pub readonly other_way: Levels?,
+  pub readonly line: Line?,
   pub readonly resolution: Resolution,
   pub readonly noise: NoisePeak,
 }
@@ -42,61 +40,35 @@ pub fn Wave.new(readings: [Reading], resolution: Resolution) -> Wave fails Untim
   proved require 0 < readings.size <= max_samples
 
   noise = resolution.noise_in(readings)
-  var steady = spikes.remove(readings, resolution, noise)
-  if idle.lost_height(readings, steady, resolution, noise) is some(height) {
-    steady = spikes.remove(readings, resolution.coarsened(height / 4), noise)
-  }
-
-  (levels, other_way) = find_levels(Survey.new(readings, steady, noise), resolution, noise)
-  Wave { readings, steady, levels, other_way, resolution, noise }
+  steady = idle.remove_spikes(readings, resolution, noise)
+  (levels, line) = find_levels(Survey.new(readings, steady, noise), resolution, noise)
+  Wave { readings, steady, levels, line, resolution, noise }
 }
 
-// Returns the levels, and if pulses go both ways, those of the lesser ones too.
-fn find_levels(survey: Survey, resolution: Resolution, noise: NoisePeak) -> (Levels, Levels?)
+fn find_levels(survey: Survey, resolution: Resolution, noise: NoisePeak) -> (Levels, Line?)
     fails Untimeable {
   claim never panics
   claim if succeeds { result.0.are_in(survey.readings) }
-  claim if succeeds and result.1 is some(other) { other.are_in(survey.readings) }
+  claim if succeeds and result.1 is some(line) { line.other_way.are_in(survey.readings) }
 
-  (lowest, highest) = (survey.lowest(), survey.highest())
-  if highest - lowest < resolution.min_swing { fail Untimeable.too_small }
-  levels = survey.levels()
-
-  // A level that's neither the line nor near a tip is a pulse's own, and the tip is its overshoot.
-  if idle.find_line(survey.sorted, resolution, noise) is some(line)
-      and (line.has(levels.base) or 2 * levels.base < line.level + lowest)
-      and (line.has(levels.top) or 2 * levels.top > line.level + highest) {
-    up = survey.pulse_levels(line.level, highest)
-    down = survey.pulse_levels(line.level, lowest)
-
-    // Overshoot can hide a plateau from `pulse_levels`, so one that was found already stays.
-    if levels.are_flat and line.has(levels.base) != line.has(levels.top) {
-      return (levels, if line.has(levels.base) { down } else { up })
-    }
-
-    return if line.is_down_taller { (down, up) } else { (up, down) }
+  if survey.highest() - survey.lowest() < resolution.min_swing { fail Untimeable.too_small }
+  usual = survey.levels()
+  if idle.find_pulses(survey, usual, resolution, noise) is some((levels, line)) {
+    return (levels, line)
   }
 
   // Both levels are in the noise of one line.
-  if 4 * levels.swing() < resolution.min_swing or levels.swing() <= noise {
+  if 4 * usual.swing() < resolution.min_swing or usual.swing() <= noise {
     fail Untimeable.unresolved
   }
 
-  (levels, none)
+  (usual, none)
 }
 
-// Turns to the pulses that go the other way. Unless they're flat, they may only be overshoot.
-pub fn Wave.turn(edit self) {
-  if @other_way is some(other) and other.are_flat {
-    @other_way = @levels
-    @levels = other
-  }
+pub fn Wave.set_levels(edit self, levels: Levels, line: Line) {
+  @levels = levels
+  @line = line
 }
-
-// Whether other pulses rise from the top. If there are any and they don't, they fall from the base.
-pub fn Wave.idles_at_top(self) -> Bool { @other_way is some(other) and other.top > @levels.top }
-
-pub fn Wave.set_levels(edit self, levels: Levels) { @levels = levels }
 
 // Taking spikes out of noise can smooth it, so this looks at both lists.
 pub fn Wave.is_rough(self, cycles: Int = 0) -> Bool {
