@@ -1,17 +1,24 @@
-// Finds the edges in a list of readings, and times them. All times here are counted in samples.
+// Times a list of readings. All times here are counted in samples.
+//
+// The modules in timing/ do the work, in this order:
+// - resolution says how finely the readings can be read, and tells noise from signal.
+// - spikes takes out what's brief beside the widest pulse, which widest finds from held levels.
+// - levels finds the base and the top, and idle the line that pulses leave both ways.
+// - wave holds all of that, and says where each of the edges between the levels lies.
+// - both_ways chooses which way's pulses to time, and spoiled leaves out edges with a spike.
+// - For a rise, choice picks an edge, and flaws judges it, with overrun and tall.
+// - For a period, cycles counts the edges.
 part proofs/timing
 
 import ./memory { max_samples }
 import ./sample { Reading }
-import ./timing/both_ways { goes_from_tip_to_tip, stops_at_line }
+import ./timing/both_ways
 import ./timing/choice { nearest_whole_edge }
 import ./timing/cycles
 import ./timing/edges { Edge, find_edges, meets }
+import ./timing/flaws { find_flaw }
 import ./timing/levels { Levels }
-import ./timing/overrun { runs_on }
 import ./timing/resolution { Resolution }
-import ./timing/spoiled { is_jump }
-import ./timing/tall { Height, is_tall, passes_lower_pulses }
 import ./timing/untimeable { Untimeable }
 import ./timing/wave { Wave }
 
@@ -47,10 +54,7 @@ pub fn rise_time(readings: [Reading], resolution: Resolution, near: Int) -> F64 
   if wave.is_rough() { fail Untimeable.unresolved }
 
   edge = nearest_whole_edge(wave, near)
-  if runs_on(wave, edge) or goes_from_tip_to_tip(wave, edge) { fail Untimeable.irregular }
-  if is_jump(wave, edge) { fail Untimeable.unresolved }
-  if turns_back(wave, edge) or leaps_to_brief_level(wave, edge) { fail Untimeable.noisy }
-  if borders_tall_pulse(wave, edge) { fail Untimeable.irregular }
+  if find_flaw(wave, edge) is some(reason) { fail reason }
 
   proof whole_edge_is_timed(wave, edge)
   wave.duration(edge)
@@ -77,67 +81,4 @@ pub fn period(readings: [Reading], resolution: Resolution) -> F64 fails Untimeab
   var wave = Wave.new(readings, resolution)
   both_ways.choose_pulses(edit wave, each => find_edges(each.steady, each.levels).size >= 2)
   cycles.mean_period(wave)
-}
-
-fn turns_back(wave: Wave, edge: Edge) -> Bool {
-  proved require wave.has_edge(edge)
-
-  drop = largest_drop(wave.readings[edge.start..edge.end])
-  20 * drop > wave.levels.swing() and not wave.resolution.can_round_back(drop)
-}
-
-// A spike that's too wide to be taken out becomes a level itself. An edge then takes in the leap
-// to that level, which doesn't last through its margin. The steepest part of a smooth edge, even
-// an exponential one, is under three times its pace.
-fn leaps_to_brief_level(wave: Wave, edge: Edge) -> Bool {
-  proved require wave.has_edge(edge) and wave.is_whole(edge)
-  claim never panics
-
-  (first, last) = wave.extent(edge)
-  if F64(wave.readings[first]) <= wave.levels.at(10)
-      and F64(wave.readings[last]) >= wave.levels.at(90) {
-    return false
-  }
-
-  limit = 3.0 * wave.pace(edge) + wave.tolerance()
-  any i in edge.start..edge.end { F64(wave.climb(i)) > limit }
-}
-
-// Whether the edge begins a tall pulse above the top, or ends one below the base. Only part of such
-// an edge is between the levels.
-fn borders_tall_pulse(wave: Wave, edge: Edge) -> Bool {
-  proved require wave.has_edge(edge) and wave.is_whole(edge)
-  claim never panics
-
-  (above, below) = (heights(wave, wave.levels.top, 1), heights(wave, wave.levels.base, -1))
-  (swing, max_climb) = (wave.levels.swing(), wave.pace(edge) + wave.slack(wave.pace(edge)))
-  (first, last) = wave.extent(edge)
-  (not stops_at_line(wave, edge, :top) and is_tall(above[edge.end..], swing, max_climb))
-    or (not stops_at_line(wave, edge, :base)
-      and is_tall(below[..edge.start + 1].reversed(), swing, max_climb))
-    or passes_lower_pulses(above, above[first..last + 1], swing, wave.noise)
-    or passes_lower_pulses(below, below[first..last + 1], swing, wave.noise)
-}
-
-// Returns how far each sample is above the level, or with a `sign` of -1, below it.
-fn heights(wave: Wave, level: Reading, sign: Int) -> List<Height> {
-  proved require sign is 1 | -1
-
-  List.filled_by(wave.readings.size, i => Height {
-    reading: sign * (wave.readings[i] - level),
-    steady: sign * (wave.steady[i] - level),
-  })
-}
-
-fn largest_drop(readings: [Reading]) -> Int {
-  proved require readings.size > 0
-  claim 0 <= result <= 1 << 32
-
-  var peak = readings[0], drop = 0
-  for reading in readings {
-    peak = max(peak, reading)
-    drop = max(drop, peak - reading)
-  }
-
-  drop
 }
