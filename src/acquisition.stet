@@ -18,8 +18,13 @@ pub data Plan {
   holdoff: Nanoseconds = 0,
 } where segments * length.total() <= max_samples
 
-// It ends as `lost` if the trigger's input disconnected before the last trigger.
-pub type Stage = filling | waiting | triggered | done | lost
+pub type Stage = filling | waiting | triggered
+
+// It's an `overload` if the trigger's input disconnected before the last trigger.
+pub type AbortReason = requested | overload
+pub type Ending = done(Length, Settings) | aborted(AbortReason)
+
+pub type Progress = running(Stage) | ended(Ending)
 
 spec fn watched(trigger: Trigger, frame: Frame) -> Sample {
   if trigger.channel is :one { frame[0] } else { frame[1] }
@@ -72,18 +77,21 @@ spec fn Plan.is_disconnected(self, frames: [Frame]) -> Bool {
   @trigger is some(trigger) and any frame in frames { watched(trigger, frame) is :off }
 }
 
-// What each stage means.
-pub spec fn Plan.is_at(self, stage: Stage, frames: [Frame], settings: Settings) -> Bool {
+// What each stage and ending means. No frames amount to an abort that a caller asked for.
+pub spec fn Plan.is_at(self, progress: Progress, frames: [Frame], settings: Settings) -> Bool {
   triggers = @triggers(frames, settings)
   can_trigger = triggers.size < @segments and not @is_disconnected(frames)
   are_whole = every at in triggers { at + @length.after < frames.size }
   has_enough = frames.size >= @length.before and (@trigger is none or not frames.is_empty())
-  match stage {
-    :filling => can_trigger and not has_enough
-    :waiting => can_trigger and has_enough
-    :triggered => not can_trigger and not are_whole
-    :done => are_whole and triggers.size == @segments
-    :lost => are_whole and triggers.size < @segments and @is_disconnected(frames)
+  match progress {
+    :running(:filling) => can_trigger and not has_enough
+    :running(:waiting) => can_trigger and has_enough
+    :running(:triggered) => not can_trigger and not are_whole
+    :ended(:done(length, used)) =>
+      are_whole and triggers.size == @segments and length == @length and used == settings
+    :ended(:aborted(:overload)) =>
+      are_whole and triggers.size < @segments and @is_disconnected(frames)
+    :ended(:aborted(:requested)) => false
   }
 }
 
@@ -97,7 +105,8 @@ pub proof fn waiting_misses_nothing(
   held: Frame,
   later: [Frame],
 ) {
-  require plan.is_at(:waiting, frames, settings), frames.is_empty() or frames.last() == held
+  require plan.is_at(:running(:waiting), frames, settings),
+    frames.is_empty() or frames.last() == held
   require not later.is_empty(), plan.ends_in_event([held] + later, settings)
 
   spec at = frames.size + later.size - 1
@@ -164,24 +173,26 @@ pub type Acquisition {
 
 pub fn Acquisition.new(id: Int, plan: Plan, settings: Settings) -> Acquisition {
   claim result.id == id and result.plan == plan and result.settings == settings
-  claim result.memory.seen.is_empty() and result.stage() is :filling | :waiting
+  claim result.memory.seen.is_empty() and result.progress() is :running(:filling | :waiting)
 
   detector = plan.trigger.map(trigger => Detector.new(trigger, settings))
   segments = Segments { asked: plan.segments }
   Acquisition { id, plan, settings, memory: Memory.new(plan.length), segments, detector }
 }
 
-pub fn Acquisition.stage(self) -> Stage {
+pub fn Acquisition.progress(self) -> Progress {
   claim @plan.is_at(result, @memory.seen, @settings)
 
   if @can_trigger() {
     // An event starts from rest, so a trigger can't catch one until it has seen a sample.
     is_blind = @plan.trigger is not none and @memory.count == 0
-    return if @memory.count < @plan.length.before or is_blind { :filling } else { :waiting }
+    return :running(
+      if @memory.count < @plan.length.before or is_blind { :filling } else { :waiting }
+    )
   }
 
-  if @segments.whole.size < @triggers.size { return :triggered }
-  if @has_lost_trigger { :lost } else { :done }
+  if @segments.whole.size < @triggers.size { return :running(:triggered) }
+  :ended(if @has_lost_trigger { :aborted(:overload) } else { :done(@plan.length, @settings) })
 }
 
 fn Acquisition.can_trigger(self) -> Bool {

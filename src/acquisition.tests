@@ -15,7 +15,7 @@ test "every short signal gives a segment around each edge that had enough before
     frames = frames_of(bits)
     var acquisition = Acquisition.new(1, plan, settings), edges = List<Int>()
     for at, frame in frames {
-      expect (acquisition.stage() is :filling) == (at < max(before, 1))
+      expect (acquisition.progress() is :running(:filling)) == (at < max(before, 1))
       acquisition.record(frame)
 
       is_edge = at > 0 and (bits >> (at - 1)) & 3 == 2
@@ -23,7 +23,7 @@ test "every short signal gives a segment around each edge that had enough before
       whole = edges.first_items(plan.segments).filter(edge => edge + after <= at)
       expect acquisition.segments.whole.map(capture => (Int(capture.trigger_at), capture.frames))
         == whole.map(edge => (edge, copy frames[edge - before..edge + 1 + after]))
-      expect (acquisition.stage() is :done) == (whole.size == plan.segments)
+      expect (acquisition.progress() is :ended(:done(_, _))) == (whole.size == plan.segments)
     }
   }
 }

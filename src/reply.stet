@@ -1,9 +1,10 @@
 // Words the replies.
+import ./acquisition { Progress }
 import ./capture { OutsideCapture, Settings, Trace }
 import ./input { Relay }
 import ./measure { Invalid, Value }
 import ./sample { Channel, Sample }
-import ./scope { Progress, Refusal, max_kept }
+import ./scope { Refusal, max_kept }
 import ./segments { Timeline }
 import ./timing/untimeable { Untimeable }
 import ./units { seconds_text, six_digits, volts_text }
@@ -19,8 +20,8 @@ pub table relay(current: Relay) -> Str {
 pub fn progress(current: Progress) -> Text {
   match current {
     :running(stage) => "OK {stage.name}"
-    :aborted(reason) => "OK aborted {reason.name}"
-    :done(length, used) =>
+    :ended(:aborted(reason)) => "OK aborted {reason.name}"
+    :ended(:done(length, used)) =>
       "OK done before={length.before} after={length.after} {settings_text(used)}"
   }
 }

@@ -2,10 +2,9 @@
 // server, so the guards are proved here. Each module that this imports needs the same line.
 must only panic explicitly
 
-import ./acquisition { Acquisition, Plan, Stage }
+import ./acquisition { Acquisition, Ending, Plan, Progress }
 import ./capture { Capture, Interval, Settings }
 import ./input { Input, Relay, Resistance }
-import ./memory { Length }
 import ./pace { Pace }
 import ./sample { Channel, Frame, Range }
 import ./segments { SegmentCount, Segments, Timeline }
@@ -60,10 +59,7 @@ pub type Refusal =
   | unfinished
   | aborted(whole: Size)
 
-pub type AbortReason = requested | overload
-pub type Progress = running(Stage) | done(Length, Settings) | aborted(AbortReason)
-
-data Ended { id: Int, progress: Progress, segments: Segments }
+data Ended { id: Int, ending: Ending, segments: Segments }
 
 // What a caller armed. `start` is how many frames the scope had taken by then.
 spec data Order { plan: Plan, settings: Settings, start: Int }
@@ -72,7 +68,7 @@ spec data Order { plan: Plan, settings: Settings, start: Int }
 spec fn Order.has_come_to(self, progress: Progress, segments: Segments, taken: [Frame]) -> Bool {
   0 <= @start <= taken.size and match progress {
     :running(_) => @gives(progress, segments, taken[@start..])
-    else => any end in @start..=taken.size { @gives(progress, segments, taken[@start..end]) }
+    :ended(_) => any end in @start..=taken.size { @gives(progress, segments, taken[@start..end]) }
   }
 }
 
@@ -80,14 +76,8 @@ spec fn Order.has_come_to(self, progress: Progress, segments: Segments, taken: [
 spec fn Order.gives(self, progress: Progress, segments: Segments, frames: [Frame]) -> Bool {
   opaque
 
-  @plan.yields(segments, frames, @settings) and match progress {
-    :running(stage) =>
-      stage is :filling | :waiting | :triggered and @plan.is_at(stage, frames, @settings)
-    :done(length, settings) =>
-      @plan.is_at(:done, frames, @settings) and length == @plan.length and settings == @settings
-    :aborted(:overload) => @plan.is_at(:lost, frames, @settings)
-    :aborted(:requested) => true
-  }
+  @plan.yields(segments, frames, @settings)
+    and (progress is :ended(:aborted(:requested)) or @plan.is_at(progress, frames, @settings))
 }
 
 // `taken` has every frame that was sampled, and `orders` has an item for each of this run's ids.
@@ -123,8 +113,7 @@ pub type Scope {
   }
   claim every each in @ended {
     @first_id <= each.id <= @last_id
-      and each.progress is not :running(_)
-      and @orders[each.id - @first_id].has_come_to(each.progress, each.segments, @taken)
+      and @orders[each.id - @first_id].has_come_to(:ended(each.ending), each.segments, @taken)
   }
 
   // An acquisition has the same settings for as long as it runs.
@@ -133,7 +122,7 @@ pub type Scope {
       and acquisition.settings.ranges[0] == @inputs[0].range
       and acquisition.settings.ranges[1] == @inputs[1].range
   }
-  claim if @running is some(acquisition) { acquisition.stage() is :filling | :waiting | :triggered }
+  claim if @running is some(acquisition) { acquisition.progress() is :running(_) }
 
   // Its trigger's thresholds are in the range, so clipped samples can be compared with them.
   claim if @running is some(acquisition) and acquisition.plan.trigger is some(trigger) {
@@ -157,7 +146,6 @@ pub type Scope {
   claim if @running is some(acquisition) {
     acquisition.id == @last_id and every each in @ended { each.id < acquisition.id }
   }
-  claim every each in @ended { each.id <= @last_id }
   claim every method { @first_id == old @first_id and @last_id >= old @last_id }
   claim every each in @ended {
     every capture in each.segments.whole { capture.id == each.id }
@@ -250,7 +238,7 @@ fn Scope.trigger_refusal(self, trigger: Trigger) -> Refusal? {
 // Stops this acquisition, unless it has already ended. Its whole segments are kept.
 pub fn Scope.abort(edit self, id: Int) {
   claim if (old @running)?.id == id {
-    @progress(id) is :aborted(:requested)
+    @progress(id) is :ended(:aborted(:requested))
   } else {
     identical(self, old self)
   }
@@ -261,7 +249,7 @@ pub fn Scope.abort(edit self, id: Int) {
 
   acquisition = @running else return
   if acquisition.id != id { return }
-  keep(edit @ended, Ended { id, progress: :aborted(:requested), segments: acquisition.segments })
+  keep(edit @ended, Ended { id, ending: :aborted(:requested), segments: acquisition.segments })
   @running = none
 }
 
@@ -275,8 +263,8 @@ pub fn Scope.progress(self, id: Int) -> Progress fails Refusal {
       and @orders[id - @first_id].has_come_to(result, segments, @taken)
   }
 
-  if @running is some(acquisition) and acquisition.id == id { return :running(acquisition.stage()) }
-  @find_ended(id).progress
+  if @running is some(acquisition) and acquisition.id == id { return acquisition.progress() }
+  :ended(@find_ended(id).ending)
 }
 
 fn Scope.segments(self, id: Int) -> read Segments fails Refusal {
@@ -317,7 +305,7 @@ pub fn Scope.capture(self, id: Int, segment: Int?) -> Frozen<Capture> fails Refu
     } else if @running?.id == id {
       fails Refusal.unfinished
     } else {
-      (fails Refusal.aborted(_)) and @progress(id) returns :aborted(_)
+      (fails Refusal.aborted(_)) and @progress(id) returns :ended(:aborted(_))
     }
   } else {
     fails
@@ -354,7 +342,7 @@ pub fn Scope.catch_up(edit self, now: MonotonicTime) {
 
   // Sampling doesn't give up on an acquisition unless it has lost its trigger.
   claim if old @running is some(acquisition) {
-    @progress(acquisition.id) is not :aborted(:requested)
+    @progress(acquisition.id) is not :ended(:aborted(:requested))
   }
 
   due = @pace.take_due(now, @interval)
@@ -381,13 +369,8 @@ fn Scope.take_sample(edit self) {
 
   edit acquisition = @running else return
   acquisition.record(frame)
-  progress: Progress = match acquisition.stage() {
-    :filling | :waiting | :triggered => return
-    :done => :done(acquisition.plan.length, acquisition.settings)
-    :lost => :aborted(:overload)
-  }
-
-  keep(edit @ended, Ended { id: acquisition.id, progress, segments: acquisition.segments })
+  :ended(ending) = acquisition.progress() else return
+  keep(edit @ended, Ended { id: acquisition.id, ending, segments: acquisition.segments })
   @running = none
 }
 

@@ -1,5 +1,7 @@
 import random
+import ./acquisition { AbortReason, Stage }
 import ./capture { Window }
+import ./memory { Length }
 import ./sample { Sample, Source }
 import ./trigger { Event, Polarity, WidthLimits }
 
@@ -284,11 +286,11 @@ fn Rig.compare_segment(self, id: Int, segment: Int?, modeled: Modeled) {
 
 fn Rig.compare_acquisition(self, id: Int, modeled: Modeled) {
   if modeled.is_done() {
-    expect @scope.progress(id) is :done(length, settings)
+    expect @scope.progress(id) is :ended(:done(length, settings))
       and (length.before, length.after) == (modeled.before, modeled.after)
       and settings == Settings { interval: millisecond, ranges: modeled.ranges }
   } else if modeled.aborted is some(reason) {
-    expect @scope.progress(id) == :aborted(reason)
+    expect @scope.progress(id) == :ended(:aborted(reason))
   } else {
     expect @scope.progress(id) == :running(modeled.stage())
   }
@@ -391,7 +393,7 @@ fn fires_on_pulse(trigger: Trigger, range: Range, rest: Int, peak: Int) -> Bool 
     rig.scope.catch_up(rig.now)
   }
 
-  rig.scope.progress(id) is :done(_, _)
+  rig.scope.progress(id) is :ended(:done(_, _))
 }
 
 test "on any range, a runt is a pulse that's short of full and doesn't read the same" (
