@@ -1,41 +1,21 @@
 import math { tau }
 import random
-import ./sample { Range, Step }
-import ./shape { Lines, Point, Pulse, Shape, Sine }
+import ./sample { Range }
+import ./shape
 import ./signal { Signal }
 import ./timing/levels { Percent }
-import ./units { Microvolts }
-
-fn channel(step: Step) -> Resolution { Resolution.new(step, is_difference: false) }
-
-fn difference(step: Step) -> Resolution { Resolution.new(step, is_difference: true) }
-
-// Samples a 1 V signal every nanosecond.
-fn sampled(shape: Shape, count: Size, noise: signal.Noise = 0, seed: u8 = 0) -> List<Reading> {
-  List.filled_by(count, time => Signal { seed, shape, noise }.voltage(time))
+import ./timing/signals {
+  Form, add_spike, channel, difference, flat, pulses, rounded, sampled, sine, times_of, triangle,
 }
-
-fn pulses(period: shape.Period, rise: u16) -> Shape {
-  Pulse { low: 0, high: 1_000_000, period, width: period / 2, rise, fall: rise }.shape()
-    else panic("it fits")
-}
-
-fn sine(period: shape.Period) -> Shape { :sine(Sine { low: 0, high: 1_000_000, period }) }
-
-// Samples a signal every 10 ns, so that its corners can fall between the samples.
-fn sampled_from(start: Size, count: Size, source: Signal) -> List<Reading> {
-  List.filled_by(count, i => source.voltage(start + 10 * i))
-}
-
-fn flat(level: Reading, count: Size) -> List<Reading> { List.filled(count, level) }
 
 test "a pulse has the rise time that it was made with" {
   rise: u16 = each(4, 20, 100)
-  expect rise_time(sampled(pulses(1000, rise), 3000), channel(1000), 1000).is_near(F64(rise), 0.01)
+  expect rise_time(sampled(pulses(1000, rise), 3000, interval: 1), channel(1000), 1000)
+    .is_near(F64(rise), 0.01)
 }
 
 test "a sine rises in 0.295 of its period, since it has no plateau" {
-  expect rise_time(sampled(sine(1000), 3000), channel(1000), 0).is_near(295.17, 0.01)
+  expect rise_time(sampled(sine(1000), 3000, interval: 1), channel(1000), 0).is_near(295.17, 0.01)
 }
 
 test "overshoot doesn't stretch a rise time" {
@@ -44,7 +24,7 @@ test "overshoot doesn't stretch a rise time" {
 }
 
 test "slow edges don't pull the levels toward the middle" {
-  slow = sampled_from(0, 189, Signal { seed: 0, shape: pulses(2000, 400) })
+  slow = sampled(pulses(2000, 400), 189)
   expect rise_time(slow.map(each => -each), channel(1000), 0).is_near(40.0, 1e-9)
 }
 
@@ -64,10 +44,14 @@ test "an edge that's missing, tiny or too fast isn't timed" {
 test "a little noise moves a rise time by a little, and a lot makes it invalid" {
   seed = u8(each(0..20))
   expect (
-    rise_time(sampled(pulses(1000, 100), 3000, 20_000, seed), channel(1000), 1000) - 100.0
+    rise_time(
+      sampled(pulses(1000, 100), 3000, interval: 1, noise: 20_000, seed: seed),
+      channel(1000),
+      1000,
+    ) - 100.0
   ).abs() < 5.0
   expect rise_time(
-    sampled(pulses(1000, 100), 3000, 150_000, seed),
+    sampled(pulses(1000, 100), 3000, interval: 1, noise: 150_000, seed: seed),
     channel(1000),
     1000,
   ) fails :noisy
@@ -75,18 +59,19 @@ test "a little noise moves a rise time by a little, and a lot makes it invalid" 
 
 test "a period is found through noise" {
   cycle: shape.Period = each(20, 77, 1000)
-  noisy = sampled(each(sine(cycle), pulses(cycle, 0)), 10 * cycle, 30_000)
+  noisy = sampled(each(sine(cycle), pulses(cycle, 0)), 10 * cycle, interval: 1, noise: 30_000)
   expect (period(noisy, channel(1000)) / F64(cycle) - 1.0).abs() < 0.005
 }
 
 test "a period needs two edges, far enough apart" {
-  expect period(sampled(sine(1000), 1500), channel(1000)) fails :no_edges
-  expect period(sampled(pulses(40, 0), 100), channel(1000)) fails :unresolved
+  expect period(sampled(sine(1000), 1500, interval: 1), channel(1000)) fails :no_edges
+  expect period(sampled(pulses(40, 0), 100, interval: 1), channel(1000)) fails :unresolved
 }
 
 test "a glitch or a missing pulse doesn't give a wrong period" {
-  var glitched = sampled(pulses(100, 0), 1000), skipped = sampled(pulses(100, 0), 1000)
-  glitched[475] = 1_000_000
+  var glitched = sampled(pulses(100, 0), 1000, interval: 1)
+  var skipped = sampled(pulses(100, 0), 1000, interval: 1)
+  add_spike(edit glitched, 475, width: 1, height: 1_000_000)
   for i in 400..450 { skipped[i] = 0 }
   expect period(glitched, channel(1000)) == 100.0
   expect period(skipped, channel(1000)) fails :irregular
@@ -105,8 +90,8 @@ test "an edge that a spike lands on is passed over, and isn't timed if it's the 
 }
 
 test "a spike that takes an edge straight to its end isn't timed in its place" {
-  var readings = sampled_from(10, 450, Signal { seed: 120, shape: Form.clock.shape(), noise: 2000 })
-  Spike { width: 2, height: 645_413, is_down: true }.add_to(edit readings, 101)
+  var readings = sampled(Form.clock.shape(), 450, start: 10, noise: 2000, seed: 120)
+  add_spike(edit readings, 101, width: 2, height: -645_413)
   expect rise_time(readings.map(each => -each), channel(1000), 101).is_near(8.0, 0.1)
 }
 
@@ -120,7 +105,13 @@ test "an edge that runs into its overshoot is timed, and so are jumps if most ov
 }
 
 test "noise alone is never timed" {
-  noise = sampled(shape.dc(0), each(60, 100, 1000, 10_000), 500_000, u8(each(0..50)))
+  noise = sampled(
+    shape.dc(0),
+    each(60, 100, 1000, 10_000),
+    interval: 1,
+    noise: 500_000,
+    seed: u8(each(0..50)),
+  )
   expect rise_time(noise, channel(1000), 0) fails Untimeable
   expect period(noise, channel(1000)) fails Untimeable
 }
@@ -139,17 +130,10 @@ test "a clock or a sine with eight or more samples a cycle has its period" (
   rise = (cycle / 2 - 12) * slowness / 125
   shortest = 11 + rise * 5 / 4
   width = shortest + (cycle - 2 * shortest) * duty / 100
-  clock = Pulse { low: 0, high: 1_000_000, period: cycle, width, rise, fall: rise }.shape()
-    else panic("it fits")
-  for shape in [clock, sine(cycle)] {
-    source = Signal { seed: 0, shape, noise: if is_noisy { 10_000 } else { 0 } }
-    expect (10.0 * period(sampled_from(start, 200, source), channel(1000)) / F64(cycle) - 1.0).abs()
-      < 0.02
+  for shape in [pulses(cycle, rise, width), sine(cycle)] {
+    readings = sampled(shape, 200, start, noise: if is_noisy { 10_000 } else { 0 })
+    expect (10.0 * period(readings, channel(1000)) / F64(cycle) - 1.0).abs() < 0.02
   }
-}
-
-fn triangle(period: shape.Period) -> Shape {
-  :lines(Lines { points: [Point.at(0, 0), Point.at(period / 2, 1_000_000), Point.at(period, 0)] })
 }
 
 // The part of its period that a 1 V sine or triangle takes to climb from its middle to a level.
@@ -165,7 +149,7 @@ test "a signal that dwells nowhere is timed between its extremes, however its sa
   for cycle in 60..=160 by 2 {
     for is_sine in [true, false] {
       shape = if is_sine { sine(cycle) } else { triangle(cycle) }
-      readings = sampled_from(start, 50 + extra, Signal { seed: 0, shape })
+      readings = sampled(shape, 50 + extra, start)
       [lowest, .., highest] = readings.sorted() else panic("there are 50")
       (base, swing) = (F64(lowest), F64(highest - lowest))
       part = climb_to(base + 0.9 * swing, is_sine) - climb_to(base + 0.1 * swing, is_sine)
@@ -179,36 +163,18 @@ test "a signal that dwells nowhere is timed between its extremes, however its sa
 
 test "pulses of one sample keep their level, if few are taller" {
   (usual, taller) = (flat(0, 19) + [100], flat(0, 19) + [150])
-  pulses = List.filled_by(20, i => if i % 10 == 5 { taller } else { usual }).flat_map(each => each)
-  expect period(pulses, channel(1)) == 20.0
+  train = List.filled_by(20, i => if i % 10 == 5 { taller } else { usual }).flat_map(each => each)
+  expect period(train, channel(1)) == 20.0
 }
 
 test "noise doesn't turn the tips of the narrowest pulses into spikes" {
-  shape = Pulse { low: 0, high: 1_000_000, period: 100, width: 18, rise: 6, fall: 6 }.shape()
-    else panic("it fits")
-  readings = sampled_from(2, 200, Signal { seed: 0, shape, noise: 10_000 })
+  shape = pulses(100, rise: 6, width: 18)
+  readings = sampled(shape, 200, start: 2, noise: 10_000)
   expect period(readings, channel(1000)).is_near(10.0, 0.01)
 }
 
 test "a square wave with under six samples a cycle is unresolved" {
-  source = Signal { seed: 0, shape: pulses(each(20..59), 0) }
-  expect period(sampled_from(0, 200, source), channel(1000)) fails :unresolved
-}
-
-// Each is 1 V high and repeats every 2,000 ns. Its edges take `rise`, and start at 10% and 90%.
-table Form     | rise_start: Int | rise: Int | fall_start: Int {
-  clock        | 10              | 80        | 1010
-  slow_clock   | 50              | 400       | 1050
-  narrow_pulse | 10              | 80        | 210
-  triangle     | 100             | 800       | 1100
-  sine         | 1705            | 590       | 705
-}
-
-fn Form.shape(self) -> Shape {
-  if self is :sine { return sine(2000) }
-  width = @fall_start - @rise_start
-  Pulse { low: 0, high: 1_000_000, period: 2000, width, rise: @rise, fall: @rise }.shape()
-    else panic("it fits")
+  expect period(sampled(pulses(each(20..59), 0), 200), channel(1000)) fails :unresolved
 }
 
 type Phase = Int where 0 <= it < 2000
@@ -222,7 +188,7 @@ test "any window gives a whole edge's time or none, and gives it if it shows eno
 ) {
   for form in Form.all {
     for noise in [0, 2000] {
-      readings = sampled_from(start, count, Signal { seed, shape: form.shape(), noise })
+      readings = sampled(form.shape(), count, start, noise: noise, seed: seed)
       for (sign, edge_start) in [(1, form.rise_start), (-1, form.fall_start)] {
         // This is the first edge with its own time before it.
         lead = (edge_start - form.rise - start).floor_mod(2000)
@@ -245,19 +211,8 @@ type SpikeHeight = Int where 333_334 <= it <= 100_000_000
 
 data Spike { width: SpikeWidth, height: SpikeHeight, is_down: Bool }
 
-fn Spike.add_to(self, edit readings: [Reading], position: Int) {
-  for i in position..position + @width {
-    readings[i] += if @is_down { -@height } else { @height }
-  }
-}
-
-// Returns the rise time, the fall time and the period, each as a multiple of the true one.
-fn Form.ratios(self, readings: [Reading], near: Int) -> List<F64?> {
-  rise: F64? = rise_time(readings, channel(1000), near) catch _ { none }
-  fall: F64? = rise_time(readings.map(each => -each), channel(1000), near) catch _ { none }
-  cycle: F64? = period(readings, channel(1000)) catch _ { none }
-  edge = F64(@rise) / 10.0
-  [rise.map(time => time / edge), fall.map(time => time / edge), cycle.map(time => time / 200.0)]
+fn Spike.offset(self) -> Int {
+  if @is_down { -@height } else { @height }
 }
 
 type SomeCycles = Int where 450 <= it <= 1200
@@ -272,8 +227,8 @@ test "a brief spike anywhere leaves the signal's own numbers, or none" (
   // The window shows the whole spike, and the edge that's wanted is the nearest to it.
   position = 1 + place % (count - spike.width - 1)
   for form in Form.all {
-    var readings = sampled_from(start, count, Signal { seed, shape: form.shape(), noise: 2000 })
-    spike.add_to(edit readings, position)
+    var readings = sampled(form.shape(), count, start, noise: 2000, seed: seed)
+    add_spike(edit readings, position, spike.width, spike.offset())
     for ratio in form.ratios(readings, position) {
       expect ratio is not none or count < 1000
       if ratio is some(measured) { expect (measured - 1.0).abs() < 0.02 }
@@ -283,9 +238,9 @@ test "a brief spike anywhere leaves the signal's own numbers, or none" (
 
 test "a tall spike that the window cuts off isn't a level" (start: Phase, width: SpikeWidth) {
   for form in Form.all {
-    var readings = sampled_from(start, 1000, Signal { seed: 0, shape: form.shape() })
-    Spike { width, height: 3_000_000, is_down: true }.add_to(edit readings, 0)
-    Spike { width, height: 3_000_000, is_down: false }.add_to(edit readings, 1000 - width)
+    var readings = sampled(form.shape(), 1000, start)
+    add_spike(edit readings, 0, width, height: -3_000_000)
+    add_spike(edit readings, 1000 - width, width, height: 3_000_000)
     for ratio in form.ratios(readings, 0) {
       expect ratio is some(measured) and (measured - 1.0).abs() < 0.02
     }
@@ -305,10 +260,11 @@ test "a spike that the window cuts off isn't a level, however little it goes bey
 ) {
   position = if is_last { 1000 - width } else { 0 }
   for form in Form.all {
-    var readings = sampled_from(start, 1000, Signal { seed, shape: form.shape(), noise: 2000 })
+    var readings = sampled(form.shape(), 1000, start, noise: 2000, seed: seed)
     under = readings[position..position + width].sorted()
     height = excess + if is_down { under[0] } else { 1_000_000 - under[width - 1] }
-    Spike { width, height: max(height, 333_334), is_down }.add_to(edit readings, position)
+    spike = Spike { width, height: max(height, 333_334), is_down }
+    add_spike(edit readings, position, width, spike.offset())
     for ratio in form.ratios(readings, position) {
       expect ratio is some(measured) and (measured - 1.0).abs() < 0.02
     }
@@ -316,9 +272,8 @@ test "a spike that the window cuts off isn't a level, however little it goes bey
 }
 
 test "a window that shows too little to tell a spike by still gives no mixture" {
-  pulse = Signal { seed: 0, shape: Form.clock.shape() }
-  var readings = sampled_from(1700, 170, pulse)
-  Spike { width: 4, height: each(400_000, 2_000_000), is_down: false }.add_to(edit readings, 121)
+  var readings = sampled(Form.clock.shape(), 170, start: 1700)
+  add_spike(edit readings, 121, width: 4, height: each(400_000, 2_000_000))
   for from in 0..121 by 5 {
     for to in 125..170 {
       for ratio in Form.clock.ratios(readings[from..to], 0) {
@@ -331,18 +286,17 @@ test "a window that shows too little to tell a spike by still gives no mixture" 
 test "a spike beside a sine's crest doesn't leave a plateau in its place" {
   (start, count, position, height, sign) =
     each((273, 244, 184, 520_000, -1), (279, 245, 39, 950_000, 1))
-  var readings = sampled_from(start, count, Signal { seed: 0, shape: Form.sine.shape() })
-  for i in position..position + 12 { readings[i] += height }
+  var readings = sampled(Form.sine.shape(), count, start)
+  add_spike(edit readings, position, 12, height)
 
   // By the sine's own levels, each window just cuts its edge's margin.
   expect rise_time(readings.map(each => sign * each), channel(1000), position) fails :no_edges
 }
 
 test "many spikes don't cost a slow, noisy clock its plateaus" {
-  source = Signal { seed: u8(each(0..20)), shape: Form.slow_clock.shape(), noise: 10_000 }
-  var readings = sampled_from(0, 1000, source)
+  var readings = sampled(Form.slow_clock.shape(), 1000, noise: 10_000, seed: u8(each(0..20)))
   for position in 60..1000 by 100 {
-    Spike { width: 4, height: 1_500_000, is_down: false }.add_to(edit readings, position)
+    add_spike(edit readings, position, width: 4, height: 1_500_000)
   }
 
   expect (rise_time(readings, channel(1000), 500) / 40.0 - 1.0).abs() < 0.02
@@ -385,10 +339,10 @@ test "in a short window, a spike within README.md's limit leaves the signal's ow
 ) {
   position = 1 + place % (count - spike.width - 1)
   for form in Form.all {
-    var readings = sampled_from(start, count, Signal { seed: 0, shape: form.shape() })
+    var readings = sampled(form.shape(), count, start)
     if 4 * spike.width > shown_width(readings, position, position + spike.width) { continue }
     if spike.joins_edge(readings, position) { continue }
-    spike.add_to(edit readings, position)
+    add_spike(edit readings, position, spike.width, spike.offset())
     for ratio in form.ratios(readings, position) {
       if ratio is some(measured) { expect (measured - 1.0).abs() < 0.02 }
     }
@@ -396,21 +350,21 @@ test "in a short window, a spike within README.md's limit leaves the signal's ow
 }
 
 test "a spike that hides a triangle's peak doesn't shorten its edge" {
-  var readings = sampled_from(911, 290, Signal { seed: 0, shape: Form.triangle.shape() })
-  Spike { width: 3, height: 1_330_000, is_down: true }.add_to(edit readings, 105)
+  var readings = sampled(Form.triangle.shape(), 290, start: 911)
+  add_spike(edit readings, 105, width: 3, height: -1_330_000)
   expect rise_time(readings, channel(1000), 105) fails :noisy
 }
 
 test "noise isn't timed, even if taking out its spikes leaves it smooth" {
   (seed, start) = each((116, 360_000), (134, 140_000), (187, 390_000))
-  noise = sampled_from(start, 40, Signal { seed: u8(seed), noise: 500_000 })
+  noise = sampled(shape.dc(0), 40, start, noise: 500_000, seed: u8(seed))
   expect rise_time(noise, channel(1000), 0) fails :unresolved
 }
 
 test "a signal that's too fast to time isn't timed, even if a tall spike makes it look smooth" {
-  fast = sampled_from(0, 200, Signal { seed: 0, shape: pulses(76, 13) })
+  fast = sampled(pulses(76, 13), 200)
   var spiked = copy fast
-  Spike { width: 1, height: 4_000_000, is_down: true }.add_to(edit spiked, 150)
+  add_spike(edit spiked, 150, width: 1, height: -4_000_000)
   for readings in [fast, spiked] {
     for near in 0..100 {
       expect rise_time(readings, channel(1000), near) fails :unresolved
@@ -454,7 +408,7 @@ test "the cycles need 50 samples in all, between edges that no spike has spoiled
 
   var spiked = flat(0, 20) + square_cycle(20) + square_cycle(20) + square_cycle(20) + flat(100, 10)
   expect period(spiked, channel(1)) == 20.0
-  spiked[20] = 300
+  add_spike(edit spiked, 20, width: 1, height: 200)
   expect period(spiked, channel(1)) fails :noisy
 }
 
@@ -555,7 +509,7 @@ test "a pulse is tall if it's beyond the level for most of its width, at either 
 test "a spike doesn't make a pulse tall, even if it's most of what the window shows" {
   usual = ramped_cycle(1_000_000, 10)
   var readings = amid(usual, usual)
-  readings[617..629].fill(2_000_000)
+  add_spike(edit readings, 617, width: 12, height: 1_000_000)
   expect rise_time(readings[450..629], channel(1000), 150).is_near(8.0, 1e-9)
 }
 
@@ -563,7 +517,7 @@ test "a spike doesn't hide a tall pulse" {
   (usual, is_mirrored) = (ramped_cycle(1_000_000, 10), each(false, true))
   var odd = copy usual
   odd[30..85].fill(1_500_000)
-  odd[40..44].fill(0)
+  add_spike(edit odd, 40, width: 4, height: -1_500_000)
   expect time_either_way(amid(usual, odd), 600, is_mirrored) fails :irregular
 }
 
@@ -717,11 +671,11 @@ test "pulses that go both ways are timed from their line, through light noise an
 ) {
   cycle = spacing * width * ramp
   for down in [height, height * lesser / 100] {
-    pulses = BothWays { up: height, down, shift: down * shift / 1000, width: width * ramp, cycle }
+    train = BothWays { up: height, down, shift: down * shift / 1000, width: width * ramp, cycle }
 
     // The noise is up to 1% of the lesser height.
     source = Signal { seed, noise: down * noise / 10_000 }
-    readings = moving(pulses.moves(cycle / 4, 3), 3 * cycle, curve, ramp, source)
+    readings = moving(train.moves(cycle / 4, 3), 3 * cycle, curve, ramp, source)
     for sign in [1, -1] {
       shown: List<Reading> = readings.map(each => sign * each)
       time = rise_time(shown, Resolution.new(5000, is_difference), place % shown.size)
@@ -742,7 +696,7 @@ test "any window of such pulses gives a whole edge's time and their period, or n
   seed: u8,
 ) {
   cycle = spacing * width * 20
-  pulses = BothWays {
+  train = BothWays {
     up: height,
     down: height,
     shift: height * shift / 1000,
@@ -751,7 +705,7 @@ test "any window of such pulses gives a whole edge's time and their period, or n
   }
 
   source = Signal { seed, noise: height * noise / 10_000 }
-  readings = moving(pulses.moves(0, 4), 4 * cycle, :straight, 20, source)
+  readings = moving(train.moves(0, 4), 4 * cycle, :straight, 20, source)
   for sign in [1, -1] {
     shown: List<Reading> =
       readings[from % cycle..][..50 + size % (2 * cycle)].map(each => sign * each)
@@ -818,34 +772,27 @@ test "an edge that climbs to the other pulses' tips doesn't stop at the line" {
 test "spikes that go both ways are still left out of a small clock, and out of such pulses" {
   for cycle in [pulse_to(100, 100, stay: 92), pulse_to(100, 72) + pulse_to(-100, 72)] {
     var readings = flat(0, 50) + cycle + cycle + cycle
-    readings[210..213].fill(3000)
-    readings[620..623].fill(-3000)
+    add_spike(edit readings, 210, width: 3, height: 3000)
+    add_spike(edit readings, 620, width: 3, height: -3000)
     expect rise_time(readings, channel(1), 210).is_near(4.0, 1e-9)
     expect period(readings, channel(1)) == 200.0
   }
 }
 
-// Samples two signals every nanosecond, and subtracts their readings. The first is on the 5 V
-// range.
+// Returns one channel's readings minus the other's. The first is on the 5 V range.
 fn subtracted(
-  first: Signal,
-  second: Signal,
-  start: Size,
-  count: Size,
+  first: [Reading],
+  second: [Reading],
   second_range: Range = Range {},
 ) -> List<Reading> {
-  List.filled_by(
-    count,
-    i => Range {}.round(first.voltage(start + i)) - second_range.round(second.voltage(start + i)),
-  )
+  (one, two) = (rounded(first), rounded(second, second_range))
+  List.filled_by(one.size, i => one[i] - two[i])
 }
 
 fn noise_of_both(start: Size, count: Size) -> List<Reading> {
   subtracted(
-    Signal { seed: 1, noise: 1_000_000 },
-    Signal { seed: 2, noise: 1_000_000 },
-    start,
-    count,
+    sampled(shape.dc(0), count, start, interval: 1, noise: 1_000_000, seed: 1),
+    sampled(shape.dc(0), count, start, interval: 1, noise: 1_000_000, seed: 2),
   )
 }
 
@@ -863,31 +810,12 @@ test "two channels' noise alone is never timed" (start: u32, extra: u8) {
 
 test "a clean difference with few samples a cycle isn't taken for noise" (start: u16) {
   for cycle in 80..=200 by 3 {
-    narrow = Pulse { low: 0, high: 1_000_000, period: cycle, width: 16, rise: 24 }.shape()
-      else panic("it fits")
+    narrow = pulses(cycle, rise: 24, width: 16, fall: 0)
     for shape in [sine(cycle), triangle(cycle), pulses(cycle, 0), pulses(cycle, 24), narrow] {
-      readings = sampled_from(start, 100, Signal { seed: 0, shape })
-      expect times_of(readings, is_difference: true) == times_of(readings, is_difference: false)
+      readings = sampled(shape, 100, start)
+      expect times_of(readings, difference(1), 0) == times_of(readings, channel(1), 0)
     }
   }
-}
-
-// Returns the rise time and the period.
-fn times_of(readings: [Reading], is_difference: Bool) -> List<F64?> {
-  rise: F64? = rise_time(readings, Resolution.new(1, is_difference), 0) catch _ { none }
-  cycle: F64? = period(readings, Resolution.new(1, is_difference)) catch _ { none }
-  [rise, cycle]
-}
-
-// The form with other levels and another period.
-fn Form.signal(self, low: Microvolts, high: Microvolts, period: shape.Period) -> Signal {
-  if self is :sine {
-    return Signal { seed: 0, shape: :sine(Sine { low, high, period }) }
-  }
-
-  (width, rise) = ((@fall_start - @rise_start) * period / 2000, @rise * period / 2000)
-  shape = Pulse { low, high, period, width, rise, fall: rise }.shape() else panic("it fits")
-  Signal { seed: 0, shape }
 }
 
 test "the jitter of two channels' rounding is neither a spike nor an edge turning back" {
@@ -897,10 +825,12 @@ test "the jitter of two channels' rounding is neither a spike nor an edge turnin
     (Form.triangle, 8242, 1_175_570, 1_053_037, 2400),
     (Form.triangle, 9789, 499_418, 343_581, 1760),
   )
-  (first, second) = (form.signal(low, high, cycle), form.signal(0, common, cycle))
-  fine =
-    subtracted(first, second, each(0..10), 3 * cycle, Range { reach: each(4_000_000, 5_000_000) })
-  readings: List<Reading> = List.filled_by(fine.size / 10, i => fine[10 * i])
+  (start, count) = (each(0..10), 3 * cycle / 10)
+  readings = subtracted(
+    sampled(form.shape(low, high, cycle), count, start),
+    sampled(form.shape(0, common, cycle), count, start),
+    Range { reach: each(4_000_000, 5_000_000) },
+  )
   time = rise_time(readings, difference(5000), 0)
   expect (10.0 * time / F64(form.rise * cycle / 2000)).is_near(1.0, 0.15)
   expect (10.0 * period(readings, difference(5000)) / F64(cycle)).is_near(1.0, 0.02)
@@ -913,9 +843,12 @@ test "a small, clean difference is timed, however the two channels' rounding fal
       // The difference spans from 22 to 40 steps, and both channels move by far more.
       (swing, common, offset) = (110_000 + rng.below(90_000), rng.below(2_000_000), rng.below(5000))
       cycle = 200 + 50 * rng.below(9)
-      (first, second) =
-        (form.signal(offset, offset + common + swing, cycle), form.signal(0, common, cycle))
-      readings = subtracted(first, second, rng.below(cycle), 3 * cycle, Range { reach })
+      start = rng.below(cycle)
+      readings = subtracted(
+        sampled(form.shape(offset, offset + common + swing, cycle), 3 * cycle, start, interval: 1),
+        sampled(form.shape(0, common, cycle), 3 * cycle, start, interval: 1),
+        Range { reach },
+      )
       time = rise_time(readings, difference(5000), 0)
       expect (time / F64(form.rise * cycle / 2000)).is_near(1.0, 0.25)
       expect (period(readings, difference(5000)) / F64(cycle)).is_near(1.0, 0.01)
@@ -941,38 +874,23 @@ test "brief spikes on a signal of any size leave its own numbers, or none" (
 ) {
   for swing in [drawn, 100_000] {
     for form in Form.all {
-      source = form.signal(50 * offset, 50 * offset + swing, 2000)
-      var readings = sampled_from(start, 1200, source)
+      var readings = sampled(form.shape(50 * offset, 50 * offset + swing), 1200, start)
 
       // The two spikes are three cycles apart, so they have a period of their own.
       (first, height) = (1 + place % 590, swing * percent / if is_down { -100 } else { 100 })
-      for i in first..first + width {
-        readings[i] += height
-        readings[i + 600] += height
+      for position in [first, first + 600] { add_spike(edit readings, position, width, height) }
+
+      ratios = form.ratios(rounded(readings), first, Resolution.new(5000, is_difference))
+      for i, error in [0.25, 0.25, 0.01] {
+        if ratios[i] is some(measured) { expect measured.is_near(1.0, error) }
       }
-
-      rounded: List<Reading> = readings.map(each => Range {}.round(each))
-      for sign in [1, -1] {
-        time = rise_time(
-          rounded.map(each => sign * each),
-          Resolution.new(5000, is_difference),
-          first,
-        ) catch _ {
-          continue
-        }
-
-        expect (10.0 * time / F64(form.rise)).is_near(1.0, 0.25)
-      }
-
-      cycle = period(rounded, Resolution.new(5000, is_difference)) catch _ { continue }
-      expect cycle.is_near(200.0, 2.0)
     }
   }
 }
 
 test "a low spike on a small pulse's edge doesn't shorten it" {
-  var readings = sampled_from(18, 700, Form.narrow_pulse.signal(0, 100_000, 2000))
-  for i in 221..225 { readings[i] += 50_000 }
-  falling: List<Reading> = readings.map(each => -Range {}.round(each))
+  var readings = sampled(Form.narrow_pulse.shape(high: 100_000), 700, start: 18)
+  add_spike(edit readings, 221, width: 4, height: 50_000)
+  falling: List<Reading> = rounded(readings).map(each => -each)
   expect rise_time(falling, difference(5000), 221).is_near(8.0, 0.5)
 }

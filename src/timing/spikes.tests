@@ -1,20 +1,18 @@
 import ../signal { Signal }
-
-fn flat(level: Reading, count: Size) -> List<Reading> { List.filled(count, level) }
+import ./signals { add_spike, channel, flat }
 
 fn clock(width: Size) -> List<Reading> { List.filled_by(6 * width, i => i / width % 2 * 100) }
 
 // Takes the spikes out of a channel whose step is 1.
 fn steady(readings: [Reading]) -> List<Reading> {
-  resolution = Resolution.new(1, is_difference: false)
-  remove(readings, resolution, resolution.noise_in(readings))
+  remove(readings, channel(1), channel(1).noise_in(readings))
 }
 
 test "a spike lasts for up to a quarter of a pulse's width" {
   (width, longest) = each((5, 1), (20, 5), (100, 25))
   height = each(-1000, -10, 10, 100, 1000)
   var spiked = clock(width)
-  for i in 0..longest { spiked[2 * width + width / 2 - longest / 2 + i] = height }
+  add_spike(edit spiked, 2 * width + width / 2 - longest / 2, longest, height)
   expect steady(spiked) == clock(width)
 }
 

@@ -1,0 +1,104 @@
+// The helpers that the timing tests share. They make readings, in microvolts, and time them.
+import ../sample { Range, Reading, Step }
+import ../shape { Lines, Period, Point, Pulse, Shape, Sine }
+import ../signal { Noise, Signal }
+import ../timing { period, rise_time }
+import ../units { Microvolts }
+import ./resolution { Resolution }
+
+pub fn channel(step: Step) -> Resolution { Resolution.new(step, is_difference: false) }
+
+pub fn difference(step: Step) -> Resolution { Resolution.new(step, is_difference: true) }
+
+// Returns the rise time, the fall time and the period, with none for each that's refused.
+pub fn times_of(readings: [Reading], resolution: Resolution, near: Int) -> List<F64?> {
+  rise: F64? = rise_time(readings, resolution, near) catch _ { none }
+  fall: F64? = rise_time(readings.map(each => -each), resolution, near) catch _ { none }
+  cycle: F64? = period(readings, resolution) catch _ { none }
+  [rise, fall, cycle]
+}
+
+// Samples one of the scope's own shapes. The times are in nanoseconds, and the usual interval lets
+// its corners fall between the samples.
+pub fn sampled(
+  shape: Shape,
+  count: Size,
+  start: Size = 0,
+  interval: Size = 10,
+  noise: Noise = 0,
+  seed: u8 = 0,
+) -> List<Reading> {
+  source = Signal { seed, shape, noise }
+  List.filled_by(count, i => source.voltage(start + interval * i))
+}
+
+// The width is half the cycle, and the fall as long as the rise, unless they're given.
+pub fn pulses(
+  cycle: Period,
+  rise: Int,
+  width: Int? = none,
+  fall: Int? = none,
+  low: Microvolts = 0,
+  high: Microvolts = 1_000_000,
+) -> Shape {
+  Pulse {
+    low,
+    high,
+    period: cycle,
+    width: width else cycle / 2,
+    rise,
+    fall: fall else rise,
+  }.shape() else panic("it fits")
+}
+
+pub fn sine(cycle: Period, low: Microvolts = 0, high: Microvolts = 1_000_000) -> Shape {
+  :sine(Sine { low, high, period: cycle })
+}
+
+pub fn triangle(cycle: Period) -> Shape {
+  :lines(Lines { points: [Point.at(0, 0), Point.at(cycle / 2, 1_000_000), Point.at(cycle, 0)] })
+}
+
+// Five typical shapes. In a cycle of 2,000 ns, their edges take `rise`, and start at 10% and 90%.
+pub table Form | rise_start: Int | rise: Int | fall_start: Int {
+  clock        | 10              | 80        | 1010
+  slow_clock   | 50              | 400       | 1050
+  narrow_pulse | 10              | 80        | 210
+  triangle     | 100             | 800       | 1100
+  sine         | 1705            | 590       | 705
+}
+
+pub fn Form.shape(
+  self,
+  low: Microvolts = 0,
+  high: Microvolts = 1_000_000,
+  cycle: Period = 2000,
+) -> Shape {
+  if self is :sine { return sine(cycle, low, high) }
+  (width, rise) = ((@fall_start - @rise_start) * cycle / 2000, @rise * cycle / 2000)
+  pulses(cycle, rise, width, low: low, high: high)
+}
+
+// Returns `times_of` the usual shape at the usual interval, each as a multiple of the true one.
+pub fn Form.ratios(
+  self,
+  readings: [Reading],
+  near: Int,
+  resolution: Resolution = channel(1000),
+) -> List<F64?> {
+  times = times_of(readings, resolution, near)
+  true_times = [F64(@rise) / 10.0, F64(@rise) / 10.0, 200.0]
+  List.filled_by(3, i => times[i].map(time => time / true_times[i]))
+}
+
+pub fn flat(level: Reading, count: Size) -> List<Reading> { List.filled(count, level) }
+
+// A spike that goes down has a negative height.
+pub fn add_spike(edit readings: [Reading], position: Int, width: Int, height: Int) {
+  for i in position..position + width { readings[i] += height }
+}
+
+// Returns what a channel reads of these voltages.
+pub fn rounded(voltages: [Reading], range: Range = Range {}) -> List<Reading> {
+  voltages.map(each => range.round(each))
+}
