@@ -2,10 +2,10 @@ import math { tau }
 import random
 import ./sample { Range }
 import ./shape
-import ./signal { Signal }
 import ./timing/levels { Percent }
 import ./timing/signals {
-  Form, add_spike, channel, difference, flat, pulses, rounded, sampled, sine, times_of, triangle,
+  Curve, Form, Move, moving, noisy, one_pulse, add_spike, channel, difference, flat, pulses,
+  rounded, sampled, sine, times_of, triangle,
 }
 
 test "a pulse has the rise time that it was made with" {
@@ -415,17 +415,9 @@ test "the cycles need 50 samples in all, between edges that no spike has spoiled
 // In samples, from 0% to 100%.
 type Ramp = Int where 8 <= it <= 40
 
-// A cycle of 200 samples, which begins as its pulse does. `width` is at half height.
-fn ramped_cycle(height: Reading, ramp: Ramp, width: Int = 100) -> List<Reading> {
-  List.filled_by(200, i => height * min(i, width + ramp - i).clamp(0, ramp) / ramp)
-}
-
 // Puts a cycle at position 600, with three usual ones on each side.
-fn amid(usual: [Reading], odd: [Reading], noise: Signal = Signal { seed: 0 }) -> List<Reading> {
-  List.filled_by(
-    1400,
-    i => noise.voltage(i) + if i / 200 == 3 { odd[i % 200] } else { usual[i % 200] },
-  )
+fn amid(usual: [Reading], odd: [Reading]) -> List<Reading> {
+  List.filled_by(1400, i => if i / 200 == 3 { odd[i % 200] } else { usual[i % 200] })
 }
 
 // Times the rising edge that's nearest to `near`. Turned round and upside down, it's the same edge,
@@ -449,8 +441,8 @@ test "no window gives the time of part of a tall pulse's edge" (
   lead: WindowSize,
   seed: u8,
 ) {
-  (width, noise) = (ramp + stay, Signal { seed, noise: 2000 })
-  readings = amid(ramped_cycle(1_000_000, ramp), ramped_cycle(height, ramp, width), noise)
+  width = ramp + stay
+  readings = noisy(amid(one_pulse(1_000_000, ramp), one_pulse(height, ramp, width)), 2000, seed)
   expect time_either_way(readings, 600, is_mirrored) fails :irregular
   expect (time_either_way(readings, 1000, is_mirrored) / F64(ramp)).is_near(0.8, 0.016)
 
@@ -475,8 +467,8 @@ test "a pulse of any height gets its whole time or none, whichever level the oth
   lead: WindowSize,
   seed: u8,
 ) {
-  (usual, odd) = (ramped_cycle(1_000_000, ramp, width), ramped_cycle(height, ramp, width))
-  readings = amid(usual, odd, Signal { seed, noise: 2000 })
+  (usual, odd) = (one_pulse(1_000_000, ramp, width), one_pulse(height, ramp, width))
+  readings = noisy(amid(usual, odd), 2000, seed)
   time = time_either_way(readings[600 - lead..], lead, is_mirrored) catch _ { return }
 
   // Far lower pulses blur into one base, which the edge may pass by a tenth of the swing.
@@ -486,19 +478,17 @@ test "a pulse of any height gets its whole time or none, whichever level the oth
 
 test "a pulse is tall if it's beyond the level by over a tenth, noise aside" {
   (noise, short, tall) = each((0, 1_100_000, 1_100_001), (25_000, 1_085_000, 1_115_000))
-  (usual, is_mirrored) = (ramped_cycle(1_000_000, 10), each(false, true))
-  source = Signal { seed: u8(each(0..10)), noise }
-  expect time_either_way(amid(usual, ramped_cycle(short, 10), source), 600, is_mirrored) succeeds
-  expect time_either_way(
-    amid(usual, ramped_cycle(tall, 10), source),
-    600,
-    is_mirrored,
-  ) fails :irregular
+  (usual, is_mirrored) = (one_pulse(1_000_000, 10), each(false, true))
+  seed = u8(each(0..10))
+  with_short = noisy(amid(usual, one_pulse(short, 10)), noise, seed)
+  with_tall = noisy(amid(usual, one_pulse(tall, 10)), noise, seed)
+  expect time_either_way(with_short, 600, is_mirrored) succeeds
+  expect time_either_way(with_tall, 600, is_mirrored) fails :irregular
 }
 
 test "a pulse is tall if it's beyond the level for most of its width, at either end" {
   // It has 93 samples between its edges.
-  (usual, is_mirrored, from) = (ramped_cycle(1_000_000, 10), each(false, true), each(11, 52))
+  (usual, is_mirrored, from) = (one_pulse(1_000_000, 10), each(false, true), each(11, 52))
   var odd = copy usual
   odd[from..from + 46].fill(1_500_000)
   expect time_either_way(amid(usual, odd), 600, is_mirrored).is_near(8.0, 1e-9)
@@ -507,14 +497,14 @@ test "a pulse is tall if it's beyond the level for most of its width, at either 
 }
 
 test "a spike doesn't make a pulse tall, even if it's most of what the window shows" {
-  usual = ramped_cycle(1_000_000, 10)
+  usual = one_pulse(1_000_000, 10)
   var readings = amid(usual, usual)
   add_spike(edit readings, 617, width: 12, height: 1_000_000)
   expect rise_time(readings[450..629], channel(1000), 150).is_near(8.0, 1e-9)
 }
 
 test "a spike doesn't hide a tall pulse" {
-  (usual, is_mirrored) = (ramped_cycle(1_000_000, 10), each(false, true))
+  (usual, is_mirrored) = (one_pulse(1_000_000, 10), each(false, true))
   var odd = copy usual
   odd[30..85].fill(1_500_000)
   add_spike(edit odd, 40, width: 4, height: -1_500_000)
@@ -529,35 +519,6 @@ test "ringing isn't taken for lower pulses, and nor is a dip on each side of a n
     readings: List<Reading> = (cycle + cycle + cycle).map(each => sign * each)
     expect rise_time(readings, channel(1), cycle.size).is_near(4.0, 1e-9)
   }
-}
-
-type Curve = straight | smooth | settling
-
-// Returns how much of its height an edge has climbed, `time` after it began. It takes 0.8 from 10%
-// to 90%.
-fn Curve.part(self, time: F64) -> F64 {
-  if time <= 0.0 { return 0.0 }
-  match self {
-    :straight => min(time, 1.0)
-    :smooth => (1.0 - (tau / 2.0 * min(time / 1.3552, 1.0)).cos()) / 2.0
-    :settling => 1.0 - (-time / 0.3641).exp()
-  }
-}
-
-// From here, the signal makes for `level`.
-data Move { start: Int, level: Reading }
-
-// Samples a signal that starts at 0 V, on the 5 V range. Each of its edges takes 0.8 of `ramp`.
-fn moving(moves: [Move], count: Size, curve: Curve, ramp: Int, noise: Signal) -> List<Reading> {
-  List.filled_by(count, i => {
-    var level = 0.0, before = 0
-    for move in moves {
-      level += F64(move.level - before) * curve.part(F64(i - move.start) / F64(ramp))
-      before = move.level
-    }
-
-    Range {}.round(level.round().to_int_clamped(-4_900_000, 4_900_000) + noise.voltage(i))
-  })
 }
 
 type StrobeHeight = Int where 2_000_000 <= it <= 4_500_000
@@ -582,7 +543,7 @@ test "a strobe gets its whole time or none, however its line's idle level shifts
       moves.push(Move { start: (40 * i + 24) * ramp, level: if i % 2 == 0 { idle } else { 0 } })
     }
 
-    readings = moving(moves, 160 * ramp, curve, ramp, Signal { seed, noise: 100 * noise })
+    readings = rounded(noisy(moving(moves, 160 * ramp, ramp, curve), 100 * noise, seed))
     for is_mirrored in [false, true] {
       shown: List<Reading> = if is_mirrored { readings.map(each => -each) } else { copy readings }
       time = rise_time(shown, channel(5000), near % readings.size) catch _ { continue }
@@ -672,10 +633,10 @@ test "pulses that go both ways are timed from their line, through light noise an
   cycle = spacing * width * ramp
   for down in [height, height * lesser / 100] {
     train = BothWays { up: height, down, shift: down * shift / 1000, width: width * ramp, cycle }
+    clean = moving(train.moves(cycle / 4, 3), 3 * cycle, ramp, curve)
 
     // The noise is up to 1% of the lesser height.
-    source = Signal { seed, noise: down * noise / 10_000 }
-    readings = moving(train.moves(cycle / 4, 3), 3 * cycle, curve, ramp, source)
+    readings = rounded(noisy(clean, down * noise / 10_000, seed))
     for sign in [1, -1] {
       shown: List<Reading> = readings.map(each => sign * each)
       time = rise_time(shown, Resolution.new(5000, is_difference), place % shown.size)
@@ -704,8 +665,8 @@ test "any window of such pulses gives a whole edge's time and their period, or n
     cycle,
   }
 
-  source = Signal { seed, noise: height * noise / 10_000 }
-  readings = moving(train.moves(0, 4), 4 * cycle, :straight, 20, source)
+  clean = moving(train.moves(0, 4), 4 * cycle, ramp: 20)
+  readings = rounded(noisy(clean, height * noise / 10_000, seed))
   for sign in [1, -1] {
     shown: List<Reading> =
       readings[from % cycle..][..50 + size % (2 * cycle)].map(each => sign * each)
@@ -721,7 +682,7 @@ test "the noise between such pulses isn't timed, however heavy it is" {
   moves =
     BothWays { up: 2_000_000, down: 1_900_000, shift: 0, width: 200, cycle: 4000 }.moves(100, 2)
   for noise in 0..=1_000_000 by 100_000 {
-    readings = moving(moves, 8000, :straight, 40, Signal { seed, noise })
+    readings = rounded(noisy(moving(moves, 8000, ramp: 40), noise, seed))
     time = rise_time(readings, channel(5000), 1500) catch _ { continue }
 
     // Noise can shorten the pulses' edges of 32 samples, but its own take only a few.
@@ -729,27 +690,24 @@ test "the noise between such pulses isn't timed, however heavy it is" {
   }
 }
 
-// A pulse from 0 with edges of five samples, and then a gap.
-fn pulse_to(tip: Reading, gap: Size, stay: Size = 20) -> List<Reading> {
-  edge: List<Reading> = List.filled_by(4, i => tip * (i + 1) / 5)
-  edge + flat(tip, stay) + edge.reversed() + flat(0, gap)
-}
-
 test "the lesser pulses are timed if the window lacks an edge or a cycle of the taller ones" {
-  cut_off = flat(0, 100) + pulse_to(-80, 100) + pulse_to(100, 0)[..20]
+  cut_off = flat(0, 99) + one_pulse(-80, 5, width: 24, count: 128) + one_pulse(100, 5)[..21]
   expect rise_time(cut_off.map(each => -each), channel(1), 0).is_near(4.0, 1e-9)
-  expect period(flat(0, 50) + pulse_to(-80, 72) + pulse_to(100, 72) + pulse_to(-80, 50), channel(1))
-    == 200.0
+
+  (down, up) = (one_pulse(-80, 5, width: 24, count: 100), one_pulse(100, 5, width: 24, count: 100))
+  expect period(flat(0, 49) + down + up + down[..79], channel(1)) == 200.0
 }
 
 test "a pulse that goes the other way isn't a tall one, even if it's most of what follows the edge" {
-  readings = flat(0, 200) + pulse_to(-100, 20) + pulse_to(80, 10, stay: 60)
+  readings =
+    flat(0, 199) + one_pulse(-100, 5, width: 24, count: 48) + one_pulse(80, 5, width: 64, count: 79)
   expect rise_time(readings, channel(1), 200).is_near(4.0, 1e-9)
 }
 
 test "an edge that goes through the line from tip to tip isn't timed over half of it" {
-  cycle = pulse_to(-100, 1) + pulse_to(each(80, 100), 200)
-  expect rise_time(flat(0, 100) + cycle + cycle, channel(1), 125) fails :irregular
+  cycle =
+    one_pulse(-100, 5, width: 24, count: 29) + one_pulse(each(80, 100), 5, width: 24, count: 228)
+  expect rise_time(flat(0, 99) + cycle + cycle + [0], channel(1), 125) fails :irregular
 }
 
 test "an edge that climbs to the other pulses' tips doesn't stop at the line" {
@@ -765,13 +723,14 @@ test "an edge that climbs to the other pulses' tips doesn't stop at the line" {
     Move { start: 1888, level: 275_000 },
     Move { start: 2015, level: -1_500_000 },
   ]
-  readings = moving(moves, 2173, :straight, 8, Signal { seed: 0 })
+  readings = rounded(moving(moves, 2173, ramp: 8))
   expect rise_time(readings, difference(50_000), 160) fails :irregular
 }
 
 test "spikes that go both ways are still left out of a small clock, and out of such pulses" {
-  for cycle in [pulse_to(100, 100, stay: 92), pulse_to(100, 72) + pulse_to(-100, 72)] {
-    var readings = flat(0, 50) + cycle + cycle + cycle
+  (up, down) = (one_pulse(100, 5, width: 24, count: 100), one_pulse(-100, 5, width: 24, count: 100))
+  for cycle in [one_pulse(100, 5, width: 96), up + down] {
+    var readings = flat(0, 49) + cycle + cycle + cycle + [0]
     add_spike(edit readings, 210, width: 3, height: 3000)
     add_spike(edit readings, 620, width: 3, height: -3000)
     expect rise_time(readings, channel(1), 210).is_near(4.0, 1e-9)

@@ -1,4 +1,5 @@
 // The helpers that the timing tests share. They make readings, in microvolts, and time them.
+import math { tau }
 import ../sample { Range, Reading, Step }
 import ../shape { Lines, Period, Point, Pulse, Shape, Sine }
 import ../signal { Noise, Signal }
@@ -92,6 +93,45 @@ pub fn Form.ratios(
 }
 
 pub fn flat(level: Reading, count: Size) -> List<Reading> { List.filled(count, level) }
+
+pub type Curve = straight | smooth | settling
+
+// Returns how much of its height an edge has climbed, `time` after it began. It takes 0.8 from 10%
+// to 90%.
+fn Curve.part(self, time: F64) -> F64 {
+  if time <= 0.0 { return 0.0 }
+  match self {
+    :straight => min(time, 1.0)
+    :smooth => (1.0 - (tau / 2.0 * min(time / 1.3552, 1.0)).cos()) / 2.0
+    :settling => 1.0 - (-time / 0.3641).exp()
+  }
+}
+
+// From here, the signal makes for `level`.
+pub data Move { start: Int, level: Reading }
+
+// Draws a signal that starts at 0 V, sample by sample. Each of its edges takes 0.8 of `ramp`.
+pub fn moving(moves: [Move], count: Size, ramp: Int, curve: Curve = :straight) -> List<Reading> {
+  List.filled_by(count, i => {
+    var level = 0.0, before = 0
+    for move in moves {
+      level += F64(move.level - before) * curve.part(F64(i - move.start) / F64(ramp))
+      before = move.level
+    }
+
+    level.round().to_int() else panic("a level is finite")
+  })
+}
+
+// Draws one cycle, which begins as its pulse does. `width` is at half height.
+pub fn one_pulse(height: Reading, ramp: Int, width: Int = 100, count: Size = 200) -> List<Reading> {
+  moving([Move { start: 0, level: height }, Move { start: width, level: 0 }], count, ramp)
+}
+
+pub fn noisy(readings: [Reading], noise: Noise, seed: u8) -> List<Reading> {
+  source = Signal { seed, noise }
+  List.filled_by(readings.size, i => readings[i] + source.voltage(i))
+}
 
 // A spike that goes down has a negative height.
 pub fn add_spike(edit readings: [Reading], position: Int, width: Int, height: Int) {
