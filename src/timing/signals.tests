@@ -7,6 +7,10 @@ import ../timing { period, rise_time }
 import ../units { Microvolts }
 import ./resolution { Resolution }
 
+// For tests to draw: where in a Form's cycle a window starts, and how many samples it has.
+pub type Phase = Int where 0 <= it < 2000
+pub type WindowSize = Int where 1 <= it <= 500
+
 pub fn channel(step: Step) -> Resolution { Resolution.new(step, is_difference: false) }
 
 pub fn difference(step: Step) -> Resolution { Resolution.new(step, is_difference: true) }
@@ -17,6 +21,13 @@ pub fn times_of(readings: [Reading], resolution: Resolution, near: Int) -> List<
   fall: F64? = rise_time(readings.map(each => -each), resolution, near) catch _ { none }
   cycle: F64? = period(readings, resolution) catch _ { none }
   [rise, fall, cycle]
+}
+
+// Times the rising edge that's nearest to `near`. Turned round and upside down, it's the same edge,
+// but it ends a pulse below the base.
+pub fn time_either_way(readings: [Reading], near: Int, is_mirrored: Bool) -> F64 {
+  if not is_mirrored { return rise_time(readings, channel(1000), near) }
+  rise_time(readings.reversed().map(each => -each), channel(1000), readings.size - 1 - near)
 }
 
 // Samples one of the scope's own shapes. The times are in nanoseconds, and the usual interval lets
