@@ -4,7 +4,8 @@
 // - resolution says how finely the readings can be read, and tells noise from signal.
 // - spikes takes out what's brief beside the widest pulse, which widest finds from held levels.
 // - levels finds the base and the top, and idle the line that pulses leave both ways.
-// - wave holds all of that, and says where each of the edges between the levels lies.
+// - edges finds the climbs between the levels. wave holds all of that, and says where each one
+//   lies.
 // - both_ways chooses which way's pulses to time, and spoiled leaves out edges with a spike.
 // - For a rise, choice picks an edge, and flaws judges it, with overrun and tall.
 // - For a period, cycles counts the edges.
@@ -67,7 +68,7 @@ fn wave_for_edge(readings: [Reading], resolution: Resolution, near: Int) -> Wave
 
   var wave = Wave.new(readings, resolution)
   both_ways.choose_pulses(edit wave, each => each.own_edges().any(edge => each.is_whole(edge)))
-  both_ways.level_line_near(edit wave, near)
+  both_ways.take_line_near(edit wave, near)
   wave
 }
 

@@ -20,7 +20,7 @@ pub fn choose_pulses(edit wave: Wave, shows_enough: fn(Wave) -> Bool) {
 }
 
 // A line can shift, so this takes its level from beside the edge that's nearest to `near`.
-pub fn level_line_near(edit wave: Wave, near: Int) {
+pub fn take_line_near(edit wave: Wave, near: Int) {
   proved require -max_samples <= near <= max_samples
 
   line = wave.line else return
@@ -38,7 +38,7 @@ pub fn level_line_near(edit wave: Wave, near: Int) {
 fn level_beside(wave: Wave, edge: Edge, side: Side) -> Reading? {
   proved require wave.has_edge(edge)
 
-  // In four times the edge's length, its foot is too few of the samples to move their median.
+  // In four times the edge's length, its foot has too few of the samples to move their median.
   reach = 4 * (edge.end - edge.start)
   beside = match side {
     :base => wave.steady[..edge.start + 1].last_items(reach)

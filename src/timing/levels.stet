@@ -100,7 +100,7 @@ pub fn Survey.pulse_levels(self, line: Reading, extreme: Reading) -> Levels {
 }
 
 // Returns the level at which half of a signal dwells, if it does. Using that and not the extreme
-// keeps overshoot and noise from moving the thresholds. `half` is those of the sorted readings.
+// keeps overshoot and noise from moving the thresholds. `half` is its readings, in order.
 fn Survey.plateau(self, half: [Reading], extreme: Reading, swing: Int) -> Reading? {
   claim if result is some(level) { half.has(level) }
 
